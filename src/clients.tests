@@ -1,0 +1,26 @@
+// Clients for the tests that run the real main on a simulated network, disk and clock.
+import codec
+import sha256
+import server/scenarios { write_bytes }
+
+pub const server_settings: [Str] = [
+  "--listen",
+  "127.0.0.1:8090",
+  "AUTHORS=ann:ann-0123456789abcdef,bob:bob-0123456789abcdef",
+]
+
+// Sends text on the named connection, which stays open, and returns what comes back.
+pub fn send(connection: Str, text: Str) -> Text {
+  write_bytes(connection, text, 1s).bytes().utf8_lossy()
+}
+
+// An author's connection has the author's name.
+pub fn sign_in(author: Str) {
+  expect send(author, "AUTHOR {author}-0123456789abcdef\n") == "OK\n"
+}
+
+pub fn checksum_of(contents: Str) -> Text { codec.hex(sha256.sha256(contents)) }
+
+pub fn put(author: Str, name: Str, contents: Str) -> Text {
+  send(author, "PUT {name} {contents.size} {checksum_of(contents)}\n{contents}")
+}

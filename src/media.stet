@@ -1,0 +1,36 @@
+// The bytes of uploaded files. Each is written once, under its id, and never changed.
+import io
+import sha256
+import server/listener
+import ./uploads { Checksums }
+import ./values { Checksum, FileId, FileSize, piece_size }
+
+pub type Media { folder: Path }
+
+pub fn open(folder: Path) -> Media {
+  io.make_folders(folder)
+  Media { folder }
+}
+
+// Copies a file from the connection to the disk, a piece at a time, and syncs it.
+pub fn Media.receive(
+  self,
+  edit connection: listener.Connection,
+  id: FileId,
+  size: FileSize,
+) -> Checksums {
+  file = io.create_new(@path_of(id), none)
+  var whole = sha256.Sha256(), pieces = List<Checksum>()
+  for offset in 0..size by piece_size {
+    piece = connection.read_exact(min(piece_size, size - offset))
+    file.write_at(offset, piece)
+    whole.add(piece)
+    pieces.push(sha256.sha256(piece))
+  }
+
+  file.sync()
+  io.sync_parent(@path_of(id))
+  Checksums { whole: whole.digest(), pieces }
+}
+
+fn Media.path_of(self, id: FileId) -> Path { "{@folder}/{id}" }

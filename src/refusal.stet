@@ -1,0 +1,9 @@
+// Why a request was refused. The client gets "ERR" and the case's name. The connection is closed if
+// the rest of its input can't be trusted, as when that may be the body of an upload.
+pub table Refusal | closes: Bool {
+  malformed       | true  // The line isn't a command.
+  denied          | true  // The author's token is wrong.
+  quota           | true  // The client already has all that it may store.
+  down            | true  // The server couldn't do its part. A write may or may not have been saved.
+  corrupt         | false  // An upload doesn't match its checksum.
+}

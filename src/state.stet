@@ -1,0 +1,25 @@
+// All that the server saves, apart from the bytes of uploaded files.
+import error
+import server/rules
+import server/saved_state
+import server/store
+import ./refusal { Refusal }
+import ./uploads { Uploads }
+
+pub data State { uploads: Uploads = Uploads() }
+
+pub State is store.Tables
+
+pub const database = saved_state.Database<State>.new()
+
+pub State is saved_state.Stored {
+  fn rules(_before: State, _after: State, edit _tx: saved_state.Tx) {}
+}
+
+// Runs `apply` on a draft of the State, and waits until its edits are on disk.
+pub fn save<T: Copy + Owned>(apply: saved_state.Edit<State, T, Refusal>) -> T {
+  database.change(rules.no_caller(), apply) catch error.Error(failure) {
+    Log.line("can't save a change: {failure}")
+    fail Refusal.down
+  }
+}

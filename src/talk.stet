@@ -1,0 +1,51 @@
+// Greets each connection, and hands it on once it has said who it is.
+import net
+import server/auth_throttle
+import server/config
+import server/listener { Connection }
+import ./authors
+import ./media { Media }
+import ./protocol
+import ./refusal { Refusal }
+
+pub const options: listener.Options = listener.Options {
+  idle_timeout: 1h,  // A reader may spend a long time on one scene.
+  read_timeout: 60s,
+  request_read_timeout: 1h,
+  shutdown_timeout: 4s,
+  memory_per_connection: 256 << 10,
+}
+
+pub fn handle_connection(edit connection: Connection, tokens: config.Tokens, media: Media) {
+  greet(edit connection, tokens, media) catch Refusal(reason) {
+    connection.send("ERR {reason.name}\n")
+  }
+}
+
+fn greet(edit connection: Connection, tokens: config.Tokens, media: Media) {
+  connection.mark_idle()
+  match protocol.parse_greeting(connection.read_line(protocol.max_line_size)) {
+    :author(token) => {
+      author = sign_in(connection, token, tokens)
+      connection.send("OK\n")
+      authors.serve(edit connection, author, media)
+    }
+  }
+}
+
+// Returns the author's name.
+fn sign_in(connection: Connection, token: Str, tokens: config.Tokens) -> Text {
+  match auth_throttle.verify_token_text(connection.socket, token, tokens) {
+    :valid(author) => author
+    :invalid => fail Refusal.denied
+    :try_later => fail Refusal.down
+  }
+}
+
+pub fn send_goodbye(socket: net.Conn, reason: listener.EndReason) {
+  match reason {
+    :full => _ = Net.write(socket, "ERR down\n")
+    :too_long => _ = Net.write(socket, "ERR malformed\n")
+    :draining | :idle | :stopped(_) | :closed | :aborted => {}
+  }
+}

@@ -1,0 +1,56 @@
+// The record of the files that authors have uploaded. Their bytes are in media.stet's folder.
+import server/store
+import ./refusal { Refusal }
+import ./values { Checksum, FileId, FileSize, Name }
+
+const max_bytes_per_author = 16 << 30
+const max_files_per_author = 20_000
+
+pub data Checksums { whole: Checksum, pieces: List<Checksum> }
+
+// The row is saved before the first byte is written, so no file on disk is unaccounted for.
+pub data Upload {
+  author: Text,
+  size: FileSize,
+  began: Moment,
+  checksums: Frozen<Checksums>? = none,  // This is none until all of the file is safely on disk.
+  name: Name? = none,  // So is this, and it's none again once the name has been given up.
+}
+
+data UploadIndexes { author: store.Index<Text>, name: store.Index<(Text, Text)> }
+
+UploadIndexes is store.Indexes<FileId, Upload> {
+  fn add_keys(edit self, _id: FileId, upload: Upload) {
+    @author.add_amount(upload.author, upload.size)
+    if upload.name is some(name) { @name.add_unique((upload.author, name)) }
+  }
+}
+
+pub type Uploads {
+  rows: store.Table<FileId, Upload, store.InMemory, UploadIndexes> = store.Table(),
+}
+
+pub Uploads is store.Tables
+
+pub fn Uploads.new() -> Uploads { Uploads {} }
+
+// Sets aside room in the author's quota for a file that's about to arrive.
+pub fn Uploads.begin(edit self, id: FileId, author: Str, size: FileSize, now: Moment) {
+  has_room = @rows.count_by(it => it.author, author) < max_files_per_author
+    and @rows.sum_by(it => it.author, author) + size <= max_bytes_per_author
+  if not has_room { fail Refusal.quota }
+  @rows.insert(id, Upload { author, size, began: now })
+}
+
+// Gives a file that has arrived its name, which any earlier file of that author's loses.
+pub fn Uploads.finish(edit self, id: FileId, name: Name, checksums: Checksums) {
+  upload = @rows.get(id) else fail Refusal.down
+  _ = @give_up_name(upload.author, name)
+  @rows.put(id, Upload { ..upload, name, checksums: Frozen.of(checksums) })
+}
+
+// Returns false if the author has no such file.
+pub fn Uploads.give_up_name(edit self, author: Str, name: Str) -> Bool {
+  (id, _) = @rows.find(it => it.name, (author, name)) else return false
+  @rows.update(id, upload => { upload.name = none })
+}
