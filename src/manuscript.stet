@@ -1,0 +1,136 @@
+// Checks the JSON that an author writes, and turns it into a Story.
+import json { Json }
+import ./story { Asset, Choice, Lookahead, Scene, SceneFile, Story, Weight }
+import ./values { Checksum, FileId, FileSize, Name }
+
+pub type ManuscriptSize = Int where 1 <= it <= 4 << 20
+
+// These bound the work of looking ahead, and the size of a saved reading.
+const max_choices_per_scene = 16
+const max_files_per_scene = 64
+const max_flags_per_list = 16
+const max_flags = 4_096
+const max_pieces = 65_536
+
+type FlagNames = List<Name> where it.size <= max_flags_per_list
+type FileNames = List<Name> where it.size <= max_files_per_scene
+type WrittenChoices = List<WrittenChoice> where it.size <= max_choices_per_scene
+type Title = Text where 1 <= it.size <= 500
+
+data Manuscript is Json { title: Title, lookahead: Lookahead = 3, scenes: List<WrittenScene> }
+
+data WrittenScene {
+  name: Name,
+  text: Text = "",
+  files: FileNames = [],
+  choices: WrittenChoices = [],
+}
+
+data WrittenChoice {
+  label: Text,
+  to: Name,
+  weight: Weight = 1,
+  needs: FlagNames = [],
+  unless: FlagNames = [],
+  sets: FlagNames = [],
+  clears: FlagNames = [],
+}
+
+// A file that the author has uploaded.
+pub data Source { file: FileId, checksum: Checksum, size: FileSize }
+
+// What's wrong with a manuscript, in words for its author.
+pub data Mistake { message: Text }
+
+// `sources` has the author's files, by name.
+pub fn compile(text: [u8], sources: Map<Text, Source>) -> Story {
+  written = json.decode_strict<Manuscript>(text) catch e { fail Mistake { message: "{e}" } }
+  if written.scenes.is_empty() { fail Mistake { message: "a story needs a scene" } }
+
+  var numbering = Numbering {}
+  for number, scene in written.scenes {
+    if numbering.scenes.has(scene.name) {
+      fail Mistake { message: "two scenes are named {scene.name}" }
+    }
+
+    numbering.scenes[scene.name] = number
+  }
+
+  var scenes = List<Scene>()
+  for scene in written.scenes {
+    compiled = numbering.scene(scene, sources) catch mistake {
+      fail Mistake { message: "in scene {scene.name}, {mistake.message}" }
+    }
+
+    scenes.push(compiled)
+  }
+
+  Story { title: written.title, lookahead: written.lookahead, scenes, assets: numbering.assets }
+}
+
+// The numbers that have been given out so far.
+type Numbering {
+  scenes: Map<Text, Size> = Map(),
+  flags: Map<Text, Size> = Map(),
+  contents: Map<Checksum, Size> = Map(),
+  assets: List<Asset> = [],
+  piece_count: Size = 0,
+}
+
+fn Numbering.scene(edit self, written: WrittenScene, sources: Map<Text, Source>) -> Scene {
+  var files = List<SceneFile>(), choices = List<Choice>()
+  for name in written.files {
+    source = sources.get(name) else fail Mistake { message: "{name} hasn't been uploaded" }
+    files.push(SceneFile { name, asset: @asset_number(source) })
+  }
+
+  for choice in written.choices { choices.push(@choice(choice)) }
+
+  Scene { name: written.name, text: written.text, files, choices }
+}
+
+fn Numbering.choice(edit self, written: WrittenChoice) -> Choice {
+  if written.sets.first_where(flag => written.clears.has(flag)) is some(flag) {
+    fail Mistake { message: "a choice both sets and clears {flag}" }
+  }
+
+  Choice {
+    label: written.label,
+    to: @scenes.get(written.to) else fail Mistake { message: "no scene is named {written.to}" },
+    weight: written.weight,
+    needs: @flag_numbers(written.needs),
+    unless: @flag_numbers(written.unless),
+    sets: @flag_numbers(written.sets),
+    clears: @flag_numbers(written.clears),
+  }
+}
+
+fn Numbering.flag_numbers(edit self, names: [Name]) -> List<Size> {
+  var numbers = List<Size>()
+  for name in names {
+    next: Size = @flags.size
+    numbers.push(@flags.get_or_insert(name, next))
+  }
+
+  if @flags.size > max_flags {
+    fail Mistake { message: "the story goes over {max_flags} flags" }
+  }
+
+  numbers
+}
+
+fn Numbering.asset_number(edit self, source: Source) -> Size {
+  Source { file, checksum, size } = source
+  if @contents.get(checksum) is some(known) { return known }
+
+  asset = Asset { file, checksum, size, first_piece: @piece_count }
+  @piece_count += asset.piece_count()
+  if @piece_count > max_pieces {
+    fail Mistake { message: "the story goes over {max_pieces} pieces" }
+  }
+
+  number: Size = @assets.size
+  @contents[checksum] = number
+  @assets.push(asset)
+  number
+}

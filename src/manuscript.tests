@@ -1,0 +1,61 @@
+import ./samples
+
+fn with_scenes(scenes: Str) -> Text { `{"title": "T", "scenes": [` + scenes + "]}" }
+
+fn mistake_in(scenes: Str, sources: Map<Text, Source> = Map()) -> Text {
+  _ = compile(with_scenes(scenes), sources) catch mistake { return mistake.message }
+  "none"
+}
+
+test "the key opens the vault once" {
+  manor = samples.manor_story()
+  [unlock, go_down, _] = manor.scenes[0].choices else panic("the hall has three choices")
+  start = story.Place {}
+  expect not unlock.is_open(start.flags) and go_down.is_open(start.flags)
+
+  back = manor.scenes[go_down.to].choices[0].destination(start.flags)
+  expect back.scene == 0 and unlock.is_open(back.flags) and not go_down.is_open(back.flags)
+
+  inside = unlock.destination(back.flags)
+  expect manor.scenes[inside.scene].name == "vault" and not unlock.is_open(inside.flags)
+}
+
+test "files with the same contents are one asset, and no two assets share a piece's number" {
+  var sources = samples.sources(["a", "b"], 65_537)
+  sources["copy"] = Source { ..sources["a"], file: "copy" }
+  scenes = `{"name": "x", "files": ["a"]}, {"name": "y", "files": ["copy", "b", "a"]}`
+  compiled = compile(with_scenes(scenes), sources)
+  expect compiled.scenes[1].files.map(file => file.asset) == [0, 1, 0]
+  expect compiled.assets.map(asset => (asset.first_piece, asset.piece_count())) == [(0, 2), (2, 2)]
+}
+
+test "an author is told what's wrong" {
+  expect mistake_in("") == "a story needs a scene"
+  expect mistake_in(`{"name": "x"}, {"name": "x"}`) == "two scenes are named x"
+  expect mistake_in(`{"name": "x", "files": ["a"]}`) == "in scene x, a hasn't been uploaded"
+
+  start = `{"name": "x", "choices": [{"label": "", `
+  expect mistake_in(start + `"to": "y"}]}`) == "in scene x, no scene is named y"
+  expect mistake_in(start + `"to": "x", "sets": ["k"], "clears": ["k"]}]}`)
+    == "in scene x, a choice both sets and clears k"
+  expect mistake_in(start + `"to": "x", "need": ["k"]}]}`).contains("need")
+  expect mistake_in(start + `"to": "x", "weight": 0}]}`).contains("scenes[0].choices[0].weight")
+}
+
+test "a story may have 4 GiB of files, and no more" {
+  names = List.filled_by(17, n => "{n}")
+  sources = samples.sources(names.map(name => name[..]), 256 << 20)
+  start = `{"name": "x", "files": `
+  expect mistake_in(start + json.encode(copy names[..16]) + "}", sources) == "none"
+  expect mistake_in(start + json.encode(names) + "}", sources)
+    == "in scene x, the story goes over 65536 pieces"
+}
+
+test "a story may have 4,096 flags, and no more" {
+  scenes = List.filled_by(4_097, n => {
+    `{"name": "sN", "choices": [{"label": "", "to": "s0", "sets": ["N"]}]}`.replace("N", "{n}")
+  })
+
+  expect mistake_in(scenes[..4_096].join(",")) == "none"
+  expect mistake_in(scenes.join(",")) == "in scene s4096, the story goes over 4096 flags"
+}

@@ -1,0 +1,49 @@
+// A story as the server runs it, and the rules of its flags. Scenes, flags and assets are all known
+// by their numbers, which manuscript.stet gives them.
+import bitset { BitSet }
+import ./values { Checksum, FileId, FileSize, Name, piece_size }
+
+// How many choices ahead of a reader the server looks.
+pub type Lookahead = Int where 0 <= it <= 4
+
+// How likely the author thinks a choice is, beside the others that are open.
+pub type Weight = Int where 1 <= it <= 1_000
+
+// A reading starts at the first scene, with no flags set.
+pub data Story { title: Text, lookahead: Lookahead, scenes: List<Scene>, assets: List<Asset> }
+
+pub data Scene { name: Name, text: Text, files: List<SceneFile>, choices: List<Choice> }
+
+pub data SceneFile { name: Name, asset: Size }
+
+// The contents of a file. Files with the same contents are one asset, whatever their names.
+// A story's pieces are numbered straight through its assets, and `first_piece` is this one's first.
+pub data Asset { file: FileId, checksum: Checksum, size: FileSize, first_piece: Size }
+
+pub fn Asset.piece_count(self) -> Size { @size.ceil_div(piece_size) }
+
+pub data Choice {
+  label: Text,
+  to: Size,
+  weight: Weight,
+  needs: List<Size>,
+  unless: List<Size>,
+  sets: List<Size>,
+  clears: List<Size>,
+}
+
+// Where a reader is in a story, and which flags they have set.
+pub data Place { scene: Size = 0, flags: BitSet = BitSet() }
+
+pub fn Choice.is_open(self, flags: BitSet) -> Bool {
+  @needs.all(flag => flags.has(flag)) and not @unless.any(flag => flags.has(flag))
+}
+
+// Where this choice takes a reader who has these flags.
+pub fn Choice.destination(self, flags: BitSet) -> Place {
+  var changed = copy flags
+  for flag in @clears { changed.remove(flag) }
+  for flag in @sets { changed.add(flag) }
+
+  Place { scene: @to, flags: changed }
+}
