@@ -1,10 +1,14 @@
 // Serves an author who has signed in.
+import codec
+import cores
 import io
 import server/listener { Connection }
+import ./editions { Edition }
+import ./manuscript
 import ./media { Media }
 import ./protocol { AuthorCommand }
 import ./refusal { Refusal }
-import ./state { save }
+import ./state { database, save }
 import ./values { Checksum, FileSize, Name }
 
 pub fn serve(edit connection: Connection, author: Str, media: Media) {
@@ -13,10 +17,10 @@ pub fn serve(edit connection: Connection, author: Str, media: Media) {
     command = protocol.parse_author_command(connection.read_line(protocol.max_line_size))
     reply = run(edit connection, author, media, command) catch Refusal(reason) {
       if reason.closes { fail reason }
-      "ERR {reason.name}"
+      protocol.refusal_line(reason)
     }
 
-    connection.send("{reply}\n")
+    connection.send(reply)
   }
 }
 
@@ -24,8 +28,17 @@ fn run(edit connection: Connection, author: Str, media: Media, command: AuthorCo
   match command {
     :put(name, size, checksum) => {
       put(edit connection, author, media, name, size, checksum)
-      "OK"
+      "OK\n"
     }
+    :files => {
+      sources = database.state().uploads.sources(author)
+      protocol.listing(sources.map((name, file) => "{name} {file.size} {codec.hex(file.checksum)}"))
+    }
+    :remove(name) => {
+      if not save((state, _) => state.uploads.give_up_name(author, name)) { fail Refusal.missing }
+      "OK\n"
+    }
+    :publish(story, size) => publish(author, story, connection.read_exact(size))
   }
 }
 
@@ -50,4 +63,21 @@ fn put(
 
   if checksums.whole != expected { fail Refusal.corrupt }
   save((state, _) => state.uploads.finish(id, name, checksums))
+}
+
+fn publish(author: Str, name: Name, text: [u8]) -> Text {
+  sources = database.state().uploads.sources(author)
+  compiled = cores.compute(() => Frozen.of(manuscript.compile(text, sources))) catch mistake {
+    return "ERR invalid {mistake.message}\n"
+  }
+
+  story = compiled else fail Refusal.down
+
+  number = save((state, _) => {
+    // The author may have replaced or removed a file meanwhile, on another connection.
+    if not story.assets.all(asset => state.uploads.is_named(asset.file)) { fail Refusal.missing }
+    state.editions.publish(name, Edition { author, manuscript_size: text.size, story })
+  })
+
+  "OK {number}\n"
 }

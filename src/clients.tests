@@ -2,6 +2,7 @@
 import codec
 import sha256
 import server/scenarios { write_bytes }
+import ./samples
 
 pub const server_settings: [Str] = [
   "--listen",
@@ -23,4 +24,15 @@ pub fn checksum_of(contents: Str) -> Text { codec.hex(sha256.sha256(contents)) }
 
 pub fn put(author: Str, name: Str, contents: Str) -> Text {
   send(author, "PUT {name} {contents.size} {checksum_of(contents)}\n{contents}")
+}
+
+pub fn publish(author: Str, name: Str, manuscript: Str) -> Text {
+  send(author, "PUBLISH {name} {manuscript.size}\n{manuscript}")
+}
+
+// Ann publishes the sample story. Each file holds its own name.
+pub fn publish_manor() {
+  sign_in("ann")
+  for name in samples.manor_files { expect put("ann", name, name) == "OK\n" }
+  expect publish("ann", "manor", samples.manor) == "OK 1\n"
 }

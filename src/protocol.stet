@@ -1,16 +1,22 @@
-// Parses the lines that clients send. README.md lists the commands.
+// Parses the lines that clients send, and words the replies. README.md lists the commands.
+import ./manuscript { ManuscriptSize }
 import ./refusal { Refusal }
 import ./values { Checksum, FileSize, Name }
 
 pub const max_line_size = 1_024
 
 // What a client can send before it has said who it is.
-pub type Greeting = author(token: Text)
+pub type Greeting = stories | author(token: Text)
 
-pub type AuthorCommand = put(name: Name, size: FileSize, checksum: Checksum)
+pub type AuthorCommand =
+  | put(name: Name, size: FileSize, checksum: Checksum)
+  | files
+  | remove(name: Name)
+  | publish(story: Name, size: ManuscriptSize)
 
 pub fn parse_greeting(line: [u8]) -> Greeting {
   match words_of(line) {
+    ["STORIES"] => :stories
     ["AUTHOR", token] => :author(token)
     else => fail Refusal.malformed
   }
@@ -22,6 +28,10 @@ pub fn parse_author_command(line: [u8]) -> AuthorCommand {
       file_size = FileSize.of(parse_number(size)) else fail Refusal.malformed
       :put(parse_name(name), file_size, parse_checksum(checksum))
     }
+    ["FILES"] => :files
+    ["REMOVE", name] => :remove(parse_name(name))
+    ["PUBLISH", story, size] =>
+      :publish(parse_name(story), ManuscriptSize.of(parse_number(size)) else fail Refusal.malformed)
     else => fail Refusal.malformed
   }
 }
@@ -36,3 +46,13 @@ fn parse_number(word: Str) -> Size {
 }
 
 fn parse_checksum(word: Str) -> Checksum { values.parse_checksum(word) else fail Refusal.malformed }
+
+// ## Replies
+
+pub fn refusal_line(reason: Refusal) -> Text { "ERR {reason.name}\n" }
+
+pub fn listing(lines: [Text]) -> Text {
+  var reply = "OK {lines.size}\n"
+  for line in lines { reply.add("{line}\n") }
+  reply
+}

@@ -3,10 +3,11 @@ import error
 import server/rules
 import server/saved_state
 import server/store
+import ./editions { Editions }
 import ./refusal { Refusal }
 import ./uploads { Uploads }
 
-pub data State { uploads: Uploads = Uploads() }
+pub data State { uploads: Uploads = Uploads(), editions: Editions = Editions() }
 
 pub State is store.Tables
 

@@ -1,4 +1,5 @@
 // Greets each connection, and hands it on once it has said who it is.
+import json
 import net
 import server/auth_throttle
 import server/config
@@ -7,6 +8,7 @@ import ./authors
 import ./media { Media }
 import ./protocol
 import ./refusal { Refusal }
+import ./state { database }
 
 pub const options: listener.Options = listener.Options {
   idle_timeout: 1h,  // A reader may spend a long time on one scene.
@@ -18,19 +20,27 @@ pub const options: listener.Options = listener.Options {
 
 pub fn handle_connection(edit connection: Connection, tokens: config.Tokens, media: Media) {
   greet(edit connection, tokens, media) catch Refusal(reason) {
-    connection.send("ERR {reason.name}\n")
+    connection.send(protocol.refusal_line(reason))
   }
 }
 
 fn greet(edit connection: Connection, tokens: config.Tokens, media: Media) {
-  connection.mark_idle()
-  match protocol.parse_greeting(connection.read_line(protocol.max_line_size)) {
-    :author(token) => {
-      author = sign_in(connection, token, tokens)
-      connection.send("OK\n")
-      authors.serve(edit connection, author, media)
+  loop {
+    connection.mark_idle()
+    match protocol.parse_greeting(connection.read_line(protocol.max_line_size)) {
+      :stories => connection.send(list_stories())
+      :author(token) => {
+        author = sign_in(connection, token, tokens)
+        connection.send("OK\n")
+        return authors.serve(edit connection, author, media)
+      }
     }
   }
+}
+
+fn list_stories() -> Text {
+  titles = database.state().editions.titles()
+  protocol.listing(titles.map((name, title) => "{name} {json.quote(title)}"))
 }
 
 // Returns the author's name.

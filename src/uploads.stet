@@ -1,5 +1,6 @@
 // The record of the files that authors have uploaded. Their bytes are in media.stet's folder.
 import server/store
+import ./manuscript { Source }
 import ./refusal { Refusal }
 import ./values { Checksum, FileId, FileSize, Name }
 
@@ -53,4 +54,18 @@ pub fn Uploads.finish(edit self, id: FileId, name: Name, checksums: Checksums) {
 pub fn Uploads.give_up_name(edit self, author: Str, name: Str) -> Bool {
   (id, _) = @rows.find(it => it.name, (author, name)) else return false
   @rows.update(id, upload => { upload.name = none })
+}
+
+pub fn Uploads.is_named(self, id: FileId) -> Bool { @rows.get(id)?.name is not none }
+
+// Returns the files that an author's next manuscript may use, in the order of their names.
+pub fn Uploads.sources(self, author: Str) -> Map<Text, Source> {
+  var sources = Map<Text, Source>()
+  for row in @rows.all_by(it => it.name).under(author) {
+    Upload { size, name: some(name), checksums: some(checksums), .. } =
+      row.value() else panic("a file gets its name and its checksums together")
+    sources[name] = Source { file: row.key(), checksum: checksums.whole, size }
+  }
+
+  sources
 }

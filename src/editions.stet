@@ -1,0 +1,59 @@
+// The published stories. Publishing one again adds an edition, and leaves the earlier ones as they
+// were, for the readers who are partway through them.
+import server/store
+import ./manuscript { ManuscriptSize }
+import ./refusal { Refusal }
+import ./story { Story }
+import ./values { Name }
+
+const max_editions_per_author = 1_000
+const max_manuscript_bytes_per_author = 256 << 20
+
+// A story's name, and the edition's number, which counts from 1.
+pub type EditionId = (Text, Int)
+
+pub data Edition { author: Text, manuscript_size: ManuscriptSize, story: Frozen<Story> }
+
+data EditionIndexes { author: store.Index<Text> }
+
+EditionIndexes is store.Indexes<EditionId, Edition> {
+  fn add_keys(edit self, _id: EditionId, edition: Edition) {
+    @author.add_amount(edition.author, edition.manuscript_size)
+  }
+}
+
+pub type Editions {
+  rows: store.Table<EditionId, Edition, store.InMemory, EditionIndexes> = store.Table(),
+}
+
+pub Editions is store.Tables
+
+pub fn Editions.new() -> Editions { Editions {} }
+
+pub fn Editions.latest(self, name: Str) -> (EditionId, Edition)? {
+  @rows.all().under(name).reversed().limit(1).to_list().first()
+}
+
+// Returns the new edition's number. A story belongs to the first author to publish under its name.
+pub fn Editions.publish(edit self, name: Name, edition: Edition) -> Int {
+  var number = 1
+  if @latest(name) is some(((_, latest_number), latest)) {
+    if latest.author != edition.author { fail Refusal.not_yours }
+    number = latest_number + 1
+  }
+
+  bytes = @rows.sum_by(it => it.author, edition.author) + edition.manuscript_size
+  has_room = @rows.count_by(it => it.author, edition.author) < max_editions_per_author
+    and bytes <= max_manuscript_bytes_per_author
+  if not has_room { fail Refusal.quota }
+
+  @rows.insert((name, number), edition)
+  number
+}
+
+// Returns the title of each story's latest edition, by the story's name.
+pub fn Editions.titles(self) -> Map<Text, Text> {
+  var titles = Map<Text, Text>()
+  for row in @rows.all() { titles[row.key().0] = row.value().story.title }
+  titles
+}
