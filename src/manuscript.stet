@@ -6,7 +6,6 @@ import ./values { Checksum, FileId, FileSize, Name }
 pub type ManuscriptSize = Int where 1 <= it <= 4 << 20
 
 // These bound the work of looking ahead, and the size of a saved reading.
-const max_choices_per_scene = 16
 const max_files_per_scene = 64
 const max_flags_per_list = 16
 const max_flags = 4_096
@@ -14,7 +13,7 @@ const max_pieces = 65_536
 
 type FlagNames = List<Name> where it.size <= max_flags_per_list
 type FileNames = List<Name> where it.size <= max_files_per_scene
-type WrittenChoices = List<WrittenChoice> where it.size <= max_choices_per_scene
+type WrittenChoices = List<WrittenChoice> where it.size <= story.max_choices_per_scene
 type Title = Text where 1 <= it.size <= 500
 
 data Manuscript is Json { title: Title, lookahead: Lookahead = 3, scenes: List<WrittenScene> }

@@ -3,6 +3,8 @@
 import bitset { BitSet }
 import ./values { Checksum, FileId, FileSize, Name, piece_size }
 
+pub const max_choices_per_scene = 16
+
 // How many choices ahead of a reader the server looks.
 pub type Lookahead = Int where 0 <= it <= 4
 
