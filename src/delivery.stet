@@ -1,0 +1,122 @@
+// Decides which piece a reader is sent next. Nothing here waits or saves.
+import bitset { BitSet }
+import ./lookahead { Menu, Picks }
+import ./story { Place, Story }
+
+// How many pieces may be on their way at once, unconfirmed.
+pub type Window = Int where 0 <= it <= 64
+
+pub data Piece { asset: Size, index: Size }
+
+// The part of a Delivery that outlasts its connection. `confirmed` holds the numbers that pieces
+// have in the whole story.
+pub data Progress { place: Place = Place {}, confirmed: BitSet = BitSet() }
+
+pub type Delivery {
+  pub readonly story: Frozen<Story>,
+  pub readonly place: Place,
+  pub window: Window = 0,
+  confirmed: BitSet,
+  guesses: List<Size>,
+  in_flight: List<Piece> = [],
+  unreadable: BitSet = BitSet(),  // The assets that the disk has failed to give back.
+}
+
+pub fn Delivery.new(
+  story: Frozen<Story>,
+  progress: Progress,
+  picks: fn(Menu) -> Picks,
+) -> Delivery {
+  Progress { place, confirmed } = progress
+  Delivery { story, place, confirmed, guesses: lookahead.guesses(story.value, place, picks) }
+}
+
+pub fn Delivery.progress(self) -> Progress { Progress { place: @place, confirmed: @confirmed } }
+
+fn Delivery.number_of(self, piece: Piece) -> Size {
+  @story.assets[piece.asset].first_piece + piece.index
+}
+
+fn Delivery.is_confirmed(self, piece: Piece) -> Bool { @confirmed.has(@number_of(piece)) }
+
+fn Delivery.has_asset(self, asset: Size) -> Bool {
+  for index in 0..@story.assets[asset].piece_count() {
+    if not @is_confirmed(Piece { asset, index }) { return false }
+  }
+
+  true
+}
+
+// Whether the reader has confirmed all of the scene that they're in.
+pub fn Delivery.has_scene(self) -> Bool {
+  @story.scenes[@place.scene].files.all(file => @has_asset(file.asset))
+}
+
+// ## What the reader says
+
+// Returns false if the scene has no such choice, or the flags don't allow it.
+pub fn Delivery.choose(edit self, index: Size, picks: fn(Menu) -> Picks) -> Bool {
+  choice = @story.scenes[@place.scene].choices.get(index) else return false
+  if not choice.is_open(@place.flags) { return false }
+
+  place = choice.destination(@place.flags)
+  @guesses = lookahead.guesses(@story.value, place, picks)
+  @place = place
+  true
+}
+
+// The piece needn't have been sent, since the reader may have it from an earlier reading.
+pub fn Delivery.confirm(edit self, piece: Piece) {
+  require piece.index < @story.assets[piece.asset].piece_count()
+
+  @confirmed.add(@number_of(piece))
+  @in_flight.retain(other => other != piece)
+}
+
+// The piece arrived damaged, so it's sent again if it's still wanted.
+pub fn Delivery.reject(edit self, piece: Piece) { @in_flight.retain(other => other != piece) }
+
+// ## What to send
+
+// Returns the piece to send now, if there is one, and counts it as on its way.
+pub fn Delivery.next_piece(edit self) -> Piece? {
+  piece = try if @has_scene() { @next_guess() } else { @next_of_scene() }
+  @in_flight.push(piece)
+  piece
+}
+
+fn Delivery.next_of_scene(self) -> Piece? {
+  if @in_flight.size >= @window { return none }
+  for file in @story.scenes[@place.scene].files {
+    if @first_unsent(file.asset) is some(piece) { return piece }
+  }
+
+  none
+}
+
+// Guesses get half of the window, so that after a choice the new scene can start at once.
+fn Delivery.next_guess(self) -> Piece? {
+  if 2 * @in_flight.size >= @window { return none }
+  for asset in @guesses {
+    if @first_unsent(asset) is some(piece) { return piece }
+  }
+
+  none
+}
+
+fn Delivery.first_unsent(self, asset: Size) -> Piece? {
+  if @unreadable.has(asset) { return none }
+  for index in 0..@story.assets[asset].piece_count() {
+    piece = Piece { asset, index }
+    if not @is_confirmed(piece) and not @in_flight.has(piece) { return piece }
+  }
+
+  none
+}
+
+// The piece couldn't be read from the disk. Its asset is skipped from now on, so that one bad file
+// doesn't hold up the others.
+pub fn Delivery.give_up(edit self, piece: Piece) {
+  @reject(piece)
+  @unreadable.add(piece.asset)
+}
