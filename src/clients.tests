@@ -36,3 +36,14 @@ pub fn publish_manor() {
   for name in samples.manor_files { expect put("ann", name, name) == "OK\n" }
   expect publish("ann", "manor", samples.manor) == "OK 1\n"
 }
+
+// The command that confirms a whole file.
+pub fn got(contents: Str) -> Text { "GOT {checksum_of(contents)}\n" }
+
+// The messages that carry these files, each of which fits in one piece.
+pub fn pieces(files: [Str]) -> Text {
+  files.map(file => "PIECE {checksum_of(file)} 0 {file.size} {checksum_of(file)}\n{file}").join("")
+}
+
+// What follows a reply's first line.
+pub fn after_first_line(reply: Str) -> Text { reply.cut('\n').1 else panic("no reply: {reply}") }

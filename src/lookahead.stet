@@ -20,10 +20,7 @@ pub data Picks { counts: [Size; max_choices_per_scene] = [0; max_choices_per_sce
 
 pub fn menu_at(story: Story, place: Place) -> Menu {
   var open = 0
-  for index, choice in story.scenes[place.scene].choices {
-    if choice.is_open(place.flags) { open |= 1 << index }
-  }
-
+  for index in story.open_choices(place) { open |= 1 << index }
   Menu { scene: place.scene, open }
 }
 
@@ -89,11 +86,7 @@ fn Walk.visit(
 // Returns the index of each open choice, with the chance that it's made.
 fn chances(story: Story, place: Place, picks: Picks) -> List<(Size, F64)> {
   choices = story.scenes[place.scene].choices
-  var open = List<Size>()
-  for index, choice in choices {
-    if choice.is_open(place.flags) { open.push(index) }
-  }
-
+  open = story.open_choices(place)
   total_weight = F64(open.sum(index => choices[index].weight))
   total_picks = F64(open.sum(index => picks.counts[index]))
   open.map(index => {

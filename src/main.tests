@@ -1,9 +1,12 @@
 // These tests run the real main on a simulated network, disk and clock.
+import sim
 import tasks
 import server/scenarios {
   checkpoint, count_files_containing, send_sigterm, set_disk_fault, write_bytes,
 }
-import ./clients { checksum_of, publish, publish_manor, put, send, sign_in }
+import ./clients {
+  after_first_line, checksum_of, got, pieces, publish, publish_manor, put, send, sign_in,
+}
 import ./samples
 
 with scenarios
@@ -108,5 +111,77 @@ test "when two authors publish under one name at once, only one gets it" {
     })
 
     expect replies.sorted() == ["ERR not_yours\n", "OK 1\n"]
+  })
+}
+
+// ## Readers
+
+test "a reader gets their scene, then guesses, and new guesses after a choice" {
+  with_server(() => {
+    publish_manor()
+    expect after_first_line(send("reader", "READ manor\n"))
+      == `SCENE {"name":"hall","text":"A door is locked.","files":[{"name":"hall.png","size":8,`
+        + "\"sha256\":\"{checksum_of("hall.png")}\"}],"
+        + `"choices":[{"number":1,"label":"Go down"},{"number":2,"label":"Go out"}]}`
+        + "\n"
+    expect send("reader", "WINDOW 8\n") == "OK\n" + pieces(["hall.png"])
+    expect send("reader", got("hall.png"))
+      == "OK\n" + pieces(["music.ogg", "garden.png", "cellar.png"])
+    expect send("reader", got("music.ogg") + got("garden.png") + got("cellar.png"))
+      == "OK\nOK\nOK\n"
+
+    expect send("reader", "CHOOSE 0\nCHOOSE 3\n") == "ERR not_open\nERR not_open\n"
+    reply = send("reader", "CHOOSE 1\n")
+    expect reply.starts_with(`SCENE {"name":"cellar"`)
+    expect after_first_line(reply) == pieces(["vault.png"])
+  })
+}
+
+test "a bad piece is sent again, unless it has been confirmed" {
+  with_server(() => {
+    publish_manor()
+    _ = send("reader", "READ manor\nWINDOW 1\n")
+    hall = checksum_of("hall.png")
+    expect send("reader", "BAD {hall} 0\n") == "OK\n" + pieces(["hall.png"])
+    expect send("reader", "GOT {hall} 1\n" + got("other")) == "ERR missing\nERR missing\n"
+    expect send("reader", "GOT {hall} 0\nBAD {hall} 0\n") == "OK\nOK\n" + pieces(["music.ogg"])
+  })
+}
+
+test "a choice stops the guesses that a slow link hasn't taken yet" {
+  // A simulated link has no limit on its speed, so any number of pieces could cross it while a
+  // delayed choice was still on its way.
+  sim.set_max_delay(0ms)
+  with_server(() => {
+    publish_manor()
+    garden = "g".repeat(20 << 16)
+    expect put("ann", "music.ogg", "short") == "OK\n" and put("ann", "garden.png", garden) == "OK\n"
+    expect publish("ann", "manor", samples.manor) == "OK 2\n"
+    _ = send("reader", "READ manor\n" + got("hall.png") + got("short"))
+
+    // The reader doesn't read for a while, so the server is stuck partway through its guesses.
+    early = write_bytes("reader", "WINDOW 64\n", 0s).bytes().utf8_lossy()
+    scenarios.wait(1s)
+    all = early + send("reader", "CHOOSE 1\n")
+    expect 1 <= all.count("PIECE {checksum_of(garden)}") <= 3
+    expect all.ends_with("]}\n" + pieces(["cellar.png"]))
+  })
+}
+
+fn damage_file(contents: Str, damaged: Str) {
+  scenarios.main_host().edit_disk(disk => {
+    for path in disk.files.keys() {
+      if disk.files[path] == contents { disk.files[path] = copy damaged.bytes }
+    }
+  })
+}
+
+test "a piece that's damaged on the server's disk isn't sent" {
+  with_server(() => {
+    publish_manor()
+    damage_file("music.ogg", each("music.mp3", "music"))
+    _ = send("reader", "READ manor\n" + got("hall.png"))
+    expect send("reader", "WINDOW 1\n")
+      == "OK\nLOST {checksum_of("music.ogg")}\n" + pieces(["garden.png"])
   })
 }

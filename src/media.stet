@@ -2,6 +2,7 @@
 import io
 import sha256
 import server/listener
+import ./story { Asset }
 import ./uploads { Checksums }
 import ./values { Checksum, FileId, FileSize, piece_size }
 
@@ -31,6 +32,17 @@ pub fn Media.receive(
   file.sync()
   io.sync_parent(@path_of(id))
   Checksums { whole: whole.digest(), pieces }
+}
+
+// The file on disk is no longer what was uploaded.
+pub data Damaged {}
+
+pub fn Media.read_piece(self, asset: Asset, index: Size, checksum: Checksum) -> List<u8> {
+  offset = index * piece_size
+  size = min(piece_size, asset.size - offset)
+  piece = io.open(@path_of(asset.file)).read_exact(offset, size) else fail Damaged {}
+  if sha256.sha256(piece) != checksum { fail Damaged {} }
+  piece
 }
 
 fn Media.path_of(self, id: FileId) -> Path { "{@folder}/{id}" }

@@ -1,12 +1,16 @@
 // Parses the lines that clients send, and words the replies. README.md lists the commands.
+import codec
+import json { Json }
+import ./delivery { Window }
 import ./manuscript { ManuscriptSize }
 import ./refusal { Refusal }
+import ./story { Asset, Place, Story }
 import ./values { Checksum, FileSize, Name }
 
 pub const max_line_size = 1_024
 
 // What a client can send before it has said who it is.
-pub type Greeting = stories | author(token: Text)
+pub type Greeting = stories | read(story: Name) | author(token: Text)
 
 pub type AuthorCommand =
   | put(name: Name, size: FileSize, checksum: Checksum)
@@ -14,9 +18,17 @@ pub type AuthorCommand =
   | remove(name: Name)
   | publish(story: Name, size: ManuscriptSize)
 
+pub type ReaderCommand =
+  | window(Window)
+  | choose(index: Size)
+  | got_piece(file: Checksum, index: Size)
+  | got_file(file: Checksum)
+  | bad_piece(file: Checksum, index: Size)
+
 pub fn parse_greeting(line: [u8]) -> Greeting {
   match words_of(line) {
     ["STORIES"] => :stories
+    ["READ", story] => :read(parse_name(story))
     ["AUTHOR", token] => :author(token)
     else => fail Refusal.malformed
   }
@@ -32,6 +44,17 @@ pub fn parse_author_command(line: [u8]) -> AuthorCommand {
     ["REMOVE", name] => :remove(parse_name(name))
     ["PUBLISH", story, size] =>
       :publish(parse_name(story), ManuscriptSize.of(parse_number(size)) else fail Refusal.malformed)
+    else => fail Refusal.malformed
+  }
+}
+
+pub fn parse_reader_command(line: [u8]) -> ReaderCommand {
+  match words_of(line) {
+    ["WINDOW", size] => :window(Window.of(parse_number(size)) else fail Refusal.malformed)
+    ["CHOOSE", index] => :choose(parse_number(index))
+    ["GOT", file, index] => :got_piece(parse_checksum(file), parse_number(index))
+    ["GOT", file] => :got_file(parse_checksum(file))
+    ["BAD", file, index] => :bad_piece(parse_checksum(file), parse_number(index))
     else => fail Refusal.malformed
   }
 }
@@ -56,3 +79,29 @@ pub fn listing(lines: [Text]) -> Text {
   for line in lines { reply.add("{line}\n") }
   reply
 }
+
+data SceneView is Json { name: Name, text: Text, files: List<FileView>, choices: List<ChoiceView> }
+data FileView { name: Name, size: FileSize, sha256: Text }
+data ChoiceView { number: Size, label: Text }
+
+// The reader sees only the choices that are open to them.
+pub fn scene_line(story: Story, place: Place) -> Text {
+  scene = story.scenes[place.scene]
+  files = scene.files.map(file => {
+    asset = story.assets[file.asset]
+    FileView { name: file.name, size: asset.size, sha256: codec.hex(asset.checksum) }
+  })
+
+  choices = story.open_choices(place)
+    .map(number => ChoiceView { number, label: scene.choices[number].label })
+
+  view = SceneView { name: scene.name, text: scene.text, files, choices }
+  "SCENE {json.encode(view)}\n"
+}
+
+pub fn piece_message(asset: Asset, index: Size, checksum: Checksum, contents: [u8]) -> List<u8> {
+  header = "PIECE {codec.hex(asset.checksum)} {index} {contents.size} {codec.hex(checksum)}\n"
+  concat([header, contents])
+}
+
+pub fn lost_line(asset: Asset) -> Text { "LOST {codec.hex(asset.checksum)}\n" }

@@ -8,4 +8,5 @@ pub table Refusal | closes: Bool {
   corrupt         | false  // An upload doesn't match its checksum.
   missing         | false  // There's no such story, file or other thing.
   not_yours       | false  // The story is another author's.
+  not_open        | false  // The scene has no such choice, or the reader's flags don't allow it.
 }

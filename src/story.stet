@@ -49,3 +49,13 @@ pub fn Choice.destination(self, flags: BitSet) -> Place {
 
   Place { scene: @to, flags: changed }
 }
+
+// Returns the indexes of the choices that a reader at this place may make.
+pub fn Story.open_choices(self, place: Place) -> List<Size> {
+  var open = List<Size>()
+  for index, choice in @scenes[place.scene].choices {
+    if choice.is_open(place.flags) { open.push(index) }
+  }
+
+  open
+}

@@ -7,6 +7,7 @@ import server/listener { Connection }
 import ./authors
 import ./media { Media }
 import ./protocol
+import ./readers
 import ./refusal { Refusal }
 import ./state { database }
 
@@ -29,6 +30,7 @@ fn greet(edit connection: Connection, tokens: config.Tokens, media: Media) {
     connection.mark_idle()
     match protocol.parse_greeting(connection.read_line(protocol.max_line_size)) {
       :stories => connection.send(list_stories())
+      :read(story) => return readers.begin(edit connection, story, media)
       :author(token) => {
         author = sign_in(connection, token, tokens)
         connection.send("OK\n")

@@ -69,3 +69,8 @@ pub fn Uploads.sources(self, author: Str) -> Map<Text, Source> {
 
   sources
 }
+
+pub fn Uploads.checksum_of_piece(self, id: FileId, index: Size) -> Checksum {
+  checksums = @rows.get(id)?.checksums else panic("a file is kept while an edition uses it")
+  checksums.pieces[index]
+}
