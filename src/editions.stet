@@ -30,6 +30,8 @@ pub Editions is store.Tables
 
 pub fn Editions.new() -> Editions { Editions {} }
 
+pub fn Editions.get(self, id: EditionId) -> Edition? { @rows.get(id) }
+
 pub fn Editions.latest(self, name: Str) -> (EditionId, Edition)? {
   @rows.all().under(name).reversed().limit(1).to_list().first()
 }

@@ -1,8 +1,8 @@
 // These tests run the real main on a simulated network, disk and clock.
-import sim
 import tasks
 import server/scenarios {
-  checkpoint, count_files_containing, send_sigterm, set_disk_fault, write_bytes,
+  checkpoint, count_files_containing, power_loss, send_sigterm, set_disk_fault, start, wait,
+  write_bytes,
 }
 import ./clients {
   after_first_line, checksum_of, got, pieces, publish, publish_manor, put, send, sign_in,
@@ -148,23 +148,44 @@ test "a bad piece is sent again, unless it has been confirmed" {
   })
 }
 
+// Returns the garden's picture, which has twenty pieces.
+fn publish_large_garden() -> Text {
+  publish_manor()
+  garden = "g".repeat(20 << 16)
+  expect put("ann", "garden.png", garden) == "OK\n"
+  expect publish("ann", "manor", samples.manor) == "OK 2\n"
+  garden
+}
+
 test "a choice stops the guesses that a slow link hasn't taken yet" {
-  // A simulated link has no limit on its speed, so any number of pieces could cross it while a
-  // delayed choice was still on its way.
-  sim.set_max_delay(0ms)
   with_server(() => {
-    publish_manor()
-    garden = "g".repeat(20 << 16)
-    expect put("ann", "music.ogg", "short") == "OK\n" and put("ann", "garden.png", garden) == "OK\n"
-    expect publish("ann", "manor", samples.manor) == "OK 2\n"
-    _ = send("reader", "READ manor\n" + got("hall.png") + got("short"))
+    garden = publish_large_garden()
+    _ = send("reader", "READ manor\n" + got("hall.png") + got("music.ogg"))
 
     // The reader doesn't read for a while, so the server is stuck partway through its guesses.
     early = write_bytes("reader", "WINDOW 64\n", 0s).bytes().utf8_lossy()
-    scenarios.wait(1s)
+    wait(1s)
     all = early + send("reader", "CHOOSE 1\n")
-    expect 1 <= all.count("PIECE {checksum_of(garden)}") <= 3
+
+    // A simulated link has no limit on its speed, so some pieces cross the choice on its way.
+    expect 1 <= all.count("PIECE {checksum_of(garden)}") < 20
     expect all.ends_with("]}\n" + pieces(["cellar.png"]))
+  })
+}
+
+test "not one more guess is sent once a choice has reached the server" {
+  with_server(() => {
+    publish_manor()
+    _ = send("reader", "READ manor\n" + got("hall.png"))
+
+    // The choice arrives while the server is still busy with the command before it.
+    set_disk_fault(:slow(1s))
+    expect write_bytes("reader", "WINDOW 64\n", 0s).bytes() == ""
+    var all = send("reader", "CHOOSE 1\n")
+    wait(10s)
+    all += send("reader", "")
+    expect all.starts_with("OK\nSCENE ")
+    expect after_first_line(after_first_line(all)) == pieces(["cellar.png", "music.ogg"])
   })
 }
 
@@ -183,5 +204,91 @@ test "a piece that's damaged on the server's disk isn't sent" {
     _ = send("reader", "READ manor\n" + got("hall.png"))
     expect send("reader", "WINDOW 1\n")
       == "OK\nLOST {checksum_of("music.ogg")}\n" + pieces(["garden.png"])
+  })
+}
+
+// ## Resuming
+
+// Returns the reading's token.
+fn begin_reading(connection: Str) -> Text {
+  ["OK", token, "SCENE", ..] =
+    send(connection, "READ manor\n").words().list() else panic("no token")
+  token
+}
+
+test "an unknown story or token is refused" {
+  with_server(() => expect_last_words("reader", each("READ a\n", "RESUME a\n"), "ERR missing\n"))
+}
+
+test "a reader's place, flags and confirmations survive a power failure" {
+  with_server(() => {
+    publish_manor()
+    token = begin_reading("before")
+    _ = send("before", "CHOOSE 1\nCHOOSE 0\n" + got("hall.png") + got("music.ogg"))
+
+    power_loss()
+    start([])
+    expect send("after", "RESUME {token}\n").contains("Unlock it")
+    expect send("after", "WINDOW 8\n") == "OK\n" + pieces(["garden.png", "vault.png"])
+  })
+}
+
+test "whatever fails, a file isn't sent again once its confirmation was answered" {
+  with_server(() => {
+    publish_manor()
+    token = begin_reading("before")
+    reply = simulate(() => send("before", got("hall.png")))
+
+    _ = send("after", "RESUME {token}\n")
+    next = send("after", "WINDOW 1\n")
+    was_dropped = next == "OK\n" + pieces(["hall.png"])
+    expect next == "OK\n" + pieces(["music.ogg"]) or (was_dropped and reply != "OK\n")
+  })
+}
+
+test "a connection stops sending once its reading is resumed elsewhere" {
+  with_server(() => {
+    garden = publish_large_garden()
+    token = begin_reading("old")
+    _ = send("old", got("hall.png") + got("music.ogg"))
+    _ = write_bytes("old", "WINDOW 64\n", 0s)
+    wait(1s)
+
+    _ = send("new", "RESUME {token}\n" + got(garden))
+    rest = send("old", "")
+    expect rest.count("PIECE") == 1 and rest.ends_with("ERR moved\n")
+  })
+}
+
+test "when several connections resume at once, just one can go on" {
+  with_server(() => {
+    publish_manor()
+    token = begin_reading("first")
+    replies = simulate(only: [], () => {
+      _ = tasks.map_index(3, n => send("{n}", "RESUME {token}\n"))
+      tasks.map_index(3, n => send("{n}", got("hall.png")))
+    })
+
+    expect replies.sorted() == ["ERR moved\n", "ERR moved\n", "OK\n"]
+  })
+}
+
+test "a reader keeps the edition that they began" {
+  with_server(() => {
+    publish_manor()
+    token = begin_reading("early")
+    expect put("ann", "hall.png", "repainted") == "OK\n"
+    expect publish("ann", "manor", samples.manor) == "OK 2\n"
+
+    expect send("again", "RESUME {token}\nWINDOW 1\n").ends_with(pieces(["hall.png"]))
+    expect send("late", "READ manor\nWINDOW 1\n").ends_with(pieces(["repainted"]))
+  })
+}
+
+test "confirmations are answered even if a bad line follows them" {
+  with_server(() => {
+    publish_manor()
+    _ = begin_reading("reader")
+    expect_last_words("reader", got("hall.png") + "GOT it\n", "OK\nERR malformed\n")
   })
 }

@@ -10,7 +10,7 @@ import ./values { Checksum, FileSize, Name }
 pub const max_line_size = 1_024
 
 // What a client can send before it has said who it is.
-pub type Greeting = stories | read(story: Name) | author(token: Text)
+pub type Greeting = stories | read(story: Name) | resume(token: Text) | author(token: Text)
 
 pub type AuthorCommand =
   | put(name: Name, size: FileSize, checksum: Checksum)
@@ -29,6 +29,7 @@ pub fn parse_greeting(line: [u8]) -> Greeting {
   match words_of(line) {
     ["STORIES"] => :stories
     ["READ", story] => :read(parse_name(story))
+    ["RESUME", token] => :resume(token)
     ["AUTHOR", token] => :author(token)
     else => fail Refusal.malformed
   }
@@ -57,6 +58,13 @@ pub fn parse_reader_command(line: [u8]) -> ReaderCommand {
     ["BAD", file, index] => :bad_piece(parse_checksum(file), parse_number(index))
     else => fail Refusal.malformed
   }
+}
+
+// Whether this input begins with a whole, well-formed GOT.
+pub fn starts_with_confirmation(input: [u8]) -> Bool {
+  end = input.first_items(max_line_size).find('\n') else return false
+  command = parse_reader_command(input[..end]) catch _ { return false }
+  command is :got_piece(_, _) | :got_file(_)
 }
 
 fn words_of(line: [u8]) -> List<Str> { (line.utf8() else fail Refusal.malformed).words().list() }

@@ -1,27 +1,45 @@
 // Serves a reader: answers their commands, and sends pieces in between.
+import codec
 import tasks
 import server/listener { Connection }
-import ./delivery { Delivery, Piece, Progress }
-import ./lookahead { Picks }
+import ./delivery { Piece }
 import ./media { Media }
 import ./protocol
+import ./readings { Reading }
 import ./refusal { Refusal }
 import ./session { Session }
-import ./state { database }
+import ./state { database, save }
+
+// How many confirmations may share one write to the disk.
+const max_batch_size = 64
 
 pub fn begin(edit connection: Connection, story: Str, media: Media) {
-  (_, edition) = database.state().editions.latest(story) else fail Refusal.missing
-  var session = Session { delivery: Delivery(edition.story, Progress {}, _ => Picks {}) }
-  connection.send(
-    "OK\n" + protocol.scene_line(session.delivery.story.value, session.delivery.place)
-  )
+  token = codec.hex(Random.bytes(16))
+  source = connection.source()
+  (hold, reading) = save((state, tx) => {
+    (edition, _) = state.editions.latest(story) else fail Refusal.missing
+    state.readings.add(token, Reading { edition, source, used_at: tx.now })
+    state.readings.open(token, tx.now)
+  })
+
+  serve(edit connection, Session(database.state().value, hold, reading), media)
+}
+
+pub fn resume(edit connection: Connection, token: Str, media: Media) {
+  (hold, reading) = save((state, tx) => state.readings.open(token, tx.now))
+  serve(edit connection, Session(database.state().value, hold, reading), media)
+}
+
+fn serve(edit connection: Connection, take session: Session, media: Media) {
+  scene = protocol.scene_line(session.delivery.story.value, session.delivery.place)
+  connection.send("OK {session.hold.token}\n{scene}")
   loop {
     // Commands come first, so that a choice redirects the very next piece.
     connection.mark_idle()
     if not has_input(edit connection) and session.delivery.next_piece() is some(piece) {
       send_piece(edit connection, edit session, piece, media)
     } else {
-      connection.send(run_next_command(edit connection, edit session))
+      answer_commands(edit connection, edit session)
     }
   }
 }
@@ -32,15 +50,27 @@ fn has_input(edit connection: Connection) -> Bool {
   connection.wait_for_input_or(never_woken, 0s, () => false) is :input
 }
 
-// Returns the reply.
-fn run_next_command(edit connection: Connection, edit session: Session) -> Text {
-  command = protocol.parse_reader_command(connection.read_line(protocol.max_line_size))
-  session.run(command) catch reason { protocol.refusal_line(reason) }
+// Runs the next command, and any confirmations that have arrived behind it. None is answered until
+// it's on disk.
+fn answer_commands(edit connection: Connection, edit session: Session) {
+  var replies = ""
+  for _ in 0..max_batch_size {
+    command = protocol.parse_reader_command(connection.read_line(protocol.max_line_size))
+    replies += session.run(command) catch reason { protocol.refusal_line(reason) }
+    if not protocol.starts_with_confirmation(connection.buffered()) { break }
+  }
+
+  save((state, tx) => session.save_to(edit state, tx.now))
+  connection.send(replies)
+  connection.flush()
 }
 
 fn send_piece(edit connection: Connection, edit session: Session, piece: Piece, media: Media) {
+  saved = database.state()
+  saved.readings.check_hold(session.hold)
+
   asset = session.delivery.story.assets[piece.asset]
-  checksum = database.state().uploads.checksum_of_piece(asset.file, piece.index)
+  checksum = saved.uploads.checksum_of_piece(asset.file, piece.index)
   contents = media.read_piece(asset, piece.index, checksum) catch failure {
     Log.line("can't read piece {piece.index} of file {asset.file}: {failure}")
     session.delivery.give_up(piece)

@@ -5,6 +5,7 @@ pub table Refusal | closes: Bool {
   denied          | true  // The author's token is wrong.
   quota           | true  // The client already has all that it may store.
   down            | true  // The server couldn't do its part. A write may or may not have been saved.
+  moved           | true  // The reading has been resumed on another connection.
   corrupt         | false  // An upload doesn't match its checksum.
   missing         | false  // There's no such story, file or other thing.
   not_yours       | false  // The story is another author's.

@@ -2,10 +2,21 @@
 import ./delivery { Delivery, Piece }
 import ./lookahead { Picks }
 import ./protocol { ReaderCommand }
+import ./readings { Hold }
 import ./refusal { Refusal }
+import ./state { State }
 import ./values { Checksum }
 
-pub data Session { delivery: Delivery }
+pub type Session { pub readonly hold: Hold, pub delivery: Delivery }
+
+pub fn Session.new(state: State, hold: Hold, reading: readings.Reading) -> Session {
+  edition = state.editions.get(reading.edition) else panic("an edition is kept while it's read")
+  Session { hold, delivery: Delivery(edition.story, reading.progress, _ => Picks {}) }
+}
+
+pub fn Session.save_to(self, edit state: State, now: Moment) {
+  state.readings.advance(@hold, @delivery.progress(), now)
+}
 
 // Returns the reply.
 pub fn Session.run(edit self, command: ReaderCommand) -> Text {

@@ -4,17 +4,25 @@ import server/rules
 import server/saved_state
 import server/store
 import ./editions { Editions }
+import ./readings { Readings }
 import ./refusal { Refusal }
 import ./uploads { Uploads }
 
-pub data State { uploads: Uploads = Uploads(), editions: Editions = Editions() }
+pub data State {
+  uploads: Uploads = Uploads(),
+  editions: Editions = Editions(),
+  readings: Readings = Readings(),
+}
 
 pub State is store.Tables
 
 pub const database = saved_state.Database<State>.new()
 
 pub State is saved_state.Stored {
-  fn rules(_before: State, _after: State, edit _tx: saved_state.Tx) {}
+  fn rules(before: State, after: State, edit tx: saved_state.Tx) {
+    are_kept = after.readings.keep_confirmations_of(before.readings)
+    tx.guard_rule("a reading never forgets a confirmation", are_kept)
+  }
 }
 
 // Runs `apply` on a draft of the State, and waits until its edits are on disk.

@@ -31,6 +31,7 @@ fn greet(edit connection: Connection, tokens: config.Tokens, media: Media) {
     match protocol.parse_greeting(connection.read_line(protocol.max_line_size)) {
       :stories => connection.send(list_stories())
       :read(story) => return readers.begin(edit connection, story, media)
+      :resume(token) => return readers.resume(edit connection, token, media)
       :author(token) => {
         author = sign_in(connection, token, tokens)
         connection.send("OK\n")

@@ -1,0 +1,74 @@
+// The saved readings. A reading is one reader's trip through one edition, over any number of
+// connections.
+import server/store
+import ./delivery { Progress }
+import ./editions { EditionId }
+import ./refusal { Refusal }
+
+const max_readings = 200_000
+const max_readings_per_source = 2_000
+
+// A reading belongs to the connection that opened it last, which is the one with its latest `turn`.
+// Otherwise a connection that the reader has left could send a piece that they've since confirmed.
+pub data Hold { token: Text, turn: Int }
+
+pub data Reading {
+  edition: EditionId,
+  source: u64,  // The listener's key for the address that began it.
+  used_at: Moment,
+  turn: Int = 0,
+  progress: Progress = Progress {},
+}
+
+data ReadingIndexes { source: store.Index<u64> }
+
+ReadingIndexes is store.Indexes<Text, Reading> {
+  fn add_keys(edit self, _token: Text, reading: Reading) { @source.add(reading.source) }
+}
+
+pub type Readings {
+  rows: store.Table<Text, Reading, store.InMemory, ReadingIndexes> = store.Table(),
+}
+
+pub Readings is store.Tables
+
+pub fn Readings.new() -> Readings { Readings {} }
+
+pub fn Readings.add(edit self, token: Str, reading: Reading) {
+  if @rows.size() >= max_readings { fail Refusal.down }
+  if @rows.count_by(it => it.source, reading.source) >= max_readings_per_source {
+    fail Refusal.quota
+  }
+
+  @rows.insert(token, reading)
+}
+
+// Takes the reading from whichever connection had it.
+pub fn Readings.open(edit self, token: Str, now: Moment) -> (Hold, Reading) {
+  earlier = @rows.get(token) else fail Refusal.missing
+  reading = Reading { ..earlier, turn: earlier.turn + 1, used_at: now }
+  @rows.put(token, reading)
+  (Hold { token, turn: reading.turn }, reading)
+}
+
+pub fn Readings.check_hold(self, hold: Hold) {
+  turn = @rows.read(hold.token, reading => reading.turn) else fail Refusal.missing
+  if turn != hold.turn { fail Refusal.moved }
+}
+
+pub fn Readings.advance(edit self, hold: Hold, progress: Progress, now: Moment) {
+  @check_hold(hold)
+  _ = @rows.update(hold.token, reading => {
+    reading.progress = progress
+    reading.used_at = now
+  })
+}
+
+// A piece's number means something only in its own edition, so that mustn't change either.
+pub fn Readings.keep_confirmations_of(self, before: Readings) -> Bool {
+  @rows.all_changes(before.rows, (_, was, now) => match (was, now) {
+    (some(earlier), some(later)) => later.edition == earlier.edition
+      and later.progress.confirmed.has_all(earlier.progress.confirmed)
+    else => true
+  })
+}

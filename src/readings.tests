@@ -1,0 +1,21 @@
+import bitset { BitSet }
+
+fn reading_from(source: u64) -> Reading {
+  Reading { edition: ("manor", 1), source, used_at: Moment.epoch() }
+}
+
+test "one address can't take all the readings" {
+  var readings = Readings()
+  for n in 0..2_000 { readings.add("{n}", reading_from(1)) }
+  expect readings.add("more", reading_from(1)) fails :quota
+  readings.add("more", reading_from(2))
+}
+
+test "the store's rule refuses a change that forgets a confirmation" {
+  var readings = Readings()
+  readings.add("token", reading_from(1))
+  (hold, _) = readings.open("token", Moment.epoch())
+  before = copy readings
+  readings.advance(hold, Progress { confirmed: BitSet.of([7]) }, Moment.epoch())
+  expect readings.keep_confirmations_of(before) and not before.keep_confirmations_of(readings)
+}
