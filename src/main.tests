@@ -137,6 +137,16 @@ test "a reader gets their scene, then guesses, and new guesses after a choice" {
   })
 }
 
+test "guesses follow what earlier readers chose" {
+  with_server(() => {
+    publish_manor()
+    _ = tasks.map_index(6, n => send("{n}", "READ manor\nCHOOSE 1\n"))
+    _ = send("reader", "READ manor\n" + got("hall.png"))
+    expect send("reader", "WINDOW 8\n")
+      == "OK\n" + pieces(["music.ogg", "cellar.png", "garden.png"])
+  })
+}
+
 test "a bad piece is sent again, unless it has been confirmed" {
   with_server(() => {
     publish_manor()

@@ -31,8 +31,7 @@ pub fn resume(edit connection: Connection, token: Str, media: Media) {
 }
 
 fn serve(edit connection: Connection, take session: Session, media: Media) {
-  scene = protocol.scene_line(session.delivery.story.value, session.delivery.place)
-  connection.send("OK {session.hold.token}\n{scene}")
+  connection.send("OK {session.hold.token}\n{session.scene_line()}")
   loop {
     // Commands come first, so that a choice redirects the very next piece.
     connection.mark_idle()
@@ -56,11 +55,15 @@ fn answer_commands(edit connection: Connection, edit session: Session) {
   var replies = ""
   for _ in 0..max_batch_size {
     command = protocol.parse_reader_command(connection.read_line(protocol.max_line_size))
-    replies += session.run(command) catch reason { protocol.refusal_line(reason) }
+    replies += session.run(command, database.state().habits) catch reason {
+      protocol.refusal_line(reason)
+    }
+
     if not protocol.starts_with_confirmation(connection.buffered()) { break }
   }
 
   save((state, tx) => session.save_to(edit state, tx.now))
+  session.mark_saved()
   connection.send(replies)
   connection.flush()
 }

@@ -4,6 +4,7 @@ import server/rules
 import server/saved_state
 import server/store
 import ./editions { Editions }
+import ./habits { Habits }
 import ./readings { Readings }
 import ./refusal { Refusal }
 import ./uploads { Uploads }
@@ -12,6 +13,7 @@ pub data State {
   uploads: Uploads = Uploads(),
   editions: Editions = Editions(),
   readings: Readings = Readings(),
+  habits: Habits = Habits(),
 }
 
 pub State is store.Tables
