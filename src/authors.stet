@@ -3,7 +3,7 @@ import codec
 import cores
 import io
 import server/listener { Connection }
-import ./editions { Edition }
+import ./editions { Edition, EditionId }
 import ./manuscript
 import ./media { Media }
 import ./protocol { AuthorCommand }
@@ -39,6 +39,7 @@ fn run(edit connection: Connection, author: Str, media: Media, command: AuthorCo
       "OK\n"
     }
     :publish(story, size) => publish(author, story, connection.read_exact(size))
+    :waits(story, edition) => report_waits(author, story, edition)
   }
 }
 
@@ -80,4 +81,14 @@ fn publish(author: Str, name: Name, text: [u8]) -> Text {
   })
 
   "OK {number}\n"
+}
+
+// Reports on the latest edition, unless `number` names another.
+fn report_waits(author: Str, name: Name, number: Size?) -> Text {
+  saved = database.state()
+  (latest, _) = saved.editions.latest(name) else fail Refusal.missing
+  id: EditionId = (name, number else latest.1)
+  edition = saved.editions.get(id) else fail Refusal.missing
+  if edition.author != author { fail Refusal.not_yours }
+  protocol.listing(saved.waits.report(id, edition.story.value))
 }

@@ -1,4 +1,5 @@
 // These tests run the real main on a simulated network, disk and clock.
+import json
 import tasks
 import server/scenarios {
   checkpoint, count_files_containing, power_loss, send_sigterm, set_disk_fault, start, wait,
@@ -300,5 +301,82 @@ test "confirmations are answered even if a bad line follows them" {
     publish_manor()
     _ = begin_reading("reader")
     expect_last_words("reader", got("hall.png") + "GOT it\n", "OK\nERR malformed\n")
+  })
+}
+
+// ## Waits
+
+// Returns Ann's report, with its times rounded down to whole seconds.
+fn waits_in(story: Str) -> List<Text> {
+  after_first_line(send("ann", "WAITS {story}\n")).lines().map(text => {
+    line = json.parse(text)
+    place = "{line.at("from").opt_text() else "opening"} > {line.at("scene").text()}"
+    counts = ["arrivals", "waits", "abandoned"].map(name => "{line.at(name).int()} {name}")
+    times = ["total", "longest"].map(name => "{line.at("{name}_ms").int() / 1000}s {name}")
+    "{place}: {(counts + times).join(", ")}"
+  })
+}
+
+test "an author sees where readers waited, the worst place first" {
+  with_server(() => {
+    publish_manor()
+    for (reader, length) in [("slow", 5s), ("quick", 3s)] {
+      _ = send(reader, "READ manor\nWINDOW 8\n")
+      wait(1s)
+      _ = send(reader, got("hall.png") + "CHOOSE 1\n" + got("music.ogg"))
+      wait(length)
+      _ = send(reader, got("cellar.png") + "CHOOSE 0\n")
+    }
+
+    // This reader has the hall already, and gets the cellar ahead of time.
+    _ = send("ready", "READ manor\n" + got("hall.png") + "WINDOW 8\n")
+    _ = send("ready", got("music.ogg") + got("cellar.png") + "CHOOSE 1\n")
+
+    expect waits_in("manor") == [
+      "hall > cellar: 3 arrivals, 2 waits, 0 abandoned, 8s total, 5s longest",
+      "opening > hall: 3 arrivals, 2 waits, 0 abandoned, 2s total, 1s longest",
+    ]
+  })
+}
+
+test "a wait is abandoned if the reader moves on, pauses or leaves" {
+  with_server(() => {
+    publish_manor()
+    _ = send("reader", "READ manor\nWINDOW 8\n")
+    wait(4s)
+    command = each("CHOOSE 2\n", "WINDOW 0\n", "")
+    if command == "" { scenarios.close("reader") } else { _ = send("reader", command) }
+    wait(5s)
+    expect waits_in("manor")
+      == ["opening > hall: 1 arrivals, 1 waits, 1 abandoned, 4s total, 4s longest"]
+  })
+}
+
+test "a reader who vanishes doesn't count as waiting until their connection ends" {
+  with_server(() => {
+    publish_manor()
+    _ = send("reader", "READ manor\nWINDOW 8\n")
+    wait(30m)
+    send_sigterm()
+    start([])
+    scenarios.close("ann")
+    sign_in("ann")
+    expect waits_in("manor")
+      == ["opening > hall: 1 arrivals, 1 waits, 1 abandoned, 60s total, 60s longest"]
+  })
+}
+
+test "each edition has its own report, which only its author sees" {
+  with_server(() => {
+    publish_manor()
+    _ = send("reader", "READ manor\nWINDOW 8\n" + got("hall.png"))
+    expect publish("ann", "manor", samples.manor) == "OK 2\n"
+    expect waits_in("manor 1").size == 1
+    expect send("ann", "WAITS manor\nWAITS manor 3\nWAITS other\n")
+      == "OK 0\nERR missing\nERR missing\n"
+
+    sign_in("bob")
+    expect send("bob", "WAITS manor\nWAITS manor 1\n") == "ERR not_yours\nERR not_yours\n"
+    expect_last_words("reader", "WAITS manor\n", "ERR malformed\n")
   })
 }

@@ -17,6 +17,7 @@ pub type AuthorCommand =
   | files
   | remove(name: Name)
   | publish(story: Name, size: ManuscriptSize)
+  | waits(story: Name, edition: Size?)
 
 pub type ReaderCommand =
   | window(Window)
@@ -41,6 +42,8 @@ pub fn parse_author_command(line: [u8]) -> AuthorCommand {
       file_size = FileSize.of(parse_number(size)) else fail Refusal.malformed
       :put(parse_name(name), file_size, parse_checksum(checksum))
     }
+    ["WAITS", story] => :waits(parse_name(story), none)
+    ["WAITS", story, edition] => :waits(parse_name(story), parse_number(edition))
     ["FILES"] => :files
     ["REMOVE", name] => :remove(parse_name(name))
     ["PUBLISH", story, size] =>

@@ -19,6 +19,7 @@ pub fn begin(edit connection: Connection, story: Str, media: Media) {
   (hold, reading) = save((state, tx) => {
     (edition, _) = state.editions.latest(story) else fail Refusal.missing
     state.readings.add(token, Reading { edition, source, used_at: tx.now })
+    state.waits.count_arrival(edition, :opening)
     state.readings.open(token, tx.now)
   })
 
@@ -32,6 +33,20 @@ pub fn resume(edit connection: Connection, token: Str, media: Media) {
 
 fn serve(edit connection: Connection, take session: Session, media: Media) {
   connection.send("OK {session.hold.token}\n{session.scene_line()}")
+  deliver(edit connection, edit session, media) catch ending {
+    count_unfinished_wait(session)
+    fail ending
+  }
+}
+
+fn count_unfinished_wait(session: Session) {
+  wait = session.unfinished_wait(Clock.monotonic()) else return
+  as_cleanup(() => {
+    save((state, _) => state.waits.count_wait(session.edition, session.entrance, wait))
+  }) catch _ {}  // It has been logged, and the reader is told only why their connection ended.
+}
+
+fn deliver(edit connection: Connection, edit session: Session, media: Media) {
   loop {
     // Commands come first, so that a choice redirects the very next piece.
     connection.mark_idle()
@@ -55,7 +70,7 @@ fn answer_commands(edit connection: Connection, edit session: Session) {
   var replies = ""
   for _ in 0..max_batch_size {
     command = protocol.parse_reader_command(connection.read_line(protocol.max_line_size))
-    replies += session.run(command, database.state().habits) catch reason {
+    replies += session.run(command, database.state().habits, Clock.monotonic()) catch reason {
       protocol.refusal_line(reason)
     }
 

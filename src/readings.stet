@@ -4,6 +4,7 @@ import server/store
 import ./delivery { Progress }
 import ./editions { EditionId }
 import ./refusal { Refusal }
+import ./waits { Entrance }
 
 const max_readings = 200_000
 const max_readings_per_source = 2_000
@@ -18,6 +19,7 @@ pub data Reading {
   used_at: Moment,
   turn: Int = 0,
   progress: Progress = Progress {},
+  entrance: Entrance = :opening,
 }
 
 data ReadingIndexes { source: store.Index<u64> }
@@ -56,10 +58,17 @@ pub fn Readings.check_hold(self, hold: Hold) {
   if turn != hold.turn { fail Refusal.moved }
 }
 
-pub fn Readings.advance(edit self, hold: Hold, progress: Progress, now: Moment) {
+pub fn Readings.advance(
+  edit self,
+  hold: Hold,
+  progress: Progress,
+  entrance: Entrance,
+  now: Moment,
+) {
   @check_hold(hold)
   _ = @rows.update(hold.token, reading => {
     reading.progress = progress
+    reading.entrance = entrance
     reading.used_at = now
   })
 }

@@ -16,6 +16,6 @@ test "the store's rule refuses a change that forgets a confirmation" {
   readings.add("token", reading_from(1))
   (hold, _) = readings.open("token", Moment.epoch())
   before = copy readings
-  readings.advance(hold, Progress { confirmed: BitSet.of([7]) }, Moment.epoch())
+  readings.advance(hold, Progress { confirmed: BitSet.of([7]) }, :opening, Moment.epoch())
   expect readings.keep_confirmations_of(before) and not before.keep_confirmations_of(readings)
 }

@@ -1,4 +1,5 @@
-// Carries out a reader's commands. Nothing here waits or saves.
+// Carries out a reader's commands, and times their waits. Nothing here uses the network or the
+// disk.
 import ./delivery { Delivery, Piece }
 import ./editions { EditionId }
 import ./habits { Habits }
@@ -8,30 +9,43 @@ import ./readings { Hold, Reading }
 import ./refusal { Refusal }
 import ./state { State }
 import ./values { Checksum }
+import ./waits { Entrance, Wait }
+
+// A reader who vanishes partway through a wait is taken to have waited no longer than this after
+// their last command, however long their connection takes to time out.
+const max_silent_wait = 60s
 
 // Something that the saved statistics should count.
-type Event = chose(menu: Menu, choice: Size)
+type Event = chose(menu: Menu, choice: Size) | waited(Entrance, Wait)
+
+data Waiting { since: MonotonicTime, last_heard: MonotonicTime }
 
 pub type Session {
   pub readonly hold: Hold,
   pub delivery: Delivery,
-  edition: EditionId,
+  pub readonly edition: EditionId,
+  pub readonly entrance: Entrance,
+  waiting: Waiting? = none,
   unsaved: List<Event> = [],
 }
 
 pub fn Session.new(state: State, hold: Hold, reading: Reading) -> Session {
-  Reading { edition, progress, .. } = reading
+  Reading { edition, progress, entrance, .. } = reading
   story = state.editions.get(edition)?.story else panic("an edition is kept while it's read")
   delivery = Delivery(story, progress, menu => state.habits.picks(edition, menu))
-  Session { hold, delivery, edition }
+  Session { hold, delivery, edition, entrance }
 }
 
 // A change may run more than once, so call `mark_saved` after it.
 pub fn Session.save_to(self, edit state: State, now: Moment) {
-  state.readings.advance(@hold, @delivery.progress(), now)
+  state.readings.advance(@hold, @delivery.progress(), @entrance, now)
   for event in @unsaved {
     match event {
-      :chose(menu, choice) => state.habits.count(@edition, menu, choice)
+      :chose(menu, choice) => {
+        state.habits.count(@edition, menu, choice)
+        state.waits.count_arrival(@edition, :choice(menu.scene, choice))
+      }
+      :waited(entrance, wait) => state.waits.count_wait(@edition, entrance, wait)
     }
   }
 }
@@ -41,12 +55,9 @@ pub fn Session.mark_saved(edit self) { @unsaved.clear() }
 // ## Commands
 
 // Returns the reply.
-pub fn Session.run(edit self, command: ReaderCommand, habits: Habits) -> Text {
+pub fn Session.run(edit self, command: ReaderCommand, habits: Habits, now: MonotonicTime) -> Text {
   match command {
-    :choose(index) => {
-      @choose(index, habits)
-      return @scene_line()
-    }
+    :choose(index) => @choose(index, habits, now)
     :window(size) => @delivery.window = size
     :got_piece(file, index) => @delivery.confirm(@find_piece(file, index))
     :got_file(file) => {
@@ -57,16 +68,20 @@ pub fn Session.run(edit self, command: ReaderCommand, habits: Habits) -> Text {
     :bad_piece(file, index) => @delivery.reject(@find_piece(file, index))
   }
 
-  "OK\n"
+  @track_wait(now)
+  if command is :choose(_) { @scene_line() } else { "OK\n" }
 }
 
 pub fn Session.scene_line(self) -> Text {
   protocol.scene_line(@delivery.story.value, @delivery.place)
 }
 
-fn Session.choose(edit self, index: Size, habits: Habits) {
+fn Session.choose(edit self, index: Size, habits: Habits, now: MonotonicTime) {
   offered = lookahead.menu_at(@delivery.story.value, @delivery.place)
   if not @delivery.choose(index, menu => habits.picks(@edition, menu)) { fail Refusal.not_open }
+
+  @end_wait(now, was_abandoned: true)
+  @entrance = :choice(offered.scene, index)
   @unsaved.push(:chose(offered, index))
 }
 
@@ -78,4 +93,27 @@ fn Session.find_piece(self, file: Checksum, index: Size) -> Piece {
   asset = @find_asset(file)
   if index >= @delivery.story.assets[asset].piece_count() { fail Refusal.missing }
   Piece { asset, index }
+}
+
+// ## Waits
+
+// A reader is waiting while they lack part of their scene and have a window open for it.
+fn Session.track_wait(edit self, now: MonotonicTime) {
+  has_scene = @delivery.has_scene()
+  if has_scene or @delivery.window == 0 {
+    @end_wait(now, was_abandoned: not has_scene)
+  } else {
+    @waiting = Waiting { since: @waiting?.since else now, last_heard: now }
+  }
+}
+
+fn Session.end_wait(edit self, now: MonotonicTime, was_abandoned: Bool) {
+  waiting = @waiting.take() else return
+  @unsaved.push(:waited(@entrance, Wait { length: now - waiting.since, was_abandoned }))
+}
+
+// The wait that's cut short if the connection ends now.
+pub fn Session.unfinished_wait(self, now: MonotonicTime) -> Wait? {
+  Waiting { since, last_heard } = try @waiting
+  Wait { length: min(now, last_heard + max_silent_wait) - since, was_abandoned: true }
 }

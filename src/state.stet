@@ -8,12 +8,14 @@ import ./habits { Habits }
 import ./readings { Readings }
 import ./refusal { Refusal }
 import ./uploads { Uploads }
+import ./waits { Waits }
 
 pub data State {
   uploads: Uploads = Uploads(),
   editions: Editions = Editions(),
   readings: Readings = Readings(),
   habits: Habits = Habits(),
+  waits: Waits = Waits(),
 }
 
 pub State is store.Tables

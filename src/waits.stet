@@ -1,0 +1,98 @@
+// Where readers have had to wait, for the story's author to see.
+import json { Json }
+import server/store
+import ./editions { EditionId }
+import ./story { Story }
+import ./values { Name }
+
+const max_report_lines = 1_000
+
+// How a reader came to a scene.
+pub type Entrance = opening | choice(from: Size, index: Size)
+
+pub data Wait { length: Duration, was_abandoned: Bool }
+
+data Tally {
+  entrance: Entrance,
+  arrivals: Int = 0,
+  waits: Int = 0,
+  abandoned: Int = 0,
+  total: Duration = 0s,
+  longest: Duration = 0s,
+}
+
+// A key has the parts of an EditionId, and then those of an Entrance.
+type TallyKey = (Text, Int, Int, Int)
+
+fn key_of(edition: EditionId, entrance: Entrance) -> TallyKey {
+  match entrance {
+    :opening => (edition.0, edition.1, -1, -1)
+    :choice(from, index) => (edition.0, edition.1, from, index)
+  }
+}
+
+pub type Waits { rows: store.Table<TallyKey, Tally> = store.Table() }
+
+pub Waits is store.Tables
+
+pub fn Waits.new() -> Waits { Waits {} }
+
+pub fn Waits.count_arrival(edit self, edition: EditionId, entrance: Entrance) {
+  @edit_tally(edition, entrance, tally => { tally.arrivals += 1 })
+}
+
+pub fn Waits.count_wait(edit self, edition: EditionId, entrance: Entrance, wait: Wait) {
+  @edit_tally(edition, entrance, tally => {
+    tally.waits += 1
+    if wait.was_abandoned { tally.abandoned += 1 }
+    tally.total += wait.length
+    tally.longest = max(tally.longest, wait.length)
+  })
+}
+
+fn Waits.edit_tally(edit self, edition: EditionId, entrance: Entrance, change: fn(edit Tally)) {
+  key = key_of(edition, entrance)
+  var tally = @rows.get(key) else Tally { entrance }
+  change(edit tally)
+  @rows.put(key, tally)
+}
+
+// ## The report
+
+data ReportLine is Json {
+  scene: Name,
+  from: Name?,
+  choice: Size?,
+  arrivals: Int,
+  waits: Int,
+  abandoned: Int,
+  total_ms: Int,
+  longest_ms: Int,
+}
+
+// Returns a line of JSON for each entrance where someone has waited, the worst first.
+pub fn Waits.report(self, edition: EditionId, story: Story) -> List<Text> {
+  tallies = @rows.all().under(edition).values().filter(tally => tally.waits > 0)
+  worst_first = tallies.sorted_by(tally => -tally.total.ms())
+  worst_first.first_items(max_report_lines).map(tally => json.encode(tally.report_line(story)))
+}
+
+fn Tally.report_line(self, story: Story) -> ReportLine {
+  var scene: Size = 0, from: Name? = none, choice: Size? = none
+  if @entrance is :choice(origin, index) {
+    scene = story.scenes[origin].choices[index].to
+    from = story.scenes[origin].name
+    choice = index
+  }
+
+  ReportLine {
+    scene: story.scenes[scene].name,
+    from,
+    choice,
+    arrivals: @arrivals,
+    waits: @waits,
+    abandoned: @abandoned,
+    total_ms: @total.ms(),
+    longest_ms: @longest.ms(),
+  }
+}
