@@ -63,7 +63,7 @@ fn put(
   }
 
   if checksums.whole != expected { fail Refusal.corrupt }
-  save((state, _) => state.uploads.finish(id, name, checksums))
+  save((state, tx) => state.uploads.finish(id, name, checksums, tx.now))
 }
 
 fn publish(author: Str, name: Name, text: [u8]) -> Text {

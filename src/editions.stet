@@ -4,7 +4,7 @@ import server/store
 import ./manuscript { ManuscriptSize }
 import ./refusal { Refusal }
 import ./story { Story }
-import ./values { Name }
+import ./values { FileId, Name }
 
 const max_editions_per_author = 1_000
 const max_manuscript_bytes_per_author = 256 << 20
@@ -58,4 +58,22 @@ pub fn Editions.titles(self) -> Map<Text, Text> {
   var titles = Map<Text, Text>()
   for row in @rows.all() { titles[row.key().0] = row.value().story.title }
   titles
+}
+
+// ## Sweeping
+
+// Returns the editions that aren't their story's latest.
+pub fn Editions.superseded(self) -> List<EditionId> {
+  @rows.all().keys().filter(id => @latest(id.0) is some((latest, _)) and latest != id)
+}
+
+pub fn Editions.remove(edit self, id: EditionId) { @rows.remove(id) }
+
+pub fn Editions.unused_among(self, files: [FileId]) -> List<FileId> {
+  var unused = Set.of(files)
+  for row in @rows.all() {
+    for asset in row.value().story.assets { unused.swap_remove(asset.file) }
+  }
+
+  unused.keys()
 }

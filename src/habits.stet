@@ -28,3 +28,5 @@ pub fn Habits.count(edit self, edition: EditionId, menu: Menu, choice: Size) {
   picks.counts[choice] += 1
   @rows.put(key, picks)
 }
+
+pub fn Habits.forget(edit self, edition: EditionId) { _ = @rows.remove_range(:under(edition)) }

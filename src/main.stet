@@ -10,6 +10,7 @@ import server/listener
 import server/saved_state
 import ./media { Media }
 import ./state { database }
+import ./sweep
 import ./talk
 
 data Options is cli.Cli {
@@ -25,6 +26,7 @@ fn run_listener(address: net.Address, tokens: config.Tokens, files: Media) {
     port => Console.line("listening on {address.line_with_port(port)}"),
     connection => talk.handle_connection(edit connection, tokens, files),
     talk.send_goodbye,
+    background: () => sweep.run_regularly(files),
   )
   if not has_listened { tasks.quit(1) }
 }

@@ -380,3 +380,62 @@ test "each edition has its own report, which only its author sees" {
     expect_last_words("reader", "WAITS manor\n", "ERR malformed\n")
   })
 }
+
+// ## Sweeping
+
+fn is_on_disk(contents: Str) -> Bool { count_files_containing(contents) > 0 }
+
+fn sweep_after(time: Duration) {
+  scenarios.move_clock(time)
+  wait(11m)
+}
+
+test "a replaced file is kept for just as long as someone may be reading its edition" {
+  with_server(() => {
+    publish_manor()
+    expect put("ann", "hall.png", "first draft") == "OK\n"
+    expect publish("ann", "manor", samples.manor) == "OK 2\n"
+    token = begin_reading("reader")
+    expect put("ann", "hall.png", "second draft") == "OK\n"
+    expect publish("ann", "manor", samples.manor) == "OK 3\n"
+    expect send("ann", "REMOVE hall.png\n") == "OK\n"
+
+    sweep_after(24h * 89)
+    expect send("ann", "WAITS manor 1\n") == "ERR missing\n"
+    expect send("back", "RESUME {token}\nWINDOW 1\n").ends_with(pieces(["first draft"]))
+    sweep_after(24h * 89)
+    expect is_on_disk("first draft")
+
+    sweep_after(24h)
+    expect not is_on_disk("first draft")
+    expect send("late", "RESUME {token}\n") == "ERR missing\n"
+    expect send("new", "READ manor\nWINDOW 1\n").ends_with(pieces(["second draft"]))
+  })
+}
+
+test "a failed upload is swept away" {
+  with_server(() => {
+    sign_in("ann")
+    expect send("ann", "PUT a 7 {checksum_of("perfect")}\ngarbled") == "ERR corrupt\n"
+    expect is_on_disk("garbled")
+    sweep_after(1h)
+    expect not is_on_disk("garbled")
+  })
+}
+
+test "whatever fails, an upload replaces a file whole or not at all, and an accepted one is kept" {
+  with_server(() => {
+    sign_in("ann")
+    expect put("ann", "a", "old") == "OK\n"
+    reply = simulate(() => put("ann", "a", "new"))
+
+    power_loss()
+    start([])
+    scenarios.close("ann")
+    sign_in("ann")
+    expect publish("ann", "s", `{"title": "S", "scenes": [{"name": "s", "files": ["a"]}]}`)
+      == "OK 1\n"
+    sent = send("reader", "READ s\nWINDOW 1\n")
+    expect sent.ends_with(pieces(["new"])) or (sent.ends_with(pieces(["old"])) and reply != "OK\n")
+  })
+}

@@ -45,4 +45,6 @@ pub fn Media.read_piece(self, asset: Asset, index: Size, checksum: Checksum) -> 
   piece
 }
 
+pub fn Media.remove(self, id: FileId) { io.remove(@path_of(id)) }
+
 fn Media.path_of(self, id: FileId) -> Path { "{@folder}/{id}" }

@@ -8,6 +8,7 @@ import ./waits { Entrance }
 
 const max_readings = 200_000
 const max_readings_per_source = 2_000
+const stale_after = 24h * 90
 
 // A reading belongs to the connection that opened it last, which is the one with its latest `turn`.
 // Otherwise a connection that the reader has left could send a piece that they've since confirmed.
@@ -22,10 +23,18 @@ pub data Reading {
   entrance: Entrance = :opening,
 }
 
-data ReadingIndexes { source: store.Index<u64> }
+data ReadingIndexes {
+  source: store.Index<u64>,
+  edition: store.Index<EditionId>,
+  used_at: store.Index<Moment>,
+}
 
 ReadingIndexes is store.Indexes<Text, Reading> {
-  fn add_keys(edit self, _token: Text, reading: Reading) { @source.add(reading.source) }
+  fn add_keys(edit self, _token: Text, reading: Reading) {
+    @source.add(reading.source)
+    @edition.add(reading.edition)
+    @used_at.add(reading.used_at)
+  }
 }
 
 pub type Readings {
@@ -80,4 +89,15 @@ pub fn Readings.keep_confirmations_of(self, before: Readings) -> Bool {
       and later.progress.confirmed.has_all(earlier.progress.confirmed)
     else => true
   })
+}
+
+// ## Sweeping
+
+// Any beyond the limit are left for the next sweep, so that readers aren't held up.
+pub fn Readings.remove_stale(edit self, now: Moment) {
+  _ = @rows.remove_range_by(it => it.used_at, :before(now - stale_after), limit: 10_000)
+}
+
+pub fn Readings.any_of(self, edition: EditionId) -> Bool {
+  @rows.count_by(it => it.edition, edition) > 0
 }

@@ -10,11 +10,12 @@ import ./protocol
 import ./readers
 import ./refusal { Refusal }
 import ./state { database }
+import ./uploads
 
 pub const options: listener.Options = listener.Options {
   idle_timeout: 1h,  // A reader may spend a long time on one scene.
   read_timeout: 60s,
-  request_read_timeout: 1h,
+  request_read_timeout: uploads.max_upload_time,
   shutdown_timeout: 4s,
   memory_per_connection: 256 << 10,
 }

@@ -7,6 +7,8 @@ import ./values { Checksum, FileId, FileSize, Name }
 const max_bytes_per_author = 16 << 30
 const max_files_per_author = 20_000
 
+pub const max_upload_time = 1h
+
 pub data Checksums { whole: Checksum, pieces: List<Checksum> }
 
 // The row is saved before the first byte is written, so no file on disk is unaccounted for.
@@ -17,6 +19,8 @@ pub data Upload {
   checksums: Frozen<Checksums>? = none,  // This is none until all of the file is safely on disk.
   name: Name? = none,  // So is this, and it's none again once the name has been given up.
 }
+
+fn Upload.is_overdue(self, now: Moment) -> Bool { now > @began + max_upload_time }
 
 data UploadIndexes { author: store.Index<Text>, name: store.Index<(Text, Text)> }
 
@@ -44,8 +48,9 @@ pub fn Uploads.begin(edit self, id: FileId, author: Str, size: FileSize, now: Mo
 }
 
 // Gives a file that has arrived its name, which any earlier file of that author's loses.
-pub fn Uploads.finish(edit self, id: FileId, name: Name, checksums: Checksums) {
+pub fn Uploads.finish(edit self, id: FileId, name: Name, checksums: Checksums, now: Moment) {
   upload = @rows.get(id) else fail Refusal.down
+  if upload.is_overdue(now) { fail Refusal.down }  // A sweep may be removing it.
   _ = @give_up_name(upload.author, name)
   @rows.put(id, Upload { ..upload, name, checksums: Frozen.of(checksums) })
 }
@@ -74,3 +79,19 @@ pub fn Uploads.checksum_of_piece(self, id: FileId, index: Size) -> Checksum {
   checksums = @rows.get(id)?.checksums else panic("a file is kept while an edition uses it")
   checksums.pieces[index]
 }
+
+// ## Sweeping
+
+// Returns the files that have no name and never will, because they lost it or never fully arrived.
+pub fn Uploads.discarded(self, now: Moment) -> List<FileId> {
+  var ids = List<FileId>()
+  for row in @rows.all() {
+    upload = row.value()
+    is_arriving = upload.checksums is none and not upload.is_overdue(now)
+    if upload.name is none and not is_arriving { ids.push(row.key()) }
+  }
+
+  ids
+}
+
+pub fn Uploads.forget(edit self, id: FileId) { @rows.remove(id) }

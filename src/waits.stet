@@ -57,6 +57,8 @@ fn Waits.edit_tally(edit self, edition: EditionId, entrance: Entrance, change: f
   @rows.put(key, tally)
 }
 
+pub fn Waits.forget(edit self, edition: EditionId) { _ = @rows.remove_range(:under(edition)) }
+
 // ## The report
 
 data ReportLine is Json {
