@@ -1,11 +1,12 @@
 // Serves a reader: answers their commands, and sends pieces in between.
 import codec
+import cores
 import tasks
 import server/listener { Connection }
 import ./delivery { Piece }
 import ./media { Media }
-import ./protocol
-import ./readings { Reading }
+import ./protocol { ReaderCommand }
+import ./readings { Hold, Reading }
 import ./refusal { Refusal }
 import ./session { Session }
 import ./state { database, save }
@@ -23,20 +24,28 @@ pub fn begin(edit connection: Connection, story: Str, media: Media) {
     state.readings.open(token, tx.now)
   })
 
-  serve(edit connection, Session(database.state().value, hold, reading), media)
+  serve(edit connection, hold, reading, media)
 }
 
 pub fn resume(edit connection: Connection, token: Str, media: Media) {
   (hold, reading) = save((state, tx) => state.readings.open(token, tx.now))
-  serve(edit connection, Session(database.state().value, hold, reading), media)
+  serve(edit connection, hold, reading, media)
 }
 
-fn serve(edit connection: Connection, take session: Session, media: Media) {
+fn serve(edit connection: Connection, hold: Hold, reading: Reading, media: Media) {
+  var session = open_session(hold, reading)
   connection.send("OK {session.hold.token}\n{session.scene_line()}")
   deliver(edit connection, edit session, media) catch ending {
     count_unfinished_wait(session)
     fail ending
   }
+}
+
+// Looking ahead can take a tenth of a second in the widest story. Here and in `run_command`, it's
+// done in `cores.compute` so that other readers aren't held up.
+fn open_session(hold: Hold, reading: Reading) -> Session {
+  saved = database.state()
+  cores.compute(() => Session(saved.value, hold, reading)) else fail Refusal.down
 }
 
 fn count_unfinished_wait(session: Session) {
@@ -70,10 +79,7 @@ fn answer_commands(edit connection: Connection, edit session: Session) {
   var replies = ""
   for _ in 0..max_batch_size {
     command = protocol.parse_reader_command(connection.read_line(protocol.max_line_size))
-    replies += session.run(command, database.state().habits, Clock.monotonic()) catch reason {
-      protocol.refusal_line(reason)
-    }
-
+    replies += run_command(edit session, command)
     if not protocol.starts_with_confirmation(connection.buffered()) { break }
   }
 
@@ -83,12 +89,27 @@ fn answer_commands(edit connection: Connection, edit session: Session) {
   connection.flush()
 }
 
-fn send_piece(edit connection: Connection, edit session: Session, piece: Piece, media: Media) {
+// Returns the reply.
+fn run_command(edit session: Session, command: ReaderCommand) -> Text {
   saved = database.state()
-  saved.readings.check_hold(session.hold)
+  now = Clock.monotonic()
+  if command is not :choose(_) { return session.answer(command, saved.habits, now) }
+
+  outcome = cores.compute(() => {
+    var next = copy session
+    (next.answer(command, saved.habits, now), next)
+  })
+
+  (reply, redirected) = outcome else fail Refusal.down
+  session = redirected
+  reply
+}
+
+fn send_piece(edit connection: Connection, edit session: Session, piece: Piece, media: Media) {
+  database.state().readings.check_hold(session.hold)
 
   asset = session.delivery.story.assets[piece.asset]
-  checksum = saved.uploads.checksum_of_piece(asset.file, piece.index)
+  checksum = database.state().uploads.checksum_of_piece(asset.file, piece.index)
   contents = media.read_piece(asset, piece.index, checksum) catch failure {
     Log.line("can't read piece {piece.index} of file {asset.file}: {failure}")
     session.delivery.give_up(piece)

@@ -54,8 +54,17 @@ pub fn Session.mark_saved(edit self) { @unsaved.clear() }
 
 // ## Commands
 
-// Returns the reply.
-pub fn Session.run(edit self, command: ReaderCommand, habits: Habits, now: MonotonicTime) -> Text {
+pub fn Session.answer(
+  edit self,
+  command: ReaderCommand,
+  habits: Habits,
+  now: MonotonicTime,
+) -> Text {
+  @run(command, habits, now) catch reason { return protocol.refusal_line(reason) }
+  if command is :choose(_) { @scene_line() } else { "OK\n" }
+}
+
+fn Session.run(edit self, command: ReaderCommand, habits: Habits, now: MonotonicTime) {
   match command {
     :choose(index) => @choose(index, habits, now)
     :window(size) => @delivery.window = size
@@ -69,7 +78,6 @@ pub fn Session.run(edit self, command: ReaderCommand, habits: Habits, now: Monot
   }
 
   @track_wait(now)
-  if command is :choose(_) { @scene_line() } else { "OK\n" }
 }
 
 pub fn Session.scene_line(self) -> Text {
