@@ -1,0 +1,93 @@
+// Runs the built server on real sockets, with the largest file, the widest story and many readers.
+// PROGRAM is the server's path, and PORT is a free port.
+import codec
+import exec
+import net
+import settings
+import sha256
+import tasks
+import server/listener { Connection }
+
+const token = "ann-0123456789abcdef"
+const piece_size = 65_536
+
+fn checksum_of(contents: [u8]) -> Text { codec.hex(sha256.sha256(contents)) }
+
+fn next_line(edit connection: Connection) -> Text { connection.read_line(1 << 16).utf8_lossy() }
+
+fn ask(edit connection: Connection, command: Str, body: [u8] = []) {
+  connection.send("{command}\n")
+  connection.send(body)
+  reply = next_line(edit connection)
+  if not reply.starts_with("OK") { panic("{command} got {reply}") }
+}
+
+fn put(edit author: Connection, name: Str, contents: [u8]) {
+  ask(edit author, "PUT {name} {contents.size} {checksum_of(contents)}", contents)
+}
+
+fn publish(edit author: Connection, name: Str, scenes: [Text]) {
+  manuscript = `{"title": "T", "lookahead": 4, "scenes": [` + scenes.join(",") + "]}"
+  ask(edit author, "PUBLISH {name} {4 << 20}", manuscript.pad_end(4 << 20))
+}
+
+// Checks and confirms pieces until it has `count` different ones, and returns all their bytes.
+fn download(port: net.Port, story: Str, commands: Str, count: Int) -> List<u8> {
+  socket = net.connect("127.0.0.1", port)
+  var reader = listener.wrap_outgoing(socket.id(), 60s)
+  ask(edit reader, "READ {story}\nWINDOW 64", commands)
+
+  var seen = Set<Text>(), contents = List<u8>()
+  while seen.size < count {
+    line = next_line(edit reader)
+    match line.words().list() {
+      ["PIECE", file, index, size, checksum] => {
+        piece = reader.read_exact(size.to_int() else panic("a piece has no size"))
+        if checksum_of(piece) != checksum { panic("a piece is damaged") }
+        if not seen.add("{file} {index}") { panic("a piece came twice") }
+        contents.append(piece)
+        reader.send("GOT {file} {index}\n")
+      }
+      ["OK"] | ["SCENE", ..] => {}
+      else => panic("unexpected: {line}")
+    }
+  }
+
+  contents
+}
+
+fn try_largest_file(edit author: Connection, port: net.Port) {
+  narration = List.filled_by(256 << 20, at => u8(at % 251))
+  put(edit author, "narration", narration)
+  publish(edit author, "long", [`{"name": "only", "files": ["narration"]}`])
+  if download(port, "long", "", narration.size / piece_size) != narration {
+    panic("the file isn't what was uploaded")
+  }
+}
+
+// Each of sixteen scenes leads to them all, so there are 65,536 routes to look along.
+fn try_widest_story(edit author: Connection, port: net.Port) {
+  for n in 0..16 { put(edit author, "{n}", "picture {n}") }
+  choices = List.filled_by(16, n => `{"label": "", "to": "N", "sets": ["N"]}`.replace("N", "{n}"))
+  scene = `{"name": "N", "files": ["N"], "choices": [` + choices.join(",") + "]}"
+  publish(edit author, "wide", List.filled_by(16, n => scene.replace("N", "{n}")))
+  _ = tasks.map_index(100, n => download(port, "wide", "CHOOSE {n % 16}\n", 16))
+}
+
+fn main() {
+  program = Env.get("PROGRAM") else panic("PROGRAM isn't set")
+  port = settings.port("PORT") else panic("PORT isn't set")
+  command = exec.any_program(program, ["--listen", "127.0.0.1:{port}"])
+  authors = exec.Variable { name: "AUTHORS", value: "ann:{token}" }
+  start = exec.Start { output: :pipe, error: :inherit, env: [authors] }
+  :started(server) = exec.start(command, start) else panic("the server didn't start")
+  if Exec.stream(server, :output)?.next() is none { panic("the server didn't start") }
+
+  socket = net.connect("127.0.0.1", port)
+  var author = listener.wrap_outgoing(socket.id(), 60s)
+  ask(edit author, "AUTHOR {token}")
+  try_largest_file(edit author, port)
+  try_widest_story(edit author, port)
+
+  if exec.stop(server, :term, 10s) is not :exited(0) { panic("the server didn't stop cleanly") }
+}
