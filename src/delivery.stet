@@ -2,6 +2,7 @@
 import bitset { BitSet }
 import ./lookahead { Menu, Picks }
 import ./story { Place, Story }
+import ./values { piece_size }
 
 // How many pieces may be on their way at once, unconfirmed.
 pub type Window = Int where 0 <= it <= 64
@@ -21,6 +22,16 @@ pub type Delivery {
   in_flight: List<Piece> = [],
   unreadable: BitSet = BitSet(),  // The assets that the disk has failed to give back.
 }
+  // The guesses are never left over from an earlier place.
+  claim every asset: Size {
+    @guesses.has(asset) == lookahead.may_need(@story.value, @place, @story.lookahead, asset)
+  }
+  // Nothing takes back a confirmation.
+  claim every method {
+    identical(@story, old @story) and every number: Size {
+      if (old @confirmed).has(number) { @confirmed.has(number) }
+    }
+  }
 
 pub fn Delivery.new(
   story: Frozen<Story>,
@@ -40,6 +51,8 @@ fn Delivery.number_of(self, piece: Piece) -> Size {
 fn Delivery.is_confirmed(self, piece: Piece) -> Bool { @confirmed.has(@number_of(piece)) }
 
 fn Delivery.has_asset(self, asset: Size) -> Bool {
+  claim result == every piece: Piece { not (piece.asset == asset and @lacks(piece)) }
+
   for index in 0..@story.assets[asset].piece_count() {
     if not @is_confirmed(Piece { asset, index }) { return false }
   }
@@ -49,13 +62,47 @@ fn Delivery.has_asset(self, asset: Size) -> Bool {
 
 // Whether the reader has confirmed all of the scene that they're in.
 pub fn Delivery.has_scene(self) -> Bool {
+  claim result == @is_scene_complete()
+
   @story.scenes[@place.scene].files.all(file => @has_asset(file.asset))
+}
+
+// ## Terms for the claims
+
+spec fn Delivery.lacks(self, piece: Piece) -> Bool {
+  asset = @story.assets.get(piece.asset) else return false
+  piece.index * piece_size < asset.size and not @confirmed.has(asset.first_piece + piece.index)
+}
+
+spec fn Delivery.is_of_scene(self, piece: Piece) -> Bool {
+  scene = @story.scenes.get(@place.scene) else return false
+  any file in scene.files { file.asset == piece.asset }
+}
+
+spec fn Delivery.is_in_reach(self, piece: Piece) -> Bool {
+  lookahead.may_need(@story.value, @place, @story.lookahead, piece.asset)
+}
+
+spec fn Delivery.is_scene_complete(self) -> Bool {
+  every piece: Piece { not (@is_of_scene(piece) and @lacks(piece)) }
+}
+
+spec fn Delivery.is_sendable(self, piece: Piece) -> Bool {
+  @lacks(piece) and not @in_flight.has(piece) and not @unreadable.has(piece.asset)
 }
 
 // ## What the reader says
 
 // Returns false if the scene has no such choice, or the flags don't allow it.
 pub fn Delivery.choose(edit self, index: Size, picks: fn(Menu) -> Picks) -> Bool {
+  spec offered = (old @story).scenes[old @place.scene].choices.get(index)
+  claim result == (offered is some(made) and made.is_open(old @place.flags))
+  claim if result and offered is some(made) {
+    identical(@place, made.destination(old @place.flags))
+  } else {
+    identical(@place, old @place)
+  }
+
   choice = @story.scenes[@place.scene].choices.get(index) else return false
   if not choice.is_open(@place.flags) { return false }
 
@@ -68,6 +115,7 @@ pub fn Delivery.choose(edit self, index: Size, picks: fn(Menu) -> Picks) -> Bool
 // The piece needn't have been sent, since the reader may have it from an earlier reading.
 pub fn Delivery.confirm(edit self, piece: Piece) {
   require piece.index < @story.assets[piece.asset].piece_count()
+  claim not @lacks(piece)
 
   @confirmed.add(@number_of(piece))
   @in_flight.retain(other => other != piece)
@@ -80,6 +128,32 @@ pub fn Delivery.reject(edit self, piece: Piece) { @in_flight.retain(other => oth
 
 // Returns the piece to send now, if there is one, and counts it as on its way.
 pub fn Delivery.next_piece(edit self) -> Piece? {
+  // Missing pieces of the current scene go before guesses.
+  claim if result is some(sent) { @is_of_scene(sent) or @is_scene_complete() }
+
+  // Nothing is sent for a scene that the flags put out of reach.
+  claim if result is some(sent) { @is_in_reach(sent) }
+
+  // A confirmed piece is never sent, and nor is one that's on its way.
+  claim if result is some(sent) { @lacks(sent) and not (old @in_flight).has(sent) }
+
+  // The reader is never flooded.
+  claim if result is some(sent) {
+    @in_flight == old @in_flight + [sent] and @in_flight.size <= @window
+  }
+
+  // Nor are they kept waiting while there's room for something that they need.
+  claim if result is none and @in_flight.size < @window {
+    every unsent: Piece { not (@is_of_scene(unsent) and @is_sendable(unsent)) }
+  }
+
+  claim if result is none and 2 * @in_flight.size < @window and @is_scene_complete() {
+    every unsent: Piece { not (@is_in_reach(unsent) and @is_sendable(unsent)) }
+  }
+
+  // Sending a piece neither moves the reader nor counts as their confirmation.
+  claim identical(@place, old @place) and identical(@confirmed, old @confirmed)
+
   piece = try if @has_scene() { @next_guess() } else { @next_of_scene() }
   @in_flight.push(piece)
   piece
@@ -105,6 +179,12 @@ fn Delivery.next_guess(self) -> Piece? {
 }
 
 fn Delivery.first_unsent(self, asset: Size) -> Piece? {
+  claim if result is some(found) {
+    found.asset == asset and @is_sendable(found)
+  } else {
+    every other: Piece { not (other.asset == asset and @is_sendable(other)) }
+  }
+
   if @unreadable.has(asset) { return none }
   for index in 0..@story.assets[asset].piece_count() {
     piece = Piece { asset, index }

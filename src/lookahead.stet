@@ -24,8 +24,23 @@ pub fn menu_at(story: Story, place: Place) -> Menu {
   Menu { scene: place.scene, open }
 }
 
+// Whether some run of at most `steps` choices, each open when it's made, leads to a scene that uses
+// the asset.
+pub spec fn may_need(story: Story, place: Place, steps: Int, asset: Size) -> Bool {
+  scene = story.scenes.get(place.scene) else return false
+  if any file in scene.files { file.asset == asset } { return true }
+  steps > 0 and any choice in scene.choices {
+    choice.is_open(place.flags)
+      and may_need(story, choice.destination(place.flags), steps - 1, asset)
+  }
+}
+
 // Returns the assets of every scene that's within the story's lookahead, the most pressing first.
 pub fn guesses(story: Story, place: Place, picks: fn(Menu) -> Picks) -> List<Size> {
+  claim every asset: Size {
+    result.has(asset) == may_need(story, place, story.lookahead, asset)
+  }
+
   var found = BitSet()
   collect(story, place, story.lookahead, edit found)
   worth = scores(story, place, picks)
@@ -33,12 +48,18 @@ pub fn guesses(story: Story, place: Place, picks: fn(Menu) -> Picks) -> List<Siz
 }
 
 fn collect(story: Story, place: Place, steps: Size, edit found: BitSet) {
+  claim terminates
+  claim every asset: Size {
+    found.has(asset) == ((old found).has(asset) or may_need(story, place, steps, asset))
+  }
+
   scene = story.scenes[place.scene]
   for file in scene.files { found.add(file.asset) }
   if steps == 0 { return }
 
   for choice in scene.choices {
     if choice.is_open(place.flags) {
+      // allow(deep-input): `steps` starts as a Lookahead, which is at most 4.
       collect(story, choice.destination(place.flags), steps - 1, edit found)
     }
   }
@@ -64,6 +85,8 @@ fn Walk.visit(
   worth: F64,
   picks: fn(Menu) -> Picks,
 ) {
+  claim terminates
+
   scene = story.scenes[place.scene]
   var first_needed_here = List<Size>()
   for file in scene.files {
@@ -76,6 +99,8 @@ fn Walk.visit(
   if steps > 0 {
     for (index, chance) in chances(story, place, picks(menu_at(story, place))) {
       next = scene.choices[index].destination(place.flags)
+
+      // allow(deep-input): `steps` starts as a Lookahead, which is at most 4.
       @visit(story, next, steps - 1, worth * chance * discount, picks)
     }
   }

@@ -3,7 +3,7 @@ import codec
 import cores
 import tasks
 import server/listener { Connection }
-import ./delivery { Piece }
+import ./delivery { Delivery, Piece }
 import ./media { Media }
 import ./protocol { ReaderCommand }
 import ./readings { Hold, Reading }
@@ -56,6 +56,11 @@ fn count_unfinished_wait(session: Session) {
 }
 
 fn deliver(edit connection: Connection, edit session: Session, media: Media) {
+  // Every piece that goes out is the one just picked, so `next_piece`'s claims cover it.
+  claim before send_piece(_, _, sent, _) {
+    last Delivery.next_piece returned picked and picked == sent
+  }
+
   loop {
     // Commands come first, so that a choice redirects the very next piece.
     connection.mark_idle()

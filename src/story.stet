@@ -38,11 +38,20 @@ pub data Choice {
 pub data Place { scene: Size = 0, flags: BitSet = BitSet() }
 
 pub fn Choice.is_open(self, flags: BitSet) -> Bool {
+  claim result
+    == ((every flag in @needs { flags.has(flag) })
+      and every flag in @unless { not flags.has(flag) })
+
   @needs.all(flag => flags.has(flag)) and not @unless.any(flag => flags.has(flag))
 }
 
 // Where this choice takes a reader who has these flags.
 pub fn Choice.destination(self, flags: BitSet) -> Place {
+  claim result.scene == @to
+  claim every flag: Size {
+    result.flags.has(flag) == (@sets.has(flag) or (flags.has(flag) and not @clears.has(flag)))
+  }
+
   var changed = copy flags
   for flag in @clears { changed.remove(flag) }
   for flag in @sets { changed.add(flag) }
