@@ -3,6 +3,7 @@
 ## Open questions
 - **Who is "the reader" that a file is never sent to again?** Readers have no accounts, so it's one reading: one trip through a story, over any number of connections. A client that begins another reading can confirm the files that it already has. One that loses its files has to begin another, since a confirmation can't be taken back.
 - **Is a piece still "missing" once it's on its way?** We say yes, until the reader confirms it. That costs a round trip before guessing starts, but a piece that has to be sent again never queues behind a newer guess.
+- **Should an author be able to take a story down?** The spec doesn't say, and there's no command for it. They can only publish another edition.
 
 ## Rules that must always hold
 1. While I lack any piece of the scene that I'm in, I'm sent nothing but that scene's pieces.
@@ -12,3 +13,14 @@
 5. What I'm sent is exactly what the author uploaded.
 6. I can make a choice exactly when my flags allow it.
 7. Only a story's author can replace it, or see where its readers waited.
+
+## Other rules
+- A reading stays with the edition that it began. It's removed, with its confirmations, after 90 days without use.
+- An edition that isn't the latest is removed, with its report, once it has no readings.
+- A file that was replaced or removed counts against its author's quota until no edition uses it. A failed upload counts for an hour, which is also how long an upload may take. Both are freed by a sweep every ten minutes.
+- A scene's files are sent in the order that its author lists them. Guesses that tie go in the order that the manuscript first names them.
+- Choices are counted apart for each set of open choices, for the first 64 such sets in a scene.
+- A reader is waiting while their window is open and part of their scene is unconfirmed. The wait is abandoned if they choose, close their window or lose their connection first, and a lost connection adds at most a minute after their last command. Coming back begins another wait, so there can be more waits than arrivals.
+- A wait is counted when it ends, so a crash loses those in progress.
+- A connection that's silent for an hour is closed.
+- Each of a reader's commands is saved before it's answered, so while the disk is full, readers get `ERR down` too.

@@ -1,3 +1,107 @@
 # Downloads Ahead of Choices
 
-A TCP server that sends a branching story's pictures and narration ahead of the reader.
+A TCP server that sends a branching story's pictures and narration ahead of the reader. It sends the scene that they're in first. Then it looks a few choices ahead, rules out the scenes that their flags can't lead to, and sends the rest by how soon and how probably it'll be needed. Authors can see where readers still had to wait.
+
+## Running it
+
+    stet build
+    AUTHORS=ann:ann-0123456789abcdef tmp/main --listen 127.0.0.1:7000 --data data
+
+AUTHORS lists the circle's `name:token` pairs, with commas between them. Make each token from 16 random bytes. Anyone may read. The protocol isn't encrypted, so authors on an open network should connect through a tunnel. A backup needs both data/store and data/media.
+
+This Bash session publishes a story and starts to read it. The reader gets the hall and then the garden, but not the vault, since they have no key.
+
+```bash
+sum() { printf %s "$1" | sha256sum | cut -c-64; }
+show() { timeout 1 cat <&"$1"; echo; }
+story='{"title": "The Manor", "scenes": [
+  {"name": "hall", "text": "A door is locked.", "files": ["hall.png"], "choices": [
+    {"label": "Unlock it", "to": "vault", "needs": ["key"]},
+    {"label": "Go out", "to": "garden"}]},
+  {"name": "garden", "files": ["garden.png"]},
+  {"name": "vault", "files": ["vault.png"]}]}'
+
+exec 3<>/dev/tcp/127.0.0.1/7000 4<>/dev/tcp/127.0.0.1/7000
+echo "AUTHOR ann-0123456789abcdef" >&3
+for f in hall garden vault; do printf "PUT $f.png ${#f} $(sum $f)\n$f" >&3; done
+printf 'PUBLISH manor %d\n%s' ${#story} "$story" >&3; show 3
+
+printf 'READ manor\nWINDOW 8\n' >&4; show 4
+echo "GOT $(sum hall) 0" >&4; show 4
+echo "WAITS manor" >&3; show 3
+```
+
+## Writing a story
+A manuscript is JSON, with a `title`, its `scenes` and an optional `lookahead` of 0 to 4 choices (3 by default). A reading starts at the first scene, with no flags set. A scene has a `name`, and may have `text`, `files` and `choices`. A choice has a `label` and the scene that it goes `to`, and may have:
+
+| Field | Meaning |
+|-|-|
+| `needs`, `unless` | It's open only if all the flags in `needs` are set, and none of those in `unless`. |
+| `sets`, `clears` | The flags that it changes. |
+| `weight` | How likely it is beside the other open choices, from 1 (the default) to 1,000. |
+
+A file's priority is the chance that the reader will need it, halved for each further choice that comes before it, and added up over the routes that lead to it. Chances start from the weights, which count for as much as ten readers, and then follow what the edition's readers choose.
+
+## The protocol
+A command is a line of words, and each gets one reply, in order. A checksum is SHA-256 in hex. A listing is `OK n` and then n lines. A connection begins with one of these:
+
+| Command | Reply |
+|-|-|
+| `STORIES` | A listing of `name "title"`. Any of these four may follow. |
+| `READ story` | `OK token`, and a SCENE line. It begins a reading of the latest edition. |
+| `RESUME token` | The same, for a reading that began earlier. Any other connection to it ends. |
+| `AUTHOR token` | `OK` |
+
+### Readers
+| Command | Reply |
+|-|-|
+| `WINDOW n` | `OK`. Up to n pieces (0 to 64) may now be unconfirmed. It's 0 on a new connection. |
+| `CHOOSE number` | A SCENE line. The scene that's left needn't have arrived. |
+| `GOT file index` | `OK`, once it's saved. It confirms a piece, or with no index the whole file. |
+| `BAD file index` | `OK`. The piece failed its check, and is sent again if it's still wanted. |
+
+`SCENE` is followed by JSON with the scene's `name`, `text`, `files` (each with a `name`, `size` and `sha256`) and open `choices` (each with a `number` and a `label`). Elsewhere `file` is a file's checksum, so the same contents under two names are one file. Between replies, the server sends:
+- `PIECE file index size checksum`, and after that line `size` bytes, which belong at `index` × 65,536 in the file.
+- `LOST file`, if its own copy is damaged or can't be read. It tries again on the next connection.
+
+A client should first confirm whatever it already has, including any GOT that went unanswered, and then open its window. Guesses take only half of the window, rounded up. Those already on their way can't be called back after a choice, so keep the window small on a slow link.
+
+### Authors
+| Command | Reply |
+|-|-|
+| `PUT name size checksum`, then the bytes | `OK`. It replaces any file of yours by that name. |
+| `FILES` | A listing of `name size checksum`. |
+| `REMOVE name` | `OK`. Neither this nor PUT changes an edition that's already published. |
+| `PUBLISH story size`, then the manuscript | `OK edition`, or `ERR invalid` and what's wrong. |
+| `WAITS story [edition]` | A listing of the 1,000 places with the most waiting, the worst first. |
+
+Each line of WAITS is JSON. It has the `scene`, the scene that readers came `from` and their `choice` (both left out for the opening), counts of `arrivals`, `waits` and `abandoned` waits, and `total_ms` and `longest_ms`.
+
+A refusal is `ERR` and a word. src/refusal.stet explains each, and says which close the connection.
+
+### Limits
+| For each | At most |
+|-|-|
+| name | 100 ASCII letters, digits or any of `. _ - /` |
+| file | 256 MiB, and it can't be empty |
+| scene | 64 files and 16 choices, with 16 flags in each list |
+| story | a 4 MiB manuscript, a 500-byte title, 4,096 flags and 65,536 pieces (4 GiB) |
+| author | 20,000 files of 16 GiB in all, and 1,000 editions with 256 MiB of manuscripts |
+| address | 2,000 saved readings, out of the server's 200,000 |
+
+## What's proved, and what isn't
+**Proved,** of every piece that's picked for a connection:
+- While the reader lacks any of their scene, the piece is one of that scene's.
+- It belongs to a scene that they can reach within the lookahead, by choices that their flags would allow at each step.
+- They haven't confirmed it, it isn't already on its way, and it fits in their window. Nothing on a connection takes back a confirmation.
+
+It's also proved that a piece is picked whenever there's room for one that's due and readable, that a choice is accepted exactly when the flags allow it, and that it changes just the flags that it names.
+
+**Checked at run time:** each piece is compared with its checksum from the upload before it's sent, and the store refuses any change that would make a reading forget a confirmation.
+
+**Only tested:** the rest. That includes compiling a manuscript, recognizing one file under two names, the order of guesses, parsing commands and writing replies, keeping confirmations through reconnections and crashes, who may publish or see a report, the report's numbers, quotas and sweeping.
+
+## How it's built
+- **story**, **manuscript**, **lookahead**, **delivery** and **session** are the rules, and use no network or disk.
+- **talk**, **readers** and **authors** serve connections, in the words of **protocol**.
+- **state** gathers the saved tables: **uploads**, **editions**, **readings**, **habits** and **waits**. **media** has the files' bytes, and **sweep** frees what's no longer used.
