@@ -77,7 +77,22 @@ A client should first confirm whatever it already has, including any GOT that we
 
 Each line of WAITS is JSON. It has the `scene`, the scene that readers came `from` and their `choice` (both left out for the opening), counts of `arrivals`, `waits` and `abandoned` waits, and `total_ms` and `longest_ms`.
 
-A refusal is `ERR` and a word. src/refusal.stet explains each, and says which close the connection.
+### Refusals
+A refusal is `ERR` and a word.
+
+| Word | Meaning | The connection |
+|-|-|-|
+| `malformed` | The line isn't a command. | closes |
+| `denied` | The author's token is wrong. | closes |
+| `quota` | You already have all that you may store. | closes |
+| `down` | The server couldn't do its part. A write may or may not have been saved. | closes |
+| `moved` | The reading has been resumed on another connection. | closes |
+| `missing` | There's no such story to READ or reading to RESUME, or your reading has been removed. | closes |
+| `missing` | Any other command names a file, piece, story or edition that isn't there. | stays open |
+| `corrupt` | An upload doesn't match its checksum. | stays open |
+| `invalid` | A manuscript has a mistake, which the rest of the line describes. | stays open |
+| `not_yours` | The story is another author's. | stays open |
+| `not_open` | The scene has no such choice, or your flags don't allow it. | stays open |
 
 ### Limits
 | For each | At most |

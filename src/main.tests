@@ -32,6 +32,27 @@ test "a shutdown doesn't wait for an idle client" {
   })
 }
 
+test "the refusals that are said to leave a connection open do" {
+  with_server(() => {
+    publish_manor()
+    sign_in("bob")
+    _ = begin_reading("reader")
+    for (connection, request, word) in [
+      ("bob", "REMOVE a\n", "missing"),
+      ("bob", "WAITS a\n", "missing"),
+      ("bob", "WAITS manor\n", "not_yours"),
+      ("bob", "PUT a 1 {checksum_of("a")}\nb", "corrupt"),
+      ("bob", "PUBLISH a 1\n?", "invalid"),
+      ("reader", "GOT {checksum_of("a")}\n", "missing"),
+      ("reader", "BAD {checksum_of("hall.png")} 1\n", "missing"),
+      ("reader", "CHOOSE 0\n", "not_open"),
+    ] {
+      reply = write_bytes(connection, request, 1s)
+      expect reply.bytes().starts_with("ERR {word}") and not reply.is_closed()
+    }
+  })
+}
+
 // ## Authors
 
 test "only an author who has signed in can upload" {
@@ -229,6 +250,15 @@ fn begin_reading(connection: Str) -> Text {
 
 test "an unknown story or token is refused" {
   with_server(() => expect_last_words("reader", each("READ a\n", "RESUME a\n"), "ERR missing\n"))
+}
+
+test "a connection ends if its reading has been swept away" {
+  with_server(() => {
+    publish_manor()
+    _ = begin_reading("reader")
+    sweep_after(24h * 91)
+    expect_last_words("reader", "WINDOW 1\n", "ERR missing\n")
+  })
 }
 
 test "a reader's place, flags and confirmations survive a power failure" {

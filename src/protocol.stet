@@ -83,7 +83,7 @@ fn parse_checksum(word: Str) -> Checksum { values.parse_checksum(word) else fail
 
 // ## Replies
 
-pub fn refusal_line(reason: Refusal) -> Text { "ERR {reason.name}\n" }
+pub fn refusal_line(reason: Refusal) -> Text { "ERR {reason.word}\n" }
 
 pub fn listing(lines: [Text]) -> Text {
   var reply = "OK {lines.size}\n"

@@ -18,7 +18,7 @@ pub fn begin(edit connection: Connection, story: Str, media: Media) {
   token = codec.hex(Random.bytes(16))
   source = connection.source()
   (hold, reading) = save((state, tx) => {
-    (edition, _) = state.editions.latest(story) else fail Refusal.missing
+    (edition, _) = state.editions.latest(story) else fail Refusal.no_reading
     state.readings.add(token, Reading { edition, source, used_at: tx.now })
     state.waits.count_arrival(edition, :opening)
     state.readings.open(token, tx.now)

@@ -56,14 +56,14 @@ pub fn Readings.add(edit self, token: Str, reading: Reading) {
 
 // Takes the reading from whichever connection had it.
 pub fn Readings.open(edit self, token: Str, now: Moment) -> (Hold, Reading) {
-  earlier = @rows.get(token) else fail Refusal.missing
+  earlier = @rows.get(token) else fail Refusal.no_reading
   reading = Reading { ..earlier, turn: earlier.turn + 1, used_at: now }
   @rows.put(token, reading)
   (Hold { token, turn: reading.turn }, reading)
 }
 
 pub fn Readings.check_hold(self, hold: Hold) {
-  turn = @rows.read(hold.token, reading => reading.turn) else fail Refusal.missing
+  turn = @rows.read(hold.token, reading => reading.turn) else fail Refusal.no_reading
   if turn != hold.turn { fail Refusal.moved }
 }
 
