@@ -4,11 +4,12 @@ import cores
 import io
 import server/listener { Connection }
 import ./editions { Edition, EditionId }
-import ./manuscript
+import ./manuscript { ManuscriptSize, Source }
 import ./media { Media }
 import ./protocol { AuthorCommand }
 import ./refusal { Refusal }
-import ./state { database, save }
+import ./state { database, save, State }
+import ./story { are_distinct, Story }
 import ./values { Checksum, FileSize, Name }
 
 pub fn serve(edit connection: Connection, author: Str, media: Media) {
@@ -66,21 +67,31 @@ fn put(
   save((state, tx) => state.uploads.finish(id, name, checksums, tx.now))
 }
 
+// A proof can't see through `cores.compute`, so this carries what `compile` claims out of it.
+type Compiled { manuscript_size: ManuscriptSize, story: Frozen<Story> }
+  claim are_distinct(@story.assets)
+
+fn Compiled.new(text: [u8], sources: Map<Text, Source>) -> Compiled {
+  Compiled { manuscript_size: text.size, story: Frozen.of(manuscript.compile(text, sources)) }
+}
+
 fn publish(author: Str, name: Name, text: [u8]) -> Text {
   sources = database.state().uploads.sources(author)
-  compiled = cores.compute(() => Frozen.of(manuscript.compile(text, sources))) catch mistake {
+  outcome = cores.compute(() => Compiled(text, sources)) catch mistake {
     return "ERR invalid {mistake.message}\n"
   }
 
-  story = compiled else fail Refusal.down
-
-  number = save((state, _) => {
-    // The author may have replaced or removed a file meanwhile, on another connection.
-    if not story.assets.all(asset => state.uploads.is_named(asset.file)) { fail Refusal.missing }
-    state.editions.publish(name, Edition { author, manuscript_size: text.size, story })
-  })
-
+  compiled = outcome else fail Refusal.down
+  number = save((state, _) => add_edition(edit state, author, name, compiled))
   "OK {number}\n"
+}
+
+fn add_edition(edit state: State, author: Str, name: Name, compiled: Compiled) -> Int {
+  Compiled { manuscript_size, story } = compiled
+
+  // The author may have replaced or removed a file meanwhile, on another connection.
+  if not story.assets.all(asset => state.uploads.is_named(asset.file)) { fail Refusal.missing }
+  state.editions.publish(name, Edition { author, manuscript_size, story })
 }
 
 // Reports on the latest edition, unless `number` names another.

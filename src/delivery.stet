@@ -1,7 +1,7 @@
 // Decides which piece a reader is sent next. Nothing here waits or saves.
 import bitset { BitSet }
 import ./lookahead { Menu, Picks }
-import ./story { Place, Story }
+import ./story { are_distinct, Place, Story }
 import ./values { piece_size }
 
 // How many pieces may be on their way at once, unconfirmed.
@@ -74,6 +74,11 @@ spec fn Delivery.lacks(self, piece: Piece) -> Bool {
   piece.index * piece_size < asset.size and not @confirmed.has(asset.first_piece + piece.index)
 }
 
+spec fn Delivery.have_same_contents(self, one: Piece, other: Piece) -> Bool {
+  one.index == other.index
+    and @story.assets.get(one.asset)?.checksum == @story.assets.get(other.asset)?.checksum
+}
+
 spec fn Delivery.is_of_scene(self, piece: Piece) -> Bool {
   scene = @story.scenes.get(@place.scene) else return false
   any file in scene.files { file.asset == piece.asset }
@@ -116,6 +121,13 @@ pub fn Delivery.choose(edit self, index: Size, picks: fn(Menu) -> Picks) -> Bool
 pub fn Delivery.confirm(edit self, piece: Piece) {
   require piece.index < @story.assets[piece.asset].piece_count()
   claim not @lacks(piece)
+
+  // It counts for those contents wherever the story uses them, and for nothing else.
+  claim if are_distinct(@story.assets) {
+    every other: Piece {
+      @lacks(other) == ((old self).lacks(other) and not @have_same_contents(other, piece))
+    }
+  }
 
   @confirmed.add(@number_of(piece))
   @in_flight.retain(other => other != piece)

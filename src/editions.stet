@@ -38,6 +38,8 @@ pub fn Editions.latest(self, name: Str) -> (EditionId, Edition)? {
 
 // Returns the new edition's number. A story belongs to the first author to publish under its name.
 pub fn Editions.publish(edit self, name: Name, edition: Edition) -> Int {
+  proved require story.are_distinct(edition.story.assets)
+
   var number = 1
   if @latest(name) is some(((_, latest_number), latest)) {
     if latest.author != edition.author { fail Refusal.not_yours }

@@ -43,6 +43,14 @@ pub data Mistake { message: Text }
 
 // `sources` has the author's files, by name.
 pub fn compile(text: [u8], sources: Map<Text, Source>) -> Story {
+  // Each name stands for the contents that were uploaded under it, and those are listed only once.
+  claim if succeeds { story.are_distinct(result.assets) }
+  claim if succeeds {
+    every scene in result.scenes {
+      every file in scene.files { has_its_contents(file, result.assets, sources) }
+    }
+  }
+
   written = json.decode_strict<Manuscript>(text) catch e { fail Mistake { message: "{e}" } }
   if written.scenes.is_empty() { fail Mistake { message: "a story needs a scene" } }
 
@@ -67,6 +75,12 @@ pub fn compile(text: [u8], sources: Map<Text, Source>) -> Story {
   Story { title: written.title, lookahead: written.lookahead, scenes, assets: numbering.assets }
 }
 
+spec fn has_its_contents(file: SceneFile, assets: [Asset], sources: Map<Text, Source>) -> Bool {
+  sources.get(file.name) is some(source)
+    and file.asset < assets.size
+    and assets[file.asset].checksum == source.checksum
+}
+
 // The numbers that have been given out so far.
 type Numbering {
   scenes: Map<Text, Size> = Map(),
@@ -75,8 +89,24 @@ type Numbering {
   assets: List<Asset> = [],
   piece_count: Size = 0,
 }
+  claim story.are_distinct(@assets)
+  claim every asset in @assets {
+    @contents.has(asset.checksum) and asset.ends_by(@piece_count)
+  }
+  claim every checksum, number in @contents {
+    number < @assets.size and @assets[number].checksum == checksum
+  }
+  // An asset keeps its number.
+  claim every method {
+    @assets.size >= (old @assets).size
+      and every number, asset in old @assets { @assets[number] == asset }
+  }
 
 fn Numbering.scene(edit self, written: WrittenScene, sources: Map<Text, Source>) -> Scene {
+  claim if succeeds {
+    every file in result.files { has_its_contents(file, @assets, sources) }
+  }
+
   var files = List<SceneFile>(), choices = List<Choice>()
   for name in written.files {
     source = sources.get(name) else fail Mistake { message: "{name} hasn't been uploaded" }
@@ -119,6 +149,10 @@ fn Numbering.flag_numbers(edit self, names: [Name]) -> List<Size> {
 }
 
 fn Numbering.asset_number(edit self, source: Source) -> Size {
+  claim if succeeds {
+    result < @assets.size and @assets[result].checksum == source.checksum
+  }
+
   Source { file, checksum, size } = source
   if @contents.get(checksum) is some(known) { return known }
 

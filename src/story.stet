@@ -24,6 +24,21 @@ pub data Asset { file: FileId, checksum: Checksum, size: FileSize, first_piece: 
 
 pub fn Asset.piece_count(self) -> Size { @size.ceil_div(piece_size) }
 
+// No two assets have the same contents, and each one's pieces end before the next one's begin. So a
+// piece has just one number, and a number means just one piece.
+pub spec fn are_distinct(assets: [Asset]) -> Bool {
+  every later in 0..assets.size {
+    every earlier in 0..later {
+      assets[earlier].checksum != assets[later].checksum
+        and assets[earlier].ends_by(assets[later].first_piece)
+    }
+  }
+}
+
+pub spec fn Asset.ends_by(self, number: Int) -> Bool {
+  @first_piece * piece_size + @size <= number * piece_size
+}
+
 pub data Choice {
   label: Text,
   to: Size,
