@@ -1,5 +1,6 @@
-import json
-import ./manuscript
+import ./habits { Habits }
+import ./manuscript { Source }
+import ./model { Decision, Part, Reader, Small, Tale }
 import ./samples
 
 fn no_picks(_menu: Menu) -> Picks { Picks {} }
@@ -48,110 +49,92 @@ test "an unreadable file doesn't hold up the others" {
   expect delivery.send_all() == "" and not delivery.has_scene()
 }
 
-// ## A model, written from SPEC.md
+// ## Against the model
 
-type Small = Int where 0 <= it <= 3
-type Flag = red | blue
-type Effect = nothing | set(Flag) | clear(Flag)
-data Door { to: Small, needs: Flag?, unless: Flag?, effect: Effect }
-data Room { shared_file: Small, doors: [Door; 3] }
-type Step = send | confirm(Small) | confirm_all | reject(Small) | choose(Small) | window(Small)
+type Step =
+  | send
+  | confirm(Small)
+  | confirm_all
+  | reject(Small)
+  | choose(Small)
+  | window(Small)
+  | reconnect
 
-// Each room has a file to itself, and one that it may share.
-fn files_in(rooms: [Room], at: Int) -> List<Text> { ["own{at}", "shared{rooms[at].shared_file}"] }
-
-fn Door.lets_in(self, flags: [Flag]) -> Bool {
-  if @needs is some(flag) and not flags.has(flag) { return false }
-  not (@unless is some(barred) and flags.has(barred))
-}
-
-fn Door.flags_beyond(self, flags: [Flag]) -> List<Flag> {
-  match @effect {
-    :nothing => copy flags
-    :set(flag) => flags + [flag]
-    :clear(flag) => flags.filter(other => other != flag)
-  }
-}
-
-fn pieces_within(rooms: [Room], at: Int, flags: [Flag], steps: Int) -> List<Text> {
-  var pieces = files_in(rooms, at).flat_map(file => ["{file}#0", "{file}#1"])
-  for door in rooms[at].doors {
-    if steps > 0 and door.lets_in(flags) {
-      pieces += pieces_within(rooms, door.to, door.flags_beyond(flags), steps - 1)
-    }
-  }
-
-  pieces
-}
-
-fn Door.written(self) -> Text {
-  var fields: List<Text> = [`"label": ""`, "\"to\": \"{@to}\""]
-  if @needs is some(flag) { fields.push("\"needs\": [\"{flag.name}\"]") }
-  if @unless is some(flag) { fields.push("\"unless\": [\"{flag.name}\"]") }
-  if @effect is :set(flag) { fields.push("\"sets\": [\"{flag.name}\"]") }
-  if @effect is :clear(flag) { fields.push("\"clears\": [\"{flag.name}\"]") }
-  "\{{fields.join(",")}}"
-}
-
-fn story_of(rooms: [Room], depth: Int) -> Story {
-  scenes = List.filled_by(rooms.size, at => {
-    choices = rooms[at].doors.map(door => door.written()).join(",")
-    "\{\"name\": \"{at}\", \"files\": {json.encode(files_in(rooms, at))}, \"choices\": [{choices}]}"
+// A file's checksum is its number in the model, repeated.
+fn story_of(tale: Tale) -> Story {
+  sources = Map.of(model.all_names(), name => {
+    size = tale.lengths[name.file].bytes
+    (name.text(), Source { file: name.text(), checksum: [u8(name.file); 32], size })
   })
 
-  text = "\{\"title\": \"T\", \"lookahead\": {depth}, \"scenes\": [{scenes.join(",")}]}"
-  files = "own0 own1 own2 own3 shared0 shared1 shared2 shared3".words().list()
-  manuscript.compile(text, samples.sources(files, two_pieces))
+  manuscript.compile(tale.manuscript(), sources)
 }
 
-test "any reader of any story is sent what the model allows, and isn't left waiting" (
-  rooms: [Room; 4],
-  depth: Small,
-  steps: [Step; 60],
+fn Delivery.part_of(self, piece: Piece) -> Part {
+  Part { file: @story.assets[piece.asset].checksum[0], index: piece.index }
+}
+
+// Makes a choice as a session does, by the odds so far, and then counts it.
+fn Delivery.choose_and_count(edit self, index: Size, edit habits: Habits) -> Bool {
+  offered = lookahead.menu_at(@story.value, @place)
+  is_open = @choose(index, menu => habits.picks(("tale", 1), menu))
+  if is_open { habits.count(("tale", 1), offered, index) }
+  is_open
+}
+
+test "any reader of any story is sent just what the model says, in its order" (
+  tale: Tale,
+  steps: [Step; 70],
 ) {
-  var delivery = begin(story_of(rooms, depth), 6)
-  var at = 0, flags = List<Flag>(), window = 6, held = List<Text>(), sent = List<(Piece, Text)>()
+  var delivery = begin(story_of(tale), 6), habits = Habits()
+  var reader = Reader { tale }, history = List<Decision>()
+  reader.connect(history)
+  reader.window = 6
   for step in steps {
     match step {
-      :send => loop {
-        missing = pieces_within(rooms, at, flags, 0).filter(name => not held.has(name))
-        ahead = pieces_within(rooms, at, flags, depth).filter(name => not held.has(name))
-        (wanted, room) = if missing.is_empty() {
-          (ahead, (window + 1) / 2)
-        } else {
-          (missing, window)
-        }
-
-        allowed = wanted.filter(name => sent.size < room and not sent.any(pair => pair.1 == name))
-
-        next = delivery.next_piece()
-        expect (next is none) == allowed.is_empty()
-        piece = next else break
-        expect allowed.has(delivery.name_of(piece))
-        sent.push((piece, delivery.name_of(piece)))
+      :send => {
+        var sent = List<Part>()
+        while delivery.next_piece() is some(piece) { sent.push(delivery.part_of(piece)) }
+        expect sent == reader.receive()
       }
-      :confirm(n) => if n < sent.size {
-        (piece, name) = sent.remove(n)
-        delivery.confirm(piece)
-        held.push(name)
+      :confirm(n) => if n < reader.on_the_way.size {
+        delivery.confirm(delivery.in_flight[n])
+        reader.confirm(reader.on_the_way[n])
       }
-      :confirm_all => while sent.pop() is some((piece, name)) {
-        delivery.confirm(piece)
-        held.push(name)
+      :confirm_all => {
+        delivery.confirm_all()
+        for part in copy reader.on_the_way { reader.confirm(part) }
       }
-      :reject(n) => if n < sent.size { delivery.reject(sent.remove(n).0) }
-      :choose(n) => {
-        is_open = n < 3 and rooms[at].doors[n].lets_in(flags)
-        expect delivery.choose(n, no_picks) == is_open
-        if is_open {
-          flags = rooms[at].doors[n].flags_beyond(flags)
-          at = rooms[at].doors[n].to
-        }
+      :reject(n) => if n < reader.on_the_way.size {
+        delivery.reject(delivery.in_flight[n])
+        reader.reject(reader.on_the_way[n])
       }
+      :choose(n) =>
+        expect delivery.choose_and_count(n, edit habits) == reader.choose(n, edit history)
       :window(n) => {
-        window = 3 * n
+        delivery.window = 3 * n
+        reader.window = 3 * n
+      }
+      :reconnect => {
+        window = reader.window
+        delivery =
+          Delivery(delivery.story, delivery.progress(), menu => habits.picks(("tale", 1), menu))
+        reader.connect(history)
         delivery.window = window
+        reader.window = window
       }
     }
+  }
+}
+
+// A reader soon holds most of so small a story, which hides their guesses from the test above.
+test "the guesses are in the model's order after any choices" (tale: Tale, doors: [Small; 30]) {
+  var delivery = begin(story_of(tale), 0), habits = Habits()
+  var reader = Reader { tale }, history = List<Decision>()
+  reader.connect(history)
+  for door in doors {
+    files = delivery.guesses.map(asset => delivery.part_of(Piece { asset, index: 0 }).file)
+    expect files == reader.guesses
+    expect delivery.choose_and_count(door, edit habits) == reader.choose(door, edit history)
   }
 }

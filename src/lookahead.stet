@@ -11,6 +11,9 @@ const discount = 0.5
 // The author's weights count for as much as this many choices by real readers.
 const weights_are_worth = 10.0
 
+// Scores tie if they differ by less than this share. Rounding adds up to a hundredth of it at most.
+const tie_margin = 0.000_000_001
+
 // What a reader is offered. Bit n of `open` is set if the scene's choice n is open. Readers with
 // different menus are counted apart, or a choice that few can make would look unpopular.
 pub data Menu { scene: Size, open: Int }
@@ -43,7 +46,7 @@ pub fn guesses(story: Story, place: Place, picks: fn(Menu) -> Picks) -> List<Siz
 
   var found = BitSet()
   collect(story, place, story.lookahead, edit found)
-  worth = scores(story, place, picks)
+  worth = with_ties_leveled(scores(story, place, picks))
   found.list().sorted_by(asset => -worth[asset])
 }
 
@@ -73,6 +76,23 @@ fn scores(story: Story, place: Place, picks: fn(Menu) -> Picks) -> List<F64> {
   var walk = Walk { scores: List.filled(story.assets.size, 0.0) }
   walk.visit(story, place, story.lookahead, 1.0, picks)
   take walk.scores
+}
+
+// Equal chances can be rounded differently, which mustn't decide their order.
+fn with_ties_leveled(take worth: List<F64>) -> List<F64> {
+  var scored = List<Size>()
+  for asset, score in worth {
+    if score > 0.0 { scored.push(asset) }
+  }
+
+  scored.sort_by(asset => -worth[asset])
+  var level = F64.infinity()
+  for asset in scored {
+    if worth[asset] < level * (1.0 - tie_margin) { level = worth[asset] }
+    worth[asset] = level
+  }
+
+  worth
 }
 
 type Walk { scores: List<F64>, on_route: BitSet = BitSet() }

@@ -51,3 +51,15 @@ test "a file counts once on a route, however often the route comes back to it" {
   ])
   expect scores(circle, Place {}, _ => Picks {}) == [0.25, 0.25]
 }
+
+test "guesses that tie go in the manuscript's order, however their chances are rounded" {
+  // As floats, a tenth and two tenths add up to more than three tenths.
+  tie = story_of([
+    `{"name": "start", "choices": [{"label": "", "to": "a", "weight": 3}, {"label": "", "to": "b"},`
+      + `{"label": "", "to": "b", "weight": 2}, {"label": "", "to": "c", "weight": 4}]}`,
+    `{"name": "a", "files": ["a"]}`,
+    `{"name": "b", "files": ["b"]}`,
+    `{"name": "c", "files": ["c"]}`,
+  ])
+  expect guessed(tie) == "c a b"
+}
