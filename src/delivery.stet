@@ -38,6 +38,8 @@ pub fn Delivery.new(
   progress: Progress,
   picks: fn(Menu) -> Picks,
 ) -> Delivery {
+  claim result.guesses == lookahead.guesses(story.value, progress.place, picks)
+
   Progress { place, confirmed } = progress
   Delivery { story, place, confirmed, guesses: lookahead.guesses(story.value, place, picks) }
 }
@@ -96,6 +98,31 @@ spec fn Delivery.is_sendable(self, piece: Piece) -> Bool {
   @lacks(piece) and not @in_flight.has(piece) and not @unreadable.has(piece.asset)
 }
 
+spec fn Delivery.has_nothing_to_send(self, asset: Size) -> Bool {
+  every piece: Piece { not (piece.asset == asset and @is_sendable(piece)) }
+}
+
+spec fn Delivery.is_first_of_asset(self, piece: Piece) -> Bool {
+  every other: Piece {
+    not (other.asset == piece.asset and other.index < piece.index and @is_sendable(other))
+  }
+}
+
+spec fn Delivery.is_first_of_scene(self, piece: Piece) -> Bool {
+  scene = @story.scenes.get(@place.scene) else return false
+  any at in 0..scene.files.size {
+    scene.files[at].asset == piece.asset
+      and every earlier in 0..at { @has_nothing_to_send(scene.files[earlier].asset) }
+  }
+}
+
+spec fn Delivery.is_first_guess(self, piece: Piece) -> Bool {
+  any at in 0..@guesses.size {
+    @guesses[at] == piece.asset
+      and every earlier in 0..at { @has_nothing_to_send(@guesses[earlier]) }
+  }
+}
+
 // ## What the reader says
 
 // Returns false if the scene has no such choice, or the flags don't allow it.
@@ -107,6 +134,8 @@ pub fn Delivery.choose(edit self, index: Size, picks: fn(Menu) -> Picks) -> Bool
   } else {
     identical(@place, old @place)
   }
+
+  claim if result { @guesses == lookahead.guesses(@story.value, @place, picks) }
 
   choice = @story.scenes[@place.scene].choices.get(index) else return false
   if not choice.is_open(@place.flags) { return false }
@@ -148,6 +177,13 @@ pub fn Delivery.next_piece(edit self) -> Piece? {
 
   // A confirmed piece is never sent, and nor is one that's on its way.
   claim if result is some(sent) { @lacks(sent) and not (old @in_flight).has(sent) }
+
+  // No piece jumps the queue, which is the scene's list of files, or else the guesses.
+  claim if result is some(sent) {
+    if @is_scene_complete() { @is_first_guess(sent) } else { @is_first_of_scene(sent) }
+  }
+
+  claim if result is some(sent) { @is_first_of_asset(sent) }
 
   // The reader is never flooded.
   claim if result is some(sent) {
@@ -192,7 +228,7 @@ fn Delivery.next_guess(self) -> Piece? {
 
 fn Delivery.first_unsent(self, asset: Size) -> Piece? {
   claim if result is some(found) {
-    found.asset == asset and @is_sendable(found)
+    found.asset == asset and @is_sendable(found) and @is_first_of_asset(found)
   } else {
     every other: Piece { not (other.asset == asset and @is_sendable(other)) }
   }

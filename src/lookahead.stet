@@ -44,10 +44,18 @@ pub fn guesses(story: Story, place: Place, picks: fn(Menu) -> Picks) -> List<Siz
     result.has(asset) == may_need(story, place, story.lookahead, asset)
   }
 
+  // Assets are numbered in the order that the manuscript first names them, which breaks a tie.
+  spec rank = ranks(scores(story, place, picks))
+  claim every later in 0..result.size {
+    every earlier in 0..later {
+      (rank[result[earlier]], result[earlier]) < (rank[result[later]], result[later])
+    }
+  }
+
   var found = BitSet()
   collect(story, place, story.lookahead, edit found)
-  worth = with_ties_leveled(scores(story, place, picks))
-  found.list().sorted_by(asset => -worth[asset])
+  ranked = ranks(scores(story, place, picks))
+  found.list().sorted_by(asset => ranked[asset])
 }
 
 fn collect(story: Story, place: Place, steps: Size, edit found: BitSet) {
@@ -78,21 +86,25 @@ fn scores(story: Story, place: Place, picks: fn(Menu) -> Picks) -> List<F64> {
   take walk.scores
 }
 
-// Equal chances can be rounded differently, which mustn't decide their order.
-fn with_ties_leveled(take worth: List<F64>) -> List<F64> {
+// Returns each asset's rank, which is 1 for the best score. Equal chances may have been rounded
+// differently, and still get the same rank.
+fn ranks(worth: [F64]) -> List<Int> {
   var scored = List<Size>()
   for asset, score in worth {
     if score > 0.0 { scored.push(asset) }
   }
 
-  scored.sort_by(asset => -worth[asset])
-  var level = F64.infinity()
-  for asset in scored {
-    if worth[asset] < level * (1.0 - tie_margin) { level = worth[asset] }
-    worth[asset] = level
+  var ranked = List.filled(worth.size, Int.max_value()), rank = 0, level = F64.infinity()
+  for asset in scored.sorted_by(asset => -worth[asset]) {
+    if worth[asset] < level * (1.0 - tie_margin) {
+      rank += 1
+      level = worth[asset]
+    }
+
+    ranked[asset] = rank
   }
 
-  worth
+  ranked
 }
 
 type Walk { scores: List<F64>, on_route: BitSet = BitSet() }
