@@ -38,13 +38,21 @@ pub fn Delivery.new(
   progress: Progress,
   picks: fn(Menu) -> Picks,
 ) -> Delivery {
+  // A connection starts just where the last one left off, with nothing on its way or given up on.
+  claim identical(result.story, story) and identical(result.place, progress.place)
+  claim identical(result.confirmed, progress.confirmed)
+  claim result.in_flight.is_empty() and every asset: Size { not result.unreadable.has(asset) }
   claim result.guesses == lookahead.guesses(story.value, progress.place, picks)
 
   Progress { place, confirmed } = progress
   Delivery { story, place, confirmed, guesses: lookahead.guesses(story.value, place, picks) }
 }
 
-pub fn Delivery.progress(self) -> Progress { Progress { place: @place, confirmed: @confirmed } }
+pub fn Delivery.progress(self) -> Progress {
+  claim identical(result.place, @place) and identical(result.confirmed, @confirmed)
+
+  Progress { place: @place, confirmed: @confirmed }
+}
 
 fn Delivery.number_of(self, piece: Piece) -> Size {
   @story.assets[piece.asset].first_piece + piece.index
@@ -71,7 +79,7 @@ pub fn Delivery.has_scene(self) -> Bool {
 
 // ## Terms for the claims
 
-spec fn Delivery.lacks(self, piece: Piece) -> Bool {
+pub spec fn Delivery.lacks(self, piece: Piece) -> Bool {
   asset = @story.assets.get(piece.asset) else return false
   piece.index * piece_size < asset.size and not @confirmed.has(asset.first_piece + piece.index)
 }
@@ -160,6 +168,27 @@ pub fn Delivery.confirm(edit self, piece: Piece) {
 
   @confirmed.add(@number_of(piece))
   @in_flight.retain(other => other != piece)
+}
+
+pub fn Delivery.confirm_asset(edit self, asset: Size) {
+  claim if are_distinct(@story.assets) {
+    every piece: Piece {
+      @lacks(piece) == ((old self).lacks(piece) and piece.asset != asset)
+    }
+  }
+
+  count = @story.assets[asset].piece_count()
+  for index in 0..count {
+    invariant identical(@story, old @story)
+    invariant if are_distinct(@story.assets) {
+      every piece: Piece {
+        @lacks(piece)
+          == ((old self).lacks(piece) and (piece.asset != asset or piece.index >= index))
+      }
+    }
+
+    @confirm(Piece { asset, index })
+  }
 }
 
 // The piece arrived damaged, so it's sent again if it's still wanted.

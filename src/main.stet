@@ -9,6 +9,7 @@ import server/config
 import server/listener
 import server/saved_state
 import ./media { Media }
+import ./promises
 import ./state { database }
 import ./sweep
 import ./talk

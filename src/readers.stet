@@ -6,7 +6,7 @@ import server/listener { Connection }
 import ./delivery { Delivery, Piece }
 import ./media { Media }
 import ./protocol { ReaderCommand }
-import ./readings { Hold, Reading }
+import ./readings { Hold, Reading, Readings }
 import ./refusal { Refusal }
 import ./session { Session }
 import ./state { database, save }
@@ -28,6 +28,12 @@ pub fn begin(edit connection: Connection, story: Str, media: Media) {
 }
 
 pub fn resume(edit connection: Connection, token: Str, media: Media) {
+  claim before serve(_, _, resumed, _) {
+    any Readings.open(_, asked, _) returned opened {
+      asked == token and identical(opened.1, resumed)
+    }
+  }
+
   (hold, reading) = save((state, tx) => state.readings.open(token, tx.now))
   serve(edit connection, hold, reading, media)
 }
@@ -81,6 +87,9 @@ fn has_input(edit connection: Connection) -> Bool {
 // Runs the next command, and any confirmations that have arrived behind it. None is answered until
 // it's on disk.
 fn answer_commands(edit connection: Connection, edit session: Session) {
+  claim before Connection.send(_, _) { save returned _ and Session.save_to returned _ }
+  claim before run_command(_, _) { not save called }
+
   var replies = ""
   for _ in 0..max_batch_size {
     command = protocol.parse_reader_command(connection.read_line(protocol.max_line_size))
@@ -111,6 +120,11 @@ fn run_command(edit session: Session, command: ReaderCommand) -> Text {
 }
 
 fn send_piece(edit connection: Connection, edit session: Session, piece: Piece, media: Media) {
+  // A connection that has lost its reading doesn't know what has been confirmed since.
+  claim before Connection.send(_, _) {
+    any Readings.check_hold(_, checked) returned _ { checked == old session.hold }
+  }
+
   database.state().readings.check_hold(session.hold)
 
   asset = session.delivery.story.assets[piece.asset]

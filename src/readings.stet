@@ -45,6 +45,10 @@ pub Readings is store.Tables
 
 pub fn Readings.new() -> Readings { Readings {} }
 
+pub spec fn Readings.row(self, token: Str) -> Reading? { @rows.row(token) }
+
+pub spec fn Readings.is_current(self, hold: Hold) -> Bool { @row(hold.token)?.turn == hold.turn }
+
 pub fn Readings.add(edit self, token: Str, reading: Reading) {
   if @rows.size() >= max_readings { fail Refusal.down }
   if @rows.count_by(it => it.source, reading.source) >= max_readings_per_source {
@@ -56,6 +60,15 @@ pub fn Readings.add(edit self, token: Str, reading: Reading) {
 
 // Takes the reading from whichever connection had it.
 pub fn Readings.open(edit self, token: Str, now: Moment) -> (Hold, Reading) {
+  claim succeeds == ((old self).row(token) is not none)
+  claim if succeeds and (old self).row(token) is some(saved) {
+    identical(result.1.progress, saved.progress)
+      and result.1.edition == saved.edition
+      and result.0.token == token
+      and result.0.turn > saved.turn
+      and @is_current(result.0)
+  }
+
   earlier = @rows.get(token) else fail Refusal.no_reading
   reading = Reading { ..earlier, turn: earlier.turn + 1, used_at: now }
   @rows.put(token, reading)
@@ -63,6 +76,8 @@ pub fn Readings.open(edit self, token: Str, now: Moment) -> (Hold, Reading) {
 }
 
 pub fn Readings.check_hold(self, hold: Hold) {
+  claim succeeds == @is_current(hold)
+
   turn = @rows.read(hold.token, reading => reading.turn) else fail Refusal.no_reading
   if turn != hold.turn { fail Refusal.moved }
 }

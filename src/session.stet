@@ -8,6 +8,7 @@ import ./protocol { ReaderCommand }
 import ./readings { Hold, Reading }
 import ./refusal { Refusal }
 import ./state { State }
+import ./story { are_distinct, Story }
 import ./values { Checksum }
 import ./waits { Entrance, Wait }
 
@@ -30,6 +31,11 @@ pub type Session {
 }
 
 pub fn Session.new(state: State, hold: Hold, reading: Reading) -> Session {
+  claim identical(result.delivery.progress(), reading.progress)
+  claim state.editions.get(reading.edition) is some(begun)
+    and identical(result.delivery.story, begun.story)
+  claim result.hold == hold and result.edition == reading.edition
+
   Reading { edition, progress, entrance, .. } = reading
   story = state.editions.get(edition)?.story else panic("an edition is kept while it's read")
   delivery = Delivery(story, progress, menu => state.habits.picks(edition, menu))
@@ -38,6 +44,12 @@ pub fn Session.new(state: State, hold: Hold, reading: Reading) -> Session {
 
 // A change may run more than once, so call `mark_saved` after it.
 pub fn Session.save_to(self, edit state: State, now: Moment) {
+  claim succeeds == (old state).readings.is_current(@hold)
+  claim if succeeds {
+    state.readings.row(@hold.token) is some(saved)
+      and identical(saved.progress, @delivery.progress())
+  }
+
   state.readings.advance(@hold, @delivery.progress(), @entrance, now)
   for event in @unsaved {
     match event {
@@ -54,12 +66,35 @@ pub fn Session.mark_saved(edit self) { @unsaved.clear() }
 
 // ## Commands
 
+// Whether the command is a GOT for this piece's contents.
+pub spec fn confirms(command: ReaderCommand, story: Story, piece: Piece) -> Bool {
+  asset = story.assets.get(piece.asset) else return false
+  match command {
+    :got_piece(file, index) => file == asset.checksum and index == piece.index
+    :got_file(file) => file == asset.checksum
+    :choose(_) | :window(_) | :bad_piece(_, _) => false
+  }
+}
+
 pub fn Session.answer(
   edit self,
   command: ReaderCommand,
   habits: Habits,
   now: MonotonicTime,
 ) -> Text {
+  // A GOT confirms all that it names, and nothing else confirms anything.
+  spec before = old @delivery
+  claim identical(@delivery.story, before.story) and @hold == old @hold
+  claim if are_distinct(before.story.assets) {
+    every piece: Piece {
+      if before.lacks(piece) and confirms(command, before.story.value, piece) {
+        result == "OK\n" and not @delivery.lacks(piece)
+      } else {
+        @delivery.lacks(piece) == before.lacks(piece)
+      }
+    }
+  }
+
   @run(command, habits, now) catch reason { return protocol.refusal_line(reason) }
   if command is :choose(_) { @scene_line() } else { "OK\n" }
 }
@@ -69,11 +104,7 @@ fn Session.run(edit self, command: ReaderCommand, habits: Habits, now: Monotonic
     :choose(index) => @choose(index, habits, now)
     :window(size) => @delivery.window = size
     :got_piece(file, index) => @delivery.confirm(@find_piece(file, index))
-    :got_file(file) => {
-      asset = @find_asset(file)
-      count = @delivery.story.assets[asset].piece_count()
-      for index in 0..count { @delivery.confirm(Piece { asset, index }) }
-    }
+    :got_file(file) => @delivery.confirm_asset(@find_asset(file))
     :bad_piece(file, index) => @delivery.reject(@find_piece(file, index))
   }
 

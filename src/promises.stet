@@ -1,0 +1,35 @@
+// Proves the rules that span several calls. Nothing runs this code.
+import ./delivery { Piece }
+import ./protocol { ReaderCommand }
+import ./session { confirms, Session }
+import ./state { State }
+import ./story { are_distinct }
+
+// After a command is answered and saved, the next connection lacks just what this one lacked, less
+// what the command confirmed. Only a piece that's lacked is ever sent (`Delivery.next_piece`).
+pub fn confirmation_outlasts_its_connection(
+  edit state: State,
+  edit first: Session,
+  command: ReaderCommand,
+  heard_at: MonotonicTime,
+  now: Moment,
+) -> ProofOnly<Bool> {
+  claim succeeds and result
+
+  before = copy first.delivery
+  state.readings.check_hold(first.hold) catch _ { return proof_only(true) }
+
+  _ = first.answer(command, state.habits, heard_at)
+  first.save_to(edit state, now)
+  (hold, reading) = state.readings.open(first.hold.token, now)
+  second = Session(state, hold, reading)
+
+  proof_only(
+    if identical(second.delivery.story, before.story) and are_distinct(before.story.assets) {
+      every piece: Piece {
+        second.delivery.lacks(piece)
+          == (before.lacks(piece) and not confirms(command, before.story.value, piece))
+      }
+    }
+  )
+}
