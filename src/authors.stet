@@ -3,7 +3,7 @@ import codec
 import cores
 import io
 import server/listener { Connection }
-import ./editions { Edition, EditionId }
+import ./editions { Edition, EditionId, Editions }
 import ./manuscript { ManuscriptSize, Source }
 import ./media { Media }
 import ./protocol { AuthorCommand }
@@ -11,8 +11,13 @@ import ./refusal { Refusal }
 import ./state { database, save, State }
 import ./story { are_distinct, Story }
 import ./values { Checksum, FileSize, Name }
+import ./waits { Waits }
 
 pub fn serve(edit connection: Connection, author: Str, media: Media) {
+  // Both are done in the name of whoever signed in.
+  claim before Editions.publish(_, _, edition) { edition.author == author }
+  claim before report_waits(_, viewer, _, _) { viewer == author }
+
   loop {
     connection.mark_idle()
     command = protocol.parse_author_command(connection.read_line(protocol.max_line_size))
@@ -40,7 +45,7 @@ fn run(edit connection: Connection, author: Str, media: Media, command: AuthorCo
       "OK\n"
     }
     :publish(story, size) => publish(author, story, connection.read_exact(size))
-    :waits(story, edition) => report_waits(author, story, edition)
+    :waits(story, edition) => report_waits(database.state().value, author, story, edition)
   }
 }
 
@@ -95,8 +100,17 @@ fn add_edition(edit state: State, author: Str, name: Name, compiled: Compiled) -
 }
 
 // Reports on the latest edition, unless `number` names another.
-fn report_waits(author: Str, name: Name, number: Size?) -> Text {
-  saved = database.state()
+fn report_waits(saved: State, author: Str, name: Name, number: Size?) -> Text {
+  // Its author gets the report. Anyone else gets a refusal that doesn't depend on the waits.
+  claim if saved.editions.latest(name) is some((newest, _))
+      and saved.editions.row((name, number else newest.1)) is some(asked) {
+    if asked.author == author { succeeds } else { fails Refusal.not_yours }
+  } else {
+    fails Refusal.missing
+  }
+
+  claim before Waits.report(_, shown, _) { saved.editions.row(shown)?.author == author }
+
   (latest, _) = saved.editions.latest(name) else fail Refusal.missing
   id: EditionId = (name, number else latest.1)
   edition = saved.editions.get(id) else fail Refusal.missing

@@ -32,13 +32,44 @@ pub fn Editions.new() -> Editions { Editions {} }
 
 pub fn Editions.get(self, id: EditionId) -> Edition? { @rows.get(id) }
 
+pub spec fn Editions.row(self, id: EditionId) -> Edition? { @rows.row(id) }
+
+pub spec fn Editions.have_one_author_for_each_story(self) -> Bool {
+  every one: EditionId {
+    every other: EditionId {
+      if one.0 == other.0 and @row(one) is some(a) and @row(other) is some(b) {
+        a.author == b.author
+      }
+    }
+  }
+}
+
 pub fn Editions.latest(self, name: Str) -> (EditionId, Edition)? {
+  claim if result is some((id, edition)) {
+    id.0 == name and @row(id) is some(saved) and identical(saved, edition)
+  }
+
+  claim every other: EditionId {
+    if other.0 == name and @row(other) is not none { result is some((id, _)) and other.1 <= id.1 }
+  }
+
   @rows.all().under(name).reversed().limit(1).to_list().first()
 }
 
 // Returns the new edition's number. A story belongs to the first author to publish under its name.
 pub fn Editions.publish(edit self, name: Name, edition: Edition) -> Int {
   proved require story.are_distinct(edition.story.assets)
+
+  // It's refused as someone else's exactly when it is.
+  claim if (old self).have_one_author_for_each_story() {
+    (fails Refusal.not_yours) == any id: EditionId {
+      id.0 == name and (old self).row(id) is some(earlier) and earlier.author != edition.author
+    }
+  }
+
+  claim if succeeds {
+    @row((name, result)) is some(saved) and identical(saved, edition)
+  }
 
   var number = 1
   if @latest(name) is some(((_, latest_number), latest)) {
@@ -62,11 +93,27 @@ pub fn Editions.titles(self) -> Map<Text, Text> {
   titles
 }
 
+pub fn Editions.are_unedited_since(self, before: Editions) -> Bool {
+  @rows.all_changes(before.rows, (_, was, now) => was is none or now is none)
+}
+
+// A story that lost its latest edition could be taken by anyone, so that's ruled out too.
+pub fn Editions.keep_authors_of(self, before: Editions) -> Bool {
+  @rows.all_changes(before.rows, (id, _, _) => {
+    (was_id, was) = before.latest(id.0) else return true
+    @latest(id.0) is some((now_id, now)) and now_id.1 >= was_id.1 and now.author == was.author
+  })
+}
+
 // ## Sweeping
+
+pub fn Editions.is_superseded(self, id: EditionId) -> Bool {
+  @latest(id.0) is some((latest, _)) and latest.1 > id.1
+}
 
 // Returns the editions that aren't their story's latest.
 pub fn Editions.superseded(self) -> List<EditionId> {
-  @rows.all().keys().filter(id => @latest(id.0) is some((latest, _)) and latest != id)
+  @rows.all().keys().filter(id => @is_superseded(id))
 }
 
 pub fn Editions.remove(edit self, id: EditionId) { @rows.remove(id) }

@@ -8,3 +8,13 @@ test "an author has a quota of editions, and of their bytes" {
   expect editions.publish("other", edition) fails :quota
   expect editions.publish("other", Edition { ..edition, author: "bob" }) == 1
 }
+
+test "the store's rule refuses an edition by another author" {
+  edition = Edition { author: "ann", manuscript_size: 1, story: Frozen.of(samples.manor_story()) }
+  var editions = Editions()
+  _ = editions.publish("manor", edition)
+  before = copy editions
+  author = each("ann", "bob")
+  editions.rows.insert(("manor", 2), Edition { ..edition, author })
+  expect editions.keep_authors_of(before) == (author == "ann")
+}

@@ -8,11 +8,19 @@ import tasks
 import server/config
 import server/listener
 import server/saved_state
+import ./authors
+import ./editions { Editions }
 import ./media { Media }
 import ./promises
 import ./state { database }
 import ./sweep
 import ./talk
+import ./waits { Waits }
+
+// Publishing and reports are reached only by way of `authors.serve`, and the claims there.
+claim never uses Editions.publish except [authors.serve]
+claim never uses authors.report_waits except [authors.serve]
+claim never uses Waits.report except [authors.report_waits]
 
 data Options is cli.Cli {
   listen: net.Address,  // where readers and authors connect

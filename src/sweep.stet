@@ -16,7 +16,7 @@ fn sweep(media: Media) {
 
   for edition in database.state().editions.superseded() {
     save((state, _) => {
-      if state.readings.any_of(edition) { return }
+      if state.readings.any_of(edition) or not state.editions.is_superseded(edition) { return }
       state.editions.remove(edition)
       state.habits.forget(edition)
       state.waits.forget(edition)

@@ -27,6 +27,12 @@ pub fn handle_connection(edit connection: Connection, tokens: config.Tokens, med
 }
 
 fn greet(edit connection: Connection, tokens: config.Tokens, media: Media) {
+  claim before authors.serve(_, served, _) {
+    last auth_throttle.verify_token_text returned verdict
+      and verdict is :valid(name)
+      and name == served
+  }
+
   loop {
     connection.mark_idle()
     match protocol.parse_greeting(connection.read_line(protocol.max_line_size)) {
