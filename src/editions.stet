@@ -93,6 +93,8 @@ pub fn Editions.titles(self) -> Map<Text, Text> {
   titles
 }
 
+// ## For the store's rules
+
 pub fn Editions.are_unedited_since(self, before: Editions) -> Bool {
   @rows.all_changes(before.rows, (_, was, now) => was is none or now is none)
 }
@@ -103,6 +105,18 @@ pub fn Editions.keep_authors_of(self, before: Editions) -> Bool {
     (was_id, was) = before.latest(id.0) else return true
     @latest(id.0) is some((now_id, now)) and now_id.1 >= was_id.1 and now.author == was.author
   })
+}
+
+pub fn Editions.all_added(self, before: Editions, rule: fn(Edition) -> Bool) -> Bool {
+  @rows.all_changes(before.rows, (_, _, now) => if now is some(edition) {
+    rule(edition)
+  } else {
+    true
+  })
+}
+
+pub fn Editions.all_removed(self, before: Editions, rule: fn(EditionId) -> Bool) -> Bool {
+  @rows.all_changes(before.rows, (id, _, now) => now is not none or rule(id))
 }
 
 // ## Sweeping
@@ -118,10 +132,35 @@ pub fn Editions.superseded(self) -> List<EditionId> {
 
 pub fn Editions.remove(edit self, id: EditionId) { @rows.remove(id) }
 
+spec fn Edition.uses_file(self, file: FileId) -> Bool {
+  any asset in @story.assets { asset.file == file }
+}
+
+spec fn Editions.use_file(self, file: FileId) -> Bool {
+  any id: EditionId { @row(id) is some(edition) and edition.uses_file(file) }
+}
+
+fn Edition.remove_its_files(self, edit files: Set<FileId>) {
+  claim every file: FileId {
+    files.has(file) == ((old files).has(file) and not @uses_file(file))
+  }
+
+  for asset in @story.assets { files.swap_remove(asset.file) }
+}
+
 pub fn Editions.unused_among(self, files: [FileId]) -> List<FileId> {
+  claim every file: FileId {
+    result.has(file) == (files.has(file) and not @use_file(file))
+  }
+
   var unused = Set.of(files)
-  for row in @rows.all() {
-    for asset in row.value().story.assets { unused.swap_remove(asset.file) }
+  all = @rows.all().values()
+  for done, edition in all {
+    invariant every file: FileId {
+      unused.has(file) == (files.has(file) and every at in 0..done { not all[at].uses_file(file) })
+    }
+
+    edition.remove_its_files(edit unused)
   }
 
   unused.keys()

@@ -103,6 +103,7 @@ test "each author has files of their own, which they can replace and remove" {
 }
 
 const short_story = `{"title": "Short", "scenes": [{"name": "end"}]}`
+const one_file_story = `{"title": "S", "scenes": [{"name": "s", "files": ["a"]}]}`
 
 test "only its author can publish a story again" {
   with_server(() => {
@@ -443,6 +444,47 @@ test "a replaced file is kept for just as long as someone may be reading its edi
   })
 }
 
+test "a story that's published while its file is removed and swept is whole, or is refused" {
+  with_server(() => {
+    sweep_at = checkpoint().at + 10m.ms()
+    for connection in ["ann", "other"] { _ = send(connection, "AUTHOR ann-0123456789abcdef\n") }
+    expect put("ann", "a", "picture") == "OK\n"
+    wait(Duration.from_ms(sweep_at - checkpoint().at) - each(0s, 500ms, 1500ms))
+
+    set_disk_fault(:slow(1s))
+    requests = [
+      ("ann", "PUBLISH s {one_file_story.size}\n{one_file_story}"),
+      ("other", "REMOVE a\n"),
+    ]
+    replies = simulate(only: [], () => tasks.map(requests, ((connection, request)) => {
+      write_bytes(connection, request, 10s).bytes().utf8_lossy()
+    }))
+
+    set_disk_fault(:ok)
+    wait(10s)
+    expect replies[1] == "OK\n"
+    sent = send("reader", "READ s\nWINDOW 1\n")
+    if replies[0] == "OK 1\n" {
+      expect sent.ends_with(pieces(["picture"]))
+    } else {
+      expect replies[0] is "ERR missing\n" | "ERR invalid in scene s, a hasn't been uploaded\n"
+      expect sent == "ERR missing\n"
+    }
+  })
+}
+
+test "an upload that's still arriving isn't swept away" {
+  with_server(() => {
+    sign_in("ann")
+    wait(9m + 50s)
+    expect send("ann", "PUT a 7 {checksum_of("picture")}\npic") == ""
+    wait(20s)
+    expect send("ann", "ture") == "OK\n"
+    expect publish("ann", "s", one_file_story) == "OK 1\n"
+    expect send("reader", "READ s\nWINDOW 1\n").ends_with(pieces(["picture"]))
+  })
+}
+
 test "a failed upload is swept away" {
   with_server(() => {
     sign_in("ann")
@@ -463,8 +505,7 @@ test "whatever fails, an upload replaces a file whole or not at all, and an acce
     start([])
     scenarios.close("ann")
     sign_in("ann")
-    expect publish("ann", "s", `{"title": "S", "scenes": [{"name": "s", "files": ["a"]}]}`)
-      == "OK 1\n"
+    expect publish("ann", "s", one_file_story) == "OK 1\n"
     sent = send("reader", "READ s\nWINDOW 1\n")
     expect sent.ends_with(pieces(["new"])) or (sent.ends_with(pieces(["old"])) and reply != "OK\n")
   })

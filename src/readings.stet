@@ -108,11 +108,21 @@ pub fn Readings.keep_confirmations_of(self, before: Readings) -> Bool {
 
 // ## Sweeping
 
+pub fn Readings.keep_fresh_ones_of(self, before: Readings, now: Moment) -> Bool {
+  @rows.all_changes(before.rows, (_, was, kept) => match (was, kept) {
+    (some(removed), none) => now - removed.used_at > 24h * 90
+    else => true
+  })
+}
+
 // Any beyond the limit are left for the next sweep, so that readers aren't held up.
 pub fn Readings.remove_stale(edit self, now: Moment) {
-  _ = @rows.remove_range_by(it => it.used_at, :before(now - stale_after), limit: 10_000)
+  stale = @rows.all_by(it => it.used_at).before(now - stale_after).limit(10_000).keys()
+  for token in stale { @rows.remove(token) }
 }
 
 pub fn Readings.any_of(self, edition: EditionId) -> Bool {
+  claim result == any token: Text { @row(token)?.edition == edition }
+
   @rows.count_by(it => it.edition, edition) > 0
 }

@@ -3,10 +3,11 @@ import error
 import server/rules
 import server/saved_state
 import server/store
-import ./editions { Editions }
+import ./editions { EditionId, Editions }
 import ./habits { Habits }
 import ./readings { Readings }
 import ./refusal { Refusal }
+import ./story { are_distinct }
 import ./uploads { Uploads }
 import ./waits { Waits }
 
@@ -36,6 +37,25 @@ pub State is saved_state.Stored {
       tx.keeps_rule("a story stays published, and stays its author's", have_same_authors)
     proved require kept_authors
 
+    are_fresh_kept = after.readings.keep_fresh_ones_of(before.readings, tx.now)
+    kept_readings =
+      tx.keeps_rule("a reading is kept for 90 days after its last use", are_fresh_kept)
+    proved require kept_readings
+
+    are_unread = after.editions.all_removed(before.editions, id => not after.readings.any_of(id))
+    kept_read_editions = tx.keeps_rule("an edition is kept while it has a reading", are_unread)
+    proved require kept_read_editions
+
+    are_named = after.editions.all_added(before.editions, edition => {
+      edition.story.assets.all(asset => after.uploads.is_named(asset.file))
+    })
+
+    kept_named = tx.keeps_rule("a new edition uses no discarded file", are_named)
+    proved require kept_named
+
+    stay_discarded = after.uploads.revive_none_of(before.uploads, tx.now)
+    tx.guard_rule("a discarded file stays discarded", stay_discarded)
+
     if not tx.skips_proof {
       proved require if before.is_valid() { after.is_valid() }
     }
@@ -43,7 +63,15 @@ pub State is saved_state.Stored {
 }
 
 // This is true of a new server, and every change keeps it true.
-spec fn State.is_valid(self) -> Bool { @editions.have_one_author_for_each_story() }
+spec fn State.is_valid(self) -> Bool {
+  @editions.have_one_author_for_each_story()
+    and (every id: EditionId {
+      if @editions.row(id) is some(edition) { are_distinct(edition.story.assets) }
+    })
+    and every token: Text {
+      if @readings.row(token) is some(reading) { @editions.row(reading.edition) is not none }
+    }
+}
 
 pub proof fn new_state_is_valid() { claim State {}.is_valid() }
 

@@ -82,13 +82,24 @@ pub fn Uploads.checksum_of_piece(self, id: FileId, index: Size) -> Checksum {
 
 // ## Sweeping
 
-// Returns the files that have no name and never will, because they lost it or never fully arrived.
+// Whether it has no name and never will, because it lost it or never fully arrived.
+fn Upload.is_discarded(self, now: Moment) -> Bool {
+  @name is none and (@checksums is not none or @is_overdue(now))
+}
+
+// A sweep takes several changes, and relies on a discarded file's staying that way between them.
+pub fn Uploads.revive_none_of(self, before: Uploads, now: Moment) -> Bool {
+  @rows.all_changes(before.rows, (_, was, kept) => {
+    not (was is some(earlier) and earlier.is_discarded(now) and kept is not none)
+  })
+}
+
 pub fn Uploads.discarded(self, now: Moment) -> List<FileId> {
+  claim every id in result { @rows.row(id) is some(listed) and listed.name is none }
+
   var ids = List<FileId>()
   for row in @rows.all() {
-    upload = row.value()
-    is_arriving = upload.checksums is none and not upload.is_overdue(now)
-    if upload.name is none and not is_arriving { ids.push(row.key()) }
+    if row.value().is_discarded(now) { ids.push(row.key()) }
   }
 
   ids
