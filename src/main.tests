@@ -383,6 +383,19 @@ test "a wait is abandoned if the reader moves on, pauses or leaves" {
   })
 }
 
+test "a command that comes too late for its connection neither ends a wait nor begins one" {
+  with_server(() => {
+    publish_manor()
+    token = begin_reading("old")
+    _ = send("old", "WINDOW 8\n")
+    wait(4s)
+    _ = send("new", "RESUME {token}\n")
+    expect send("old", each("CHOOSE 2\n", "WINDOW 0\n", got("hall.png"))) == "ERR moved\n"
+    expect waits_in("manor")
+      == ["opening > hall: 1 arrivals, 1 waits, 1 abandoned, 4s total, 4s longest"]
+  })
+}
+
 test "a reader who vanishes doesn't count as waiting until their connection ends" {
   with_server(() => {
     publish_manor()
@@ -394,6 +407,19 @@ test "a reader who vanishes doesn't count as waiting until their connection ends
     sign_in("ann")
     expect waits_in("manor")
       == ["opening > hall: 1 arrivals, 1 waits, 1 abandoned, 60s total, 60s longest"]
+  })
+}
+
+test "a refused command still shows that a waiting reader is there" {
+  with_server(() => {
+    publish_manor()
+    _ = send("reader", "READ manor\nWINDOW 8\n")
+    wait(30s)
+    expect send("reader", "CHOOSE 0\n") == "ERR not_open\n"
+    wait(2m)
+    scenarios.close("reader")
+    expect waits_in("manor")
+      == ["opening > hall: 1 arrivals, 1 waits, 1 abandoned, 90s total, 90s longest"]
   })
 }
 

@@ -103,6 +103,9 @@ fn Tale.chance(self, spot: Spot, door: Int, history: [Decision]) -> F64 {
 
 fn Room.files(self) -> List<Int> { @names.filter_map(name => name.map(it => Int(it.file))) }
 
+// Returns the files in the order that the manuscript names them, repeats and all.
+pub fn Tale.files(self) -> List<Int> { @rooms.flat_map(room => room.files()) }
+
 // Returns each file's priority, which is 0 if it's out of reach.
 fn Tale.priorities(self, spot: Spot, steps: Int, history: [Decision]) -> [F64; 8] {
   var priorities = [0.0; 8]
@@ -121,7 +124,7 @@ fn Tale.priorities(self, spot: Spot, steps: Int, history: [Decision]) -> [F64; 8
 
 pub fn Tale.guesses(self, spot: Spot, history: [Decision]) -> List<Int> {
   priorities = @priorities(spot, @depth, history)
-  var left = @rooms.flat_map(room => room.files()).filter(file => priorities[file] > 0.0)
+  var left = @files().filter(file => priorities[file] > 0.0)
   var order = List<Int>()
   while left.max_by(file => priorities[file]) is some(best) {
     tied = left.filter(file => priorities[file] > priorities[best] * 0.999_999_999)

@@ -55,9 +55,9 @@ fn open_session(hold: Hold, reading: Reading) -> Session {
 }
 
 fn count_unfinished_wait(session: Session) {
-  wait = session.unfinished_wait(Clock.monotonic()) else return
+  (entrance, wait) = session.unfinished_wait(Clock.monotonic()) else return
   as_cleanup(() => {
-    save((state, _) => state.waits.count_wait(session.edition, session.entrance, wait))
+    save((state, _) => state.waits.count_wait(session.edition, entrance, wait))
   }) catch _ {}  // It has been logged, and the reader is told only why their connection ended.
 }
 

@@ -19,14 +19,15 @@ const max_silent_wait = 60s
 // Something that the saved statistics should count.
 type Event = chose(menu: Menu, choice: Size) | waited(Entrance, Wait)
 
-data Waiting { since: MonotonicTime, last_heard: MonotonicTime }
+data Waiting { entrance: Entrance, since: MonotonicTime, last_heard: MonotonicTime }
 
 pub type Session {
   pub readonly hold: Hold,
   pub delivery: Delivery,
   pub readonly edition: EditionId,
-  pub readonly entrance: Entrance,
+  entrance: Entrance,
   waiting: Waiting? = none,
+  waiting_when_saved: Waiting? = none,
   unsaved: List<Event> = [],
 }
 
@@ -62,7 +63,10 @@ pub fn Session.save_to(self, edit state: State, now: Moment) {
   }
 }
 
-pub fn Session.mark_saved(edit self) { @unsaved.clear() }
+pub fn Session.mark_saved(edit self) {
+  @unsaved.clear()
+  @waiting_when_saved = @waiting
+}
 
 // ## Commands
 
@@ -95,11 +99,12 @@ pub fn Session.answer(
     }
   }
 
-  @run(command, habits, now) catch reason { return protocol.refusal_line(reason) }
-  if command is :choose(_) { @scene_line() } else { "OK\n" }
+  reply = @run(command, habits, now) catch reason { protocol.refusal_line(reason) }
+  @track_wait(now)
+  reply
 }
 
-fn Session.run(edit self, command: ReaderCommand, habits: Habits, now: MonotonicTime) {
+fn Session.run(edit self, command: ReaderCommand, habits: Habits, now: MonotonicTime) -> Text {
   match command {
     :choose(index) => @choose(index, habits, now)
     :window(size) => @delivery.window = size
@@ -108,7 +113,7 @@ fn Session.run(edit self, command: ReaderCommand, habits: Habits, now: Monotonic
     :bad_piece(file, index) => @delivery.reject(@find_piece(file, index))
   }
 
-  @track_wait(now)
+  if command is :choose(_) { @scene_line() } else { "OK\n" }
 }
 
 pub fn Session.scene_line(self) -> Text {
@@ -142,7 +147,7 @@ fn Session.track_wait(edit self, now: MonotonicTime) {
   if has_scene or @delivery.window == 0 {
     @end_wait(now, was_abandoned: not has_scene)
   } else {
-    @waiting = Waiting { since: @waiting?.since else now, last_heard: now }
+    @waiting = Waiting { entrance: @entrance, since: @waiting?.since else now, last_heard: now }
   }
 }
 
@@ -151,8 +156,9 @@ fn Session.end_wait(edit self, now: MonotonicTime, was_abandoned: Bool) {
   @unsaved.push(:waited(@entrance, Wait { length: now - waiting.since, was_abandoned }))
 }
 
-// The wait that's cut short if the connection ends now.
-pub fn Session.unfinished_wait(self, now: MonotonicTime) -> Wait? {
-  Waiting { since, last_heard } = try @waiting
-  Wait { length: min(now, last_heard + max_silent_wait) - since, was_abandoned: true }
+// The wait that's cut short if the connection ends now. A command that couldn't be saved was
+// refused, so it neither ended that wait nor began another.
+pub fn Session.unfinished_wait(self, now: MonotonicTime) -> (Entrance, Wait)? {
+  Waiting { entrance, since, last_heard } = try @waiting_when_saved
+  (entrance, Wait { length: min(now, last_heard + max_silent_wait) - since, was_abandoned: true })
 }

@@ -1,0 +1,225 @@
+// Drawn readers use the real server, and every byte that they're sent is compared with the model.
+import json
+import server/scenarios { checkpoint, close, power_loss, start, wait }
+import ./clients { after_first_line, checksum_of, publish, put, send, sign_in }
+import ./main
+import ./model { Decision, File, Length, Part, Reader, Room, Small, Tale }
+
+with scenarios
+
+type Command = window(Small) | choose(Small) | got_piece(Small) | got_file(File) | bad(Small)
+
+type Step =
+  | send(Command)
+  | choose(Small)
+  | confirm_all
+  | linger(is_long: Bool)
+  | reconnect
+  | move(then_on_old: Command)
+  | lose_power
+
+// Only one file is large, since a simulated server is slow to hash them.
+const lengths: [Length; 8] = [:tiny, :one_over, :tiny, :tiny, :tiny, :tiny, :tiny, :tiny]
+
+fn contents_of(file: Int) -> Text { "{file}".repeat(lengths[file].bytes) }
+
+const checksums = List.filled_by(8, file => checksum_of(contents_of(file)))
+
+fn message_for(part: Part) -> Text {
+  size = min(65_536, lengths[part.file].bytes - 65_536 * part.index)
+  bytes = "{part.file}".repeat(size)
+  "PIECE {checksums[part.file]} {part.index} {size} {checksum_of(bytes)}\n{bytes}"
+}
+
+fn scene_line(reader: Reader) -> Text {
+  files = reader.tale.rooms[reader.spot.room].names.filter_map(listed => {
+    name = try listed
+    size = lengths[name.file].bytes
+    "\{\"name\":\"{name.text()}\",\"size\":{size},\"sha256\":\"{checksums[name.file]}\"}"
+  })
+
+  choices = reader.tale.open_doors(reader.spot).map(door => "\{\"number\":{door},\"label\":\"\"}")
+  "SCENE \{\"name\":\"{reader.spot.room}\",\"text\":\"\","
+    + "\"files\":[{files.join(",")}],\"choices\":[{choices.join(",")}]}\n"
+}
+
+// All that the readers have done. A `way` into a scene is written as it begins a line of WAITS.
+data Diary { decisions: List<Decision> = [], arrivals: List<Text> = [], delays: List<Delay> = [] }
+data Delay { way: Text, ms: Int, was_abandoned: Bool }
+
+data Client {
+  reader: Reader,
+  connection: Text,
+  token: Text,
+  way: Text = `"scene":"0"`,
+  waiting_since: Int? = none,
+  last_spoke: Int = 0,
+}
+
+fn Client.new(tale: Tale, connection: Str, edit diary: Diary) -> Client {
+  reply = send(connection, "READ tale\n")
+  var client = Client { reader: Reader { tale }, connection, token: reply.words().list()[1] }
+  diary.arrivals.push(client.way)
+  client.settle_in(reply, edit diary)
+  client
+}
+
+fn Client.resume(edit self, edit diary: Diary) {
+  @connection += "+"
+  @waiting_since = none
+  @settle_in(send(@connection, "RESUME {@token}\n"), edit diary)
+}
+
+fn Client.settle_in(edit self, greeting: Str, edit diary: Diary) {
+  @reader.connect(diary.decisions)
+  expect greeting == "OK {@token}\n" + scene_line(@reader)
+  @run([:window(1)], edit diary)
+}
+
+// Returns the nth piece on its way, or else one that the story may or may not have.
+fn Client.part(self, n: Int) -> Part {
+  @reader.on_the_way.get(n) else Part { file: n / 2, index: n % 2 }
+}
+
+// Carries out the command in the model. Returns its line, and the reply that it should get.
+fn Client.imagine(edit self, command: Command, now: Int, edit diary: Diary) -> (Text, Text) {
+  in_story = @reader.tale.parts_of(@reader.tale.files())
+  match command {
+    :window(n) => {
+      @reader.window = 3 * n
+      ("WINDOW {3 * n}\n", "OK\n")
+    }
+    :choose(door) => {
+      from = @reader.spot.room
+      if not @reader.choose(door, edit diary.decisions) {
+        return ("CHOOSE {door}\n", "ERR not_open\n")
+      }
+
+      @stop_waiting(now, was_abandoned: true, diary: edit diary)
+      @way = "\"scene\":\"{@reader.spot.room}\",\"from\":\"{from}\",\"choice\":{door}"
+      diary.arrivals.push(@way)
+      ("CHOOSE {door}\n", scene_line(@reader))
+    }
+    :got_piece(n) | :bad(n) => {
+      part = @part(n)
+      verb = if command is :bad(_) { "BAD" } else { "GOT" }
+      if verb == "BAD" { @reader.reject(part) } else { @reader.confirm(part) }
+      ("{verb} {checksums[part.file]} {part.index}\n", ok_if(in_story.has(part)))
+    }
+    :got_file(file) => {
+      for part in @reader.tale.parts_of([file]) { @reader.confirm(part) }
+      ("GOT {checksums[file]}\n", ok_if(in_story.any(part => part.file == file)))
+    }
+  }
+}
+
+fn ok_if(is_there: Bool) -> Text {
+  if is_there { "OK\n" } else { "ERR missing\n" }
+}
+
+// Sends the commands together.
+fn Client.run(edit self, commands: [Command], edit diary: Diary) {
+  now = checkpoint().at
+  var request = "", expected = ""
+  for command in commands {
+    (line, reply) = @imagine(command, now, edit diary)
+    request += line
+    expected += reply
+
+    @last_spoke = now
+    lacks_scene = not @reader.missing_from_scene().is_empty()
+    if lacks_scene and @reader.window > 0 {
+      @waiting_since = @waiting_since else now
+    } else {
+      @stop_waiting(now, was_abandoned: lacks_scene, diary: edit diary)
+    }
+  }
+
+  expect send(@connection, request) == expected + @reader.receive().map(message_for).join("")
+}
+
+fn Client.stop_waiting(edit self, now: Int, was_abandoned: Bool, edit diary: Diary) {
+  since = @waiting_since.take() else return
+  diary.delays.push(Delay { way: @way, ms: now - since, was_abandoned })
+}
+
+fn Client.lose_connection(edit self, edit diary: Diary) {
+  @stop_waiting(min(checkpoint().at, @last_spoke + 60_000), was_abandoned: true, diary: edit diary)
+}
+
+// The simulated network takes a millisecond or two longer over some messages than others, so the
+// server's timing of a wait can differ from the client's by this much.
+const jitter_ms = 5
+
+fn expect_report(diary: Diary) {
+  close("ann")
+  sign_in("ann")
+  report = after_first_line(send("ann", "WAITS tale\n"))
+  lines = report.lines()
+  ways = Set.of(diary.delays.map(delay => delay.way))
+  expect lines.size == ways.size
+  expect lines.map(line => -json.parse(line).at("total_ms").int()).is_sorted()
+
+  for way in ways {
+    here = diary.delays.filter(delay => delay.way == way)
+    found = lines.filter(line => line.starts_with("\{{way},\"arrivals\""))
+    expect found.size == 1
+
+    line = json.parse(found[0])
+    expect line.at("arrivals").int() == diary.arrivals.count(other => other == way)
+    expect line.at("waits").int() == here.size
+    expect line.at("abandoned").int() == here.count(delay => delay.was_abandoned)
+
+    times = here.map(delay => delay.ms)
+    expect (line.at("total_ms").int() - times.sum()).abs() <= jitter_ms * here.size
+    expect (line.at("longest_ms").int() - (times.max() else 0)).abs() <= jitter_ms
+  }
+}
+
+test "readers who come and go are sent what the model says, and WAITS adds up their waits" (
+  rooms: [Room; 4],
+  depth: model.Depth,
+  steps: [(Bool, Step); 24],
+) {
+  scenarios.run(main.main, settings: clients.server_settings, () => {
+    tale = Tale { rooms, depth, lengths }
+    sign_in("ann")
+    for name in model.all_names() {
+      expect put("ann", name.text(), contents_of(name.file)) == "OK\n"
+    }
+
+    expect publish("ann", "tale", tale.manuscript()) == "OK 1\n"
+
+    var diary = Diary {}
+    var both = [Client(tale, "a", edit diary), Client(tale, "b", edit diary)]
+    for (is_second, step) in steps {
+      edit client = both[if is_second { 1 } else { 0 }]
+      match step {
+        :send(command) => client.run([command], edit diary)
+        :choose(door) => client.run([:choose(door)], edit diary)
+        :confirm_all =>
+          client.run(client.reader.on_the_way.map(_ => Command.got_piece(0)), edit diary)
+        :linger(is_long) => wait(if is_long { 70s } else { 3s })
+        :reconnect => {
+          client.lose_connection(edit diary)
+          close(client.connection)
+          client.resume(edit diary)
+        }
+        :move(command) => {
+          var left = copy client, unheard = Diary {}
+          client.resume(edit diary)
+          left.lose_connection(edit diary)
+          (line, _) = left.imagine(command, 0, edit unheard)
+          expect send(left.connection, line) == "ERR moved\n"
+        }
+        :lose_power => {
+          power_loss()
+          start([])
+          for edit survivor in both { survivor.resume(edit diary) }
+        }
+      }
+    }
+
+    expect_report(diary)
+  })
+}
