@@ -99,6 +99,8 @@ pub fn Session.answer(
     }
   }
 
+  claim (@waiting is not none) == (@delivery.window > 0 and not @delivery.has_scene())
+
   reply = @run(command, habits, now) catch reason { protocol.refusal_line(reason) }
   @track_wait(now)
   reply

@@ -21,6 +21,19 @@ data Tally {
   longest: Duration = 0s,
 }
 
+spec fn Tally.adds_arrival_to(self, was: Tally) -> Bool {
+  @arrivals == was.arrivals + 1 and self == Tally { ..was, arrivals: @arrivals }
+}
+
+spec fn Tally.adds_wait_to(self, was: Tally, wait: Wait) -> Bool {
+  @entrance == was.entrance
+    and @arrivals == was.arrivals
+    and @waits == was.waits + 1
+    and @abandoned == was.abandoned + (if wait.was_abandoned { 1 } else { 0 })
+    and @total == was.total + wait.length
+    and @longest == max(was.longest, wait.length)
+}
+
 // A key has the parts of an EditionId, and then those of an Entrance.
 type TallyKey = (Text, Int, Int, Int)
 
@@ -37,11 +50,29 @@ pub Waits is store.Tables
 
 pub fn Waits.new() -> Waits { Waits {} }
 
+spec fn Waits.tally(self, edition: EditionId, entrance: Entrance) -> Tally {
+  @rows.row(key_of(edition, entrance)) else Tally { entrance }
+}
+
+spec fn Waits.differ_only_at(self, before: Waits, edition: EditionId, entrance: Entrance) -> Bool {
+  every id: EditionId {
+    every way: Entrance {
+      (id == edition and way == entrance) or @tally(id, way) == before.tally(id, way)
+    }
+  }
+}
+
 pub fn Waits.count_arrival(edit self, edition: EditionId, entrance: Entrance) {
+  claim @tally(edition, entrance).adds_arrival_to((old self).tally(edition, entrance))
+  claim @differ_only_at(old self, edition, entrance)
+
   @edit_tally(edition, entrance, tally => { tally.arrivals += 1 })
 }
 
 pub fn Waits.count_wait(edit self, edition: EditionId, entrance: Entrance, wait: Wait) {
+  claim @tally(edition, entrance).adds_wait_to((old self).tally(edition, entrance), wait)
+  claim @differ_only_at(old self, edition, entrance)
+
   @edit_tally(edition, entrance, tally => {
     tally.waits += 1
     if wait.was_abandoned { tally.abandoned += 1 }
@@ -57,7 +88,15 @@ fn Waits.edit_tally(edit self, edition: EditionId, entrance: Entrance, change: f
   @rows.put(key, tally)
 }
 
-pub fn Waits.forget(edit self, edition: EditionId) { _ = @rows.remove_range(:under(edition)) }
+pub fn Waits.forget(edit self, edition: EditionId) {
+  claim every id: EditionId {
+    every way: Entrance {
+      id == edition or @tally(id, way) == (old self).tally(id, way)
+    }
+  }
+
+  _ = @rows.remove_range(:under(edition))
+}
 
 // ## The report
 
