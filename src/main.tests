@@ -170,6 +170,15 @@ test "guesses follow what earlier readers chose" {
   })
 }
 
+test "the guesses after a choice follow earlier readers too" {
+  with_server(() => {
+    publish_manor()
+    _ = tasks.map_index(6, n => send("{n}", "READ manor\nCHOOSE 1\nCHOOSE 0\nCHOOSE 0\n"))
+    _ = send("reader", "READ manor\nCHOOSE 1\nCHOOSE 0\n" + got("hall.png"))
+    expect send("reader", "WINDOW 8\n") == "OK\n" + pieces(["vault.png", "music.ogg", "garden.png"])
+  })
+}
+
 test "a bad piece is sent again, unless it has been confirmed" {
   with_server(() => {
     publish_manor()
