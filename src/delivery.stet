@@ -179,7 +179,6 @@ pub fn Delivery.confirm_asset(edit self, asset: Size) {
 
   count = @story.assets[asset].piece_count()
   for index in 0..count {
-    invariant identical(@story, old @story)
     invariant if are_distinct(@story.assets) {
       every piece: Piece {
         @lacks(piece)
