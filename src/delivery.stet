@@ -26,6 +26,8 @@ pub type Delivery {
   claim every asset: Size {
     @guesses.has(asset) == lookahead.may_need(@story.value, @place, @story.lookahead, asset)
   }
+  // Only a choice moves the reader, or reorders their guesses.
+  claim every method except [choose] { identical(@place, old @place) and @guesses == old @guesses }
   // Nothing takes back a confirmation.
   claim every method {
     identical(@story, old @story) and every number: Size {

@@ -61,7 +61,11 @@ pub fn Uploads.give_up_name(edit self, author: Str, name: Str) -> Bool {
   @rows.update(id, upload => { upload.name = none })
 }
 
-pub fn Uploads.is_named(self, id: FileId) -> Bool { @rows.get(id)?.name is not none }
+pub fn Uploads.is_named(self, id: FileId) -> Bool {
+  claim result == (@rows.row(id) is some(upload) and upload.name is not none)
+
+  @rows.get(id)?.name is not none
+}
 
 // Returns the files that an author's next manuscript may use, in the order of their names.
 pub fn Uploads.sources(self, author: Str) -> Map<Text, Source> {
