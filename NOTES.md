@@ -13,6 +13,7 @@
 5. What I'm sent is exactly what the author uploaded.
 6. I can make a choice exactly when my flags allow it.
 7. Only a story's author can replace it, or see where its readers waited.
+8. A sweep never takes an edition or a file that my reading still needs.
 
 ## Other rules
 - A reading stays with the edition that it began. It's removed, with its confirmations, after 90 days without use.

@@ -109,14 +109,29 @@ A refusal is `ERR` and a word.
 - While the reader lacks any of their scene, the piece is one of that scene's.
 - It belongs to a scene that they can reach within the lookahead, by choices that their flags would allow at each step.
 - They haven't confirmed it, it isn't already on its way, and it fits in their window. Nothing on a connection takes back a confirmation.
+- It doesn't jump the queue. A scene's files go in their author's order, guesses by rank and then by the manuscript's order, and each file from its first piece that's due. Working out the ranks from the odds is only tested.
 
 It's also proved that a piece is picked whenever there's room for one that's due and readable, that a choice is accepted exactly when the flags allow it, and that it changes just the flags that it names.
 
-**Checked at run time:** each piece is compared with its checksum from the upload before it's sent, and the store refuses any change that would make a reading forget a confirmation.
+| Also proved | Where the proof stops, and tests take over |
+|-|-|
+| In every edition, names with the same checksum are one file, and no two files share a piece's number. A GOT confirms the pieces that it names, and no others. | The rest of compiling a manuscript: its scenes, their lists of files, choices and flags. |
+| A reader's commands are answered only after a save. Saving a connection and resuming its reading keeps exactly its confirmations. A connection can't save once its reading has been resumed elsewhere, and checks for that before each piece. | The code in readers.stet that carries a session between those steps, and the store's surviving a crash. |
+| A published edition never changes, and a story never changes hands. A valid edition is refused as `not_yours` exactly when the story is another's. An author gets WAITS for each of their editions, and anyone else gets a refusal that doesn't depend on the waits. Both commands act for the author whose token was accepted. | Checking the token, and that a report has only its own edition's lines. |
+| Counting a wait or an arrival adds the right amounts to its own line, and changes no other. | When waits begin and end, that each is counted once, and writing the report. |
+| No change removes a reading within 90 days of its recorded last use, an edition that has a reading, or a story's latest edition. A sweep's searches find only files that have no name and that no edition uses, and a new edition can use only named files. | Recording each use, and that a sweep deletes just the files that it found. |
 
-**Only tested:** the rest. That includes compiling a manuscript, recognizing one file under two names, the order of guesses, parsing commands and writing replies, keeping confirmations through reconnections and crashes, who may publish or see a report, the report's numbers, quotas and sweeping.
+The proofs take the store's tables, and other libraries, to work as described.
+
+**Checked at run time:** each piece is compared with its checksum from the upload before it's sent. The store refuses any change that would make a reading forget a confirmation, or give a name to a file that was removed or whose upload is overdue.
+
+**Only tested:** the rest, including parsing commands, writing replies, uploads and quotas. Beside fixed examples and simulated crashes, drawn cases are compared with plain models:
+- delivery.tests checks the exact order of pieces, in stories with repeated contents, mixed sizes, learned odds and every lookahead.
+- readers.tests checks each byte that the server sends to readers who reconnect, move and lose power, and the numbers in WAITS, with times to 5 ms for each wait.
+- authors.tests checks who may publish and see reports, and just which readings, editions and files each sweep keeps.
 
 ## How it's built
 - **story**, **manuscript**, **lookahead**, **delivery** and **session** are the rules, and use no network or disk.
 - **talk**, **readers** and **authors** serve connections, in the words of **protocol**.
 - **state** gathers the saved tables: **uploads**, **editions**, **readings**, **habits** and **waits**. **media** has the files' bytes, and **sweep** frees what's no longer used.
+- **promises** has a proof that spans several of those, and never runs.
