@@ -117,9 +117,9 @@ It's also proved that a piece is picked whenever there's room for one that's due
 |-|-|
 | In every edition, names with the same checksum are one file, and no two files share a piece's number. A GOT confirms the pieces that it names, and no others. | The rest of compiling a manuscript: its scenes, their lists of files, choices and flags. |
 | A reader's commands are answered only after a save. Saving a connection and resuming its reading keeps exactly its confirmations. A connection can't save once its reading has been resumed elsewhere, and checks for that before each piece. | The code in readers.stet that carries a session between those steps, and the store's surviving a crash. |
-| A published edition never changes, and a story never changes hands. A valid edition is refused as `not_yours` exactly when the story is another's. An author gets WAITS for each of their editions, and anyone else gets a refusal that doesn't depend on the waits. Both commands act for the author whose token was accepted. | Checking the token, and that a report has only its own edition's lines. |
+| A published edition never changes, and a story never changes hands. A valid edition is refused as `not_yours` exactly when the story is another's. An author gets WAITS for each of their editions, and anyone else gets a refusal that doesn't depend on the waits. PUBLISH and WAITS act for the author whose token was accepted. | Checking the token, and that a report has only its own edition's lines. |
 | Counting a wait or an arrival adds the right amounts to its own line, and changes no other. | When waits begin and end, that each is counted once, and writing the report. |
-| No change removes a reading within 90 days of its recorded last use, an edition that has a reading, or a story's latest edition. A sweep's searches find only files that have no name and that no edition uses, and a new edition can use only named files. | Recording each use, and that a sweep deletes just the files that it found. |
+| No change removes a reading within 90 days of its recorded last use, an edition that has a reading, or a story's latest edition. A sweep's first search finds only files that have no name, and its second drops those that an edition uses. A new edition can use only named files. | Recording each use, and that a sweep deletes just the files that it found. |
 
 The proofs take the store's tables, and other libraries, to work as described.
 
