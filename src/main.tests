@@ -405,6 +405,37 @@ test "a command that comes too late for its connection neither ends a wait nor b
   })
 }
 
+test "a wait on a dead connection ends when the reading is resumed" {
+  with_server(() => {
+    publish_manor()
+    token = begin_reading("dead")
+    _ = send("dead", "WINDOW 8\n")
+    wait(4s)
+    _ = send("new", "RESUME {token}\n")
+    wait(2m)
+    scenarios.close("dead")
+    expect waits_in("manor")
+      == ["opening > hall: 1 arrivals, 1 waits, 1 abandoned, 4s total, 4s longest"]
+  })
+}
+
+test "a wait is counted once if its end is saved, but a shutdown cuts off the answer" {
+  with_server(() => {
+    publish_manor()
+    _ = send("reader", "READ manor\nWINDOW 8\n")
+    wait(4s)
+    set_disk_fault(:slow(10s))
+    expect write_bytes("reader", got("hall.png"), 10ms).bytes() == ""
+    send_sigterm()
+    set_disk_fault(:ok)
+    start([])
+    scenarios.close("ann")
+    sign_in("ann")
+    expect waits_in("manor")
+      == ["opening > hall: 1 arrivals, 1 waits, 0 abandoned, 4s total, 4s longest"]
+  })
+}
+
 test "a reader who vanishes doesn't count as waiting until their connection ends" {
   with_server(() => {
     publish_manor()
