@@ -1,6 +1,8 @@
 // Drawn readers use the real server, and every byte that they're sent is compared with the model.
 import json
-import server/scenarios { checkpoint, close, power_loss, start, wait }
+import server/scenarios {
+  checkpoint, close, power_loss, send_sigterm, set_disk_fault, start, wait, write_bytes,
+}
 import ./clients { after_first_line, checksum_of, publish, put, send, sign_in }
 import ./main
 import ./model { Decision, File, Length, Part, Reader, Room, Small, Tale }
@@ -17,6 +19,7 @@ type Step =
   | reconnect
   | move(then_on_old: Command)
   | lose_power
+  | shut_down(while_saving: Command)
 
 // Only one file is large, since a simulated server is slow to hash them.
 const lengths: [Length; 8] = [:tiny, :one_over, :tiny, :tiny, :tiny, :tiny, :tiny, :tiny]
@@ -117,22 +120,28 @@ fn ok_if(is_there: Bool) -> Text {
   if is_there { "OK\n" } else { "ERR missing\n" }
 }
 
+// Like `imagine`, and then begins or ends a wait.
+fn Client.speak(edit self, command: Command, now: Int, edit diary: Diary) -> (Text, Text) {
+  exchange = @imagine(command, now, edit diary)
+  @last_spoke = now
+  lacks_scene = not @reader.missing_from_scene().is_empty()
+  if lacks_scene and @reader.window > 0 {
+    @waiting_since = @waiting_since else now
+  } else {
+    @stop_waiting(now, was_abandoned: lacks_scene, diary: edit diary)
+  }
+
+  exchange
+}
+
 // Sends the commands together.
 fn Client.run(edit self, commands: [Command], edit diary: Diary) {
   now = checkpoint().at
   var request = "", expected = ""
   for command in commands {
-    (line, reply) = @imagine(command, now, edit diary)
+    (line, reply) = @speak(command, now, edit diary)
     request += line
     expected += reply
-
-    @last_spoke = now
-    lacks_scene = not @reader.missing_from_scene().is_empty()
-    if lacks_scene and @reader.window > 0 {
-      @waiting_since = @waiting_since else now
-    } else {
-      @stop_waiting(now, was_abandoned: lacks_scene, diary: edit diary)
-    }
   }
 
   expect send(@connection, request) == expected + @reader.receive().map(message_for).join("")
@@ -206,9 +215,9 @@ test "readers who come and go are sent what the model says, and WAITS adds up th
           client.resume(edit diary)
         }
         :move(command) => {
+          client.lose_connection(edit diary)
           var left = copy client, unheard = Diary {}
           client.resume(edit diary)
-          left.lose_connection(edit diary)
           (line, _) = left.imagine(command, 0, edit unheard)
           expect send(left.connection, line) == "ERR moved\n"
         }
@@ -216,6 +225,19 @@ test "readers who come and go are sent what the model says, and WAITS adds up th
           power_loss()
           start([])
           for edit survivor in both { survivor.resume(edit diary) }
+        }
+        // The command is saved, but too late to be answered.
+        :shut_down(command) => {
+          set_disk_fault(:slow(70s))
+          (line, _) = client.speak(command, checkpoint().at, edit diary)
+          expect write_bytes(client.connection, line, 10ms).bytes() == ""
+          send_sigterm()
+          set_disk_fault(:ok)
+          start([])
+          for edit survivor in both {
+            survivor.lose_connection(edit diary)
+            survivor.resume(edit diary)
+          }
         }
       }
     }
