@@ -21,7 +21,7 @@
 - A file that was replaced or removed counts against its author's quota until no edition uses it. A failed upload counts for an hour, which is also how long an upload may take. Both are freed by a sweep every ten minutes.
 - A scene's files are sent in the order that its author lists them. Guesses that tie, to one part in a billion, go in the order that the manuscript first names them.
 - Choices are counted apart for each set of open choices, for the first 64 such sets in a scene.
-- A reader is waiting while their window is open and part of their scene is unconfirmed. The wait is abandoned if they choose, close their window or lose their connection first, and a lost connection adds at most a minute after their last command. A command that gets `moved` or `down` counts as a lost connection. Coming back begins another wait, so there can be more waits than arrivals.
-- A wait is counted when it ends, so a crash loses those in progress.
+- A reader is waiting while their window is open and part of their scene is unconfirmed. The wait is abandoned if they choose, close their window, lose their connection or resume on another first, and those last two add at most a minute after their last saved command. Coming back begins another wait, so there can be more waits than arrivals.
+- A wait is counted when it ends. One that's cut short by a crash or a failing disk is counted if the reading is resumed.
 - A connection that's silent for an hour is closed.
 - Each of a reader's commands is saved before it's answered, so while the disk is full, readers get `ERR down` too.

@@ -450,6 +450,19 @@ test "a reader who vanishes doesn't count as waiting until their connection ends
   })
 }
 
+test "setting the clock back doesn't make a wait negative" {
+  with_server(() => {
+    publish_manor()
+    _ = send("reader", "READ manor\nWINDOW 8\n")
+    wait(4s)
+    _ = send("reader", "WINDOW 4\n")
+    scenarios.move_clock(-1h)
+    scenarios.close("reader")
+    expect waits_in("manor")
+      == ["opening > hall: 1 arrivals, 1 waits, 1 abandoned, 4s total, 4s longest"]
+  })
+}
+
 test "a refused command still shows that a waiting reader is there" {
   with_server(() => {
     publish_manor()

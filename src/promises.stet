@@ -21,7 +21,7 @@ pub fn confirmation_outlasts_its_connection(
 
   _ = first.answer(command, state.habits, heard_at)
   first.save_to(edit state, now)
-  (hold, reading) = state.readings.open(first.hold.token, now)
+  (hold, reading) = state.readings.open(first.hold.token, edit state.waits, now)
   second = Session(state, hold, reading)
 
   proof_only(

@@ -21,7 +21,7 @@ pub fn begin(edit connection: Connection, story: Str, media: Media) {
     (edition, _) = state.editions.latest(story) else fail Refusal.no_reading
     state.readings.add(token, Reading { edition, source, used_at: tx.now })
     state.waits.count_arrival(edition, :opening)
-    state.readings.open(token, tx.now)
+    state.readings.open(token, edit state.waits, tx.now)
   })
 
   serve(edit connection, hold, reading, media)
@@ -29,12 +29,12 @@ pub fn begin(edit connection: Connection, story: Str, media: Media) {
 
 pub fn resume(edit connection: Connection, token: Str, media: Media) {
   claim before serve(_, _, resumed, _) {
-    any Readings.open(_, asked, _) returned opened {
+    any Readings.open(_, asked, _, _) returned opened {
       asked == token and identical(opened.1, resumed)
     }
   }
 
-  (hold, reading) = save((state, tx) => state.readings.open(token, tx.now))
+  (hold, reading) = save((state, tx) => state.readings.open(token, edit state.waits, tx.now))
   serve(edit connection, hold, reading, media)
 }
 
@@ -42,7 +42,7 @@ fn serve(edit connection: Connection, hold: Hold, reading: Reading, media: Media
   var session = open_session(hold, reading)
   connection.send("OK {session.hold.token}\n{session.scene_line()}")
   deliver(edit connection, edit session, media) catch ending {
-    count_unfinished_wait(session)
+    count_unfinished_wait(hold)
     fail ending
   }
 }
@@ -54,11 +54,14 @@ fn open_session(hold: Hold, reading: Reading) -> Session {
   cores.compute(() => Session(saved.value, hold, reading)) else fail Refusal.down
 }
 
-fn count_unfinished_wait(session: Session) {
-  (entrance, wait) = session.unfinished_wait(Clock.monotonic()) else return
+// If this can't be saved, the wait is counted when the reading is resumed.
+fn count_unfinished_wait(hold: Hold) {
   as_cleanup(() => {
-    save((state, _) => state.waits.count_wait(session.edition, entrance, wait))
-  }) catch _ {}  // It has been logged, and the reader is told only why their connection ended.
+    save((state, tx) => {
+      state.readings.check_hold(hold)
+      state.readings.abandon_wait(hold.token, edit state.waits, tx.now)
+    })
+  }) catch _ {}  // The reader is told only why their connection ended.
 }
 
 fn deliver(edit connection: Connection, edit session: Session, media: Media) {

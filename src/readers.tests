@@ -68,8 +68,8 @@ fn Client.new(tale: Tale, connection: Str, edit diary: Diary) -> Client {
 }
 
 fn Client.resume(edit self, edit diary: Diary) {
+  @lose_connection(edit diary)
   @connection += "+"
-  @waiting_since = none
   @settle_in(send(@connection, "RESUME {@token}\n"), edit diary)
 }
 
@@ -215,7 +215,6 @@ test "readers who come and go are sent what the model says, and WAITS adds up th
           client.resume(edit diary)
         }
         :move(command) => {
-          client.lose_connection(edit diary)
           var left = copy client, unheard = Diary {}
           client.resume(edit diary)
           (line, _) = left.imagine(command, 0, edit unheard)
@@ -228,16 +227,14 @@ test "readers who come and go are sent what the model says, and WAITS adds up th
         }
         // The command is saved, but too late to be answered.
         :shut_down(command) => {
-          set_disk_fault(:slow(70s))
+          set_disk_fault(:slow(5m))
           (line, _) = client.speak(command, checkpoint().at, edit diary)
           expect write_bytes(client.connection, line, 10ms).bytes() == ""
+          wait(70s)  // After a minute, just when each connection closes makes no difference.
           send_sigterm()
           set_disk_fault(:ok)
           start([])
-          for edit survivor in both {
-            survivor.lose_connection(edit diary)
-            survivor.resume(edit diary)
-          }
+          for edit survivor in both { survivor.resume(edit diary) }
         }
       }
     }

@@ -4,11 +4,15 @@ import server/store
 import ./delivery { Progress }
 import ./editions { EditionId }
 import ./refusal { Refusal }
-import ./waits { Entrance }
+import ./waits { Entrance, Wait, Waits }
 
 const max_readings = 200_000
 const max_readings_per_source = 2_000
 const stale_after = 24h * 90
+
+// A reader who vanishes partway through a wait is taken to have waited no longer than this after
+// their last command, however long their connection takes to time out.
+const max_silent_wait = 60s
 
 // A reading belongs to the connection that opened it last, which is the one with its latest `turn`.
 // Otherwise a connection that the reader has left could send a piece that they've since confirmed.
@@ -21,6 +25,7 @@ pub data Reading {
   turn: Int = 0,
   progress: Progress = Progress {},
   entrance: Entrance = :opening,
+  waited: Duration? = none,  // If the reader is waiting, how long they had waited by `used_at`.
 }
 
 data ReadingIndexes {
@@ -58,21 +63,34 @@ pub fn Readings.add(edit self, token: Str, reading: Reading) {
   @rows.insert(token, reading)
 }
 
-// Takes the reading from whichever connection had it.
-pub fn Readings.open(edit self, token: Str, now: Moment) -> (Hold, Reading) {
+// Takes the reading from whichever connection had it, which ends any wait on that connection.
+pub fn Readings.open(edit self, token: Str, edit waits: Waits, now: Moment) -> (Hold, Reading) {
   claim succeeds == ((old self).row(token) is not none)
   claim if succeeds and (old self).row(token) is some(saved) {
     identical(result.1.progress, saved.progress)
       and result.1.edition == saved.edition
+      and result.1.waited is none
       and result.0.token == token
       and result.0.turn > saved.turn
       and @is_current(result.0)
   }
 
+  @abandon_wait(token, edit waits, now)
   earlier = @rows.get(token) else fail Refusal.no_reading
   reading = Reading { ..earlier, turn: earlier.turn + 1, used_at: now }
   @rows.put(token, reading)
   (Hold { token, turn: reading.turn }, reading)
+}
+
+// Counts the reading's unfinished wait, if it has one. That goes by what was saved and not by what
+// a connection remembers, since a connection may not learn whether its last save was made.
+pub fn Readings.abandon_wait(edit self, token: Str, edit waits: Waits, now: Moment) {
+  reading = @rows.get(token) else return
+  waited = reading.waited else return
+  silence = min(max(now - reading.used_at, 0s), max_silent_wait)  // The clock may have gone back.
+  wait = Wait { length: waited + silence, was_abandoned: true }
+  waits.count_wait(reading.edition, reading.entrance, wait)
+  @rows.put(token, Reading { ..reading, waited: none })
 }
 
 pub fn Readings.check_hold(self, hold: Hold) {
@@ -87,12 +105,14 @@ pub fn Readings.advance(
   hold: Hold,
   progress: Progress,
   entrance: Entrance,
+  waited: Duration?,
   now: Moment,
 ) {
   @check_hold(hold)
   _ = @rows.update(hold.token, reading => {
     reading.progress = progress
     reading.entrance = entrance
+    reading.waited = waited
     reading.used_at = now
   })
 }

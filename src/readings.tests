@@ -12,10 +12,10 @@ test "one address can't take all the readings" {
 }
 
 test "the store's rule refuses a change that forgets a confirmation" {
-  var readings = Readings()
+  var readings = Readings(), waits = Waits()
   readings.add("token", reading_from(1))
-  (hold, _) = readings.open("token", Moment.epoch())
+  (hold, _) = readings.open("token", edit waits, Moment.epoch())
   before = copy readings
-  readings.advance(hold, Progress { confirmed: BitSet.of([7]) }, :opening, Moment.epoch())
+  readings.advance(hold, Progress { confirmed: BitSet.of([7]) }, :opening, none, Moment.epoch())
   expect readings.keep_confirmations_of(before) and not before.keep_confirmations_of(readings)
 }

@@ -12,14 +12,10 @@ import ./story { are_distinct, Story }
 import ./values { Checksum }
 import ./waits { Entrance, Wait }
 
-// A reader who vanishes partway through a wait is taken to have waited no longer than this after
-// their last command, however long their connection takes to time out.
-const max_silent_wait = 60s
-
 // Something that the saved statistics should count.
 type Event = chose(menu: Menu, choice: Size) | waited(Entrance, Wait)
 
-data Waiting { entrance: Entrance, since: MonotonicTime, last_heard: MonotonicTime }
+data Waiting { since: MonotonicTime, last_heard: MonotonicTime }
 
 pub type Session {
   pub readonly hold: Hold,
@@ -27,7 +23,6 @@ pub type Session {
   pub readonly edition: EditionId,
   entrance: Entrance,
   waiting: Waiting? = none,
-  waiting_when_saved: Waiting? = none,
   unsaved: List<Event> = [],
 }
 
@@ -51,7 +46,8 @@ pub fn Session.save_to(self, edit state: State, now: Moment) {
       and identical(saved.progress, @delivery.progress())
   }
 
-  state.readings.advance(@hold, @delivery.progress(), @entrance, now)
+  waited = @waiting.map(waiting => waiting.last_heard - waiting.since)
+  state.readings.advance(@hold, @delivery.progress(), @entrance, waited, now)
   for event in @unsaved {
     match event {
       :chose(menu, choice) => {
@@ -63,10 +59,7 @@ pub fn Session.save_to(self, edit state: State, now: Moment) {
   }
 }
 
-pub fn Session.mark_saved(edit self) {
-  @unsaved.clear()
-  @waiting_when_saved = @waiting
-}
+pub fn Session.mark_saved(edit self) { @unsaved.clear() }
 
 // ## Commands
 
@@ -149,18 +142,11 @@ fn Session.track_wait(edit self, now: MonotonicTime) {
   if has_scene or @delivery.window == 0 {
     @end_wait(now, was_abandoned: not has_scene)
   } else {
-    @waiting = Waiting { entrance: @entrance, since: @waiting?.since else now, last_heard: now }
+    @waiting = Waiting { since: @waiting?.since else now, last_heard: now }
   }
 }
 
 fn Session.end_wait(edit self, now: MonotonicTime, was_abandoned: Bool) {
   waiting = @waiting.take() else return
   @unsaved.push(:waited(@entrance, Wait { length: now - waiting.since, was_abandoned }))
-}
-
-// The wait that's cut short if the connection ends now. A command that couldn't be saved was
-// refused, so it neither ended that wait nor began another.
-pub fn Session.unfinished_wait(self, now: MonotonicTime) -> (Entrance, Wait)? {
-  Waiting { entrance, since, last_heard } = try @waiting_when_saved
-  (entrance, Wait { length: min(now, last_heard + max_silent_wait) - since, was_abandoned: true })
 }

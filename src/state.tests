@@ -40,7 +40,7 @@ fn rule_broken_by(change: fn(edit State), elapsed: Duration = 0s) -> Text? {
 test "a confirmation can't be forgotten" {
   broken = rule_broken_by(state => {
     hold = Hold { token: "token", turn: 0 }
-    expect state.readings.advance(hold, Progress {}, :opening, Moment.epoch()) succeeds
+    expect state.readings.advance(hold, Progress {}, :opening, none, Moment.epoch()) succeeds
   })
 
   expect broken == "a reading never forgets a confirmation"
