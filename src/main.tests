@@ -311,6 +311,15 @@ test "a connection stops sending once its reading is resumed elsewhere" {
   })
 }
 
+test "an idle connection ends as soon as its reading is resumed elsewhere" {
+  with_server(() => {
+    publish_manor()
+    token = begin_reading("old")
+    _ = send("new", "RESUME {token}\n")
+    expect_last_words("old", "", "ERR moved\n")
+  })
+}
+
 test "when several connections resume at once, just one can go on" {
   with_server(() => {
     publish_manor()
