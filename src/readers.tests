@@ -18,6 +18,7 @@ type Step =
   | linger(is_long: Bool)
   | reconnect
   | move(then_on_old: Command)
+  | move_quietly
   | lose_power
   | shut_down(while_saving: Command)
 
@@ -219,6 +220,12 @@ test "readers who come and go are sent what the model says, and WAITS adds up th
           client.resume(edit diary)
           (line, _) = left.imagine(command, 0, edit unheard)
           expect send(left.connection, line) == "ERR moved\n"
+        }
+        :move_quietly => {
+          left = copy client.connection
+          client.resume(edit diary)
+          last_words = write_bytes(left, "", 1s)
+          expect last_words.bytes() == "ERR moved\n" and last_words.is_closed()
         }
         :lose_power => {
           power_loss()
