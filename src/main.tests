@@ -24,7 +24,8 @@ fn expect_last_words(connection: Str, request: Str, expected: Str) {
 
 test "a shutdown doesn't wait for an idle client" {
   with_server(() => {
-    sign_in("ann")
+    publish_manor()
+    _ = begin_reading("reader")
     since = checkpoint()
     send_sigterm()
     expect since.exit_codes() == [0]
@@ -262,6 +263,17 @@ test "an unknown story or token is refused" {
   with_server(() => expect_last_words("reader", each("READ a\n", "RESUME a\n"), "ERR missing\n"))
 }
 
+test "a reader who's silent for an hour is disconnected" {
+  with_server(() => {
+    publish_manor()
+    _ = begin_reading("reader")
+    wait(59m, jumps: 2)
+    expect not write_bytes("reader", "", 1s).is_closed()
+    wait(2m)
+    expect_last_words("reader", "", "")
+  })
+}
+
 test "a connection ends if its reading has been swept away" {
   with_server(() => {
     publish_manor()
@@ -324,9 +336,10 @@ test "when several connections resume at once, just one can go on" {
   with_server(() => {
     publish_manor()
     token = begin_reading("first")
-    replies = simulate(only: [], () => {
-      _ = tasks.map_index(3, n => send("{n}", "RESUME {token}\n"))
-      tasks.map_index(3, n => send("{n}", got("hall.png")))
+    greetings = simulate(only: [], () => tasks.map_index(3, n => send("{n}", "RESUME {token}\n")))
+    replies = List.filled_by(3, n => {
+      unasked = after_first_line(after_first_line(greetings[n]))
+      if unasked != "" { unasked } else { send("{n}", got("hall.png")) }
     })
 
     expect replies.sorted() == ["ERR moved\n", "ERR moved\n", "OK\n"]
@@ -407,7 +420,10 @@ test "a command that comes too late for its connection neither ends a wait nor b
     token = begin_reading("old")
     _ = send("old", "WINDOW 8\n")
     wait(4s)
-    _ = send("new", "RESUME {token}\n")
+
+    // The command is read while the move is still being saved.
+    set_disk_fault(:slow(500ms))
+    expect write_bytes("new", "RESUME {token}\n", 10ms).bytes() == ""
     expect send("old", each("CHOOSE 2\n", "WINDOW 0\n", got("hall.png"))) == "ERR moved\n"
     expect waits_in("manor")
       == ["opening > hall: 1 arrivals, 1 waits, 1 abandoned, 4s total, 4s longest"]

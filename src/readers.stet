@@ -1,6 +1,7 @@
 // Serves a reader: answers their commands, and sends pieces in between.
 import codec
 import cores
+import net
 import tasks
 import server/listener { Connection }
 import ./delivery { Delivery, Piece }
@@ -83,8 +84,10 @@ fn deliver(edit connection: Connection, edit session: Session, media: Media) {
 
 const never_woken = tasks.Notify.new()
 
+// Just after a `read_line_or`, a wait of 0s can miss input that's in the socket, and `peek` can't.
 fn has_input(edit connection: Connection) -> Bool {
   connection.wait_for_input_or(never_woken, 0s, () => false) is :input
+    or Net.peek(connection.socket) is :has_input
 }
 
 // Runs the next command, and any confirmations that have arrived behind it. None is answered until
@@ -95,7 +98,7 @@ fn answer_commands(edit connection: Connection, edit session: Session) {
 
   var replies = ""
   for _ in 0..max_batch_size {
-    command = protocol.parse_reader_command(connection.read_line(protocol.max_line_size))
+    command = read_command(edit connection, session.hold)
     replies += run_command(edit session, command)
     if not protocol.starts_with_confirmation(connection.buffered()) { break }
   }
@@ -104,6 +107,19 @@ fn answer_commands(edit connection: Connection, edit session: Session) {
   session.mark_saved()
   connection.send(replies)
   connection.flush()
+}
+
+// Fails as soon as the connection loses its reading, even if the reader is silent.
+fn read_command(edit connection: Connection, hold: Hold) -> ReaderCommand {
+  loop {
+    database.state().readings.check_hold(hold)
+    loss = database.watch(state => not state.readings.is_held_by(hold)) catch _ {
+      fail Refusal.down
+    }
+
+    line = connection.read_line_or(protocol.max_line_size, loss.key, () => loss.is_due())
+    return protocol.parse_reader_command(line else continue)
+  }
 }
 
 // Returns the reply.

@@ -93,6 +93,10 @@ pub fn Readings.abandon_wait(edit self, token: Str, edit waits: Waits, now: Mome
   @rows.put(token, Reading { ..reading, waited: none })
 }
 
+pub fn Readings.is_held_by(self, hold: Hold) -> Bool {
+  @rows.read(hold.token, reading => reading.turn) == hold.turn
+}
+
 pub fn Readings.check_hold(self, hold: Hold) {
   claim succeeds == @is_current(hold)
 
