@@ -82,11 +82,24 @@ test "the body of a refused upload isn't run as commands" {
   })
 }
 
+fn leave_room_for(bytes: Int) {
+  scenarios.main_host().edit_disk(disk => { disk.free_bytes = bytes })
+}
+
 test "an upload to a full disk is refused" {
   with_server(() => {
     sign_in("ann")
     set_disk_fault(:full)
     expect_last_words("ann", "PUT a 1 {checksum_of("a")}\na", "ERR down\n")
+  })
+}
+
+test "an upload that doesn't fit on the disk doesn't shut readers out" {
+  with_server(() => {
+    publish_manor()
+    leave_room_for(200_000)
+    expect put("ann", "film", "f".repeat(400_000)) == "ERR down\n"
+    expect send("reader", "READ manor\nWINDOW 1\n").ends_with(pieces(["hall.png"]))
   })
 }
 
