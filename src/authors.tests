@@ -171,3 +171,37 @@ test "a story stays its author's, and a sweep keeps just what's still needed" (s
     world.expect_reports()
   })
 }
+
+const block = 10_000
+type Blocks = Int where 1 <= it <= 15
+
+fn bytes_of_media() -> Int {
+  var total = 0
+  scenarios.main_host().edit_disk(disk => {
+    for path, contents in disk.files {
+      if path.starts_with("data/media/") { total += contents.size }
+    }
+  })
+
+  total
+}
+
+test "as the disk runs out, only the uploads that were accepted take up room" (
+  room: Blocks,
+  sizes: [Blocks; 3],
+) {
+  scenarios.run(main.main, settings: clients.server_settings, () => {
+    sign_in("ann")
+    expect clients.put("ann", "first", "x".repeat(block)) == "OK\n"  // This creates the store.
+    clients.leave_room_for(block * room + block / 2)  // The half is for the store's journal.
+
+    var accepted = 0
+    for name, size in sizes {
+      fits = accepted + size <= room
+      reply = clients.put("ann", "{name}", "x".repeat(block * size))
+      expect reply == if fits { "OK\n" } else { "ERR down\n" }
+      if fits { accepted += size } else { sign_in("ann") }
+      expect bytes_of_media() == block * (1 + accepted)
+    }
+  })
+}

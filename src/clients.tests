@@ -47,3 +47,8 @@ pub fn pieces(files: [Str]) -> Text {
 
 // What follows a reply's first line.
 pub fn after_first_line(reply: Str) -> Text { reply.cut('\n').1 else panic("no reply: {reply}") }
+
+// The server's disk has just this much free.
+pub fn leave_room_for(bytes: Int) {
+  scenarios.main_host().edit_disk(disk => { disk.free_bytes = bytes })
+}

@@ -6,7 +6,8 @@ import server/scenarios {
   write_bytes,
 }
 import ./clients {
-  after_first_line, checksum_of, got, pieces, publish, publish_manor, put, send, sign_in,
+  after_first_line, checksum_of, got, leave_room_for, pieces, publish, publish_manor, put, send,
+  sign_in,
 }
 import ./samples
 
@@ -80,10 +81,6 @@ test "the body of a refused upload isn't run as commands" {
     body = "PUT b 1 {checksum_of("b")}\nb"
     expect_last_words("ann", "{header} {checksum_of(body)}\n{body}", "ERR malformed\n")
   })
-}
-
-fn leave_room_for(bytes: Int) {
-  scenarios.main_host().edit_disk(disk => { disk.free_bytes = bytes })
 }
 
 test "an upload to a full disk is refused" {
