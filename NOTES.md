@@ -18,7 +18,7 @@
 ## Other rules
 - A reading stays with the edition that it began. It's removed, with its confirmations, after 90 days without use.
 - An edition that isn't the latest is removed, with its report, once it has no readings.
-- A file that was replaced or removed counts against its author's quota until no edition uses it. A failed upload counts for an hour, which is also how long an upload may take. Both are freed by a sweep every ten minutes.
+- A file that was replaced or removed counts against its author's quota until no edition uses it. A failed upload counts for an hour, which is also how long an upload may take. Both are freed by a sweep every ten minutes, but an upload that doesn't fit on the disk is deleted at once.
 - A scene's files are sent in the order that its author lists them. Guesses that tie, to one part in a billion, go in the order that the manuscript first names them.
 - Choices are counted apart for each set of open choices, for the first 64 such sets in a scene.
 - A reader is waiting while their window is open and part of their scene is unconfirmed. The wait is abandoned if they choose, close their window, lose their connection or resume on another first, and those last two add at most a minute after their last saved command. Coming back begins another wait, so there can be more waits than arrivals.

@@ -65,6 +65,9 @@ fn put(
 
   checksums = media.receive(edit connection, id, size) catch io.Error(failure) {
     Log.line("can't store an upload: {failure}")
+
+    // It may have filled the disk, which readers need too. If this fails, a sweep tries again.
+    media.remove(id) catch _ {}
     fail Refusal.down
   }
 
