@@ -100,6 +100,19 @@ test "an upload that doesn't fit on the disk doesn't shut readers out" {
   })
 }
 
+test "an author can remove a file to make room on a full disk" {
+  with_server(() => {
+    publish_manor()
+    expect put("ann", "film", "f".repeat(400_000)) == "OK\n"
+    leave_room_for(0)
+    expect send("early", "READ manor\n") == "ERR down\n"
+
+    expect send("ann", "REMOVE film\n") == "OK\n"
+    wait(11m)
+    expect send("late", "READ manor\nWINDOW 1\n").ends_with(pieces(["hall.png"]))
+  })
+}
+
 test "each author has files of their own, which they can replace and remove" {
   with_server(() => {
     for author in ["ann", "bob"] { sign_in(author) }
