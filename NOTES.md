@@ -24,4 +24,4 @@
 - A reader is waiting while their window is open and part of their scene is unconfirmed. The wait is abandoned if they choose, close their window, lose their connection or resume on another first, and those last two add at most a minute after their last saved command. Coming back begins another wait, so there can be more waits than arrivals.
 - A wait is counted when it ends. One that's cut short by a crash or a failing disk is counted if the reading is resumed.
 - A connection that's silent for an hour is closed.
-- Each of a reader's commands is saved before it's answered, so while the disk is full, readers get `ERR down` too.
+- Each of a reader's commands is saved before it's answered, so while the disk is full, readers get `ERR down` too. REMOVE still works then, and the next sweep frees the file if no edition uses it.

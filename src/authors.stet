@@ -41,7 +41,7 @@ fn run(edit connection: Connection, author: Str, media: Media, command: AuthorCo
       protocol.listing(sources.map((name, file) => "{name} {file.size} {codec.hex(file.checksum)}"))
     }
     :remove(name) => {
-      if not save((state, _) => state.uploads.give_up_name(author, name)) { fail Refusal.missing }
+      remove(author, name)
       "OK\n"
     }
     :publish(story, size) => publish(author, story, connection.read_exact(size))
@@ -73,6 +73,13 @@ fn put(
 
   if checksums.whole != expected { fail Refusal.corrupt }
   save((state, tx) => state.uploads.finish(id, name, checksums, tx.now))
+}
+
+fn remove(author: Str, name: Name) {
+  save((state, tx) => {
+    tx.allow_when_full()  // This is how an author makes room.
+    if not state.uploads.give_up_name(author, name) { fail Refusal.missing }
+  })
 }
 
 // A proof can't see through `cores.compute`, so this carries what `compile` claims out of it.
