@@ -74,20 +74,42 @@ fn try_widest_story(edit author: Connection, port: net.Port) {
   _ = tasks.map_index(100, n => download(port, "wide", "CHOOSE {n % 16}\n", 16))
 }
 
-fn main() {
+// Begins readings until one is refused, and returns how many weren't.
+fn readings_left(port: net.Port) -> Int {
+  for count in 0..=2_000 {
+    socket = net.connect("127.0.0.1", port)
+    var reader = listener.wrap_outgoing(socket.id(), 60s)
+    reader.send("READ long\n")
+    if next_line(edit reader) == "ERR quota" { return count }
+  }
+
+  panic("an address has no quota")
+}
+
+fn with_server<E>(port: net.Port, work: fn() fails E) {
   program = Env.get("PROGRAM") else panic("PROGRAM isn't set")
-  port = settings.port("PORT") else panic("PORT isn't set")
   command = exec.any_program(program, ["--listen", "127.0.0.1:{port}"])
   authors = exec.Variable { name: "AUTHORS", value: "ann:{token}" }
   start = exec.Start { output: :pipe, error: :inherit, env: [authors] }
   :started(server) = exec.start(command, start) else panic("the server didn't start")
   if Exec.stream(server, :output)?.next() is none { panic("the server didn't start") }
 
-  socket = net.connect("127.0.0.1", port)
-  var author = listener.wrap_outgoing(socket.id(), 60s)
-  ask(edit author, "AUTHOR {token}")
-  try_largest_file(edit author, port)
-  try_widest_story(edit author, port)
-
+  work()
   if exec.stop(server, :term, 10s) is not :exited(0) { panic("the server didn't stop cleanly") }
+}
+
+fn main() {
+  port = settings.port("PORT") else panic("PORT isn't set")
+  with_server(port, () => {
+    socket = net.connect("127.0.0.1", port)
+    var author = listener.wrap_outgoing(socket.id(), 60s)
+    ask(edit author, "AUTHOR {token}")
+    try_largest_file(edit author, port)
+    try_widest_story(edit author, port)
+  })
+
+  // Those began 101 readings. A simulated restart can't show this, since it keeps its secrets.
+  with_server(port, () => {
+    if readings_left(port) != 2_000 - 101 { panic("a restart changed an address's quota") }
+  })
 }
