@@ -22,6 +22,9 @@ claim never uses Editions.publish except [authors.serve]
 claim never uses authors.report_waits except [authors.serve]
 claim never uses Waits.report except [authors.report_waits]
 
+// This key for a client changes at each restart, so only the listener's own reads may go by it.
+claim never uses listener.Connection.source except [listener.Connection.read_exact]
+
 data Options is cli.Cli {
   listen: net.Address,  // where readers and authors connect
   data: cli.File?,      // the folder that holds everything saved (data by default)
