@@ -17,6 +17,7 @@
 
 ## Other rules
 - A reading stays with the edition that it began. It's removed, with its confirmations, after 90 days without use.
+- A reading counts against the IPv4 address or IPv6 /48 that began it, which is saved with it.
 - An edition that isn't the latest is removed, with its report, once it has no readings.
 - A file that was replaced or removed counts against its author's quota until no edition uses it. A failed upload counts for an hour, which is also how long an upload may take. Both are freed by a sweep every ten minutes, but an upload that doesn't fit on the disk is deleted at once.
 - A scene's files are sent in the order that its author lists them. Guesses that tie, to one part in a billion, go in the order that the manuscript first names them.

@@ -17,7 +17,7 @@ const max_batch_size = 64
 
 pub fn begin(edit connection: Connection, story: Str, media: Media) {
   token = codec.hex(Random.bytes(16))
-  source = connection.source()
+  source = readings.source_of(connection.address())
   (hold, reading) = save((state, tx) => {
     (edition, _) = state.editions.latest(story) else fail Refusal.no_reading
     state.readings.add(token, Reading { edition, source, used_at: tx.now })

@@ -1,5 +1,6 @@
 // The saved readings. A reading is one reader's trip through one edition, over any number of
 // connections.
+import addr { Addr }
 import server/store
 import ./delivery { Progress }
 import ./editions { EditionId }
@@ -20,12 +21,21 @@ pub data Hold { token: Text, turn: Int }
 
 pub data Reading {
   edition: EditionId,
-  source: u64,  // The listener's key for the address that began it.
+  source: u64,  // `source_of` the address that began it.
   used_at: Moment,
   turn: Int = 0,
   progress: Progress = Progress {},
   entrance: Entrance = :opening,
   waited: Duration? = none,  // If the reader is waiting, how long they had waited by `used_at`.
+}
+
+// Whose quota a reading counts against. One client often has all of an IPv6 /48.
+pub fn source_of(address: Addr?) -> u64 {
+  match address?.unmapped() {
+    some(:v4(number)) => (4 << 48) | u64(number)
+    some(:v6(high, _)) => (6 << 48) | (high >> 16)
+    none => 0
+  }
 }
 
 data ReadingIndexes {

@@ -11,6 +11,18 @@ test "one address can't take all the readings" {
   readings.add("more", reading_from(2))
 }
 
+fn share_a_quota(one: Str, other: Str) -> Bool {
+  source_of(addr.parse(one)) == source_of(addr.parse(other))
+}
+
+test "each IPv4 address and each IPv6 /48 has a quota of its own" {
+  expect share_a_quota("192.0.2.1", "::ffff:192.0.2.1")
+  expect share_a_quota("2001:db8:1::1", "2001:db8:1:ffff::2")
+  expect not share_a_quota("::ffff:192.0.2.1", "::ffff:192.0.2.2")
+  expect not share_a_quota("2001:db8:1::1", "2001:db8:2::1")
+  expect not share_a_quota("192.0.2.1", "0:c000:201::")
+}
+
 test "the store's rule refuses a change that forgets a confirmation" {
   var readings = Readings(), waits = Waits()
   readings.add("token", reading_from(1))
