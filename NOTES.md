@@ -4,6 +4,11 @@
 - **Who is "the reader" that a file is never sent to again?** Readers have no accounts, so it's one reading: one trip through a story, over any number of connections. A client that begins another reading can confirm the files that it already has. One that loses its files has to begin another, since a confirmation can't be taken back.
 - **Is a piece still "missing" once it's on its way?** We say yes, until the reader confirms it. That costs a round trip before guessing starts, but a piece that has to be sent again never queues behind a newer guess.
 - **Should an author be able to take a story down?** The spec doesn't say, and there's no command for it. They can only publish another edition.
+- **Should unused readings make way for new ones?** Anyone may READ, and each reading is kept for 90 days. So 100 addresses can take all 200,000 in seconds, and then new readers get `ERR down` until those expire. A school or a proxy shares one address's 2,000. One bare READ also keeps an old edition's files in its author's quota. We could drop the oldest, or soon drop those with no confirmation, but some readers would lose their place.
+- **Should each reading count only once toward a choice's odds?** Every choice counts, so one reader who goes around a loop eleven times outweighs even a weight of 1,000, for all readers. That changes only the order of guesses.
+- **Should uploading a damaged file again mend the editions that use it?** It doesn't. Their readers go on getting `LOST`, and no guesses while they're in that scene, until the file is restored from a backup. Only the server's log says so, and the author isn't told.
+- **May other authors learn which editions of a story still exist?** WAITS tells them `not_yours` for those and `missing` for the rest, which shows whether an old edition still has a reading. It could say `not_yours` for all.
+- **Should a flag that no choice sets be a mistake?** It's accepted, so a misspelled `needs` closes its choice for good, with no warning.
 
 ## Rules that must always hold
 1. While I lack any piece of the scene that I'm in, I'm sent nothing but that scene's pieces.

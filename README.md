@@ -60,7 +60,7 @@ A command is a line of words, and each gets one reply, in order. A checksum is S
 | `GOT file index` | `OK`, once it's saved. It confirms a piece, or with no index the whole file. |
 | `BAD file index` | `OK`. The piece failed its check, and is sent again if it's still wanted. |
 
-`SCENE` is followed by JSON with the scene's `name`, `text`, `files` (each with a `name`, `size` and `sha256`) and open `choices` (each with a `number` and a `label`). Elsewhere `file` is a file's checksum, so the same contents under two names are one file. Between replies, the server sends:
+`SCENE` is followed by JSON with the scene's `name`, `text`, `files` (each with a `name`, `size` and `sha256`) and open `choices` (each with a `number` and a `label`). Elsewhere `file` is a file's checksum, so the same contents under two names are one file. A `name` may be one like `../x`, so a client should save files by checksum. Between replies, the server sends:
 - `PIECE file index size checksum`, and after that line `size` bytes, which belong at `index` × 65,536 in the file.
 - `LOST file`, if its own copy is damaged or can't be read. It tries again on the next connection.
 
@@ -86,7 +86,7 @@ A refusal is `ERR` and a word.
 | `denied` | The author's token is wrong. | closes |
 | `quota` | You already have all that you may store. | closes |
 | `down` | The server couldn't do its part. A write may or may not have been saved. | closes |
-| `moved` | The reading has been resumed on another connection. | closes |
+| `moved` | The reading has been resumed on another connection. This may come between replies. | closes |
 | `missing` | There's no such story to READ or reading to RESUME, or your reading has been removed. | closes |
 | `missing` | Any other command names a file, piece, story or edition that isn't there. | stays open |
 | `corrupt` | An upload doesn't match its checksum. | stays open |
@@ -111,7 +111,7 @@ A refusal is `ERR` and a word.
 - They haven't confirmed it, it isn't already on its way, and it fits in their window. Nothing on a connection takes back a confirmation.
 - It doesn't jump the queue. A scene's files go in their author's order, guesses by rank and then by the manuscript's order, and each file from its first piece that's due. Working out the ranks from the odds is only tested.
 
-It's also proved that a piece is picked whenever there's room for one that's due and readable, that a choice is accepted exactly when the flags allow it, and that it changes just the flags that it names.
+It's also proved that a piece is picked whenever there's room for one that's due and readable, that a choice is accepted exactly when the flags allow it, and that it changes just the flags that it names. All of that goes by the connection's own record of its window, the pieces on their way and the files that it can't read. Keeping that record is only tested, and so is sending the bytes of the piece that was picked.
 
 | Also proved | Where the proof stops, and tests take over |
 |-|-|
@@ -119,7 +119,7 @@ It's also proved that a piece is picked whenever there's room for one that's due
 | A reader's commands are answered only after a save. Saving a connection and resuming its reading keeps exactly its confirmations. A connection can't save once its reading has been resumed elsewhere, and checks for that before each piece. | The code in readers.stet that carries a session between those steps, and the store's surviving a crash. |
 | A published edition never changes, and a story never changes hands. A valid edition is refused as `not_yours` exactly when the story is another's. An author gets WAITS for each of their editions, and anyone else gets a refusal that doesn't depend on the waits. PUBLISH and WAITS act for the author whose token was accepted. | Checking the token, and that a report has only its own edition's lines. |
 | Counting a wait or an arrival adds the right amounts to its own line, and changes no other. | When waits begin and end, that each is counted once, and writing the report. |
-| No change removes a reading within 90 days of its recorded last use, an edition that has a reading, or a story's latest edition. A sweep's first search finds only files that have no name, and its second drops those that an edition uses. A new edition can use only named files. | Recording each use, and that a sweep deletes just the files that it found. |
+| No change removes a reading within 90 days of its recorded last use, an edition that has a reading, or a story's latest edition. A sweep's first search finds only files that have no name, and its second drops those that an edition uses. A new edition can use only named files. | Recording each use, and that a sweep spares an upload in progress, finds all that it should, and deletes just what it found. |
 
 The proofs take the store's tables, and other libraries, to work as described.
 
@@ -127,8 +127,8 @@ The proofs take the store's tables, and other libraries, to work as described.
 
 **Only tested:** the rest, including parsing commands, writing replies, uploads and quotas. Beside fixed examples and simulated crashes, drawn cases are compared with plain models:
 - delivery.tests checks the exact order of pieces, in stories with repeated contents, mixed sizes, learned odds and every lookahead.
-- readers.tests checks each byte that the server sends to readers who reconnect, move and lose power, and the numbers in WAITS, with times to 5 ms for each wait.
-- authors.tests checks who may publish and see reports, and just which readings, editions and files each sweep keeps.
+- readers.tests checks each byte that the server sends to readers who reconnect and move, across power cuts and shutdowns, and the numbers in WAITS, with times to 5 ms for each wait.
+- authors.tests checks who may publish and see reports, and just which readings, editions and files each sweep keeps, and which uploads fit on a disk that's running out.
 
 ## How it's built
 - **story**, **manuscript**, **lookahead**, **delivery** and **session** are the rules, and use no network or disk.
