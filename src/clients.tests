@@ -40,10 +40,16 @@ pub fn publish_manor() {
 // The command that confirms a whole file.
 pub fn got(contents: Str) -> Text { "GOT {checksum_of(contents)}\n" }
 
-// The messages that carry these files, each of which fits in one piece.
-pub fn pieces(files: [Str]) -> Text {
-  files.map(file => "PIECE {checksum_of(file)} 0 {file.size} {checksum_of(file)}\n{file}").join("")
+// The message that carries one piece of a file.
+pub fn piece(contents: Str, index: Size) -> Text {
+  part = contents[65_536 * index..].first_bytes(65_536)
+  "PIECE {checksum_of(contents)} {index} {part.size} {checksum_of(part)}\n{part}"
 }
+
+// The messages that carry these files, each of which fits in one piece.
+pub fn pieces(files: [Str]) -> Text { files.map(file => piece(file, 0)).join("") }
+
+pub fn lost(contents: Str) -> Text { "LOST {checksum_of(contents)}\n" }
 
 // What follows a reply's first line.
 pub fn after_first_line(reply: Str) -> Text { reply.cut('\n').1 else panic("no reply: {reply}") }

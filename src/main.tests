@@ -6,8 +6,8 @@ import server/scenarios {
   write_bytes,
 }
 import ./clients {
-  after_first_line, checksum_of, got, leave_room_for, pieces, publish, publish_manor, put, send,
-  sign_in,
+  after_first_line, checksum_of, got, leave_room_for, lost, pieces, publish, publish_manor, put,
+  send, sign_in,
 }
 import ./samples
 
@@ -255,12 +255,19 @@ test "not one more guess is sent once a choice has reached the server" {
   })
 }
 
-fn damage_file(contents: Str, damaged: Str) {
-  scenarios.main_host().edit_disk(disk => {
-    for path in disk.files.keys() {
-      if disk.files[path] == contents { disk.files[path] = copy damaged.bytes }
-    }
+// Replaces every copy of a file on the server's disk, or with none deletes them.
+fn damage_file(contents: Str, damaged: Str?) {
+  paths = scenarios.main_host().edit_disk(disk => {
+    disk.files.keys().filter(path => disk.files[path] == contents)
   })
+
+  for path in paths {
+    if damaged is some(text) {
+      scenarios.write_file(path, text)
+    } else {
+      scenarios.remove_file(path)
+    }
+  }
 }
 
 test "a piece that's damaged on the server's disk isn't sent" {
@@ -386,6 +393,72 @@ test "confirmations are answered even if a bad line follows them" {
     publish_manor()
     _ = begin_reading("reader")
     expect_last_words("reader", got("hall.png") + "GOT it\n", "OK\nERR malformed\n")
+  })
+}
+
+// ## Mending
+
+const long_hall = "a".repeat(65_536) + "b".repeat(65_536) + "c"
+
+fn publish_long_hall() {
+  sign_in("ann")
+  expect put("ann", "hall.png", long_hall) == "OK\n"
+  expect publish("ann", "manor", hall_story) == "OK 1\n"
+}
+
+const hall_story = `{"title": "T", "scenes": [{"name": "hall", "files": ["hall.png"]}]}`
+
+fn hall_pieces(indexes: [Size]) -> Text {
+  indexes.map(index => clients.piece(long_hall, index)).join("")
+}
+
+// Returns what's sent when a new connection begins with these commands, and opens its window.
+fn sent_after(greeting: Str) -> Text {
+  _ = send("reader", greeting)
+  sent = send("reader", "WINDOW 8\n").strip_prefix("OK\n") else panic("no window")
+  scenarios.close("reader")
+  sent
+}
+
+test "uploading a lost file again mends its edition for good" {
+  with_server(() => {
+    publish_long_hall()
+    token = begin_reading("first")
+    expect send("first", "GOT {checksum_of(long_hall)} 0\n") == "OK\n"
+    scenarios.close("first")
+    damage_file(long_hall, each(none, some("abc")))
+    expect sent_after("RESUME {token}\n") == lost(long_hall)
+
+    expect put("ann", "spare.png", long_hall) == "OK\n"
+    expect sent_after("RESUME {token}\n") == hall_pieces([1, 2])
+
+    expect send("ann", "REMOVE spare.png\n") == "OK\n"
+    sweep_after(0s)
+    power_loss()
+    start([])
+    expect sent_after("READ manor\n") == hall_pieces([0, 1, 2])
+    scenarios.close("ann")
+    sign_in("ann")
+    expect publish("ann", "manor", hall_story) == "OK 2\n"
+  })
+}
+
+test "another author's upload, a refused one and one of other contents mend nothing" {
+  with_server(() => {
+    publish_long_hall()
+    damage_file(long_hall, "?" + long_hall[1..])
+    sign_in("bob")
+    expect put("bob", "hall.png", long_hall) == "OK\n"
+    expect sent_after("READ manor\n") == lost(long_hall)
+
+    for (claimed, body) in [(long_hall[..], long_hall.replace("c", "d")), ("other", long_hall)] {
+      expect send("ann", "PUT hall.png {body.size} {checksum_of(claimed)}\n{body}")
+        == "ERR corrupt\n"
+      expect sent_after("READ manor\n") == lost(long_hall)
+    }
+
+    expect put("ann", "hall.png", "repainted") == "OK\n"
+    expect sent_after("READ manor\n") == lost(long_hall)
   })
 }
 
