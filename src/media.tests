@@ -1,0 +1,158 @@
+// Drawn accidents befall the real server's files, while authors upload the same few contents again.
+import server/scenarios { close, move_clock, power_loss, start, wait }
+import ./clients { checksum_of, lost, pieces, publish, put, send, sign_in }
+import ./main
+
+with scenarios
+
+type Author = ann | bob
+type Picture = hall | garden  // A picture's contents are its name.
+type Slot = one | two | three
+
+// Most steps are Ann's and about the hall, so that they bear on each other.
+type Subject = usual | common | frequent | other_picture | other_author
+
+fn Subject.author(self) -> Author {
+  if self is :other_author { :bob } else { :ann }
+}
+
+fn Subject.picture(self) -> Picture {
+  if self is :other_picture { :garden } else { :hall }
+}
+
+type Step =
+  | put(Subject, Slot)
+  | put_and_publish(Subject, Slot)
+  | put_and_remove(Subject, Slot)
+  | put_corrupt(Subject, Slot)
+  | spoil_all(Subject, is_deleted: Bool)
+  | spoil_one(u8, is_deleted: Bool)
+  | sweep
+  | lose_power
+
+data Accepted { author: Author, picture: Picture, path: Text, is_published: Bool = false }
+data Bookmark { author: Author, picture: Picture, token: Text }
+
+data World {
+  accepted: List<Accepted> = [],
+  named: Map<(Author, Slot), Text> = Map(),  // The path of the file that has each name.
+  sendable: Set<(Author, Picture)> = Set(),
+  bookmarks: List<Bookmark> = [],  // There's one in each edition.
+}
+
+fn media_paths() -> List<Text> {
+  scenarios.main_host().edit_disk(disk => {
+    disk.files.keys().filter(path => path.starts_with("data/media/"))
+  })
+}
+
+fn World.put(edit self, author: Author, picture: Picture, slot: Slot) {
+  before = media_paths()
+  expect put(author.name, slot.name, picture.name) == "OK\n"
+  path = media_paths().first_where(other => not before.has(other)) else panic("no new file")
+  @accepted.push(Accepted { author, picture, path })
+  @named[(author, slot)] = path
+  @sendable.add((author, picture))
+}
+
+fn World.put_and_publish(edit self, author: Author, picture: Picture, slot: Slot) {
+  @put(author, picture, slot)
+  @accepted[@accepted.size - 1].is_published = true
+  story = `{"title": "T", "scenes": [{"name": "s", "files": ["F"]}]}`.replace("F", slot.name)
+  number = 1 + @bookmarks.count(bookmark => bookmark.author == author)
+  expect publish(author.name, author.name, story) == "OK {number}\n"
+
+  token = copy send("reader", "READ {author.name}\n").words().list()[1]
+  close("reader")
+  @bookmarks.push(Bookmark { author, picture, token })
+}
+
+// Only this takes a picture from its readers, and only if the author has no good copy left.
+fn World.spoil(edit self, victim: Accepted, is_deleted: Bool) {
+  if scenarios.read_file(victim.path) is none { return }
+  if is_deleted {
+    scenarios.remove_file(victim.path)
+  } else {
+    scenarios.write_file(victim.path, "smudge")
+  }
+
+  has_good_copy = @accepted.any(file => {
+    file.author == victim.author and scenarios.read_file(file.path) == victim.picture.name
+  })
+
+  if not has_good_copy { @sendable.swap_remove((victim.author, victim.picture)) }
+}
+
+// Mending keeps no file that would otherwise have been freed.
+fn World.sweep(self) {
+  move_clock(1h)
+  wait(11m, jumps: 2)
+  sign_in_again()
+  needed = @named.values() + @accepted.filter(file => file.is_published).map(file => file.path)
+  expect media_paths().filter(path => not needed.has(path)) == []
+}
+
+fn sign_in_again() {
+  for author in Author.all {
+    close(author.name)
+    sign_in(author.name)
+  }
+}
+
+fn World.expect_deliveries(self) {
+  for bookmark in @bookmarks {
+    Bookmark { author, picture, token } = bookmark
+    expected = if @sendable.has((author, picture)) {
+      pieces([picture.name])
+    } else {
+      lost(picture.name)
+    }
+
+    expect send("reader", "RESUME {token}\nWINDOW 1\n").cut_text("]}\nOK\n").1 == expected
+    close("reader")
+  }
+}
+
+test "an edition can send whatever its author has uploaded since it was spoiled" (
+  steps: [Step; 12],
+) {
+  scenarios.run(main.main, settings: clients.server_settings, () => {
+    var world = World {}
+    for author in Author.all { sign_in(author.name) }
+    world.put_and_publish(:ann, :hall, :one)
+    for step in steps[..] + [Step.sweep] {
+      match step {
+        :put(subject, slot) => world.put(subject.author(), subject.picture(), slot)
+        :put_and_publish(subject, slot) =>
+          world.put_and_publish(subject.author(), subject.picture(), slot)
+        :put_and_remove(subject, slot) => {
+          world.put(subject.author(), subject.picture(), slot)
+          expect send(subject.author().name, "REMOVE {slot.name}\n") == "OK\n"
+          world.named.swap_remove((subject.author(), slot))
+        }
+        :put_corrupt(subject, slot) => {
+          body = subject.picture().name
+          expect send(
+            subject.author().name,
+            "PUT {slot.name} {body.size} {checksum_of("?")}\n{body}",
+          ) == "ERR corrupt\n"
+        }
+        :spoil_all(subject, is_deleted) => for file in copy world.accepted {
+          if file.author == subject.author() and file.picture == subject.picture() {
+            world.spoil(file, is_deleted)
+          }
+        }
+        :spoil_one(n, is_deleted) =>
+          world.spoil(world.accepted[n % world.accepted.size], is_deleted)
+        :sweep => world.sweep()
+        :lose_power => {
+          power_loss()
+          start([])
+          sign_in_again()
+        }
+      }
+
+      world.expect_deliveries()
+    }
+  })
+}
