@@ -75,6 +75,8 @@ A client should first confirm whatever it already has, including any GOT that we
 | `PUBLISH story size`, then the manuscript | `OK edition`, or `ERR invalid` and what's wrong. |
 | `WAITS story [edition]` | A listing of the 1,000 places with the most waiting, the worst first. |
 
+To mend a file that readers get `LOST` for, upload it again under any name. Once PUT answers `OK`, all of your editions that use those contents can send them, even after that name is replaced or removed.
+
 Each line of WAITS is JSON. It has the `scene`, the scene that readers came `from` and their `choice` (both left out for the opening), counts of `arrivals`, `waits` and `abandoned` waits, and `total_ms` and `longest_ms`.
 
 ### Refusals
@@ -128,6 +130,7 @@ The proofs take the store's tables, and other libraries, to work as described.
 **Only tested:** the rest, including parsing commands, writing replies, uploads and quotas. Beside fixed examples and simulated crashes, drawn cases are compared with plain models:
 - delivery.tests checks the exact order of pieces, in stories with repeated contents, mixed sizes, learned odds and every lookahead.
 - readers.tests checks each byte that the server sends to readers who reconnect and move, across power cuts and shutdowns, and the numbers in WAITS, with times to 5 ms for each wait.
+- media.tests checks which editions can send their files, as copies are damaged, uploaded again and swept.
 - authors.tests checks who may publish and see reports, and just which readings, editions and files each sweep keeps, and which uploads fit on a disk that's running out.
 
 ## How it's built

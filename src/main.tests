@@ -255,13 +255,15 @@ test "not one more guess is sent once a choice has reached the server" {
   })
 }
 
-// Replaces every copy of a file on the server's disk, or with none deletes them.
-fn damage_file(contents: Str, damaged: Str?) {
-  paths = scenarios.main_host().edit_disk(disk => {
+fn copies_of(contents: Str) -> List<Text> {
+  scenarios.main_host().edit_disk(disk => {
     disk.files.keys().filter(path => disk.files[path] == contents)
   })
+}
 
-  for path in paths {
+// Replaces every copy of a file on the server's disk, or with none deletes them.
+fn damage_file(contents: Str, damaged: Str?) {
+  for path in copies_of(contents) {
     if damaged is some(text) {
       scenarios.write_file(path, text)
     } else {
@@ -459,6 +461,76 @@ test "another author's upload, a refused one and one of other contents mend noth
 
     expect put("ann", "hall.png", "repainted") == "OK\n"
     expect sent_after("READ manor\n") == lost(long_hall)
+  })
+}
+
+test "whatever fails, a file is mended if PUT says so, and only if PUT was saved" {
+  with_server(() => {
+    publish_manor()
+    damage_file("hall.png", none)
+    reply = simulate(() => put("ann", "spare.png", "hall.png"))
+
+    power_loss()
+    start([])
+    scenarios.close("ann")
+    sign_in("ann")
+    was_saved = send("ann", "FILES\n").contains("spare.png")
+    expect was_saved or reply != "OK\n"
+    expect sent_after("READ manor\n")
+      == if was_saved { pieces(["hall.png"]) } else { lost("hall.png") }
+  })
+}
+
+test "whatever fails during a sweep, a mended file stays mended" {
+  with_server(() => {
+    sweep_at = checkpoint().at + 10m.ms()
+    publish_manor()
+    expect put("ann", "twin.png", "hall.png") == "OK\n"
+    damage_file("hall.png", "smudge")
+    expect put("ann", "spare.png", "hall.png") == "OK\n"
+    expect send("ann", "REMOVE spare.png\nREMOVE twin.png\n") == "OK\nOK\n"
+    wait(Duration.from_ms(sweep_at - checkpoint().at) - 1s, jumps: 2)
+    simulate(() => wait(2s))
+
+    power_loss()
+    start([])
+    expect sent_after("READ manor\n") == pieces(["hall.png"])
+    wait(11m, jumps: 2)
+    expect sent_after("READ manor\n") == pieces(["hall.png"])
+    expect not is_on_disk("smudge")
+  })
+}
+
+test "a sweep keeps a mending upload that it can't read, and frees the files after it" {
+  with_server(() => {
+    publish_long_hall()
+    damage_file(long_hall, none)
+    expect put("ann", "spare.png", long_hall) == "OK\n"
+    expect put("ann", "spare.png", "a sketch") == "OK\n"
+    expect send("ann", "REMOVE spare.png\n") == "OK\n"
+
+    set_denied(copies_of(long_hall))
+    sweep_after(0s)
+    set_denied([])
+    expect not is_on_disk("a sketch")
+    expect sent_after("READ manor\n") == hall_pieces([0, 1, 2])
+  })
+}
+
+fn set_denied(paths: [Text]) {
+  scenarios.main_host().edit_disk(disk => { disk.denied = copy paths })
+}
+
+test "a reader who's partway through a file is sent the rest once, while it's mended and swept" {
+  with_server(() => {
+    publish_long_hall()
+    expect send("reader", "READ manor\nWINDOW 1\n").ends_with(hall_pieces([0]))
+    damage_file(long_hall, long_hall.replace("c", "d"))
+    expect put("ann", "hall.png", long_hall) == "OK\n"
+    expect send("reader", "GOT {checksum_of(long_hall)} 0\n") == "OK\n" + hall_pieces([1])
+    expect send("ann", "REMOVE hall.png\n") == "OK\n"
+    sweep_after(0s)
+    expect send("reader", "WINDOW 8\n") == "OK\n" + hall_pieces([2])
   })
 }
 

@@ -1,9 +1,10 @@
-// The bytes of uploaded files. Each is written once, under its id, and never changed.
+// The bytes of uploaded files. Each is written once, under its id, and replaced only if it's
+// damaged.
 import io
 import sha256
+import tasks
 import server/listener
-import ./story { Asset }
-import ./uploads { Checksums }
+import ./uploads { Checksums, Uploads }
 import ./values { Checksum, FileId, FileSize, piece_size }
 
 pub type Media { folder: Path }
@@ -37,12 +38,45 @@ pub fn Media.receive(
 // The file on disk is no longer what was uploaded.
 pub data Damaged {}
 
-pub fn Media.read_piece(self, asset: Asset, index: Size, checksum: Checksum) -> List<u8> {
+// Reads from one of the file's twins if it has to. If none will do, the failure is the file's own.
+pub fn Media.read_piece(self, uploads: Uploads, id: FileId, index: Size) -> List<u8> {
+  @read_own_piece(uploads, id, index) catch failure {
+    for twin in uploads.twins_of(id) {
+      return @read_own_piece(uploads, twin, index) catch _ { continue }
+    }
+
+    fail failure
+  }
+}
+
+fn Media.read_own_piece(self, uploads: Uploads, id: FileId, index: Size) -> List<u8> {
   offset = index * piece_size
-  size = min(piece_size, asset.size - offset)
-  piece = io.open(@path_of(asset.file)).read_exact(offset, size) else fail Damaged {}
-  if sha256.sha256(piece) != checksum { fail Damaged {} }
+  size = min(piece_size, uploads.size_of(id) - offset)
+  piece = io.open(@path_of(id)).read_exact(offset, size) else fail Damaged {}
+  if sha256.sha256(piece) != uploads.checksum_of_piece(id, index) { fail Damaged {} }
   piece
+}
+
+// Fails if the disk can't say.
+fn Media.is_intact(self, uploads: Uploads, id: FileId) -> Bool {
+  for index in 0..uploads.size_of(id).ceil_div(piece_size) {
+    _ = @read_own_piece(uploads, id, index) catch failure {
+      if failure is Damaged(_) | io.Error { reason: :missing, .. } { return false }
+      fail failure
+    }
+
+    if not tasks.yield_now() { fail NoAnswer {} }
+  }
+
+  true
+}
+
+// Removes a file that may be standing in for its twins. If so, its bytes move to one of them.
+pub fn Media.retire(self, uploads: Uploads, id: FileId) {
+  [twin] = uploads.twins_of(id, limit: 1) else return @remove(id)
+  is_twin_intact = @is_intact(uploads, twin) catch io.Error(_) { false }
+  if is_twin_intact or not @is_intact(uploads, id) { return @remove(id) }
+  io.rename(@path_of(id), @path_of(twin))
 }
 
 pub fn Media.remove(self, id: FileId) { io.remove(@path_of(id)) }

@@ -148,7 +148,7 @@ fn send_piece(edit connection: Connection, edit session: Session, piece: Piece, 
 
   asset = session.delivery.story.assets[piece.asset]
   checksum = database.state().uploads.checksum_of_piece(asset.file, piece.index)
-  contents = media.read_piece(asset, piece.index, checksum) catch failure {
+  contents = media.read_piece(database.state().uploads, asset.file, piece.index) catch failure {
     Log.line("can't read piece {piece.index} of file {asset.file}: {failure}")
     session.delivery.give_up(piece)
     return connection.send(protocol.lost_line(asset))

@@ -28,7 +28,13 @@ fn sweep(media: Media) {
   saved = database.state()
   unused = cores.compute(() => saved.editions.unused_among(discarded)) else return
   for file in unused {
-    media.remove(file)  // This comes first, so that after a crash the row leads us to try again.
+    // This comes first, so that after a crash the row leads us to try again.
+    media.retire(database.state().uploads, file) catch failure {
+      if tasks.is_canceled() { return }
+      Log.line("can't sweep file {file}: {failure}")
+      continue
+    }
+
     save((state, _) => state.uploads.forget(file))
   }
 }

@@ -22,12 +22,17 @@ pub data Upload {
 
 fn Upload.is_overdue(self, now: Moment) -> Bool { now > @began + max_upload_time }
 
-data UploadIndexes { author: store.Index<Text>, name: store.Index<(Text, Text)> }
+data UploadIndexes {
+  author: store.Index<Text>,
+  name: store.Index<(Text, Text)>,
+  contents: store.Index<(Text, Checksum)>,
+}
 
 UploadIndexes is store.Indexes<FileId, Upload> {
   fn add_keys(edit self, _id: FileId, upload: Upload) {
     @author.add_amount(upload.author, upload.size)
     if upload.name is some(name) { @name.add_unique((upload.author, name)) }
+    if upload.checksums is some(checksums) { @contents.add((upload.author, checksums.whole)) }
   }
 }
 
@@ -82,6 +87,24 @@ pub fn Uploads.sources(self, author: Str) -> Map<Text, Source> {
 pub fn Uploads.checksum_of_piece(self, id: FileId, index: Size) -> Checksum {
   checksums = @rows.get(id)?.checksums else panic("a file is kept while an edition uses it")
   checksums.pieces[index]
+}
+
+// A file's twins are the other accepted uploads of the same contents by the same author. Any of
+// them can stand in for it, which is how uploading a file again mends it. The newest come first.
+pub fn Uploads.twins_of(self, id: FileId, limit: Size = max_files_per_author) -> List<FileId> {
+  some(Upload { author, checksums: some(checksums), .. }) = @rows.get(id) else return []
+  var ids = @rows
+    .all_with_key(it => it.contents, (author, checksums.whole))
+    .reversed()
+    .limit(limit + 1)
+    .keys()
+  ids.retain(other => other != id)
+  ids.truncate(limit)
+  ids
+}
+
+pub fn Uploads.size_of(self, id: FileId) -> FileSize {
+  @rows.get(id)?.size else panic("only a sweep forgets a file")
 }
 
 // ## Sweeping
