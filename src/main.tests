@@ -150,6 +150,17 @@ test "a manuscript with a mistake isn't published, and the reason takes one line
   })
 }
 
+test "a misspelled flag is refused, but not one that's set later, or never tested" {
+  with_server(() => {
+    sign_in("ann")
+    story = `{"title": "T", "scenes": [`
+      + `{"name": "hall", "choices": [{"label": "", "to": "hall", "needs": ["kye"]}]},`
+      + `{"name": "attic", "choices": [{"label": "", "to": "hall", "sets": ["key", "seen"]}]}]}`
+    expect publish("ann", "manor", story) == "ERR invalid in scene hall, no choice sets kye\n"
+    expect publish("ann", "manor", story.replace("kye", "key")) == "OK 1\n"
+  })
+}
+
 test "when two authors publish under one name at once, only one gets it" {
   with_server(() => {
     for author in ["ann", "bob"] { sign_in(author) }

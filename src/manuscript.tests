@@ -42,6 +42,16 @@ test "an author is told what's wrong" {
   expect mistake_in(start + `"to": "x", "weight": 0}]}`).contains("scenes[0].choices[0].weight")
 }
 
+test "a flag that no choice sets is a mistake" {
+  scene = `{"name": "hall", "choices": [{"label": "", "to": "hall", "sets": ["key"]},`
+    + `{"label": "", "to": "hall", "LIST": ["FLAG"]}]}`.replace(
+      "LIST",
+      each("needs", "unless", "clears"),
+    )
+  expect mistake_in(scene.replace("FLAG", "kye")) == "in scene hall, no choice sets kye"
+  expect mistake_in(scene.replace("FLAG", "key")) == "none"
+}
+
 test "a story may have 4 GiB of files, and no more" {
   names = List.filled_by(17, n => "{n}")
   sources = samples.sources(names.map(name => name[..]), 256 << 20)
