@@ -69,3 +69,43 @@ test "a story may have 4,096 flags, and no more" {
   expect mistake_in(scenes[..4_096].join(",")) == "none"
   expect mistake_in(scenes.join(",")) == "in scene s4096, the story goes over 4096 flags"
 }
+
+type Flag = red | green | blue | gold
+data DrawnChoice { needs: [Flag?; 2], unless: Flag?, clears: Flag?, sets: Flag? }
+
+fn names_of(flags: [Flag?]) -> List<Text> { flags.filter_map(flag => flag.map(it => "{it.name}")) }
+
+// Its fields aren't in the order that they're checked in.
+fn DrawnChoice.written(self) -> Text {
+  "\{\"label\": \"\", \"to\": \"0\", \"clears\": {json.encode(names_of([@clears]))},"
+    + "\"unless\": {json.encode(names_of([@unless]))}, \"sets\": {json.encode(names_of([@sets]))},"
+    + "\"needs\": {json.encode(names_of(@needs))}}"
+}
+
+test "an author is told of the first flag that's never set, once there's no other mistake" (
+  drawn: [[DrawnChoice; 2]; 3],
+  ends_astray: Bool,
+) {
+  set = names_of(drawn.flat_map(choices => choices.map(choice => choice.sets)))
+  var scenes = List<Text>(), others = List<Text>(), unset = List<Text>()
+  for at, choices in drawn {
+    written = choices.map(choice => choice.written()).join(",")
+    scenes.push("\{\"name\": \"{at}\", \"choices\": [{written}]}")
+    for choice in choices {
+      if choice.sets is some(flag) and choice.clears == flag {
+        others.push("in scene {at}, a choice both sets and clears {flag.name}")
+      }
+
+      for flag in names_of(choice.needs[..] + [choice.unless, choice.clears]) {
+        if not set.has(flag) { unset.push("in scene {at}, no choice sets {flag}") }
+      }
+    }
+  }
+
+  if ends_astray {
+    scenes.push(`{"name": "end", "choices": [{"label": "", "to": "nowhere"}]}`)
+    others.push("in scene end, no scene is named nowhere")
+  }
+
+  expect mistake_in(scenes.join(",")) == (others + unset + ["none"])[0]
+}
