@@ -7,7 +7,6 @@
 - **Should unused readings make way for new ones?** Anyone may READ, and each reading is kept for 90 days. So 100 addresses can take all 200,000 in seconds, and then new readers get `ERR down` until those expire. A school or a proxy shares one address's 2,000. One bare READ also keeps an old edition's files in its author's quota. We could drop the oldest, or soon drop those with no confirmation, but some readers would lose their place.
 - **Should each reading count only once toward a choice's odds?** Every choice counts, so one reader who goes around a loop eleven times outweighs even a weight of 1,000, for all readers. That changes only the order of guesses.
 - **May other authors learn which editions of a story still exist?** WAITS tells them `not_yours` for those and `missing` for the rest, which shows whether an old edition still has a reading. It could say `not_yours` for all.
-- **Should a flag that no choice sets be a mistake?** It's accepted, so a misspelled `needs` closes its choice for good, with no warning.
 
 ## Rules that must always hold
 1. While I lack any piece of the scene that I'm in, I'm sent nothing but that scene's pieces.
@@ -27,6 +26,7 @@
 - A file that was replaced or removed counts against its author's quota until no edition uses it. A failed upload counts for an hour, which is also how long an upload may take. Both are freed by a sweep every ten minutes, but an upload that doesn't fit on the disk is deleted at once.
 - A reader who gets `LOST` gets no guesses while they're in that file's scene. Only the server's log reports the damage, and the author isn't told.
 - Each upload is stored apart, and counts against the quota, even if the author already has the same contents. Mending takes no more room than that. A sweep that can't read a file which may be the only good copy leaves it for the next sweep.
+- A flag that no choice sets is reported only if the manuscript has no other mistake. The first is named, going by scene, then choice, then `needs`, `unless` and `clears`. Any choice may be the one that sets it, even one that no reader can reach. Only PUBLISH checks this, so an older edition may have such a flag.
 - A scene's files are sent in the order that its author lists them. Guesses that tie, to one part in a billion, go in the order that the manuscript first names them.
 - Choices are counted apart for each set of open choices, for the first 64 such sets in a scene.
 - A reader is waiting while their window is open and part of their scene is unconfirmed. The wait is abandoned if they choose, close their window, lose their connection or resume on another first, and those last two add at most a minute after their last saved command. Coming back begins another wait, so there can be more waits than arrivals.

@@ -9,16 +9,17 @@ A TCP server that sends a branching story's pictures and narration ahead of the 
 
 AUTHORS lists the circle's `name:token` pairs, with commas between them. Make each token from 16 random bytes. Anyone may read. The protocol isn't encrypted, so authors on an open network should connect through a tunnel. A backup needs both data/store and data/media.
 
-This Bash session publishes a story and starts to read it. The reader gets the hall and then the garden, but not the vault, since they have no key.
+This Bash session publishes a story and starts to read it. The reader gets the hall and then the garden, but not the vault, since they have no key, and fetching it would take them past the two choices that the server looks ahead.
 
 ```bash
 sum() { printf %s "$1" | sha256sum | cut -c-64; }
 show() { timeout 1 cat <&"$1"; echo; }
-story='{"title": "The Manor", "scenes": [
+story='{"title": "The Manor", "lookahead": 2, "scenes": [
   {"name": "hall", "text": "A door is locked.", "files": ["hall.png"], "choices": [
     {"label": "Unlock it", "to": "vault", "needs": ["key"]},
     {"label": "Go out", "to": "garden"}]},
-  {"name": "garden", "files": ["garden.png"]},
+  {"name": "garden", "files": ["garden.png"], "choices": [
+    {"label": "Take the key", "to": "hall", "sets": ["key"]}]},
   {"name": "vault", "files": ["vault.png"]}]}'
 
 exec 3<>/dev/tcp/127.0.0.1/7000 4<>/dev/tcp/127.0.0.1/7000
@@ -39,6 +40,8 @@ A manuscript is JSON, with a `title`, its `scenes` and an optional `lookahead` o
 | `needs`, `unless` | It's open only if all the flags in `needs` are set, and none of those in `unless`. |
 | `sets`, `clears` | The flags that it changes. |
 | `weight` | How likely it is beside the other open choices, from 1 (the default) to 1,000. |
+
+A manuscript is refused if `needs`, `unless` or `clears` names a flag that none of its choices sets.
 
 A file's priority is the chance that the reader will need it, halved for each further choice that comes before it, and added up over the routes that lead to it. Chances start from the weights, which count for as much as ten readers, and then follow what the edition's readers choose.
 

@@ -72,7 +72,28 @@ pub fn compile(text: [u8], sources: Map<Text, Source>) -> Story {
     scenes.push(compiled)
   }
 
+  check_flags_are_set(written.scenes)
   Story { title: written.title, lookahead: written.lookahead, scenes, assets: numbering.assets }
+}
+
+// A flag that no choice sets is probably misspelled.
+fn check_flags_are_set(scenes: [WrittenScene]) {
+  var set = Set<Text>()
+  for scene in scenes {
+    for choice in scene.choices {
+      for flag in choice.sets { set.add(flag) }
+    }
+  }
+
+  for scene in scenes {
+    for choice in scene.choices {
+      for flag in choice.needs + choice.unless + choice.clears {
+        if not set.has(flag) {
+          fail Mistake { message: "in scene {scene.name}, no choice sets {flag}" }
+        }
+      }
+    }
+  }
 }
 
 spec fn has_its_contents(file: SceneFile, assets: [Asset], sources: Map<Text, Source>) -> Bool {

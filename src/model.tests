@@ -54,7 +54,9 @@ pub fn Tale.manuscript(self) -> Text {
     "\{\"name\": \"{at}\", \"files\": {files}, \"choices\": [{choices}]}"
   })
 
-  "\{\"title\": \"T\", \"lookahead\": {@depth}, \"scenes\": [{scenes.join(",")}]}"
+  // Some choice has to set each flag, though no door leads to this one.
+  attic = `{"name": "attic", "choices": [{"label": "", "to": "0", "sets": ["red", "blue"]}]}`
+  "\{\"title\": \"T\", \"lookahead\": {@depth}, \"scenes\": [{scenes.join(",")},{attic}]}"
 }
 
 // ## Choices
