@@ -727,6 +727,21 @@ test "a replaced file is kept for just as long as someone may be reading its edi
   })
 }
 
+test "another author can't tell which editions still exist" {
+  with_server(() => {
+    publish_manor()
+    expect publish("ann", "manor", samples.manor) == "OK 2\n"
+    sweep_after(0s)
+    sign_in("bob")
+    for edition in 1..=3 {
+      expect send("bob", "WAITS manor {edition}\n") == "ERR not_yours\n"
+    }
+
+    expect send("bob", "WAITS nope\n") == "ERR missing\n"
+    expect send("ann", "WAITS manor 1\nWAITS manor 3\n") == "ERR missing\nERR missing\n"
+  })
+}
+
 test "a story that's published while its file is removed and swept is whole, or is refused" {
   with_server(() => {
     sweep_at = checkpoint().at + 10m.ms()
