@@ -111,10 +111,20 @@ fn add_edition(edit state: State, author: Str, name: Name, compiled: Compiled) -
 
 // Reports on the latest edition, unless `number` names another.
 fn report_waits(saved: State, author: Str, name: Name, number: Size?) -> Text {
+  // Anyone but its author gets one answer, whatever they ask for and whichever editions there are.
+  claim if saved.editions.have_one_author_for_each_story() {
+    (fails Refusal.not_yours) == any other: EditionId {
+      other.0 == name and saved.editions.row(other) is some(theirs) and theirs.author != author
+    }
+  }
+
   // Its author gets the report. Anyone else gets a refusal that doesn't depend on the waits.
-  claim if saved.editions.latest(name) is some((newest, _))
-      and saved.editions.row((name, number else newest.1)) is some(asked) {
-    if asked.author == author { succeeds } else { fails Refusal.not_yours }
+  claim if saved.editions.latest(name) is some((newest, current)) {
+    if saved.editions.row((name, number else newest.1)) is some(asked) {
+      if asked.author == author { succeeds } else { fails Refusal.not_yours }
+    } else {
+      if current.author == author { fails Refusal.missing } else { fails Refusal.not_yours }
+    }
   } else {
     fails Refusal.missing
   }

@@ -117,10 +117,10 @@ fn World.expect_reports(self) {
   for at, book in @books {
     for asker in Author.all {
       reply = send(asker.name, "WAITS {book.title.name} {book.number}\n")
-      if @swept_books.has(at) {
-        expect reply == "ERR missing\n"
-      } else if asker != book.author {
+      if asker != book.author {
         expect reply == "ERR not_yours\n"
+      } else if @swept_books.has(at) {
+        expect reply == "ERR missing\n"
       } else {
         expect after_first_line(reply).lines().sum(line => json.parse(line).at("waits").int())
           == book.waits
@@ -128,6 +128,10 @@ fn World.expect_reports(self) {
 
       if @latest(book.title) == at {
         expect send(asker.name, "WAITS {book.title.name}\n") == reply
+        for absent in [0, book.number + 1] {
+          expect send(asker.name, "WAITS {book.title.name} {absent}\n")
+            == if asker == book.author { "ERR missing\n" } else { "ERR not_yours\n" }
+        }
       }
     }
   }
