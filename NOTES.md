@@ -6,7 +6,6 @@
 - **Should an author be able to take a story down?** The spec doesn't say, and there's no command for it. They can only publish another edition.
 - **Should unused readings make way for new ones?** Anyone may READ, and each reading is kept for 90 days. So 100 addresses can take all 200,000 in seconds, and then new readers get `ERR down` until those expire. A school or a proxy shares one address's 2,000. One bare READ also keeps an old edition's files in its author's quota. We could drop the oldest, or soon drop those with no confirmation, but some readers would lose their place.
 - **Should each reading count only once toward a choice's odds?** Every choice counts, so one reader who goes around a loop eleven times outweighs even a weight of 1,000, for all readers. That changes only the order of guesses.
-- **May other authors learn which editions of a story still exist?** WAITS tells them `not_yours` for those and `missing` for the rest, which shows whether an old edition still has a reading. It could say `not_yours` for all.
 
 ## Rules that must always hold
 1. While I lack any piece of the scene that I'm in, I'm sent nothing but that scene's pieces.
@@ -15,7 +14,7 @@
 4. I'm not kept waiting for nothing: if I have room for a piece, and lack one that I need or may soon need, one is sent.
 5. What I'm sent is exactly what the author uploaded.
 6. I can make a choice exactly when my flags allow it.
-7. Only a story's author can replace it, or see where its readers waited.
+7. Only a story's author can replace it, see where its readers waited, or tell which of its editions still exist.
 8. A sweep never takes an edition or a file that my reading still needs.
 9. Mending a file never changes what an edition says or sends, and never sends me a piece that I've confirmed.
 

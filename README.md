@@ -96,7 +96,7 @@ A refusal is `ERR` and a word.
 | `missing` | Any other command names a file, piece, story or edition that isn't there. | stays open |
 | `corrupt` | An upload doesn't match its checksum. | stays open |
 | `invalid` | A manuscript has a mistake, which the rest of the line describes. | stays open |
-| `not_yours` | The story is another author's. | stays open |
+| `not_yours` | The story is another author's, whether or not it has the edition that was named. | stays open |
 | `not_open` | The scene has no such choice, or your flags don't allow it. | stays open |
 
 ### Limits
@@ -122,7 +122,7 @@ It's also proved that a piece is picked whenever there's room for one that's due
 |-|-|
 | In every edition, names with the same checksum are one file, and no two files share a piece's number. A GOT confirms the pieces that it names, and no others. | The rest of compiling a manuscript: its scenes, their lists of files, choices and flags. |
 | A reader's commands are answered only after a save. Saving a connection and resuming its reading keeps exactly its confirmations. A connection can't save once its reading has been resumed elsewhere, and checks for that before each piece. | The code in readers.stet that carries a session between those steps, and the store's surviving a crash. |
-| A published edition never changes, and a story never changes hands. A valid edition is refused as `not_yours` exactly when the story is another's. An author gets WAITS for each of their editions, and anyone else gets a refusal that doesn't depend on the waits. PUBLISH and WAITS act for the author whose token was accepted. | Checking the token, and that a report has only its own edition's lines. |
+| A published edition never changes, and a story never changes hands. A valid edition is refused as `not_yours` exactly when the story is another's. An author gets WAITS for each of their editions, and anyone else gets `not_yours` for every edition number. PUBLISH and WAITS act for the author whose token was accepted. | Checking the token, and that a report has only its own edition's lines. |
 | Counting a wait or an arrival adds the right amounts to its own line, and changes no other. | When waits begin and end, that each is counted once, and writing the report. |
 | No change removes a reading within 90 days of its recorded last use, an edition that has a reading, or a story's latest edition. A sweep's first search finds only files that have no name, and its second drops those that an edition uses. A new edition can use only named files. | Recording each use, and that a sweep spares an upload in progress, finds all that it should, and deletes just what it found. |
 

@@ -131,9 +131,10 @@ fn report_waits(saved: State, author: Str, name: Name, number: Size?) -> Text {
 
   claim before Waits.report(_, shown, _) { saved.editions.row(shown)?.author == author }
 
-  (latest, _) = saved.editions.latest(name) else fail Refusal.missing
+  (latest, latest_edition) = saved.editions.latest(name) else fail Refusal.missing
   id: EditionId = (name, number else latest.1)
-  edition = saved.editions.get(id) else fail Refusal.missing
-  if edition.author != author { fail Refusal.not_yours }
+  found = saved.editions.get(id)
+  if (found else latest_edition).author != author { fail Refusal.not_yours }
+  edition = found else fail Refusal.missing
   protocol.listing(saved.waits.report(id, edition.story.value))
 }
