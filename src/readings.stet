@@ -64,8 +64,8 @@ pub spec fn Readings.row(self, token: Str) -> Reading? { @rows.row(token) }
 
 pub spec fn Readings.is_current(self, hold: Hold) -> Bool { @row(hold.token)?.turn == hold.turn }
 
-pub fn Readings.add(edit self, token: Str, reading: Reading) {
-  if @rows.size() >= max_readings { fail Refusal.down }
+pub fn Readings.add(edit self, token: Str, reading: Reading, capacity: Size = max_readings) {
+  if @rows.size() >= capacity { fail Refusal.down }
   if @rows.count_by(it => it.source, reading.source) >= max_readings_per_source {
     fail Refusal.quota
   }

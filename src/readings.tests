@@ -31,3 +31,108 @@ test "the store's rule refuses a change that forgets a confirmation" {
   readings.advance(hold, Progress { confirmed: BitSet.of([7]) }, :opening, none, Moment.epoch())
   expect readings.keep_confirmations_of(before) and not before.keep_confirmations_of(readings)
 }
+
+// ## A full server
+
+type Address = Int where 0 <= it <= 4
+type NearShare = Int where 99 <= it <= 103
+type Few = Int where 0 <= it <= 2
+
+type Step =
+  | read(Address)
+  | resume(Few, Address)
+  | command(Few, Address)
+  | expire(Few)
+  | set_clock(i8)
+
+// `in_use_order` has each reading's token and address, the longest unused first.
+data Crowd {
+  readings: Readings = Readings(),
+  waits: Waits = Waits(),
+  in_use_order: List<(Text, Address)> = [],
+  capacity: Size,
+  begun: Int = 0,
+  now: Moment = Moment.epoch(),
+}
+
+fn Crowd.tokens_of(self, address: Address) -> List<Text> {
+  @in_use_order.filter(held => held.1 == address).map(held => held.0)
+}
+
+fn Crowd.add(edit self, address: Address) {
+  @begun += 1
+
+  // Like real ones, these don't sort in the order that they're made.
+  token = "{@begun * 7 % 1_000}"
+  @readings.add(token, Reading { ..reading_from(u64(address)), used_at: @now }, @capacity)
+  @in_use_order.push((token, address))
+}
+
+fn Crowd.read(edit self, address: Address) {
+  if @in_use_order.size < @capacity { return @add(address) }
+
+  holdings = List.filled_by(5, other => @tokens_of(other))
+  most = holdings.map(tokens => tokens.size).max() else 0
+  if most <= 100 {
+    expect @add(address) fails :down
+    return
+  }
+
+  @add(address)
+  candidates = holdings.filter(tokens => tokens.size == most).map(tokens => tokens[0])
+  gone = candidates.filter(token => not @readings.rows.has(token))
+  expect gone.size == 1
+  @in_use_order.retain(held => held.0 != gone[0])
+}
+
+fn Crowd.use(edit self, nth: Few, address: Address, is_resumed: Bool) {
+  token = copy @tokens_of(address).get(nth) else return
+  if is_resumed {
+    _ = @readings.open(token, edit @waits, @now)
+  } else {
+    turn = @readings.rows.get(token)?.turn else panic("it's there")
+    @readings.advance(Hold { token, turn }, Progress {}, :opening, none, @now)
+  }
+
+  @in_use_order.retain(held => held.0 != token)
+  @in_use_order.push((token, address))
+}
+
+// The first readings of all were begun a millisecond apart, and long before the rest.
+const long_ago = Moment.epoch() - 24h
+
+fn Crowd.expire(edit self, count: Few) {
+  cutoff = long_ago + 1ms * count
+  @in_use_order.retain(held => (@readings.rows.get(held.0)?.used_at else cutoff) >= cutoff)
+  @readings.remove_stale(cutoff + 24h * 90)
+}
+
+test "on a full server, a new reading costs only the largest holder, and only beyond 100" (
+  shares: [NearShare; 3],
+  spare: Few,
+  steps: [Step; 20],
+) {
+  var crowd = Crowd { capacity: shares.sum() + 3 + spare }
+  for address in 0..3 {
+    crowd.now = long_ago + 1ms * address
+    crowd.add(address)
+  }
+
+  crowd.now = Moment.epoch()
+  for _ in 0..3 { crowd.add(3) }
+  for address, share in shares {
+    for _ in 1..share { crowd.add(address) }
+  }
+
+  for step in steps {
+    match step {
+      :read(address) => crowd.read(address)
+      :resume(nth, address) => crowd.use(nth, address, is_resumed: true)
+      :command(nth, address) => crowd.use(nth, address, is_resumed: false)
+      :expire(count) => crowd.expire(count)
+      :set_clock(seconds) => crowd.now += 1s * seconds
+    }
+
+    expect crowd.readings.rows.all().keys() == crowd.in_use_order.map(held => held.0).sorted()
+  }
+}
