@@ -4,7 +4,6 @@
 - **Who is "the reader" that a file is never sent to again?** Readers have no accounts, so it's one reading: one trip through a story, over any number of connections. A client that begins another reading can confirm the files that it already has. One that loses its files has to begin another, since a confirmation can't be taken back.
 - **Is a piece still "missing" once it's on its way?** We say yes, until the reader confirms it. That costs a round trip before guessing starts, but a piece that has to be sent again never queues behind a newer guess.
 - **Should an author be able to take a story down?** The spec doesn't say, and there's no command for it. They can only publish another edition.
-- **Should unused readings make way for new ones?** Anyone may READ, and each reading is kept for 90 days. So 100 addresses can take all 200,000 in seconds, and then new readers get `ERR down` until those expire. A school or a proxy shares one address's 2,000. One bare READ also keeps an old edition's files in its author's quota. We could drop the oldest, or soon drop those with no confirmation, but some readers would lose their place.
 - **Should each reading count only once toward a choice's odds?** Every choice counts, so one reader who goes around a loop eleven times outweighs even a weight of 1,000, for all readers. That changes only the order of guesses.
 
 ## Rules that must always hold
@@ -17,10 +16,13 @@
 7. Only a story's author can replace it, see where its readers waited, or tell which of its editions still exist.
 8. A sweep never takes an edition or a file that my reading still needs.
 9. Mending a file never changes what an edition says or sends, and never sends me a piece that I've confirmed.
+10. While my address holds 100 readings or fewer, nobody else's READ can cost me one.
+11. My reading is kept for 90 days after its last use, unless it makes way for a new one on a full server.
 
 ## Other rules
-- A reading stays with the edition that it began. It's removed, with its confirmations, after 90 days without use.
-- A reading counts against the IPv4 address or IPv6 /48 that began it, which is saved with it.
+- A reading stays with the edition that it began. It's removed, with its confirmations, after 90 days without use. READ, RESUME and each answered command are uses.
+- A reading counts against the IPv4 address or IPv6 /48 that began it, which is saved with it. A school or a proxy shares one address's 2,000, and its 100.
+- A reading that makes way for another may be in use. Its connection then ends with `ERR missing`, and any wait is counted as abandoned. A refused READ removes nothing.
 - An edition that isn't the latest is removed, with its report, once it has no readings.
 - A file that was replaced or removed counts against its author's quota until no edition uses it. A failed upload counts for an hour, which is also how long an upload may take. Both are freed by a sweep every ten minutes, but an upload that doesn't fit on the disk is deleted at once.
 - A reader who gets `LOST` gets no guesses while they're in that file's scene. Only the server's log reports the damage, and the author isn't told.

@@ -109,6 +109,8 @@ A refusal is `ERR` and a word.
 | author | 20,000 files of 16 GiB in all, and 1,000 editions with 256 MiB of manuscripts |
 | address | 2,000 saved readings, out of the server's 200,000 |
 
+A reading is kept for 90 days after its last use, with one exception. When the server has its 200,000, a new reading takes the place of the longest unused one of the address that holds the most, provided that it holds more than 100. If none does, READ gets `ERR down`. So an address with 100 readings or fewer never loses one early.
+
 ## What's proved, and what isn't
 **Proved,** of every piece that's picked for a connection:
 - While the reader lacks any of their scene, the piece is one of that scene's.
@@ -124,7 +126,8 @@ It's also proved that a piece is picked whenever there's room for one that's due
 | A reader's commands are answered only after a save. Saving a connection and resuming its reading keeps exactly its confirmations. A connection can't save once its reading has been resumed elsewhere, and checks for that before each piece. | The code in readers.stet that carries a session between those steps, and the store's surviving a crash. |
 | A published edition never changes, and a story never changes hands. A valid edition is refused as `not_yours` exactly when the story is another's. An author gets WAITS for each of their editions, and anyone else gets `not_yours` for every edition number. PUBLISH and WAITS act for the author whose token was accepted. | Checking the token, and that a report has only its own edition's lines. |
 | Counting a wait or an arrival adds the right amounts to its own line, and changes no other. | When waits begin and end, that each is counted once, and writing the report. |
-| No change removes a reading within 90 days of its recorded last use, an edition that has a reading, or a story's latest edition. A sweep's first search finds only files that have no name, and its second drops those that an edition uses. A new edition can use only named files. | Recording each use, and that a sweep spares an upload in progress, finds all that it should, and deletes just what it found. |
+| No change removes a reading within 90 days of its recorded last use, except for one whose place a new reading takes when there are 200,000. That one's address holds more than 100, and it comes first among them in the recorded order of use. If the server's counts for each address are right, no address holds more, and a READ is refused for want of room only if none holds over 100. | That those counts are right, from each start on, and recording each use. |
+| No change removes an edition that has a reading, or a story's latest edition. A sweep's first search finds only files that have no name, and its second drops those that an edition uses. A new edition can use only named files. | That a sweep spares an upload in progress, finds all that it should, deletes just what it found, and keeps the bytes that mended a file. |
 
 The proofs take the store's tables, and other libraries, to work as described.
 
@@ -133,6 +136,7 @@ The proofs take the store's tables, and other libraries, to work as described.
 **Only tested:** the rest, including parsing commands, writing replies, uploads and quotas. Beside fixed examples and simulated crashes, drawn cases are compared with plain models:
 - delivery.tests checks the exact order of pieces, in stories with repeated contents, mixed sizes, learned odds and every lookahead.
 - readers.tests checks each byte that the server sends to readers who reconnect and move, across power cuts and shutdowns, and the numbers in WAITS, with times to 5 ms for each wait.
+- readings.tests checks just which reading makes way on a full server, and test/full.stet fills the built one.
 - media.tests checks which editions can send their files, as copies are damaged, uploaded again and swept.
 - authors.tests checks who may publish and see reports, and just which readings, editions and files each sweep keeps, and which uploads fit on a disk that's running out.
 

@@ -12,7 +12,7 @@ import ./authors
 import ./editions { Editions }
 import ./media { Media }
 import ./promises
-import ./state { database }
+import ./state { database, save }
 import ./sweep
 import ./talk
 import ./waits { Waits }
@@ -52,6 +52,11 @@ fn main() {
   data: Path = options.data?.path() else "data"
   with saved_state.Store = database.open_in("{data}/store") {
     files = media.open("{data}/media")
+    save((state, tx) => {
+      tx.allow_when_full()
+      state.readings.count_holdings()
+    })
+
     database.upkeep().run(() => run_listener(options.listen, tokens, files))
   }
 }

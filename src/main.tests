@@ -113,6 +113,20 @@ test "an author can remove a file to make room on a full disk" {
   })
 }
 
+test "the server starts on a full disk, though it has readings to count" {
+  with_server(() => {
+    publish_manor()
+    for _ in 0..101 {
+      _ = begin_reading("reader")
+      scenarios.close("reader")
+    }
+
+    leave_room_for(0)
+    start([])
+    expect send("reader", "STORIES\n") == "OK 1\nmanor \"The Manor\"\n"
+  })
+}
+
 test "each author has files of their own, which they can replace and remove" {
   with_server(() => {
     for author in ["ann", "bob"] { sign_in(author) }

@@ -20,7 +20,7 @@ pub fn begin(edit connection: Connection, story: Str, media: Media) {
   source = readings.source_of(connection.address())
   (hold, reading) = save((state, tx) => {
     (edition, _) = state.editions.latest(story) else fail Refusal.no_reading
-    state.readings.add(token, Reading { edition, source, used_at: tx.now })
+    state.readings.add(token, Reading { edition, source, used_at: tx.now }, edit state.waits)
     state.waits.count_arrival(edition, :opening)
     state.readings.open(token, edit state.waits, tx.now)
   })

@@ -9,6 +9,7 @@ import ./waits { Entrance, Wait, Waits }
 
 const max_readings = 200_000
 const max_readings_per_source = 2_000
+const safe_readings_per_source = 100  // A full server takes none from a source with so few.
 const stale_after = 24h * 90
 
 // A reader who vanishes partway through a wait is taken to have waited no longer than this after
@@ -27,6 +28,7 @@ pub data Reading {
   progress: Progress = Progress {},
   entrance: Entrance = :opening,
   waited: Duration? = none,  // If the reader is waiting, how long they had waited by `used_at`.
+  last_use: Int = 0,         // Uses are numbered, since several can share a `used_at`.
 }
 
 // Whose quota a reading counts against. One client often has all of an IPv6 /48.
@@ -42,6 +44,7 @@ data ReadingIndexes {
   source: store.Index<u64>,
   edition: store.Index<EditionId>,
   used_at: store.Index<Moment>,
+  use_order: store.Index<(u64, Int, Moment)>,  // The time orders readings saved with no `last_use`.
 }
 
 ReadingIndexes is store.Indexes<Text, Reading> {
@@ -49,11 +52,22 @@ ReadingIndexes is store.Indexes<Text, Reading> {
     @source.add(reading.source)
     @edition.add(reading.edition)
     @used_at.add(reading.used_at)
+    @use_order.add((reading.source, reading.last_use, reading.used_at))
   }
+}
+
+data HoldingIndexes { count: store.Index<Int> }
+
+HoldingIndexes is store.Indexes<u64, Int> {
+  fn add_keys(edit self, _source: u64, count: Int) { @count.add(count) }
 }
 
 pub type Readings {
   rows: store.Table<Text, Reading, store.InMemory, ReadingIndexes> = store.Table(),
+  uses: Int = 0,
+
+  // How many readings each source has, if that's more than is safe. See `count_holdings`.
+  holdings: store.Table<u64, Int, store.Unsaved, HoldingIndexes> = store.Table(),
 }
 
 pub Readings is store.Tables
@@ -64,13 +78,50 @@ pub spec fn Readings.row(self, token: Str) -> Reading? { @rows.row(token) }
 
 pub spec fn Readings.is_current(self, hold: Hold) -> Bool { @row(hold.token)?.turn == hold.turn }
 
-pub fn Readings.add(edit self, token: Str, reading: Reading, capacity: Size = max_readings) {
-  if @rows.size() >= capacity { fail Refusal.down }
-  if @rows.count_by(it => it.source, reading.source) >= max_readings_per_source {
-    fail Refusal.quota
+// On a full server, the new reading takes the place of another.
+pub fn Readings.add(
+  edit self,
+  token: Str,
+  reading: Reading,
+  edit waits: Waits,
+  capacity: Size = max_readings,
+) {
+  // While my address holds 100 readings or fewer, nobody's READ can cost me one.
+  claim every other: Text {
+    if (old self).row(other) is some(mine) and (old self).share_of(mine.source) <= 100 {
+      identical(@row(other), (old self).row(other))
+    }
   }
 
-  @rows.insert(token, reading)
+  claim if (old self).has_right_holdings() { @has_right_holdings() }
+  claim if fails { identical(self, old self) }
+  claim (fails Refusal.quota) == ((old self).share_of(reading.source) >= 2_000)
+  claim if fails Refusal.down and @has_right_holdings() {
+    @rows.size() >= capacity and every source: u64 { @share_of(source) <= 100 }
+  }
+
+  if @held_by(reading.source) >= max_readings_per_source { fail Refusal.quota }
+  if @rows.size() >= capacity {
+    displaced = @next_to_go() else fail Refusal.down
+    @abandon_wait(displaced, edit waits, reading.used_at)
+    @remove(displaced)
+  }
+
+  @rows.insert(token, Reading { ..reading, last_use: @next_use() })
+  @count_holding(reading.source)
+}
+
+fn Readings.remove(edit self, token: Str) {
+  claim if (old self).has_right_holdings() { @has_right_holdings() }
+
+  source = @rows.read(token, reading => reading.source) else return
+  @rows.remove(token)
+  @count_holding(source)
+}
+
+fn Readings.next_use(edit self) -> Int {
+  @uses += 1
+  @uses
 }
 
 // Takes the reading from whichever connection had it, which ends any wait on that connection.
@@ -87,7 +138,7 @@ pub fn Readings.open(edit self, token: Str, edit waits: Waits, now: Moment) -> (
 
   @abandon_wait(token, edit waits, now)
   earlier = @rows.get(token) else fail Refusal.no_reading
-  reading = Reading { ..earlier, turn: earlier.turn + 1, used_at: now }
+  reading = Reading { ..earlier, turn: earlier.turn + 1, used_at: now, last_use: @next_use() }
   @rows.put(token, reading)
   (Hold { token, turn: reading.turn }, reading)
 }
@@ -95,6 +146,8 @@ pub fn Readings.open(edit self, token: Str, edit waits: Waits, now: Moment) -> (
 // Counts the reading's unfinished wait, if it has one. That goes by what was saved and not by what
 // a connection remembers, since a connection may not learn whether its last save was made.
 pub fn Readings.abandon_wait(edit self, token: Str, edit waits: Waits, now: Moment) {
+  claim if (old self).has_right_holdings() { @has_right_holdings() }
+
   reading = @rows.get(token) else return
   waited = reading.waited else return
   silence = min(max(now - reading.used_at, 0s), max_silent_wait)  // The clock may have gone back.
@@ -123,11 +176,13 @@ pub fn Readings.advance(
   now: Moment,
 ) {
   @check_hold(hold)
+  use = @next_use()
   _ = @rows.update(hold.token, reading => {
     reading.progress = progress
     reading.entrance = entrance
     reading.waited = waited
     reading.used_at = now
+    reading.last_use = use
   })
 }
 
@@ -140,19 +195,93 @@ pub fn Readings.keep_confirmations_of(self, before: Readings) -> Bool {
   })
 }
 
+// ## Making room
+
+fn Readings.held_by(self, source: u64) -> Int { @rows.count_by(it => it.source, source) }
+
+spec fn Readings.share_of(self, source: u64) -> Int {
+  min(@rows.rows_with(it => it.source, source).size(), 1 << 50)  // The store counts no higher.
+}
+
+spec fn Readings.has_right_holdings(self) -> Bool {
+  every source: u64 {
+    (@holdings.row(source) else 100) == max(@share_of(source), 100)
+  }
+}
+
+fn Readings.count_holding(edit self, source: u64) {
+  count = @held_by(source)
+  if count > safe_readings_per_source {
+    @holdings.put(source, count)
+  } else {
+    @holdings.remove(source)
+  }
+}
+
+// The counts aren't saved, so call this at each start.
+pub fn Readings.count_holdings(edit self) {
+  sources = Set.of(@rows.all().map(row => row.read(reading => reading.source)))
+  for source in sources { @count_holding(source) }
+}
+
+// Returns the longest unused reading of the source that holds the most, unless that source is safe.
+fn Readings.next_to_go(self) -> Text? {
+  claim if result is some(token) {
+    @row(token) is some(going) and @share_of(going.source) > 100 and every other: Text {
+      if @row(other) is some(staying) and staying.source == going.source {
+        going.last_use <= staying.last_use
+      }
+    }
+  }
+
+  claim if @has_right_holdings() {
+    every other: u64 {
+      if result is some(token) and @row(token) is some(going) {
+        @share_of(other) <= @share_of(going.source)
+      } else {
+        @share_of(other) <= 100
+      }
+    }
+  }
+
+  source = try @holdings.all_by(it => it.count).reversed().limit(1).keys().first()
+
+  // Nobody's safety rests on `holdings`.
+  if @held_by(source) <= safe_readings_per_source { return none }
+  @rows.all_by(it => it.use_order).under(source).limit(1).keys().first()
+}
+
 // ## Sweeping
 
+// The only fresh reading that may go is the one whose place a new one takes, on a full server.
 pub fn Readings.keep_fresh_ones_of(self, before: Readings, now: Moment) -> Bool {
-  @rows.all_changes(before.rows, (_, was, kept) => match (was, kept) {
+  @rows.all_changes(before.rows, (token, was, kept) => match (was, kept) {
     (some(removed), none) => now - removed.used_at > 24h * 90
+      or (before.rows.size() >= 200_000
+        and @rows.size() == before.rows.size()
+        and before.held_by(removed.source) > 100
+        and before.next_to_go() == token)
     else => true
   })
 }
 
 // Any beyond the limit are left for the next sweep, so that readers aren't held up.
 pub fn Readings.remove_stale(edit self, now: Moment) {
+  claim every token: Text {
+    identical(@row(token), (old self).row(token))
+      or (@row(token) is none
+        and (old self).row(token) is some(gone)
+        and now - gone.used_at > 24h * 90)
+  }
+
+  claim if (old self).has_right_holdings() { @has_right_holdings() }
+
   stale = @rows.all_by(it => it.used_at).before(now - stale_after).limit(10_000).keys()
-  for token in stale { @rows.remove(token) }
+  for token in stale {
+    invariant if (old self).has_right_holdings() { @has_right_holdings() }
+
+    @remove(token)
+  }
 }
 
 pub fn Readings.any_of(self, edition: EditionId) -> Bool {

@@ -1,14 +1,15 @@
 import bitset { BitSet }
+import ./samples
 
 fn reading_from(source: u64) -> Reading {
   Reading { edition: ("manor", 1), source, used_at: Moment.epoch() }
 }
 
 test "one address can't take all the readings" {
-  var readings = Readings()
-  for n in 0..2_000 { readings.add("{n}", reading_from(1)) }
-  expect readings.add("more", reading_from(1)) fails :quota
-  readings.add("more", reading_from(2))
+  var readings = Readings(), waits = Waits()
+  for n in 0..2_000 { readings.add("{n}", reading_from(1), edit waits) }
+  expect readings.add("more", reading_from(1), edit waits) fails :quota
+  readings.add("more", reading_from(2), edit waits)
 }
 
 fn share_a_quota(one: Str, other: Str) -> Bool {
@@ -25,7 +26,7 @@ test "each IPv4 address and each IPv6 /48 has a quota of its own" {
 
 test "the store's rule refuses a change that forgets a confirmation" {
   var readings = Readings(), waits = Waits()
-  readings.add("token", reading_from(1))
+  readings.add("token", reading_from(1), edit waits)
   (hold, _) = readings.open("token", edit waits, Moment.epoch())
   before = copy readings
   readings.advance(hold, Progress { confirmed: BitSet.of([7]) }, :opening, none, Moment.epoch())
@@ -33,6 +34,69 @@ test "the store's rule refuses a change that forgets a confirmation" {
 }
 
 // ## A full server
+
+fn filled(sources: Size, each_holds: Size) -> Readings {
+  var readings = Readings(), waits = Waits()
+  for n in 0..sources * each_holds {
+    readings.add("{n}", reading_from(u64(n % sources)), edit waits)
+  }
+
+  readings
+}
+
+test "a full server turns a newcomer away if no address holds more than 100" {
+  set_time_limit(120s)
+  var readings = filled(2_000, 100), waits = Waits()
+  expect readings.add("new", reading_from(2_000), edit waits) fails :down
+  expect readings.rows.size() == 200_000 and not readings.rows.has("new")
+}
+
+test "the wait of a reading that makes way is counted as abandoned" {
+  var readings = filled(1, 101), waits = Waits()
+  expect readings.rows.update("0", reading => { reading.waited = 4s })
+  readings.add("new", reading_from(1), edit waits, capacity: 101)
+  expect waits.report(("manor", 1), samples.manor_story())
+    == [`{"scene":"hall","arrivals":0,"waits":1,"abandoned":1,"total_ms":4000,"longest_ms":4000}`]
+}
+
+test "readings that were saved before uses were numbered make way first, in order of time" {
+  var readings = filled(1, 101), waits = Waits()
+  for (token, age) in [("a", 1s), ("b", 2s)] {
+    readings.rows.insert(token, Reading { ..reading_from(0), used_at: Moment.epoch() - age })
+  }
+
+  readings.count_holdings()
+  for token in ["b", "a", "0"] {
+    readings.add("for {token}", reading_from(1), edit waits, capacity: 103)
+    expect not readings.rows.has(token) and readings.rows.size() == 103
+  }
+}
+
+fn Readings.may_replace(self, tokens: [Str], newcomers: Size) -> Bool {
+  var after = copy self
+  for token in tokens { after.remove(token) }
+  for n in 0..newcomers { after.rows.insert("new {n}", reading_from(2_000)) }
+  after.keep_fresh_ones_of(self, Moment.epoch())
+}
+
+test "the store's rule lets a fresh reading go only as the one that makes way" {
+  set_time_limit(120s)
+  var readings = filled(2_000, 100), waits = Waits()
+  expect not readings.may_replace(["0"], 1)
+
+  // Address 0 comes to hold 102, and address 1 holds 101.
+  for token in ["7", "8", "9"] { readings.remove(token) }
+  for (token, source) in [("a", 0), ("b", 0)] {
+    readings.add(token, reading_from(u64(source)), edit waits)
+  }
+
+  expect not readings.may_replace(["0"], 1)  // There's still room for one.
+  readings.add("c", reading_from(1), edit waits)
+
+  expect readings.may_replace(["0"], 1)
+  expect not readings.may_replace(["0"], 0) and not readings.may_replace(["0", "2000"], 2)
+  for other in ["2000", "1", "2"] { expect not readings.may_replace([other], 1) }
+}
 
 type Address = Int where 0 <= it <= 4
 type NearShare = Int where 99 <= it <= 103
@@ -44,6 +108,7 @@ type Step =
   | command(Few, Address)
   | expire(Few)
   | set_clock(i8)
+  | restart
 
 // `in_use_order` has each reading's token and address, the longest unused first.
 data Crowd {
@@ -64,7 +129,12 @@ fn Crowd.add(edit self, address: Address) {
 
   // Like real ones, these don't sort in the order that they're made.
   token = "{@begun * 7 % 1_000}"
-  @readings.add(token, Reading { ..reading_from(u64(address)), used_at: @now }, @capacity)
+  @readings.add(
+    token,
+    Reading { ..reading_from(u64(address)), used_at: @now },
+    edit @waits,
+    @capacity,
+  )
   @in_use_order.push((token, address))
 }
 
@@ -131,6 +201,10 @@ test "on a full server, a new reading costs only the largest holder, and only be
       :command(nth, address) => crowd.use(nth, address, is_resumed: false)
       :expire(count) => crowd.expire(count)
       :set_clock(seconds) => crowd.now += 1s * seconds
+      :restart => {
+        crowd.readings.holdings.clear()
+        crowd.readings.count_holdings()
+      }
     }
 
     expect crowd.readings.rows.all().keys() == crowd.in_use_order.map(held => held.0).sorted()
