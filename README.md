@@ -118,7 +118,7 @@ A reading is kept for 90 days after its last use, with one exception. When the s
 - They haven't confirmed it, it isn't already on its way, and it fits in their window. Nothing on a connection takes back a confirmation.
 - It doesn't jump the queue. A scene's files go in their author's order, guesses by rank and then by the manuscript's order, and each file from its first piece that's due. Working out the ranks from the odds is only tested.
 
-It's also proved that a piece is picked whenever there's room for one that's due and readable, that a choice is accepted exactly when the flags allow it, and that it changes just the flags that it names. All of that goes by the connection's own record of its window, the pieces on their way and the files that it can't read. Keeping that record is only tested, and so is sending the bytes of the piece that was picked.
+It's also proved that a piece is picked whenever there's room for one that's due and readable, that a choice is accepted exactly when the flags allow it, and that it changes just the flags that it names. All of that goes by the connection's own record of its window, the pieces on their way and the files that it can't read. Keeping that record is only tested.
 
 | Also proved | Where the proof stops, and tests take over |
 |-|-|
@@ -131,13 +131,13 @@ It's also proved that a piece is picked whenever there's room for one that's due
 
 The proofs take the store's tables, and other libraries, to work as described.
 
-**Checked at run time:** each piece is compared with its checksum from the upload before it's sent. The store refuses any change that would make a reading forget a confirmation, or give a name to a file that was removed or whose upload is overdue.
+**Checked at run time:** each piece is compared with its checksum from the upload before it's sent, and it's proved that a PIECE message is made only of bytes that passed that check as the piece that was picked. Recording those checksums and wording the message are only tested. The store refuses any change that would make a reading forget a confirmation, or give a name to a file that was removed or whose upload is overdue.
 
 **Only tested:** the rest, including parsing commands, writing replies, uploads and quotas. Beside fixed examples and simulated crashes, drawn cases are compared with plain models:
 - delivery.tests checks the exact order of pieces, in stories with repeated contents, mixed sizes, learned odds and every lookahead.
 - readers.tests checks each byte that the server sends to readers who reconnect and move, across power cuts and shutdowns, and the numbers in WAITS, with times to 5 ms for each wait.
 - readings.tests checks just which reading makes way on a full server, and test/full.stet fills the built one.
-- media.tests checks which editions can send their files, as copies are damaged, uploaded again and swept.
+- media.tests checks which editions can send their files, as copies are damaged, uploaded again and swept, and what's sent of a file that's damaged at any piece.
 - authors.tests checks who may publish and see reports, and just which readings, editions and files each sweep keeps, and which uploads fit on a disk that's running out.
 
 ## How it's built

@@ -447,6 +447,15 @@ fn sent_after(greeting: Str) -> Text {
   sent
 }
 
+test "a reader gets the pieces before a damaged one, then LOST, and no more" {
+  with_server(() => {
+    publish_long_hall()
+    (at, expected) = each((65_536 + 7, hall_pieces([0])), (131_072, hall_pieces([0, 1])))
+    damage_file(long_hall, long_hall[..at] + "?" + long_hall[at + 1..])
+    expect sent_after("READ manor\n") == expected + lost(long_hall)
+  })
+}
+
 test "uploading a lost file again mends its edition for good" {
   with_server(() => {
     publish_long_hall()

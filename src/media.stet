@@ -40,19 +40,30 @@ pub data Damaged {}
 
 // Reads from one of the file's twins if it has to. If none will do, the failure is the file's own.
 pub fn Media.read_piece(self, uploads: Uploads, id: FileId, index: Size) -> List<u8> {
-  @read_own_piece(uploads, id, index) catch failure {
+  claim if succeeds {
+    sha256.sha256(result) == uploads.checksum_of_piece(id, index)
+  }
+
+  @read_piece_from(id, uploads, id, index) catch failure {
     for twin in uploads.twins_of(id) {
-      return @read_own_piece(uploads, twin, index) catch _ { continue }
+      return @read_piece_from(twin, uploads, id, index) catch _ { continue }
     }
 
     fail failure
   }
 }
 
-fn Media.read_own_piece(self, uploads: Uploads, id: FileId, index: Size) -> List<u8> {
+// Whichever file holds the bytes, they're checked against the upload that was asked for.
+fn Media.read_piece_from(
+  self,
+  holder: FileId,
+  uploads: Uploads,
+  id: FileId,
+  index: Size,
+) -> List<u8> {
   offset = index * piece_size
   size = min(piece_size, uploads.size_of(id) - offset)
-  piece = io.open(@path_of(id)).read_exact(offset, size) else fail Damaged {}
+  piece = io.open(@path_of(holder)).read_exact(offset, size) else fail Damaged {}
   if sha256.sha256(piece) != uploads.checksum_of_piece(id, index) { fail Damaged {} }
   piece
 }
@@ -60,7 +71,7 @@ fn Media.read_own_piece(self, uploads: Uploads, id: FileId, index: Size) -> List
 // Fails if the disk can't say.
 fn Media.is_intact(self, uploads: Uploads, id: FileId) -> Bool {
   for index in 0..uploads.size_of(id).ceil_div(piece_size) {
-    _ = @read_own_piece(uploads, id, index) catch failure {
+    _ = @read_piece_from(id, uploads, id, index) catch failure {
       if failure is Damaged(_) | io.Error { reason: :missing, .. } { return false }
       fail failure
     }

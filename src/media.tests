@@ -156,3 +156,66 @@ test "an edition can send whatever its author has uploaded since it was spoiled"
     }
   })
 }
+
+// ## Damage anywhere
+
+type Index = Int where 0 <= it <= 3
+type Spot = first | middle | last
+type Harm = change(Index, Spot) | cut(Index, Spot) | swap(Index, Index) | add_byte
+
+fn offset_of(index: Index, spot: Spot, size: Size) -> Size {
+  within = match spot {
+    :first => 0
+    :middle => 30_000
+    :last => 65_535
+  }
+
+  min(65_536 * index + within, size - 1)
+}
+
+fn Harm.done_to(self, contents: Str) -> List<u8> {
+  var bytes = copy contents.bytes
+  match self {
+    :change(index, spot) => bytes[offset_of(index, spot, bytes.size)] = '?'
+    :cut(index, spot) => bytes.truncate(offset_of(index, spot, bytes.size))
+    :swap(one, other) =>
+      bytes.swap(offset_of(one, :first, bytes.size), offset_of(other, :first, bytes.size))
+    :add_byte => bytes.push('?')
+  }
+
+  bytes
+}
+
+const guess_story = `{"title": "T", "scenes": [`
+  + `{"name": "start", "choices": [{"label": "", "to": "s"}]}, {"name": "s", "files": ["one"]}]}`
+
+test "wherever its copies are damaged, a file is sent as it was uploaded, or is LOST" (
+  end: (Index, Spot),
+  harms: (Harm, Harm?),
+  is_guess: Bool,
+) {
+  scenarios.run(main.main, settings: clients.server_settings, () => {
+    size = offset_of(end.0, end.1, 4 << 16) + 1
+    contents = ["a", "b", "c", "d"].map(letter => letter.repeat(65_536)).join("").first_bytes(size)
+    copies = [harms.0.done_to(contents)][..] + [harms.1].filter_map(harm => harm?.done_to(contents))
+
+    sign_in("ann")
+    for at in 0..copies.size { expect put("ann", Slot.all[at].name, contents) == "OK\n" }
+    expect publish("ann", "s", guess_story) == "OK 1\n"
+    for at, path in media_paths() { scenarios.write_file(path, copies[at]) }
+
+    var expected = "OK\n"
+    for index, good in contents.bytes.chunks(65_536).list() {
+      from = 65_536 * index
+      if not copies.any(bytes => bytes.slice(from, from + good.size) == good) {
+        expected += lost(contents)
+        break
+      }
+
+      expected += clients.piece(contents, index)
+    }
+
+    _ = send("reader", if is_guess { "READ s\n" } else { "READ s\nCHOOSE 0\n" })
+    expect send("reader", "WINDOW 8\n") == expected
+  })
+}

@@ -144,6 +144,21 @@ fn send_piece(edit connection: Connection, edit session: Session, piece: Piece, 
     any Readings.check_hold(_, checked) returned _ { checked == old session.hold }
   }
 
+  // A piece's message has the checked bytes of just the piece that was picked.
+  spec picked = (old session.delivery.story).assets[piece.asset]
+  claim before protocol.piece_message(named, index, _, bytes) {
+    named == picked
+      and index == piece.index
+      and any Media.read_piece(_, _, file, at) returned checked {
+        file == picked.file and at == piece.index and checked == bytes
+      }
+  }
+
+  claim before Connection.send(_, sent) {
+    (last protocol.piece_message returned message and message == sent)
+      or (last protocol.lost_line returned line and line.bytes == sent)
+  }
+
   database.state().readings.check_hold(session.hold)
 
   asset = session.delivery.story.assets[piece.asset]
