@@ -126,7 +126,7 @@ It's also proved that a piece is picked whenever there's room for one that's due
 | A reader's commands are answered only after a save. Saving a connection and resuming its reading keeps exactly its confirmations. A connection can't save once its reading has been resumed elsewhere, and checks for that before each piece. | The code in readers.stet that carries a session between those steps, and the store's surviving a crash. |
 | A published edition never changes, and a story never changes hands. A valid edition is refused as `not_yours` exactly when the story is another's. An author gets WAITS for each of their editions, and anyone else gets `not_yours` for every edition number. PUBLISH and WAITS act for the author whose token was accepted. | Checking the token, and that a report has only its own edition's lines. |
 | Counting a wait or an arrival adds the right amounts to its own line, and changes no other. | When waits begin and end, that each is counted once, and writing the report. |
-| No change removes a reading within 90 days of its recorded last use, except for one whose place a new reading takes when there are 200,000. That one's address holds more than 100, and it comes first among them in the recorded order of use. If the server's counts for each address are right, no address holds more, and a READ is refused for want of room only if none holds over 100. | That those counts are right, from each start on, and recording each use. |
+| Resuming a reading or saving a command records a use, and no change to a reading's place or confirmations records the wrong time. No change removes a reading within 90 days of its last use, except for one whose place a new reading takes when there are 200,000. That one's address holds more than 100, and it comes first among them in the recorded order of use. If the server's counts for each address are right, no address holds more, and a READ is refused for want of room only if none holds over 100. | That those counts are right, from each start on, and the time that's recorded for a command that changes nothing. |
 | No change removes an edition that has a reading, or a story's latest edition. A sweep's first search finds only files that have no name, and its second drops those that an edition uses. A new edition can use only named files. | That a sweep spares an upload in progress, finds all that it should, deletes just what it found, and keeps the bytes that mended a file. |
 
 The proofs take the store's tables, and other libraries, to work as described.

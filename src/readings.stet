@@ -78,6 +78,11 @@ pub spec fn Readings.row(self, token: Str) -> Reading? { @rows.row(token) }
 
 pub spec fn Readings.is_current(self, hold: Hold) -> Bool { @row(hold.token)?.turn == hold.turn }
 
+// Both its 90 days and its place in the order of use have begun again.
+pub spec fn Readings.was_just_used(self, token: Str, before: Readings, now: Moment) -> Bool {
+  @row(token) is some(used) and used.used_at == now and before.uses < used.last_use <= @uses
+}
+
 // On a full server, the new reading takes the place of another.
 pub fn Readings.add(
   edit self,
@@ -127,6 +132,7 @@ fn Readings.next_use(edit self) -> Int {
 // Takes the reading from whichever connection had it, which ends any wait on that connection.
 pub fn Readings.open(edit self, token: Str, edit waits: Waits, now: Moment) -> (Hold, Reading) {
   claim succeeds == ((old self).row(token) is not none)
+  claim if succeeds { @was_just_used(token, old self, now) }
   claim if succeeds and (old self).row(token) is some(saved) {
     identical(result.1.progress, saved.progress)
       and result.1.edition == saved.edition
@@ -192,6 +198,14 @@ pub fn Readings.keep_confirmations_of(self, before: Readings) -> Bool {
     (some(earlier), some(later)) => later.edition == earlier.edition
       and later.progress.confirmed.has_all(earlier.progress.confirmed)
     else => true
+  })
+}
+
+// Any change to a reading is a use, apart from the server's ending its wait.
+pub fn Readings.record_uses_since(self, before: Readings, now: Moment) -> Bool {
+  @rows.all_changes(before.rows, (_, was, kept) => {
+    later = kept else return true
+    later.used_at == now or (was is some(earlier) and later == Reading { ..earlier, waited: none })
   })
 }
 

@@ -46,6 +46,10 @@ pub fn Session.save_to(self, edit state: State, now: Moment) {
       and identical(saved.progress, @delivery.progress())
   }
 
+  claim if succeeds {
+    state.readings.was_just_used(@hold.token, (old state).readings, now)
+  }
+
   waited = @waiting.map(waiting => waiting.last_heard - waiting.since)
   state.readings.advance(@hold, @delivery.progress(), @entrance, waited, now)
   for event in @unsaved {

@@ -42,6 +42,10 @@ pub State is saved_state.Stored {
       tx.keeps_rule("a reading is kept for 90 days after its last use", are_fresh_kept)
     proved require kept_readings
 
+    are_recorded = after.readings.record_uses_since(before.readings, tx.now)
+    kept_uses = tx.keeps_rule("each use of a reading is recorded", are_recorded)
+    proved require kept_uses
+
     are_unread = after.editions.all_removed(before.editions, id => not after.readings.any_of(id))
     kept_read_editions = tx.keeps_rule("an edition is kept while it has a reading", are_unread)
     proved require kept_read_editions

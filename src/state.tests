@@ -68,6 +68,15 @@ test "a reading can be removed only once it's stale" {
     == "a reading is kept for 90 days after its last use"
 }
 
+test "a reading can't be used without recording when" {
+  recorded = each(0s, 1h, 2h)
+  broken = rule_broken_by(state => {
+    expect state.readings.open("token", edit state.waits, Moment.epoch() + recorded) succeeds
+  }, 1h)
+
+  expect broken == if recorded == 1h { none } else { "each use of a reading is recorded" }
+}
+
 test "an edition that's being read can't be removed" {
   expect rule_broken_by(state => state.editions.remove(("manor", 2)))
     == "an edition is kept while it has a reading"
