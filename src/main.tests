@@ -113,9 +113,13 @@ test "an author can remove a file to make room on a full disk" {
   })
 }
 
-test "the server starts on a full disk, though it has readings to count" {
+test "the server starts and sweeps on a full disk, though it has readings to count" {
   with_server(() => {
     publish_manor()
+    expect put("ann", "film", "f".repeat(400_000)) == "OK\n"
+    expect send("ann", "REMOVE film\n") == "OK\n"
+    stale = begin_reading("stale")
+    scenarios.move_clock(48h)
     for _ in 0..101 {
       _ = begin_reading("reader")
       scenarios.close("reader")
@@ -124,6 +128,9 @@ test "the server starts on a full disk, though it has readings to count" {
     leave_room_for(0)
     start([])
     expect send("reader", "STORIES\n") == "OK 1\nmanor \"The Manor\"\n"
+    sweep_after(24h * 89)
+    expect send("back", "RESUME {stale}\n") == "ERR missing\n"
+    expect send("late", "READ manor\nWINDOW 1\n").ends_with(pieces(["hall.png"]))
   })
 }
 
