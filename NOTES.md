@@ -1,10 +1,7 @@
 # Notes
 
 ## Open questions
-- **Who is "the reader" that a file is never sent to again?** Readers have no accounts, so it's one reading: one trip through a story, over any number of connections. A client that begins another reading can confirm the files that it already has. One that loses its files has to begin another, since a confirmation can't be taken back.
-- **Is a piece still "missing" once it's on its way?** We say yes, until the reader confirms it. That costs a round trip before guessing starts, but a piece that has to be sent again never queues behind a newer guess.
-- **Should an author be able to take a story down?** The spec doesn't say, and there's no command for it. They can only publish another edition.
-- **Should each reading count only once toward a choice's odds?** Every choice counts, so one reader who goes around a loop eleven times outweighs even a weight of 1,000, for all readers. That changes only the order of guesses.
+None.
 
 ## Rules that must always hold
 1. While I lack any piece of the scene that I'm in, I'm sent nothing but that scene's pieces.
@@ -20,6 +17,10 @@
 11. My reading is kept for 90 days after its last use, unless it makes way for a new one on a full server.
 
 ## Other rules
+- Readers have no accounts, so "the reader" is one reading: one trip through a story, over any number of connections. A client that begins another reading can confirm the files that it already has. One that loses its files has to begin another, since a confirmation can't be taken back.
+- A piece is missing until the reader confirms it, even once it's on its way.
+- Every choice counts toward the odds, even if one reader makes it again and again in a loop.
+- There's no command to take a story down. Its author can only publish another edition.
 - A reading stays with the edition that it began. It's removed, with its confirmations, after 90 days without use. READ, RESUME and each answered command are uses.
 - A reading counts against the IPv4 address or IPv6 /48 that began it, which is saved with it. A school or a proxy shares one address's 2,000, and its 100.
 - A reading that makes way for another may be in use. Its connection then ends with `ERR missing`, and any wait is counted as abandoned. A refused READ removes nothing.
