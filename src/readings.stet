@@ -262,7 +262,13 @@ fn Readings.next_to_go(self) -> Text? {
 
   // Nobody's safety rests on `holdings`.
   if @held_by(source) <= safe_readings_per_source { return none }
-  @rows.all_by(it => it.use_order).under(source).limit(1).keys().first()
+  oldest = @rows.all_by(it => it.use_order).under(source).limit(1).keys()
+
+  // Without these steps, the claims above need a much longer search.
+  prove any token: Text { @row(token)?.source == source }
+  prove not oldest.is_empty()
+  prove @row(oldest[0])?.source == source
+  oldest.first()
 }
 
 // ## Sweeping
