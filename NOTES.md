@@ -15,6 +15,8 @@ None.
 9. Mending a file never changes what an edition says or sends, and never sends me a piece that I've confirmed.
 10. While my address holds 100 readings or fewer, nobody else's READ can cost me one.
 11. My reading is kept for 90 days after its last use, unless it makes way for a new one on a full server.
+12. No tail of my scene is sent while a piece of its leads could be, and no guessed tail while a guessed lead could be.
+13. Leads and NEED never change which pieces I may be sent, only their order.
 
 ## Other rules
 - Readers have no accounts, so "the reader" is one reading: one trip through a story, over any number of connections. A client that begins another reading can confirm the files that it already has. One that loses its files has to begin another, since a confirmation can't be taken back.
@@ -26,12 +28,15 @@ None.
 - A reading that makes way for another may be in use. Its connection then ends with `ERR missing`, and any wait is counted as abandoned. A refused READ removes nothing.
 - An edition that isn't the latest is removed, with its report, once it has no readings.
 - A file that was replaced or removed counts against its author's quota until no edition uses it. A failed upload counts for an hour, which is also how long an upload may take. Both are freed by a sweep every ten minutes, but an upload that doesn't fit on the disk is deleted at once.
-- A reader who gets `LOST` gets no guesses while they're in that file's scene. Only the server's log reports the damage, and the author isn't told.
+- A reader who gets `LOST` gets no guesses while they're in that file's scene, even if only its tail is lost. Only the server's log reports the damage, and the author isn't told.
 - Each upload is stored apart, and counts against the quota, even if the author already has the same contents. Mending takes no more room than that. A sweep that can't read a file which may be the only good copy leaves it for the next sweep.
 - A flag that no choice sets is reported only if the manuscript has no other mistake. The first is named, going by scene, then choice, then `needs`, `unless` and `clears`. Any choice may be the one that sets it, even one that no reader can reach. Only PUBLISH checks this, so an older edition may have such a flag.
-- A scene's files are sent in the order that its author lists them. Guesses that tie, to one part in a billion, go in the order that the manuscript first names them.
+- A lead belongs to a file's contents, throughout its edition. A name in `leads` must itself be listed by a scene, even if its contents are there under another name. One that couldn't be a file's name is refused like any other bad name.
+- My scene's leads go first, in the order that its author lists them. Then its tails take turns, by the lowest piece index and then that order. Then come the leads of all guesses, and then their tails, a file at a time. Guesses that tie, to one part in a billion, go in the order that the manuscript first names them.
 - Choices are counted apart for each set of open choices, for the first 64 such sets in a scene.
-- A reader is waiting while their window is open and part of their scene is unconfirmed. The wait is abandoned if they choose, close their window, lose their connection or resume on another first, and those last two add at most a minute after their last saved command. Coming back begins another wait, so there can be more waits than arrivals.
+- A reader is waiting while their window is open and part of their scene's leads is unconfirmed. The wait is abandoned if they choose, close their window, lose their connection or resume on another first, and those last two add at most a minute after their last saved command. Coming back begins another wait, so there can be more waits than arrivals.
+- NEED lengthens a lead until the reader's next accepted choice, or the end of their connection. SCENE always shows the author's lead.
+- A wait is a stall if a NEED began it, and stays one until it ends. The wait that begins when the reader opens their window again, or comes back, isn't one.
 - A wait is counted when it ends. One that's cut short by a crash or a failing disk is counted if the reading is resumed.
 - A connection that's silent for an hour is closed.
 - Each of a reader's commands is saved before it's answered, so while the disk is full, readers get `ERR down` too. REMOVE still works then, and the next sweep frees the file if no edition uses it.
