@@ -16,7 +16,12 @@ type FileNames = List<Name> where it.size <= max_files_per_scene
 type WrittenChoices = List<WrittenChoice> where it.size <= story.max_choices_per_scene
 type Title = Text where 1 <= it.size <= 500
 
-data Manuscript is Json { title: Title, lookahead: Lookahead = 3, scenes: List<WrittenScene> }
+data Manuscript is Json {
+  title: Title,
+  lookahead: Lookahead = 3,
+  scenes: List<WrittenScene>,
+  leads: Map<Name, FileSize> = Map(),
+}
 
 data WrittenScene {
   name: Name,
@@ -54,7 +59,7 @@ pub fn compile(text: [u8], sources: Map<Text, Source>) -> Story {
   written = json.decode_strict<Manuscript>(text) catch e { fail Mistake { message: "{e}" } }
   if written.scenes.is_empty() { fail Mistake { message: "a story needs a scene" } }
 
-  var numbering = Numbering {}
+  var numbering = Numbering { leads: leads_by_contents(written.leads, sources) }
   for number, scene in written.scenes {
     if numbering.scenes.has(scene.name) {
       fail Mistake { message: "two scenes are named {scene.name}" }
@@ -72,8 +77,30 @@ pub fn compile(text: [u8], sources: Map<Text, Source>) -> Story {
     scenes.push(compiled)
   }
 
+  check_leads_are_used(written)
   check_flags_are_set(written.scenes)
   Story { title: written.title, lookahead: written.lookahead, scenes, assets: numbering.assets }
+}
+
+// A lead belongs to the contents, and the largest under any of their names counts.
+fn leads_by_contents(
+  leads: Map<Name, FileSize>,
+  sources: Map<Text, Source>,
+) -> Map<Checksum, FileSize> {
+  var largest = Map<Checksum, FileSize>()
+  for name, lead in leads {
+    source = sources.get(name) else continue  // That mistake is reported later.
+    largest[source.checksum] = max(lead, largest.get(source.checksum) else lead)
+  }
+
+  largest
+}
+
+fn check_leads_are_used(written: Manuscript) {
+  listed = Set.of(written.scenes.flat_map(scene => scene.files))
+  for name, _ in written.leads {
+    if not listed.has(name) { fail Mistake { message: "no scene uses {name}" } }
+  }
 }
 
 // A flag that no choice sets is probably misspelled.
@@ -104,6 +131,7 @@ spec fn has_its_contents(file: SceneFile, assets: [Asset], sources: Map<Text, So
 
 // The numbers that have been given out so far.
 type Numbering {
+  leads: Map<Checksum, FileSize>,
   scenes: Map<Text, Size> = Map(),
   flags: Map<Text, Size> = Map(),
   contents: Map<Checksum, Size> = Map(),
@@ -177,7 +205,7 @@ fn Numbering.asset_number(edit self, source: Source) -> Size {
   Source { file, checksum, size } = source
   if @contents.get(checksum) is some(known) { return known }
 
-  asset = Asset { file, checksum, size, first_piece: @piece_count }
+  asset = Asset { file, checksum, size, first_piece: @piece_count, lead: @leads.get(checksum) }
   @piece_count += asset.piece_count()
   if @piece_count > max_pieces {
     fail Mistake { message: "the story goes over {max_pieces} pieces" }

@@ -109,3 +109,46 @@ test "an author is told of the first flag that's never set, once there's no othe
 
   expect mistake_in(scenes.join(",")) == (others + unset + ["none"])[0]
 }
+
+// ## Leads
+
+// The story's one file, `a`, has four pieces, and `copy` is the same.
+fn with_leads(leads: Str, choices: Str = "") -> Story {
+  var sources = samples.sources(["a"], 4 << 16)
+  sources["copy"] = Source { ..sources["a"], file: "copy" }
+  scene = `{"name": "x", "files": ["a"], "choices": [` + choices + "]}"
+  compile("\{\"title\": \"T\", \"leads\": {leads}, \"scenes\": [{scene}]}", sources)
+}
+
+fn mistake_in_leads(leads: Str, choices: Str = "") -> Text {
+  _ = with_leads(leads, choices) catch mistake { return mistake.message }
+  "none"
+}
+
+test "a lead is the pieces that hold its bytes, and no more than the file has" {
+  (bytes, count) = each((1, 1), (65_536, 1), (65_537, 2), (196_609, 4), (268_435_456, 4))
+  expect with_leads("\{\"a\": {bytes}}").assets[0].lead_count() == count
+  expect with_leads(`{}`).assets[0].lead_count() == 4
+}
+
+test "a lead must be a number of bytes that a file could have" {
+  value = each("0", "-1", "268435457", "1.5", `"1"`, "null", "true", "[1]")
+  expect mistake_in_leads("\{\"a\": {value}}").contains("leads")
+}
+
+test "leads must be an object that names each file once" {
+  expect mistake_in_leads(each("null", "1", `[["a", 1]]`, `{"a": 1, "a": 2}`)).contains("leads")
+}
+
+test "a lead's name must be one that a scene lists, whatever it holds" {
+  name = each("copy", "unknown")
+  expect mistake_in_leads("\{\"a\": 1, \"{name}\": 1}") == "no scene uses {name}"
+
+  unset_flag = `{"label": "", "to": "x", "needs": ["key"]}`
+  expect mistake_in_leads("\{\"{name}\": 1}", unset_flag) == "no scene uses {name}"
+}
+
+test "a lead's name can't break the line that refuses it" {
+  mistake = mistake_in_leads(each(`{"a\nOK 1": 1}`, `{"a\rOK 1": 0}`))
+  expect mistake.contains("leads") and not mistake.has('\n') and not mistake.has('\r')
+}

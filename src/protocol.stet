@@ -92,7 +92,7 @@ pub fn listing(lines: [Text]) -> Text {
 }
 
 data SceneView is Json { name: Name, text: Text, files: List<FileView>, choices: List<ChoiceView> }
-data FileView { name: Name, size: FileSize, sha256: Text }
+data FileView { name: Name, size: FileSize, sha256: Text, lead_pieces: Size? }
 data ChoiceView { number: Size, label: Text }
 
 // The reader sees only the choices that are open to them.
@@ -100,7 +100,8 @@ pub fn scene_line(story: Story, place: Place) -> Text {
   scene = story.scenes[place.scene]
   files = scene.files.map(file => {
     asset = story.assets[file.asset]
-    FileView { name: file.name, size: asset.size, sha256: codec.hex(asset.checksum) }
+    lead_pieces = if asset.lead_count() < asset.piece_count() { asset.lead_count() } else { none }
+    FileView { name: file.name, size: asset.size, sha256: codec.hex(asset.checksum), lead_pieces }
   })
 
   choices = story.open_choices(place)

@@ -20,9 +20,18 @@ pub data SceneFile { name: Name, asset: Size }
 
 // The contents of a file. Files with the same contents are one asset, whatever their names.
 // A story's pieces are numbered straight through its assets, and `first_piece` is this one's first.
-pub data Asset { file: FileId, checksum: Checksum, size: FileSize, first_piece: Size }
+pub data Asset {
+  file: FileId,
+  checksum: Checksum,
+  size: FileSize,
+  first_piece: Size,
+  lead: FileSize? = none,  // How many of its first bytes are enough to begin, if its author said.
+}
 
 pub fn Asset.piece_count(self) -> Size { @size.ceil_div(piece_size) }
+
+// How many pieces are in its lead. The rest are its tail.
+pub fn Asset.lead_count(self) -> Size { min(@lead else @size, @size).ceil_div(piece_size) }
 
 // No two assets have the same contents, and each one's pieces end before the next one's begin. So a
 // piece has just one number, and a number means just one piece.
