@@ -58,3 +58,20 @@ pub fn after_first_line(reply: Str) -> Text { reply.cut('\n').1 else panic("no r
 pub fn leave_room_for(bytes: Int) {
   scenarios.main_host().edit_disk(disk => { disk.free_bytes = bytes })
 }
+
+pub fn copies_of(contents: Str) -> List<Text> {
+  scenarios.main_host().edit_disk(disk => {
+    disk.files.keys().filter(path => disk.files[path] == contents)
+  })
+}
+
+// Replaces every copy of a file on the server's disk, or with none deletes them.
+pub fn damage_file(contents: Str, damaged: Str?) {
+  for path in copies_of(contents) {
+    if damaged is some(text) {
+      scenarios.write_file(path, text)
+    } else {
+      scenarios.remove_file(path)
+    }
+  }
+}

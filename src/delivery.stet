@@ -9,6 +9,9 @@ pub type Window = Int where 0 <= it <= 64
 
 pub data Piece { asset: Size, index: Size }
 
+// An asset's lead is enough of it to begin with, and its tail is the rest.
+type Section = lead | tail
+
 // The part of a Delivery that outlasts its connection. `confirmed` holds the numbers that pieces
 // have in the whole story.
 pub data Progress { place: Place = Place {}, confirmed: BitSet = BitSet() }
@@ -62,6 +65,8 @@ fn Delivery.number_of(self, piece: Piece) -> Size {
 
 fn Delivery.is_confirmed(self, piece: Piece) -> Bool { @confirmed.has(@number_of(piece)) }
 
+fn Delivery.lead_count(self, asset: Size) -> Size { @story.assets[asset].lead_count() }
+
 fn Delivery.has_asset(self, asset: Size) -> Bool {
   claim result == every piece: Piece { not (piece.asset == asset and @lacks(piece)) }
 
@@ -108,8 +113,17 @@ spec fn Delivery.is_sendable(self, piece: Piece) -> Bool {
   @lacks(piece) and not @in_flight.has(piece) and not @unreadable.has(piece.asset)
 }
 
-spec fn Delivery.has_nothing_to_send(self, asset: Size) -> Bool {
-  every piece: Piece { not (piece.asset == asset and @is_sendable(piece)) }
+spec fn Delivery.is_lead(self, piece: Piece) -> Bool {
+  asset = @story.assets.get(piece.asset) else return false
+  piece.index * piece_size < (asset.lead else asset.size)
+}
+
+spec fn Delivery.is_sendable_from(self, asset: Size, section: Section, piece: Piece) -> Bool {
+  piece.asset == asset and @is_lead(piece) == (section is :lead) and @is_sendable(piece)
+}
+
+spec fn Delivery.has_nothing_to_send(self, asset: Size, section: Section) -> Bool {
+  every piece: Piece { not @is_sendable_from(asset, section, piece) }
 }
 
 spec fn Delivery.is_first_of_asset(self, piece: Piece) -> Bool {
@@ -118,18 +132,32 @@ spec fn Delivery.is_first_of_asset(self, piece: Piece) -> Bool {
   }
 }
 
-spec fn Delivery.is_first_of_scene(self, piece: Piece) -> Bool {
+spec fn Delivery.is_first_lead_of_scene(self, piece: Piece) -> Bool {
   scene = @story.scenes.get(@place.scene) else return false
   any at in 0..scene.files.size {
     scene.files[at].asset == piece.asset
-      and every earlier in 0..at { @has_nothing_to_send(scene.files[earlier].asset) }
+      and every earlier in 0..at { @has_nothing_to_send(scene.files[earlier].asset, :lead) }
   }
 }
 
-spec fn Delivery.is_first_guess(self, piece: Piece) -> Bool {
+// No piece of the scene's tails has a lower index, or the same index in an earlier file.
+spec fn Delivery.is_first_tail_of_scene(self, piece: Piece) -> Bool {
+  scene = @story.scenes.get(@place.scene) else return false
+  any at in 0..scene.files.size {
+    scene.files[at].asset == piece.asset and every rival in 0..scene.files.size {
+      every other: Piece {
+        if @is_sendable_from(scene.files[rival].asset, :tail, other) {
+          (piece.index, at) <= (other.index, rival)
+        }
+      }
+    }
+  }
+}
+
+spec fn Delivery.is_first_guess(self, piece: Piece, section: Section) -> Bool {
   any at in 0..@guesses.size {
     @guesses[at] == piece.asset
-      and every earlier in 0..at { @has_nothing_to_send(@guesses[earlier]) }
+      and every earlier in 0..at { @has_nothing_to_send(@guesses[earlier], section) }
   }
 }
 
@@ -208,9 +236,23 @@ pub fn Delivery.next_piece(edit self) -> Piece? {
   // A confirmed piece is never sent, and nor is one that's on its way.
   claim if result is some(sent) { @lacks(sent) and not (old @in_flight).has(sent) }
 
-  // No piece jumps the queue, which is the scene's list of files, or else the guesses.
+  // No tail of the scene goes while one of its leads could, and no guessed tail while a guessed
+  // lead could.
+  claim if result is some(sent) and not @is_lead(sent) {
+    every other: Piece {
+      if @is_of_scene(other) or (@is_scene_complete() and @is_in_reach(other)) {
+        not (@is_lead(other) and @is_sendable(other))
+      }
+    }
+  }
+
+  // No piece jumps its queue, of which there are four.
   claim if result is some(sent) {
-    if @is_scene_complete() { @is_first_guess(sent) } else { @is_first_of_scene(sent) }
+    if @is_scene_complete() {
+      @is_first_guess(sent, if @is_lead(sent) { :lead } else { :tail })
+    } else {
+      if @is_lead(sent) { @is_first_lead_of_scene(sent) } else { @is_first_tail_of_scene(sent) }
+    }
   }
 
   claim if result is some(sent) { @is_first_of_asset(sent) }
@@ -239,32 +281,59 @@ pub fn Delivery.next_piece(edit self) -> Piece? {
 
 fn Delivery.next_of_scene(self) -> Piece? {
   if @in_flight.size >= @window { return none }
+  @next_lead_of_scene() else @next_tail_of_scene()
+}
+
+fn Delivery.next_lead_of_scene(self) -> Piece? {
   for file in @story.scenes[@place.scene].files {
-    if @first_unsent(file.asset) is some(piece) { return piece }
+    if @first_unsent(file.asset, :lead) is some(piece) { return piece }
   }
 
   none
+}
+
+// The tails take turns, since narration and music play together.
+fn Delivery.next_tail_of_scene(self) -> Piece? {
+  var lowest: Piece? = none
+  for file in @story.scenes[@place.scene].files {
+    piece = @first_unsent(file.asset, :tail) else continue
+    if lowest is some(earlier) and earlier.index <= piece.index { continue }
+    lowest = piece
+  }
+
+  lowest
 }
 
 // Guesses get half of the window, so that after a choice the new scene can start at once.
 fn Delivery.next_guess(self) -> Piece? {
   if 2 * @in_flight.size >= @window { return none }
+  @next_guess_from(:lead) else @next_guess_from(:tail)
+}
+
+fn Delivery.next_guess_from(self, section: Section) -> Piece? {
   for asset in @guesses {
-    if @first_unsent(asset) is some(piece) { return piece }
+    if @first_unsent(asset, section) is some(piece) { return piece }
   }
 
   none
 }
 
-fn Delivery.first_unsent(self, asset: Size) -> Piece? {
+fn Delivery.first_unsent(self, asset: Size, section: Section) -> Piece? {
   claim if result is some(found) {
-    found.asset == asset and @is_sendable(found) and @is_first_of_asset(found)
+    @is_sendable_from(asset, section, found) and every other: Piece {
+      if @is_sendable_from(asset, section, other) { found.index <= other.index }
+    }
   } else {
-    every other: Piece { not (other.asset == asset and @is_sendable(other)) }
+    @has_nothing_to_send(asset, section)
   }
 
   if @unreadable.has(asset) { return none }
-  for index in 0..@story.assets[asset].piece_count() {
+  (start, end) = match section {
+    :lead => (0, @lead_count(asset))
+    :tail => (@lead_count(asset), @story.assets[asset].piece_count())
+  }
+
+  for index in start..end {
     piece = Piece { asset, index }
     if not @is_confirmed(piece) and not @in_flight.has(piece) { return piece }
   }

@@ -1,7 +1,7 @@
 // Stories with leads, read from the real main on a simulated network, disk and clock.
 import json
 import server/scenarios
-import ./clients { after_first_line, publish, put, send, sign_in }
+import ./clients { after_first_line, checksum_of, publish, put, send, sign_in }
 import ./main
 
 with scenarios
@@ -27,6 +27,79 @@ fn leads_in(scene_line: Str) -> Text {
 
   files.join(" ")
 }
+
+// Each file's size, in whole pieces.
+const sizes = Map<Text, Int>.of_pairs([
+  ("hall.ogg", 4),
+  ("hall.png", 2),
+  ("garden.ogg", 3),
+  ("cellar.png", 1),
+  ("cellar.ogg", 3),
+  ("vault.ogg", 2),
+  ("voice", 4),
+  ("music", 4),
+])
+
+fn contents_of(name: Str) -> Text { name.pad_end(sizes[name] << 16) }
+
+const checksums = Map.of(sizes.keys(), name => (name, checksum_of(contents_of(name))))
+
+// Sends these lines, with each file's checksum in place of its name. Returns what comes back with
+// names for checksums and commas between its messages, and a piece as just its file and index.
+fn say(reader: Str, lines: [Str]) -> Text {
+  var request = lines.map(line => "{line}\n").join("")
+  for name, checksum in checksums { request = request.replace(name, checksum) }
+
+  var reply = send(reader, request)
+  for name, checksum in checksums {
+    for index in 0..sizes[name] {
+      if reply.contains("PIECE {checksum} {index} ") {
+        reply = reply.replace(clients.piece(contents_of(name), index), "{name} {index}\n")
+      }
+    }
+
+    reply = reply.replace("LOST {checksum}", "LOST {name}")
+  }
+
+  reply.lines().map(line => if line.starts_with("SCENE ") { "SCENE" } else { line }).join(", ")
+}
+
+// Opens a window of 1, and confirms each piece as it comes. Returns all that came, apart from OKs.
+fn read_slowly(reader: Str) -> Text {
+  var heard = List<Text>(), command = "WINDOW 1"
+  loop {
+    news = say(reader, [command]).strip_prefix("OK, ") else return heard.join(", ")
+    heard.push(news)
+    command = "GOT {news.split_text(", ").last() else panic("no piece")}"
+  }
+}
+
+const manor = `{"title": "The Manor", "lookahead": 1, "scenes": [`
+  + `{"name": "hall", "files": ["hall.ogg", "hall.png"], "choices": [`
+  + `{"label": "", "to": "garden", "weight": 3}, {"label": "", "to": "cellar"},`
+  + `{"label": "", "to": "vault", "needs": ["key"]}, {"label": "", "to": "hall"}]},`
+  + `{"name": "garden", "files": ["garden.ogg"], "choices": [`
+  + `{"label": "", "to": "hall", "sets": ["key"]}]},`
+  + `{"name": "cellar", "files": ["cellar.png", "cellar.ogg"]},`
+  + `{"name": "vault", "files": ["vault.ogg"]}]}`
+
+const manor_with_leads = manor.trim_suffix("}")
+  + `, "leads": {"hall.ogg": 65537, "garden.ogg": 65536, "cellar.ogg": 1, "vault.ogg": 1}}`
+
+const duet = `{"title": "Duet", "scenes": [{"name": "only", "files": ["voice", "music"]}],`
+  + `"leads": {"voice": 131072, "music": 1}}`
+
+// Uploads the files that the manuscript names, and publishes it as "story".
+fn publish_first(manuscript: Str) {
+  for name, _ in sizes {
+    if manuscript.contains(name) { expect put("ann", name, contents_of(name)) == "OK\n" }
+  }
+
+  expect publish("ann", "story", manuscript) == "OK 1\n"
+}
+
+// Returns the reading's token.
+fn begin_reading(reader: Str) -> Text { send(reader, "READ story\n").words().list()[1] }
 
 // ## Publishing
 
@@ -59,5 +132,52 @@ test "a lead belongs to the contents, and the largest counts" {
     }
 
     expect publish_copies(`"spare.ogg": 1`) == "ERR invalid no scene uses spare.ogg\n"
+  })
+}
+
+// ## The order
+
+test "my scene's leads go first, then its tails, the guessed leads and the guessed tails" {
+  with_server(() => {
+    publish_first(manor_with_leads)
+    expect leads_in(after_first_line(send("reader", "READ story\n"))) == "hall.ogg=2 hall.png"
+    expect read_slowly("reader")
+      == "hall.ogg 0, hall.ogg 1, hall.png 0, hall.png 1, hall.ogg 2, hall.ogg 3, "
+        + "garden.ogg 0, cellar.png 0, cellar.ogg 0, "
+        + "garden.ogg 1, garden.ogg 2, cellar.ogg 1, cellar.ogg 2"
+  })
+}
+
+test "a guess whose lead is damaged loses its tail too, and holds up nothing else" {
+  with_server(() => {
+    publish_first(manor_with_leads)
+    garden = contents_of("garden.ogg")
+    clients.damage_file(garden, "?" + garden[1..])
+    _ = begin_reading("reader")
+    expect read_slowly("reader")
+      == "hall.ogg 0, hall.ogg 1, hall.png 0, hall.png 1, hall.ogg 2, hall.ogg 3, "
+        + "LOST garden.ogg, cellar.png 0, cellar.ogg 0, cellar.ogg 1, cellar.ogg 2"
+  })
+}
+
+test "my scene's tails take turns, and needn't wait for its leads to be confirmed" {
+  with_server(() => {
+    publish_first(duet)
+    _ = begin_reading("reader")
+    expect say("reader", ["WINDOW 8"])
+      == "OK, voice 0, voice 1, music 0, music 1, voice 2, music 2, voice 3, music 3"
+  })
+}
+
+test "a reading of an edition with no leads goes on without them" {
+  with_server(() => {
+    publish_first(manor)
+    token = begin_reading("before")
+    expect publish("ann", "story", manor_with_leads) == "OK 2\n"
+    expect leads_in(after_first_line(send("reader", "RESUME {token}\n"))) == "hall.ogg hall.png"
+    expect read_slowly("reader")
+      == "hall.ogg 0, hall.ogg 1, hall.ogg 2, hall.ogg 3, hall.png 0, hall.png 1, "
+        + "garden.ogg 0, garden.ogg 1, garden.ogg 2, "
+        + "cellar.png 0, cellar.ogg 0, cellar.ogg 1, cellar.ogg 2"
   })
 }

@@ -6,8 +6,8 @@ import server/scenarios {
   write_bytes,
 }
 import ./clients {
-  after_first_line, checksum_of, got, leave_room_for, lost, pieces, publish, publish_manor, put,
-  send, sign_in,
+  after_first_line, checksum_of, copies_of, damage_file, got, leave_room_for, lost, pieces, publish,
+  publish_manor, put, send, sign_in,
 }
 import ./samples
 
@@ -285,23 +285,6 @@ test "not one more guess is sent once a choice has reached the server" {
     expect all.starts_with("OK\nSCENE ")
     expect after_first_line(after_first_line(all)) == pieces(["cellar.png", "music.ogg"])
   })
-}
-
-fn copies_of(contents: Str) -> List<Text> {
-  scenarios.main_host().edit_disk(disk => {
-    disk.files.keys().filter(path => disk.files[path] == contents)
-  })
-}
-
-// Replaces every copy of a file on the server's disk, or with none deletes them.
-fn damage_file(contents: Str, damaged: Str?) {
-  for path in copies_of(contents) {
-    if damaged is some(text) {
-      scenarios.write_file(path, text)
-    } else {
-      scenarios.remove_file(path)
-    }
-  }
 }
 
 test "a piece that's damaged on the server's disk isn't sent" {

@@ -15,6 +15,7 @@ pub table Length | bytes: Int | pieces: Int {
   one_over       | 65_537     | 2
   two_full       | 131_072    | 2
   two_over       | 131_073    | 3
+  four_full      | 262_144    | 4
 }
 
 pub type Flag = red | blue
@@ -26,7 +27,9 @@ pub data Door { to: Small, lock: Lock, effect: Effect, extra_weight: Small }
 pub data Room { names: [FileName?; 4], doors: [Door; 3] }
 
 pub type Depth = Int where 0 <= it <= 4
-pub data Tale { rooms: [Room; 4], depth: Depth, lengths: [Length; 8] }
+
+// `leads` has an entry for each of `all_names`. It's left out unless some room lists that name.
+pub data Tale { rooms: [Room; 4], depth: Depth, lengths: [Length; 8], leads: [Length?; 16] }
 
 // ## Writing it down
 
@@ -47,6 +50,16 @@ fn Door.written(self) -> Text {
   "\{{fields.join(",")}}"
 }
 
+fn Tale.written_leads(self) -> List<(FileName, Length)> {
+  var written = List<(FileName, Length)>()
+  for at, name in all_names() {
+    is_listed = @rooms.any(room => room.names.has(name))
+    if is_listed and @leads[at] is some(lead) { written.push((name, lead)) }
+  }
+
+  written
+}
+
 pub fn Tale.manuscript(self) -> Text {
   scenes = List.filled_by(@rooms.size, at => {
     files = json.encode(@rooms[at].names.filter_map(name => name?.text()))
@@ -56,7 +69,9 @@ pub fn Tale.manuscript(self) -> Text {
 
   // Some choice has to set each flag, though no door leads to this one.
   attic = `{"name": "attic", "choices": [{"label": "", "to": "0", "sets": ["red", "blue"]}]}`
-  "\{\"title\": \"T\", \"lookahead\": {@depth}, \"scenes\": [{scenes.join(",")},{attic}]}"
+  leads = @written_leads().map(((name, lead)) => "\"{name.text()}\": {lead.bytes}").join(",")
+  "\{\"title\": \"T\", \"lookahead\": {@depth}, \"leads\": \{{leads}},"
+    + "\"scenes\": [{scenes.join(",")},{attic}]}"
 }
 
 // ## Choices
@@ -141,6 +156,13 @@ pub fn Tale.parts_of(self, files: [Int]) -> List<Part> {
   files.flat_map(file => List.filled_by(@lengths[file].pieces, index => Part { file, index }))
 }
 
+// Returns what SCENE shows, which is nothing for a file that's all lead.
+pub fn Tale.lead_pieces(self, file: Int) -> Int? {
+  given = @written_leads().filter(((name, _)) => name.file == file)
+  largest = try given.map(((_, lead)) => lead.pieces).max()
+  if largest < @lengths[file].pieces { largest } else { none }
+}
+
 // ## A reader
 
 pub data Reader {
@@ -180,13 +202,25 @@ pub fn Reader.missing_from_scene(self) -> List<Part> {
   @tale.parts_of(@tale.rooms[@spot.room].files()).filter(part => not @held.has(part))
 }
 
+fn Reader.is_lead(self, part: Part) -> Bool {
+  count = @tale.lead_pieces(part.file) else return true
+  part.index < count
+}
+
+fn Reader.leads_among(self, parts: [Part]) -> List<Part> { parts.filter(part => @is_lead(part)) }
+
+fn Reader.tails_among(self, parts: [Part]) -> List<Part> {
+  parts.filter(part => not @is_lead(part))
+}
+
 // Returns all that the reader should be sent now, in order.
 pub fn Reader.receive(edit self) -> List<Part> {
   missing = @missing_from_scene()
   (wanted, room) = if missing.is_empty() {
-    (@tale.parts_of(@guesses), (@window + 1) / 2)
+    guessed = @tale.parts_of(@guesses)
+    (@leads_among(guessed) + @tails_among(guessed), (@window + 1) / 2)
   } else {
-    (missing, @window)
+    (@leads_among(missing) + @tails_among(missing).sorted_by(part => part.index), @window)
   }
 
   var sent = List<Part>()

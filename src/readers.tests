@@ -39,7 +39,8 @@ fn scene_line(reader: Reader) -> Text {
   files = reader.tale.rooms[reader.spot.room].names.filter_map(listed => {
     name = try listed
     size = lengths[name.file].bytes
-    "\{\"name\":\"{name.text()}\",\"size\":{size},\"sha256\":\"{checksums[name.file]}\"}"
+    lead = reader.tale.lead_pieces(name.file).map(count => ",\"lead_pieces\":{count}") else ""
+    "\{\"name\":\"{name.text()}\",\"size\":{size},\"sha256\":\"{checksums[name.file]}\"{lead}}"
   })
 
   choices = reader.tale.open_doors(reader.spot).map(door => "\{\"number\":{door},\"label\":\"\"}")
@@ -189,10 +190,11 @@ fn expect_report(diary: Diary) {
 test "readers who come and go are sent what the model says, and WAITS adds up their waits" (
   rooms: [Room; 4],
   depth: model.Depth,
+  leads: [Length?; 16],
   steps: [(Bool, Step); 24],
 ) {
   scenarios.run(main.main, settings: clients.server_settings, () => {
-    tale = Tale { rooms, depth, lengths }
+    tale = Tale { rooms, depth, lengths, leads }
     sign_in("ann")
     for name in model.all_names() {
       expect put("ann", name.text(), contents_of(name.file)) == "OK\n"
