@@ -78,10 +78,31 @@ fn Delivery.has_asset(self, asset: Size) -> Bool {
 }
 
 // Whether the reader has confirmed all of the scene that they're in.
-pub fn Delivery.has_scene(self) -> Bool {
+fn Delivery.has_scene(self) -> Bool {
   claim result == @is_scene_complete()
 
   @story.scenes[@place.scene].files.all(file => @has_asset(file.asset))
+}
+
+fn Delivery.has_lead(self, asset: Size) -> Bool {
+  claim result == every piece: Piece {
+    not (piece.asset == asset and @is_lead(piece) and @lacks(piece))
+  }
+
+  for index in 0..@lead_count(asset) {
+    if not @is_confirmed(Piece { asset, index }) { return false }
+  }
+
+  true
+}
+
+// Whether they've confirmed enough of it to begin.
+pub fn Delivery.has_leads(self) -> Bool {
+  claim result == every piece: Piece {
+    not (@is_of_scene(piece) and @is_lead(piece) and @lacks(piece))
+  }
+
+  @story.scenes[@place.scene].files.all(file => @has_lead(file.asset))
 }
 
 // ## Terms for the claims

@@ -124,6 +124,8 @@ test "any reader of any story is sent just what the model says, in its order" (
         reader.window = window
       }
     }
+
+    expect delivery.has_leads() == not reader.lacks_leads()
   }
 }
 

@@ -181,3 +181,47 @@ test "a reading of an edition with no leads goes on without them" {
         + "cellar.png 0, cellar.ogg 0, cellar.ogg 1, cellar.ogg 2"
   })
 }
+
+// ## Waits
+
+// Returns the lines of Ann's report on the first edition.
+fn report() -> List<Text> {
+  after_first_line(send("ann", "WAITS story 1\n")).lines().map(line => "{line}")
+}
+
+// Returns the counts on the opening's line, which must be the only one.
+fn opening_counts() -> Text {
+  lines = report()
+  expect lines.size == 1 and not lines[0].contains(`"from"`)
+  line = json.parse(lines[0])
+  ["arrivals", "waits", "abandoned"].map(name => "{line.at(name).int()} {name}").join(", ")
+}
+
+const got_hall_leads: [Str] = [
+  "GOT hall.ogg 0", "GOT hall.ogg 1", "GOT hall.png 0", "GOT hall.png 1",
+]
+
+test "leaving with only a tail to come abandons nothing, though that tail holds back guesses" {
+  with_server(() => {
+    publish_first(manor_with_leads)
+    _ = begin_reading("reader")
+    expect say("reader", ["WINDOW 8"])
+      == "OK, hall.ogg 0, hall.ogg 1, hall.png 0, hall.png 1, hall.ogg 2, hall.ogg 3"
+    expect say("reader", got_hall_leads) == "OK, OK, OK, OK"
+    expect say("reader", ["CHOOSE 0"]) == "SCENE, garden.ogg 0, garden.ogg 1, garden.ogg 2"
+    expect opening_counts() == "1 arrivals, 1 waits, 0 abandoned"
+  })
+}
+
+test "a wait in an edition with no leads lasts until the whole scene is confirmed" {
+  with_server(() => {
+    publish_first(manor)
+    token = begin_reading("before")
+    expect publish("ann", "story", manor_with_leads) == "OK 2\n"
+    _ = send("reader", "RESUME {token}\nWINDOW 1\n")
+    _ = say("reader", got_hall_leads + ["GOT hall.ogg 2"])
+    expect report().is_empty()
+    _ = say("reader", ["GOT hall.ogg 3"])
+    expect opening_counts() == "1 arrivals, 1 waits, 0 abandoned"
+  })
+}

@@ -198,7 +198,7 @@ pub fn Reader.confirm(edit self, part: Part) {
 
 pub fn Reader.reject(edit self, part: Part) { @on_the_way.retain(other => other != part) }
 
-pub fn Reader.missing_from_scene(self) -> List<Part> {
+fn Reader.missing_from_scene(self) -> List<Part> {
   @tale.parts_of(@tale.rooms[@spot.room].files()).filter(part => not @held.has(part))
 }
 
@@ -212,6 +212,8 @@ fn Reader.leads_among(self, parts: [Part]) -> List<Part> { parts.filter(part => 
 fn Reader.tails_among(self, parts: [Part]) -> List<Part> {
   parts.filter(part => not @is_lead(part))
 }
+
+pub fn Reader.lacks_leads(self) -> Bool { not @leads_among(@missing_from_scene()).is_empty() }
 
 // Returns all that the reader should be sent now, in order.
 pub fn Reader.receive(edit self) -> List<Part> {

@@ -126,11 +126,11 @@ fn ok_if(is_there: Bool) -> Text {
 fn Client.speak(edit self, command: Command, now: Int, edit diary: Diary) -> (Text, Text) {
   exchange = @imagine(command, now, edit diary)
   @last_spoke = now
-  lacks_scene = not @reader.missing_from_scene().is_empty()
-  if lacks_scene and @reader.window > 0 {
+  lacks_leads = @reader.lacks_leads()
+  if lacks_leads and @reader.window > 0 {
     @waiting_since = @waiting_since else now
   } else {
-    @stop_waiting(now, was_abandoned: lacks_scene, diary: edit diary)
+    @stop_waiting(now, was_abandoned: lacks_leads, diary: edit diary)
   }
 
   exchange

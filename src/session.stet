@@ -96,7 +96,7 @@ pub fn Session.answer(
     }
   }
 
-  claim (@waiting is not none) == (@delivery.window > 0 and not @delivery.has_scene())
+  claim (@waiting is not none) == (@delivery.window > 0 and not @delivery.has_leads())
 
   reply = @run(command, habits, now) catch reason { protocol.refusal_line(reason) }
   @track_wait(now)
@@ -140,11 +140,11 @@ fn Session.find_piece(self, file: Checksum, index: Size) -> Piece {
 
 // ## Waits
 
-// A reader is waiting while they lack part of their scene and have a window open for it.
+// A reader is waiting while they lack part of their scene's leads and have a window open for it.
 fn Session.track_wait(edit self, now: MonotonicTime) {
-  has_scene = @delivery.has_scene()
-  if has_scene or @delivery.window == 0 {
-    @end_wait(now, was_abandoned: not has_scene)
+  has_leads = @delivery.has_leads()
+  if has_leads or @delivery.window == 0 {
+    @end_wait(now, was_abandoned: not has_leads)
   } else {
     @waiting = Waiting { since: @waiting?.since else now, last_heard: now }
   }
