@@ -23,7 +23,8 @@ pub type Delivery {
   confirmed: BitSet,
   guesses: List<Size>,
   in_flight: List<Piece> = [],
-  unreadable: BitSet = BitSet(),  // The assets that the disk has failed to give back.
+  unreadable: BitSet = BitSet(),    // The assets that the disk has failed to give back.
+  needed: Map<Size, Size> = Map(),  // How many of an asset's first pieces the player has asked for.
 }
   // The guesses are never left over from an earlier place.
   claim every asset: Size {
@@ -31,6 +32,8 @@ pub type Delivery {
   }
   // Only a choice moves the reader, or reorders their guesses.
   claim every method except [choose] { identical(@place, old @place) and @guesses == old @guesses }
+  // Only the reader's asking lengthens a lead, and only a choice undoes that.
+  claim every method except [need, choose] { identical(@needed, old @needed) }
   // Nothing takes back a confirmation.
   claim every method {
     identical(@story, old @story) and every number: Size {
@@ -47,6 +50,7 @@ pub fn Delivery.new(
   claim identical(result.story, story) and identical(result.place, progress.place)
   claim identical(result.confirmed, progress.confirmed)
   claim result.in_flight.is_empty() and every asset: Size { not result.unreadable.has(asset) }
+  claim result.has_authors_leads()
   claim result.guesses == lookahead.guesses(story.value, progress.place, picks)
 
   Progress { place, confirmed } = progress
@@ -65,7 +69,9 @@ fn Delivery.number_of(self, piece: Piece) -> Size {
 
 fn Delivery.is_confirmed(self, piece: Piece) -> Bool { @confirmed.has(@number_of(piece)) }
 
-fn Delivery.lead_count(self, asset: Size) -> Size { @story.assets[asset].lead_count() }
+fn Delivery.lead_count(self, asset: Size) -> Size {
+  max(@story.assets[asset].lead_count(), @needed.get(asset) else 0)
+}
 
 fn Delivery.has_asset(self, asset: Size) -> Bool {
   claim result == every piece: Piece { not (piece.asset == asset and @lacks(piece)) }
@@ -134,9 +140,17 @@ spec fn Delivery.is_sendable(self, piece: Piece) -> Bool {
   @lacks(piece) and not @in_flight.has(piece) and not @unreadable.has(piece.asset)
 }
 
-spec fn Delivery.is_lead(self, piece: Piece) -> Bool {
+spec fn Delivery.is_authors_lead(self, piece: Piece) -> Bool {
   asset = @story.assets.get(piece.asset) else return false
   piece.index * piece_size < (asset.lead else asset.size)
+}
+
+spec fn Delivery.is_lead(self, piece: Piece) -> Bool {
+  @is_authors_lead(piece) or piece.index < (@needed.get(piece.asset) else 0)
+}
+
+spec fn Delivery.has_authors_leads(self) -> Bool {
+  every piece: Piece { @is_lead(piece) == @is_authors_lead(piece) }
 }
 
 spec fn Delivery.is_sendable_from(self, asset: Size, section: Section, piece: Piece) -> Bool {
@@ -195,6 +209,7 @@ pub fn Delivery.choose(edit self, index: Size, picks: fn(Menu) -> Picks) -> Bool
   }
 
   claim if result { @guesses == lookahead.guesses(@story.value, @place, picks) }
+  claim if result { @has_authors_leads() } else { identical(@needed, old @needed) }
 
   choice = @story.scenes[@place.scene].choices.get(index) else return false
   if not choice.is_open(@place.flags) { return false }
@@ -202,6 +217,7 @@ pub fn Delivery.choose(edit self, index: Size, picks: fn(Menu) -> Picks) -> Bool
   place = choice.destination(@place.flags)
   @guesses = lookahead.guesses(@story.value, place, picks)
   @place = place
+  @needed.clear()
   true
 }
 
@@ -243,6 +259,25 @@ pub fn Delivery.confirm_asset(edit self, asset: Size) {
 
 // The piece arrived damaged, so it's sent again if it's still wanted.
 pub fn Delivery.reject(edit self, piece: Piece) { @in_flight.retain(other => other != piece) }
+
+// The reader's player has run out, so the asset's lead now runs at least to this piece. Returns
+// false if the asset isn't one of the scene's.
+pub fn Delivery.need(edit self, piece: Piece) -> Bool {
+  require piece.index < @story.assets[piece.asset].piece_count()
+  claim result == @is_of_scene(piece)
+  claim every other: Piece {
+    @is_lead(other)
+      == ((old self).is_lead(other)
+        or (result and other.asset == piece.asset and other.index <= piece.index))
+  }
+
+  // It changes nothing that decides which pieces may be sent.
+  claim identical(self, Delivery { ..old self, needed: @needed })
+
+  if not @story.scenes[@place.scene].files.any(file => file.asset == piece.asset) { return false }
+  @needed[piece.asset] = max(@needed.get(piece.asset) else 0, piece.index + 1)
+  true
+}
 
 // ## What to send
 

@@ -1,6 +1,6 @@
 import ./habits { Habits }
 import ./manuscript { Source }
-import ./model { Decision, Part, Reader, Small, Tale }
+import ./model { Decision, File, Part, Reader, Small, Tale }
 import ./samples
 
 fn no_picks(_menu: Menu) -> Picks { Picks {} }
@@ -56,6 +56,7 @@ type Step =
   | confirm(Small)
   | confirm_all
   | reject(Small)
+  | need(File, Small)
   | choose(Small)
   | window(Small)
   | reconnect
@@ -108,6 +109,10 @@ test "any reader of any story is sent just what the model says, in its order" (
       :reject(n) => if n < reader.on_the_way.size {
         delivery.reject(delivery.in_flight[n])
         reader.reject(reader.on_the_way[n])
+      }
+      :need(n, index) => if delivery.story.assets.get(n) is some(asset) {
+        piece = Piece { asset: n, index: index % asset.piece_count() }
+        expect delivery.need(piece) == reader.need(delivery.part_of(piece))
       }
       :choose(n) =>
         expect delivery.choose_and_count(n, edit habits) == reader.choose(n, edit history)

@@ -1,6 +1,6 @@
 // Stories with leads, read from the real main on a simulated network, disk and clock.
 import json
-import server/scenarios
+import server/scenarios { close, power_loss, start, wait }
 import ./clients { after_first_line, checksum_of, publish, put, send, sign_in }
 import ./main
 
@@ -223,5 +223,81 @@ test "a wait in an edition with no leads lasts until the whole scene is confirme
     expect report().is_empty()
     _ = say("reader", ["GOT hall.ogg 3"])
     expect opening_counts() == "1 arrivals, 1 waits, 0 abandoned"
+  })
+}
+
+// ## When the sound runs out
+
+test "NEED lengthens a lead, and never shortens it" {
+  with_server(() => {
+    publish_first(duet)
+    _ = begin_reading("reader")
+    expect say("reader", ["NEED voice 3", "NEED voice 0", "WINDOW 8"])
+      == "OK, OK, OK, voice 0, voice 1, voice 2, voice 3, music 0, music 1, music 2, music 3"
+    expect say("reader", ["GOT voice", "GOT music"]) == "OK, OK"
+    expect opening_counts() == "1 arrivals, 1 waits, 0 abandoned"
+  })
+}
+
+// The reader gets and confirms the hall's leads, and then needs both pieces of its tail. They've
+// confirmed the first, and the second is on its way.
+fn run_out_in_the_hall() {
+  publish_first(manor_with_leads)
+  _ = begin_reading("reader")
+  expect say("reader", ["WINDOW 1"]) == "OK, hall.ogg 0"
+  expect got_hall_leads.map(line => say("reader", [line]))
+    == ["OK, hall.ogg 1", "OK, hall.png 0", "OK, hall.png 1", "OK, hall.ogg 2"]
+
+  expect say("reader", ["NEED hall.ogg 4", "NEED garden.ogg 1"]) == "ERR missing, ERR missing"
+  expect say("reader", ["NEED hall.ogg 1"]) == "OK"
+  expect say("reader", ["NEED hall.ogg 2", "NEED hall.ogg 3"]) == "OK, OK"
+  expect say("reader", ["GOT hall.ogg 2"]) == "OK, hall.ogg 3"
+}
+
+test "a reader whose sound runs out waits until they have all that they needed" {
+  with_server(() => {
+    run_out_in_the_hall()
+    wait(1s)
+    expect say("reader", ["GOT hall.ogg 3"]) == "OK, garden.ogg 0"
+    expect opening_counts() == "1 arrivals, 2 waits, 0 abandoned"
+    expect json.parse(report()[0]).at("longest_ms").int() >= 1_000
+  })
+}
+
+test "a choice ends a NEED, even if it comes back to the same scene" {
+  with_server(() => {
+    run_out_in_the_hall()
+    expect say("reader", ["CHOOSE 3"]) == "SCENE"
+    expect say("reader", ["GOT hall.ogg 3"]) == "OK, garden.ogg 0"
+    expect opening_counts() == "1 arrivals, 2 waits, 1 abandoned"
+  })
+}
+
+test "a refused choice doesn't end a NEED" {
+  with_server(() => {
+    run_out_in_the_hall()
+    expect say("reader", ["CHOOSE 2"]) == "ERR not_open"
+    expect opening_counts() == "1 arrivals, 1 waits, 0 abandoned"
+    _ = say("reader", ["GOT hall.ogg 3"])
+    expect opening_counts() == "1 arrivals, 2 waits, 0 abandoned"
+  })
+}
+
+test "a crash ends a NEED, and its wait is counted when the reading is resumed" {
+  with_server(() => {
+    publish_first(manor_with_leads)
+    token = begin_reading("before")
+    _ = say("before", got_hall_leads)
+    expect say("before", ["WINDOW 1"]) == "OK, hall.ogg 2"
+    expect say("before", ["NEED hall.ogg 3", "GOT hall.ogg 2"]) == "OK, OK, hall.ogg 3"
+
+    power_loss()
+    start([])
+    expect leads_in(after_first_line(send("after", "RESUME {token}\n"))) == "hall.ogg=2 hall.png"
+    expect say("after", ["WINDOW 1"]) == "OK, hall.ogg 3"
+    expect say("after", ["GOT hall.ogg 3"]) == "OK, garden.ogg 0"
+    close("ann")
+    sign_in("ann")
+    expect opening_counts() == "1 arrivals, 1 waits, 1 abandoned"
   })
 }

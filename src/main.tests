@@ -47,6 +47,7 @@ test "the refusals that are said to leave a connection open do" {
       ("bob", "PUBLISH a 1\n?", "invalid"),
       ("reader", "GOT {checksum_of("a")}\n", "missing"),
       ("reader", "BAD {checksum_of("hall.png")} 1\n", "missing"),
+      ("reader", "NEED {checksum_of("garden.png")} 0\n", "missing"),
       ("reader", "CHOOSE 0\n", "not_open"),
     ] {
       reply = write_bytes(connection, request, 1s)
@@ -753,7 +754,16 @@ test "a choice is a use, even by a reader who never opens their window" {
   })
 }
 
-type Use = resume | open_window | close_window | choose | refused_choice | got | got_other | bad
+type Use =
+  | resume
+  | open_window
+  | close_window
+  | choose
+  | refused_choice
+  | got
+  | got_other
+  | bad
+  | need
 
 test "a reading lasts for 90 days from its last use, whatever that was" (
   earlier: Use,
@@ -774,6 +784,7 @@ test "a reading lasts for 90 days from its last use, whatever that was" (
         :got => got("hall.png")
         :got_other => got("other")
         :bad => "BAD {checksum_of("hall.png")} 0\n"
+        :need => "NEED {checksum_of("hall.png")} 0\n"
       })
 
       expect reply != ""

@@ -172,10 +172,12 @@ pub data Reader {
   on_the_way: List<Part> = [],
   window: Int = 0,
   guesses: List<Int> = [],
+  needs: List<Part> = [],
 }
 
 pub fn Reader.connect(edit self, history: [Decision]) {
   @on_the_way.clear()
+  @needs.clear()
   @window = 0
   @guesses = @tale.guesses(@spot, history)
 }
@@ -187,6 +189,7 @@ pub fn Reader.choose(edit self, door: Int, edit history: List<Decision>) -> Bool
 
   @spot = @tale.beyond(@spot, door)
   @guesses = @tale.guesses(@spot, history)
+  @needs.clear()
   history.push(decision)
   true
 }
@@ -198,13 +201,20 @@ pub fn Reader.confirm(edit self, part: Part) {
 
 pub fn Reader.reject(edit self, part: Part) { @on_the_way.retain(other => other != part) }
 
-fn Reader.missing_from_scene(self) -> List<Part> {
-  @tale.parts_of(@tale.rooms[@spot.room].files()).filter(part => not @held.has(part))
+pub fn Reader.scene(self) -> List<Part> { @tale.parts_of(@tale.rooms[@spot.room].files()) }
+
+// Returns false if the part isn't in the scene.
+pub fn Reader.need(edit self, part: Part) -> Bool {
+  if not @scene().has(part) { return false }
+  @needs.push(part)
+  true
 }
+
+fn Reader.missing_from_scene(self) -> List<Part> { @scene().filter(part => not @held.has(part)) }
 
 fn Reader.is_lead(self, part: Part) -> Bool {
   count = @tale.lead_pieces(part.file) else return true
-  part.index < count
+  part.index < count or @needs.any(need => need.file == part.file and need.index >= part.index)
 }
 
 fn Reader.leads_among(self, parts: [Part]) -> List<Part> { parts.filter(part => @is_lead(part)) }

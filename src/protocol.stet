@@ -25,6 +25,7 @@ pub type ReaderCommand =
   | got_piece(file: Checksum, index: Size)
   | got_file(file: Checksum)
   | bad_piece(file: Checksum, index: Size)
+  | need(file: Checksum, index: Size)
 
 pub fn parse_greeting(line: [u8]) -> Greeting {
   match words_of(line) {
@@ -59,6 +60,7 @@ pub fn parse_reader_command(line: [u8]) -> ReaderCommand {
     ["GOT", file, index] => :got_piece(parse_checksum(file), parse_number(index))
     ["GOT", file] => :got_file(parse_checksum(file))
     ["BAD", file, index] => :bad_piece(parse_checksum(file), parse_number(index))
+    ["NEED", file, index] => :need(parse_checksum(file), parse_number(index))
     else => fail Refusal.malformed
   }
 }

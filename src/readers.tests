@@ -9,7 +9,13 @@ import ./model { Decision, File, Length, Part, Reader, Room, Small, Tale }
 
 with scenarios
 
-type Command = window(Small) | choose(Small) | got_piece(Small) | got_file(File) | bad(Small)
+type Command =
+  | window(Small)
+  | choose(Small)
+  | got_piece(Small)
+  | got_file(File)
+  | bad(Small)
+  | need(Small)
 
 type Step =
   | send(Command)
@@ -110,6 +116,10 @@ fn Client.imagine(edit self, command: Command, now: Int, edit diary: Diary) -> (
       verb = if command is :bad(_) { "BAD" } else { "GOT" }
       if verb == "BAD" { @reader.reject(part) } else { @reader.confirm(part) }
       ("{verb} {checksums[part.file]} {part.index}\n", ok_if(in_story.has(part)))
+    }
+    :need(n) => {
+      part = @part(n)
+      ("NEED {checksums[part.file]} {part.index}\n", ok_if(@reader.need(part)))
     }
     :got_file(file) => {
       for part in @reader.tale.parts_of([file]) { @reader.confirm(part) }

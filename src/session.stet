@@ -73,7 +73,7 @@ pub spec fn confirms(command: ReaderCommand, story: Story, piece: Piece) -> Bool
   match command {
     :got_piece(file, index) => file == asset.checksum and index == piece.index
     :got_file(file) => file == asset.checksum
-    :choose(_) | :window(_) | :bad_piece(_, _) => false
+    :choose(_) | :window(_) | :bad_piece(_, _) | :need(_, _) => false
   }
 }
 
@@ -110,6 +110,7 @@ fn Session.run(edit self, command: ReaderCommand, habits: Habits, now: Monotonic
     :got_piece(file, index) => @delivery.confirm(@find_piece(file, index))
     :got_file(file) => @delivery.confirm_asset(@find_asset(file))
     :bad_piece(file, index) => @delivery.reject(@find_piece(file, index))
+    :need(file, index) => if not @delivery.need(@find_piece(file, index)) { fail Refusal.missing }
   }
 
   if command is :choose(_) { @scene_line() } else { "OK\n" }
