@@ -194,7 +194,9 @@ fn opening_counts() -> Text {
   lines = report()
   expect lines.size == 1 and not lines[0].contains(`"from"`)
   line = json.parse(lines[0])
-  ["arrivals", "waits", "abandoned"].map(name => "{line.at(name).int()} {name}").join(", ")
+  ["arrivals", "waits", "abandoned", "stalls"]
+    .map(name => "{line.at(name).int()} {name}")
+    .join(", ")
 }
 
 const got_hall_leads: [Str] = [
@@ -209,7 +211,7 @@ test "leaving with only a tail to come abandons nothing, though that tail holds 
       == "OK, hall.ogg 0, hall.ogg 1, hall.png 0, hall.png 1, hall.ogg 2, hall.ogg 3"
     expect say("reader", got_hall_leads) == "OK, OK, OK, OK"
     expect say("reader", ["CHOOSE 0"]) == "SCENE, garden.ogg 0, garden.ogg 1, garden.ogg 2"
-    expect opening_counts() == "1 arrivals, 1 waits, 0 abandoned"
+    expect opening_counts() == "1 arrivals, 1 waits, 0 abandoned, 0 stalls"
   })
 }
 
@@ -222,7 +224,7 @@ test "a wait in an edition with no leads lasts until the whole scene is confirme
     _ = say("reader", got_hall_leads + ["GOT hall.ogg 2"])
     expect report().is_empty()
     _ = say("reader", ["GOT hall.ogg 3"])
-    expect opening_counts() == "1 arrivals, 1 waits, 0 abandoned"
+    expect opening_counts() == "1 arrivals, 1 waits, 0 abandoned, 0 stalls"
   })
 }
 
@@ -235,7 +237,7 @@ test "NEED lengthens a lead, and never shortens it" {
     expect say("reader", ["NEED voice 3", "NEED voice 0", "WINDOW 8"])
       == "OK, OK, OK, voice 0, voice 1, voice 2, voice 3, music 0, music 1, music 2, music 3"
     expect say("reader", ["GOT voice", "GOT music"]) == "OK, OK"
-    expect opening_counts() == "1 arrivals, 1 waits, 0 abandoned"
+    expect opening_counts() == "1 arrivals, 1 waits, 0 abandoned, 0 stalls"
   })
 }
 
@@ -259,7 +261,7 @@ test "a reader whose sound runs out waits until they have all that they needed" 
     run_out_in_the_hall()
     wait(1s)
     expect say("reader", ["GOT hall.ogg 3"]) == "OK, garden.ogg 0"
-    expect opening_counts() == "1 arrivals, 2 waits, 0 abandoned"
+    expect opening_counts() == "1 arrivals, 2 waits, 0 abandoned, 1 stalls"
     expect json.parse(report()[0]).at("longest_ms").int() >= 1_000
   })
 }
@@ -269,7 +271,7 @@ test "a choice ends a NEED, even if it comes back to the same scene" {
     run_out_in_the_hall()
     expect say("reader", ["CHOOSE 3"]) == "SCENE"
     expect say("reader", ["GOT hall.ogg 3"]) == "OK, garden.ogg 0"
-    expect opening_counts() == "1 arrivals, 2 waits, 1 abandoned"
+    expect opening_counts() == "1 arrivals, 2 waits, 1 abandoned, 1 stalls"
   })
 }
 
@@ -277,9 +279,9 @@ test "a refused choice doesn't end a NEED" {
   with_server(() => {
     run_out_in_the_hall()
     expect say("reader", ["CHOOSE 2"]) == "ERR not_open"
-    expect opening_counts() == "1 arrivals, 1 waits, 0 abandoned"
+    expect opening_counts() == "1 arrivals, 1 waits, 0 abandoned, 0 stalls"
     _ = say("reader", ["GOT hall.ogg 3"])
-    expect opening_counts() == "1 arrivals, 2 waits, 0 abandoned"
+    expect opening_counts() == "1 arrivals, 2 waits, 0 abandoned, 1 stalls"
   })
 }
 
@@ -298,6 +300,32 @@ test "a crash ends a NEED, and its wait is counted when the reading is resumed" 
     expect say("after", ["GOT hall.ogg 3"]) == "OK, garden.ogg 0"
     close("ann")
     sign_in("ann")
-    expect opening_counts() == "1 arrivals, 1 waits, 1 abandoned"
+    expect opening_counts() == "1 arrivals, 1 waits, 1 abandoned, 1 stalls"
+  })
+}
+
+test "a stall is counted on the way into its scene, and the wait after a pause isn't one" {
+  with_server(() => {
+    publish_first(manor_with_leads)
+    _ = begin_reading("reader")
+    _ = say("reader", ["GOT garden.ogg 0", "CHOOSE 0", "WINDOW 1", "NEED garden.ogg 1"])
+    _ = say("reader", ["WINDOW 0", "WINDOW 1", "GOT garden.ogg 1"])
+    [line] = report() else panic("the reader waited in one place")
+    expect line.starts_with(
+      `{"scene":"garden","from":"hall","choice":0,`
+        + `"arrivals":1,"waits":2,"abandoned":1,"stalls":1,`
+    )
+  })
+}
+
+test "a NEED draws out a wait that has already begun, but doesn't make it a stall" {
+  with_server(() => {
+    publish_first(manor_with_leads)
+    _ = begin_reading("reader")
+    _ = say("reader", ["WINDOW 1", "NEED hall.ogg 2"])
+    _ = say("reader", got_hall_leads)
+    expect report().is_empty()
+    _ = say("reader", ["GOT hall.ogg 2"])
+    expect opening_counts() == "1 arrivals, 1 waits, 0 abandoned, 0 stalls"
   })
 }

@@ -5,7 +5,7 @@ import server/scenarios {
 }
 import ./clients { after_first_line, checksum_of, publish, put, send, sign_in }
 import ./main
-import ./model { Decision, File, Length, Part, Reader, Room, Small, Tale }
+import ./model { Decision, File, FileName, Length, Part, Reader, Room, Small, Tale }
 
 with scenarios
 
@@ -56,7 +56,7 @@ fn scene_line(reader: Reader) -> Text {
 
 // All that the readers have done. A `way` into a scene is written as it begins a line of WAITS.
 data Diary { decisions: List<Decision> = [], arrivals: List<Text> = [], delays: List<Delay> = [] }
-data Delay { way: Text, ms: Int, was_abandoned: Bool }
+data Delay { way: Text, ms: Int, was_abandoned: Bool, is_stall: Bool }
 
 data Client {
   reader: Reader,
@@ -64,6 +64,7 @@ data Client {
   token: Text,
   way: Text = `"scene":"0"`,
   waiting_since: Int? = none,
+  is_stalled: Bool = false,
   last_spoke: Int = 0,
 }
 
@@ -134,11 +135,13 @@ fn ok_if(is_there: Bool) -> Text {
 
 // Like `imagine`, and then begins or ends a wait.
 fn Client.speak(edit self, command: Command, now: Int, edit diary: Diary) -> (Text, Text) {
+  was_waiting = @waiting_since is not none
   exchange = @imagine(command, now, edit diary)
   @last_spoke = now
   lacks_leads = @reader.lacks_leads()
   if lacks_leads and @reader.window > 0 {
     @waiting_since = @waiting_since else now
+    if command is :need(_) and not was_waiting { @is_stalled = true }
   } else {
     @stop_waiting(now, was_abandoned: lacks_leads, diary: edit diary)
   }
@@ -161,7 +164,8 @@ fn Client.run(edit self, commands: [Command], edit diary: Diary) {
 
 fn Client.stop_waiting(edit self, now: Int, was_abandoned: Bool, edit diary: Diary) {
   since = @waiting_since.take() else return
-  diary.delays.push(Delay { way: @way, ms: now - since, was_abandoned })
+  diary.delays.push(Delay { way: @way, ms: now - since, was_abandoned, is_stall: @is_stalled })
+  @is_stalled = false
 }
 
 fn Client.lose_connection(edit self, edit diary: Diary) {
@@ -190,6 +194,7 @@ fn expect_report(diary: Diary) {
     expect line.at("arrivals").int() == diary.arrivals.count(other => other == way)
     expect line.at("waits").int() == here.size
     expect line.at("abandoned").int() == here.count(delay => delay.was_abandoned)
+    expect line.at("stalls").int() == here.count(delay => delay.is_stall)
 
     times = here.map(delay => delay.ms)
     expect (line.at("total_ms").int() - times.sum()).abs() <= jitter_ms * here.size
@@ -197,14 +202,9 @@ fn expect_report(diary: Diary) {
   }
 }
 
-test "readers who come and go are sent what the model says, and WAITS adds up their waits" (
-  rooms: [Room; 4],
-  depth: model.Depth,
-  leads: [Length?; 16],
-  steps: [(Bool, Step); 24],
-) {
+// Each step says whether it's the second reader's.
+fn expect_as_modeled(tale: Tale, steps: [(Bool, Step)]) {
   scenarios.run(main.main, settings: clients.server_settings, () => {
-    tale = Tale { rooms, depth, lengths, leads }
     sign_in("ann")
     for name in model.all_names() {
       expect put("ann", name.text(), contents_of(name.file)) == "OK\n"
@@ -260,4 +260,36 @@ test "readers who come and go are sent what the model says, and WAITS adds up th
 
     expect_report(diary)
   })
+}
+
+test "readers who come and go are sent what the model says, and WAITS adds up their waits" (
+  rooms: [Room; 4],
+  depth: model.Depth,
+  leads: [Length?; 16],
+  steps: [(Bool, Step); 24],
+) {
+  expect_as_modeled(Tale { rooms, depth, lengths, leads }, steps)
+}
+
+// The readers above seldom stall. These begin by confirming every lead, in a story whose scenes all
+// have the file with a tail, and may run out before any step.
+test "WAITS adds up the stalls of readers who come and go" (
+  drawn: [Room; 4],
+  depth: model.Depth,
+  moves: [(Bool, Bool, Step); 10],
+) {
+  // To `Client.part`, 2 and 3 are that file's lead and tail when so few pieces are on their way.
+  var rooms = drawn, steps = List<(Bool, Step)>()
+  for edit room in rooms { room.names[0] = FileName { file: 1, is_copy: false } }
+  for is_second in [false, true] {
+    for file in [0, 2, 3, 4, 5, 6, 7] { steps.push((is_second, :send(:got_file(file)))) }
+    steps.push((is_second, :send(:got_piece(2))))
+  }
+
+  for (is_second, runs_out, step) in moves {
+    if runs_out { steps.push((is_second, :send(:need(3)))) }
+    steps.push((is_second, step))
+  }
+
+  expect_as_modeled(Tale { rooms, depth, lengths, leads: [some(:tiny); 16] }, steps)
 }

@@ -29,7 +29,10 @@ pub data Reading {
   entrance: Entrance = :opening,
   waited: Duration? = none,  // If the reader is waiting, how long they had waited by `used_at`.
   last_use: Int = 0,         // Uses are numbered, since several can share a `used_at`.
+  is_stall: Bool = false,    // If the reader is waiting, whether that's a stall.
 }
+
+pub data UnfinishedWait { so_far: Duration, is_stall: Bool }
 
 // Whose quota a reading counts against. One client often has all of an IPv6 /48.
 pub fn source_of(address: Addr?) -> u64 {
@@ -157,7 +160,7 @@ pub fn Readings.abandon_wait(edit self, token: Str, edit waits: Waits, now: Mome
   reading = @rows.get(token) else return
   waited = reading.waited else return
   silence = min(max(now - reading.used_at, 0s), max_silent_wait)  // The clock may have gone back.
-  wait = Wait { length: waited + silence, was_abandoned: true }
+  wait = Wait { length: waited + silence, was_abandoned: true, is_stall: reading.is_stall }
   waits.count_wait(reading.edition, reading.entrance, wait)
   @rows.put(token, Reading { ..reading, waited: none })
 }
@@ -178,7 +181,7 @@ pub fn Readings.advance(
   hold: Hold,
   progress: Progress,
   entrance: Entrance,
-  waited: Duration?,
+  wait: UnfinishedWait?,
   now: Moment,
 ) {
   @check_hold(hold)
@@ -186,7 +189,8 @@ pub fn Readings.advance(
   _ = @rows.update(hold.token, reading => {
     reading.progress = progress
     reading.entrance = entrance
-    reading.waited = waited
+    reading.waited = wait?.so_far
+    reading.is_stall = wait?.is_stall else false
     reading.used_at = now
     reading.last_use = use
   })

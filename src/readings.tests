@@ -55,8 +55,10 @@ test "the wait of a reading that makes way is counted as abandoned" {
   var readings = filled(1, 101), waits = Waits()
   expect readings.rows.update("0", reading => { reading.waited = 4s })
   readings.add("new", reading_from(1), edit waits, capacity: 101)
-  expect waits.report(("manor", 1), samples.manor_story())
-    == [`{"scene":"hall","arrivals":0,"waits":1,"abandoned":1,"total_ms":4000,"longest_ms":4000}`]
+  expect waits.report(("manor", 1), samples.manor_story()) == [
+    `{"scene":"hall","arrivals":0,"waits":1,"abandoned":1,"stalls":0,`
+      + `"total_ms":4000,"longest_ms":4000}`,
+  ]
 }
 
 test "readings that were saved before uses were numbered make way first, in order of time" {

@@ -5,7 +5,7 @@ import ./editions { EditionId }
 import ./habits { Habits }
 import ./lookahead { Menu }
 import ./protocol { ReaderCommand }
-import ./readings { Hold, Reading }
+import ./readings { Hold, Reading, UnfinishedWait }
 import ./refusal { Refusal }
 import ./state { State }
 import ./story { are_distinct, Story }
@@ -15,7 +15,7 @@ import ./waits { Entrance, Wait }
 // Something that the saved statistics should count.
 type Event = chose(menu: Menu, choice: Size) | waited(Entrance, Wait)
 
-data Waiting { since: MonotonicTime, last_heard: MonotonicTime }
+data Waiting { since: MonotonicTime, last_heard: MonotonicTime, is_stall: Bool }
 
 pub type Session {
   pub readonly hold: Hold,
@@ -50,8 +50,11 @@ pub fn Session.save_to(self, edit state: State, now: Moment) {
     state.readings.was_just_used(@hold.token, (old state).readings, now)
   }
 
-  waited = @waiting.map(waiting => waiting.last_heard - waiting.since)
-  state.readings.advance(@hold, @delivery.progress(), @entrance, waited, now)
+  unfinished = @waiting.map(waiting => {
+    UnfinishedWait { so_far: waiting.last_heard - waiting.since, is_stall: waiting.is_stall }
+  })
+
+  state.readings.advance(@hold, @delivery.progress(), @entrance, unfinished, now)
   for event in @unsaved {
     match event {
       :chose(menu, choice) => {
@@ -98,8 +101,17 @@ pub fn Session.answer(
 
   claim (@waiting is not none) == (@delivery.window > 0 and not @delivery.has_leads())
 
+  // A wait is a stall if a NEED began it. One goes on unless there's a choice to count.
+  claim if @waiting is some(wait) {
+    if (old @waiting) is some(earlier) and @unsaved.size == (old @unsaved).size {
+      wait.is_stall == earlier.is_stall
+    } else {
+      wait.is_stall == (command is :need(_, _))
+    }
+  }
+
   reply = @run(command, habits, now) catch reason { protocol.refusal_line(reason) }
-  @track_wait(now)
+  @track_wait(now, is_after_need: command is :need(_, _))
   reply
 }
 
@@ -142,16 +154,18 @@ fn Session.find_piece(self, file: Checksum, index: Size) -> Piece {
 // ## Waits
 
 // A reader is waiting while they lack part of their scene's leads and have a window open for it.
-fn Session.track_wait(edit self, now: MonotonicTime) {
+fn Session.track_wait(edit self, now: MonotonicTime, is_after_need: Bool) {
   has_leads = @delivery.has_leads()
   if has_leads or @delivery.window == 0 {
     @end_wait(now, was_abandoned: not has_leads)
   } else {
-    @waiting = Waiting { since: @waiting?.since else now, last_heard: now }
+    is_stall = @waiting?.is_stall else is_after_need
+    @waiting = Waiting { since: @waiting?.since else now, last_heard: now, is_stall }
   }
 }
 
 fn Session.end_wait(edit self, now: MonotonicTime, was_abandoned: Bool) {
   waiting = @waiting.take() else return
-  @unsaved.push(:waited(@entrance, Wait { length: now - waiting.since, was_abandoned }))
+  wait = Wait { length: now - waiting.since, was_abandoned, is_stall: waiting.is_stall }
+  @unsaved.push(:waited(@entrance, wait))
 }

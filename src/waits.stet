@@ -10,7 +10,8 @@ const max_report_lines = 1_000
 // How a reader came to a scene.
 pub type Entrance = opening | choice(from: Size, index: Size)
 
-pub data Wait { length: Duration, was_abandoned: Bool }
+// A stall is a wait that a NEED began.
+pub data Wait { length: Duration, was_abandoned: Bool, is_stall: Bool }
 
 data Tally {
   entrance: Entrance,
@@ -19,6 +20,7 @@ data Tally {
   abandoned: Int = 0,
   total: Duration = 0s,
   longest: Duration = 0s,
+  stalls: Int = 0,
 }
 
 spec fn Tally.adds_arrival_to(self, was: Tally) -> Bool {
@@ -30,6 +32,7 @@ spec fn Tally.adds_wait_to(self, was: Tally, wait: Wait) -> Bool {
     and @arrivals == was.arrivals
     and @waits == was.waits + 1
     and @abandoned == was.abandoned + (if wait.was_abandoned { 1 } else { 0 })
+    and @stalls == was.stalls + (if wait.is_stall { 1 } else { 0 })
     and @total == was.total + wait.length
     and @longest == max(was.longest, wait.length)
 }
@@ -76,6 +79,7 @@ pub fn Waits.count_wait(edit self, edition: EditionId, entrance: Entrance, wait:
   @edit_tally(edition, entrance, tally => {
     tally.waits += 1
     if wait.was_abandoned { tally.abandoned += 1 }
+    if wait.is_stall { tally.stalls += 1 }
     tally.total += wait.length
     tally.longest = max(tally.longest, wait.length)
   })
@@ -107,6 +111,7 @@ data ReportLine is Json {
   arrivals: Int,
   waits: Int,
   abandoned: Int,
+  stalls: Int,
   total_ms: Int,
   longest_ms: Int,
 }
@@ -133,6 +138,7 @@ fn Tally.report_line(self, story: Story) -> ReportLine {
     arrivals: @arrivals,
     waits: @waits,
     abandoned: @abandoned,
+    stalls: @stalls,
     total_ms: @total.ms(),
     longest_ms: @longest.ms(),
   }

@@ -5,7 +5,7 @@ test "a report has the 1,000 worst places, to the millisecond" {
   long_story = Story { ..manor, scenes: List.filled(1_001, manor.scenes[0]) }
   var waits = Waits()
   for from in 0..1_001 {
-    wait = Wait { length: Duration.from_ms(from), was_abandoned: false }
+    wait = Wait { length: Duration.from_ms(from), was_abandoned: false, is_stall: false }
     waits.count_wait(("long", 1), :choice(from, 0), wait)
   }
 
