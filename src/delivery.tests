@@ -83,6 +83,13 @@ fn Delivery.choose_and_count(edit self, index: Size, edit habits: Habits) -> Boo
   is_open
 }
 
+// A session refuses a piece that isn't in the story, before its Delivery sees it.
+fn need_in_both(edit delivery: Delivery, edit reader: Reader, asset: Size, index: Size) {
+  contents = delivery.story.assets.get(asset) else return
+  piece = Piece { asset, index: index % contents.piece_count() }
+  expect delivery.need(piece) == reader.need(delivery.part_of(piece))
+}
+
 test "any reader of any story is sent just what the model says, in its order" (
   tale: Tale,
   steps: [Step; 70],
@@ -110,10 +117,7 @@ test "any reader of any story is sent just what the model says, in its order" (
         delivery.reject(delivery.in_flight[n])
         reader.reject(reader.on_the_way[n])
       }
-      :need(n, index) => if delivery.story.assets.get(n) is some(asset) {
-        piece = Piece { asset: n, index: index % asset.piece_count() }
-        expect delivery.need(piece) == reader.need(delivery.part_of(piece))
-      }
+      :need(asset, index) => need_in_both(edit delivery, edit reader, asset, index)
       :choose(n) =>
         expect delivery.choose_and_count(n, edit habits) == reader.choose(n, edit history)
       :window(n) => {
@@ -142,6 +146,26 @@ test "the guesses are in the model's order after any choices" (tale: Tale, doors
   for door in doors {
     files = delivery.guesses.map(asset => delivery.part_of(Piece { asset, index: 0 }).file)
     expect files == reader.guesses
+    expect delivery.choose_and_count(door, edit habits) == reader.choose(door, edit history)
+  }
+}
+
+// It hides their leads too. This reader confirms nothing, and every file has four pieces.
+test "a scene is in the model's order after any NEEDs and choices" (
+  drawn: Tale,
+  turns: [([(File, Small); 3], Small); 10],
+) {
+  tale = Tale { ..drawn, lengths: [:four_full; 8] }
+  var delivery = begin(story_of(tale), 64), habits = Habits()
+  var reader = Reader { tale, window: 64 }, history = List<Decision>()
+  for (needs, door) in turns {
+    for (asset, index) in needs { need_in_both(edit delivery, edit reader, asset, index) }
+    if not reader.scene().is_empty() {
+      var trial = copy delivery, imagined = copy reader, sent = List<Part>()
+      while trial.next_piece() is some(piece) { sent.push(trial.part_of(piece)) }
+      expect sent == imagined.receive()
+    }
+
     expect delivery.choose_and_count(door, edit habits) == reader.choose(door, edit history)
   }
 }
