@@ -70,7 +70,9 @@ fn Delivery.number_of(self, piece: Piece) -> Size {
 fn Delivery.is_confirmed(self, piece: Piece) -> Bool { @confirmed.has(@number_of(piece)) }
 
 fn Delivery.lead_count(self, asset: Size) -> Size {
-  max(@story.assets[asset].lead_count(), @needed.get(asset) else 0)
+  authors = @story.assets[asset].lead_count()
+  if @needed.is_empty() { return authors }  // This saves a lookup for each of thousands of guesses.
+  max(authors, @needed.get(asset) else 0)
 }
 
 fn Delivery.has_asset(self, asset: Size) -> Bool {
@@ -374,7 +376,7 @@ fn Delivery.next_guess_from(self, section: Section) -> Piece? {
   none
 }
 
-fn Delivery.first_unsent(self, asset: Size, section: Section) -> Piece? {
+inline fn Delivery.first_unsent(self, asset: Size, section: Section) -> Piece? {
   claim if result is some(found) {
     @is_sendable_from(asset, section, found) and every other: Piece {
       if @is_sendable_from(asset, section, other) { found.index <= other.index }
