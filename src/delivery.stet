@@ -1,7 +1,7 @@
 // Decides which piece a reader is sent next. Nothing here waits or saves.
 import bitset { BitSet }
 import ./lookahead { Menu, Picks }
-import ./story { are_distinct, Place, Story }
+import ./story { are_distinct, Place, SceneFile, Story }
 import ./values { piece_size }
 
 // How many pieces may be on their way at once, unconfirmed.
@@ -32,6 +32,10 @@ pub type Delivery {
   }
   // Only a choice moves the reader, or reorders their guesses.
   claim every method except [choose] { identical(@place, old @place) and @guesses == old @guesses }
+  // A lead never runs past its asset's last piece.
+  claim every asset, count in @needed {
+    asset < @story.assets.size and (count - 1) * piece_size < @story.assets[asset].size
+  }
   // Only the reader's asking lengthens a lead, and only a choice undoes that.
   claim every method except [need, choose] { identical(@needed, old @needed) }
   // Nothing takes back a confirmation.
@@ -163,6 +167,12 @@ spec fn Delivery.has_nothing_to_send(self, asset: Size, section: Section) -> Boo
   every piece: Piece { not @is_sendable_from(asset, section, piece) }
 }
 
+spec fn Delivery.is_next_from(self, asset: Size, section: Section, piece: Piece) -> Bool {
+  @is_sendable_from(asset, section, piece) and every other: Piece {
+    if @is_sendable_from(asset, section, other) { piece.index <= other.index }
+  }
+}
+
 spec fn Delivery.is_first_of_asset(self, piece: Piece) -> Bool {
   every other: Piece {
     not (other.asset == piece.asset and other.index < piece.index and @is_sendable(other))
@@ -177,13 +187,17 @@ spec fn Delivery.is_first_lead_of_scene(self, piece: Piece) -> Bool {
   }
 }
 
-// No piece of the scene's tails has a lower index, or the same index in an earlier file.
 spec fn Delivery.is_first_tail_of_scene(self, piece: Piece) -> Bool {
   scene = @story.scenes.get(@place.scene) else return false
-  any at in 0..scene.files.size {
-    scene.files[at].asset == piece.asset and every rival in 0..scene.files.size {
+  @is_first_tail_among(scene.files, piece)
+}
+
+// No piece of their tails has a lower index, or the same index in an earlier file.
+spec fn Delivery.is_first_tail_among(self, files: [SceneFile], piece: Piece) -> Bool {
+  any at in 0..files.size {
+    files[at].asset == piece.asset and every rival in 0..files.size {
       every other: Piece {
-        if @is_sendable_from(scene.files[rival].asset, :tail, other) {
+        if @is_sendable_from(files[rival].asset, :tail, other) {
           (piece.index, at) <= (other.index, rival)
         }
       }
@@ -343,6 +357,14 @@ fn Delivery.next_of_scene(self) -> Piece? {
 }
 
 fn Delivery.next_lead_of_scene(self) -> Piece? {
+  claim if result is some(found) {
+    @is_next_from(found.asset, :lead, found) and @is_first_lead_of_scene(found)
+  } else {
+    every other: Piece {
+      not (@is_of_scene(other) and @is_lead(other) and @is_sendable(other))
+    }
+  }
+
   for file in @story.scenes[@place.scene].files {
     if @first_unsent(file.asset, :lead) is some(piece) { return piece }
   }
@@ -352,8 +374,23 @@ fn Delivery.next_lead_of_scene(self) -> Piece? {
 
 // The tails take turns, since narration and music play together.
 fn Delivery.next_tail_of_scene(self) -> Piece? {
+  claim if result is some(found) {
+    @is_next_from(found.asset, :tail, found) and @is_first_tail_of_scene(found)
+  } else {
+    every other: Piece {
+      not (@is_of_scene(other) and not @is_lead(other) and @is_sendable(other))
+    }
+  }
+
+  files = @story.scenes[@place.scene].files
   var lowest: Piece? = none
-  for file in @story.scenes[@place.scene].files {
+  for done, file in files {
+    invariant if lowest is some(found) {
+      @is_next_from(found.asset, :tail, found) and @is_first_tail_among(files[..done], found)
+    } else {
+      every at in 0..done { @has_nothing_to_send(files[at].asset, :tail) }
+    }
+
     piece = @first_unsent(file.asset, :tail) else continue
     if lowest is some(earlier) and earlier.index <= piece.index { continue }
     lowest = piece
@@ -369,6 +406,12 @@ fn Delivery.next_guess(self) -> Piece? {
 }
 
 fn Delivery.next_guess_from(self, section: Section) -> Piece? {
+  claim if result is some(found) {
+    @is_next_from(found.asset, section, found) and @is_first_guess(found, section)
+  } else {
+    every asset in @guesses { @has_nothing_to_send(asset, section) }
+  }
+
   for asset in @guesses {
     if @first_unsent(asset, section) is some(piece) { return piece }
   }
@@ -378,9 +421,7 @@ fn Delivery.next_guess_from(self, section: Section) -> Piece? {
 
 inline fn Delivery.first_unsent(self, asset: Size, section: Section) -> Piece? {
   claim if result is some(found) {
-    @is_sendable_from(asset, section, found) and every other: Piece {
-      if @is_sendable_from(asset, section, other) { found.index <= other.index }
-    }
+    @is_next_from(asset, section, found)
   } else {
     @has_nothing_to_send(asset, section)
   }
