@@ -26,8 +26,9 @@ fn put(edit author: Connection, name: Str, contents: [u8]) {
   ask(edit author, "PUT {name} {contents.size} {checksum_of(contents)}", contents)
 }
 
-fn publish(edit author: Connection, name: Str, scenes: [Text]) {
-  manuscript = `{"title": "T", "lookahead": 4, "scenes": [` + scenes.join(",") + "]}"
+fn publish(edit author: Connection, name: Str, scenes: [Text], leads: Str = `{}`) {
+  manuscript =
+    `{"title": "T", "lookahead": 4, "leads": ` + leads + `, "scenes": [` + scenes.join(",") + "]}"
   ask(edit author, "PUBLISH {name} {4 << 20}", manuscript.pad_end(4 << 20))
 }
 
@@ -35,7 +36,7 @@ fn publish(edit author: Connection, name: Str, scenes: [Text]) {
 fn download(port: net.Port, story: Str, commands: Str, count: Int) -> List<u8> {
   socket = net.connect("127.0.0.1", port)
   var reader = listener.wrap_outgoing(socket.id(), 60s)
-  ask(edit reader, "READ {story}\nWINDOW 64", commands)
+  ask(edit reader, "READ {story}", commands)
 
   var seen = Set<Text>(), contents = List<u8>()
   while seen.size < count {
@@ -60,8 +61,19 @@ fn try_largest_file(edit author: Connection, port: net.Port) {
   narration = List.filled_by(256 << 20, at => u8(at % 251))
   put(edit author, "narration", narration)
   publish(edit author, "long", [`{"name": "only", "files": ["narration"]}`])
-  if download(port, "long", "", narration.size / piece_size) != narration {
+  if download(port, "long", "WINDOW 64\n", narration.size / piece_size) != narration {
     panic("the file isn't what was uploaded")
+  }
+
+  // A picture goes after the half of the narration that the reader needs, and before the rest.
+  put(edit author, "picture", "a picture")
+  scene = `{"name": "only", "files": ["narration", "picture"]}`
+  publish(edit author, "long", [scene], leads: `{"narration": 1}`)
+  half = narration.size / 2
+  need = "NEED {checksum_of(narration)} {half / piece_size - 1}\n"
+  sent = download(port, "long", need + "WINDOW 64\n", narration.size / piece_size + 1)
+  if sent != concat([narration[..half], "a picture", narration[half..]]) {
+    panic("the lead and the tail came in the wrong order")
   }
 }
 
@@ -71,7 +83,7 @@ fn try_widest_story(edit author: Connection, port: net.Port) {
   choices = List.filled_by(16, n => `{"label": "", "to": "N", "sets": ["N"]}`.replace("N", "{n}"))
   scene = `{"name": "N", "files": ["N"], "choices": [` + choices.join(",") + "]}"
   publish(edit author, "wide", List.filled_by(16, n => scene.replace("N", "{n}")))
-  _ = tasks.map_index(100, n => download(port, "wide", "CHOOSE {n % 16}\n", 16))
+  _ = tasks.map_index(100, n => download(port, "wide", "WINDOW 64\nCHOOSE {n % 16}\n", 16))
 }
 
 // Begins readings until one is refused, and returns how many weren't.
@@ -108,8 +120,8 @@ fn main() {
     try_widest_story(edit author, port)
   })
 
-  // Those began 101 readings. A simulated restart can't show this, since it keeps its secrets.
+  // Those began 102 readings. A simulated restart can't show this, since it keeps its secrets.
   with_server(port, () => {
-    if readings_left(port) != 2_000 - 101 { panic("a restart changed an address's quota") }
+    if readings_left(port) != 2_000 - 102 { panic("a restart changed an address's quota") }
   })
 }
