@@ -1,6 +1,6 @@
 # Downloads Ahead of Choices
 
-A TCP server that sends a branching story's pictures and narration ahead of the reader. It sends the scene that they're in first. Then it looks a few choices ahead, rules out the scenes that their flags can't lead to, and sends the rest by how soon and how probably it'll be needed. Authors can see where readers still had to wait.
+A TCP server that sends a branching story's pictures and narration ahead of the reader. It sends the scene that they're in first, beginning with enough of each file for it to play. Then it looks a few choices ahead, rules out the scenes that their flags can't lead to, and sends the rest by how soon and how probably it'll be needed. Authors can see where readers still had to wait.
 
 ## Running it
 
@@ -33,7 +33,7 @@ echo "WAITS manor" >&3; show 3
 ```
 
 ## Writing a story
-A manuscript is JSON, with a `title`, its `scenes` and an optional `lookahead` of 0 to 4 choices (3 by default). A reading starts at the first scene, with no flags set. A scene has a `name`, and may have `text`, `files` and `choices`. A choice has a `label` and the scene that it goes `to`, and may have:
+A manuscript is JSON, with a `title`, its `scenes`, optional `leads` and an optional `lookahead` of 0 to 4 choices (3 by default). A reading starts at the first scene, with no flags set. A scene has a `name`, and may have `text`, `files` and `choices`. A choice has a `label` and the scene that it goes `to`, and may have:
 
 | Field | Meaning |
 |-|-|
@@ -44,6 +44,23 @@ A manuscript is JSON, with a `title`, its `scenes` and an optional `lookahead` o
 A manuscript is refused if `needs`, `unless` or `clears` names a flag that none of its choices sets.
 
 A file's priority is the chance that the reader will need it, halved for each further choice that comes before it, and added up over the routes that lead to it. Chances start from the weights, which count for as much as ten readers, and then follow what the edition's readers choose.
+
+### Leads
+Narration can play before all of it has arrived. Beside `scenes`, `"leads": {"hall.ogg": 100000}` says how many of a file's first bytes are enough to begin, from 1 to 268,435,456. The file's **lead** is the pieces of 65,536 bytes that hold those, and its **tail** is the rest. A file with no number is all lead, which suits a picture. A lead covers those contents under every name in the edition, and if several names have a number, the largest counts. A name that no scene lists is refused.
+
+Pieces go in this order:
+1. The scene's leads, in the order that it lists its files.
+2. The scene's tails, which take turns: the lowest piece index goes first, and a tie goes by that list.
+3. The leads of all guesses, by priority.
+4. The tails of guesses, a file at a time, by priority.
+
+To choose a lead, think of the slowest link that your readers have, and share it evenly among the scene's files that have tails. A tail has to arrive while its file plays.
+- If that share is faster than the file plays, take its headers and first few seconds. Narration at 128 kbit/s plays 16,000 bytes a second, so 100,000 is about six seconds.
+- If it's slower, add what it can't bring in time. A minute of that narration is 960,000 bytes, and 100 kbit/s brings 750,000 in a minute, so add 210,000.
+- Give files that play together leads of about the same size. Otherwise the one with the longer lead gets none of its tail until the other has caught up.
+- Give no lead to a file that can't play from its first bytes, such as an MP4 with its index at the end.
+
+Then look at WAITS. `stalls` mean that a lead in that scene was too short. Other waits are for the leads themselves, and shorter ones would cut them.
 
 ## The protocol
 A command is a line of words, and each gets one reply, in order. A checksum is SHA-256 in hex. A listing is `OK n` and then n lines. A connection begins with one of these:
@@ -62,12 +79,15 @@ A command is a line of words, and each gets one reply, in order. A checksum is S
 | `CHOOSE number` | A SCENE line. The scene that's left needn't have arrived. |
 | `GOT file index` | `OK`, once it's saved. It confirms a piece, or with no index the whole file. |
 | `BAD file index` | `OK`. The piece failed its check, and is sent again if it's still wanted. |
+| `NEED file index` | `OK`. The player has run out, and the file's lead now runs at least to that piece. It must be one of the scene's. This lasts until the next accepted choice, or the end of the connection. |
 
-`SCENE` is followed by JSON with the scene's `name`, `text`, `files` (each with a `name`, `size` and `sha256`) and open `choices` (each with a `number` and a `label`). Elsewhere `file` is a file's checksum, so the same contents under two names are one file. A `name` may be one like `../x`, so a client should save files by checksum. Between replies, the server sends:
+`SCENE` is followed by JSON with the scene's `name`, `text`, `files` (each with a `name`, `size` and `sha256`, and if it has a tail, the number of `lead_pieces` that its author chose) and open `choices` (each with a `number` and a `label`). Elsewhere `file` is a file's checksum, so the same contents under two names are one file. A `name` may be one like `../x`, so a client should save files by checksum. Between replies, the server sends:
 - `PIECE file index size checksum`, and after that line `size` bytes, which belong at `index` × 65,536 in the file.
 - `LOST file`, if its own copy is damaged or can't be read. It tries again on the next connection.
 
-A client should first confirm whatever it already has, including any GOT that went unanswered, and then open its window. Guesses take only half of the window, rounded up. Those already on their way can't be called back after a choice, so keep the window small on a slow link.
+A client should first confirm whatever it already has, including any GOT that went unanswered, and then open its window. Guesses come only once all of the scene is confirmed, tails included, and take only half of the window, rounded up. Those already on their way can't be called back after a choice, so keep the window small on a slow link.
+
+Begin playing a scene once you have the first `lead_pieces` of each file that has that field, and all of every other file. Go on confirming pieces as they come. If the player runs out, pause it, confirm what has arrived, send NEED for the last piece that you want before it goes on, and play again when you have the file up to there. If you reconnect meanwhile, send that NEED again.
 
 ### Authors
 | Command | Reply |
@@ -80,7 +100,7 @@ A client should first confirm whatever it already has, including any GOT that we
 
 To mend a file that readers get `LOST` for, upload it again under any name. Once PUT answers `OK`, all of your editions that use those contents can send them, even after that name is replaced or removed.
 
-Each line of WAITS is JSON. It has the `scene`, the scene that readers came `from` and their `choice` (both left out for the opening), counts of `arrivals`, `waits` and `abandoned` waits, and `total_ms` and `longest_ms`.
+Each line of WAITS is JSON. It has the `scene`, the scene that readers came `from` and their `choice` (both left out for the opening), counts of `arrivals`, `waits`, `abandoned` waits and `stalls`, and `total_ms` and `longest_ms`. A reader is waiting while their window is open and part of their scene's leads is unconfirmed. A stall is a wait that a NEED began, and it's in the other numbers too.
 
 ### Refusals
 A refusal is `ERR` and a word.
@@ -93,7 +113,7 @@ A refusal is `ERR` and a word.
 | `down` | The server couldn't do its part. A write may or may not have been saved. | closes |
 | `moved` | The reading has been resumed on another connection. This may come between replies. | closes |
 | `missing` | There's no such story to READ or reading to RESUME, or your reading has been removed. | closes |
-| `missing` | Any other command names a file, piece, story or edition that isn't there. | stays open |
+| `missing` | Any other command names a file, piece, story or edition that isn't there, or NEED names a file that isn't in the scene. | stays open |
 | `corrupt` | An upload doesn't match its checksum. | stays open |
 | `invalid` | A manuscript has a mistake, which the rest of the line describes. | stays open |
 | `not_yours` | The story is another author's, whether or not it has the edition that was named. | stays open |
@@ -116,16 +136,18 @@ A reading is kept for 90 days after its last use, with one exception. When the s
 - While the reader lacks any of their scene, the piece is one of that scene's.
 - It belongs to a scene that they can reach within the lookahead, by choices that their flags would allow at each step.
 - They haven't confirmed it, it isn't already on its way, and it fits in their window. Nothing on a connection takes back a confirmation.
-- It doesn't jump the queue. A scene's files go in their author's order, guesses by rank and then by the manuscript's order, and each file from its first piece that's due. Working out the ranks from the odds is only tested.
+- It's no tail of the scene while a piece of the scene's leads could be sent, and no guessed tail while a guessed lead could be.
+- It doesn't jump its queue. A scene's leads go in their author's order, its tails by index and then that order, guessed leads and guessed tails by rank and then by the manuscript's order, and each file from its first piece that's due. Working out the ranks from the odds is only tested.
 
-It's also proved that a piece is picked whenever there's room for one that's due and readable, that a choice is accepted exactly when the flags allow it, and that it changes just the flags that it names. All of that goes by the connection's own record of its window, the pieces on their way and the files that it can't read. Keeping that record is only tested.
+It's also proved that a piece is picked whenever there's room for one that's due and readable, that a choice is accepted exactly when the flags allow it, and that it changes just the flags that it names. All of that goes by the connection's own record of its window, the pieces on their way and the files that it can't read. Keeping that record is only tested. Apart from the order, none of those rules depends on leads or NEED.
 
 | Also proved | Where the proof stops, and tests take over |
 |-|-|
-| In every edition, names with the same checksum are one file, and no two files share a piece's number. A GOT confirms the pieces that it names, and no others. | The rest of compiling a manuscript: its scenes, their lists of files, choices and flags. |
+| In every edition, names with the same checksum are one file, and no two files share a piece's number. A GOT confirms the pieces that it names, and no others. | The rest of compiling a manuscript: its scenes, their lists of files, choices, flags and leads. |
+| A lead is the pieces that hold its number of bytes. Asking for a piece of one of the scene's files lengthens just that file's lead, to that piece, and never shortens it. Only an accepted choice or a new connection undoes that, and each does. | That NEED asks for the piece that it names, its reply, and `lead_pieces` in SCENE. |
 | A reader's commands are answered only after a save. Saving a connection and resuming its reading keeps exactly its confirmations. A connection can't save once its reading has been resumed elsewhere, and checks for that before each piece. | The code in readers.stet that carries a session between those steps, and the store's surviving a crash. |
 | A published edition never changes, and a story never changes hands. A valid edition is refused as `not_yours` exactly when the story is another's. An author gets WAITS for each of their editions, and anyone else gets `not_yours` for every edition number. PUBLISH and WAITS act for the author whose token was accepted. | Checking the token, and that a report has only its own edition's lines. |
-| Counting a wait or an arrival adds the right amounts to its own line, and changes no other. | When waits begin and end, that each is counted once, and writing the report. |
+| After each command, a reader is waiting exactly when their window is open and they lack part of their scene's leads, and that's a stall exactly when a NEED began it. Counting a wait, a stall or an arrival adds the right amounts to its own line, and changes no other. | Timing a wait, ending it on a choice or a lost connection, that each is counted once and as what it was, and writing the report. |
 | Resuming a reading or saving a command records a use, and no change to a reading's place or confirmations records the wrong time. No change removes a reading within 90 days of its last use, except for one whose place a new reading takes when there are 200,000. That one's address holds more than 100, and it comes first among them in the recorded order of use. If the server's counts for each address are right, no address holds more, and a READ is refused for want of room only if none holds over 100. | That those counts are right, from each start on, and the time that's recorded for a command that changes nothing. |
 | No change removes an edition that has a reading, or a story's latest edition. A sweep's first search finds only files that have no name, and its second drops those that an edition uses. A new edition can use only named files. | That a sweep spares an upload in progress, finds all that it should, deletes just what it found, and keeps the bytes that mended a file. |
 
@@ -134,8 +156,8 @@ The proofs take the store's tables, and other libraries, to work as described.
 **Checked at run time:** each piece is compared with its checksum from the upload before it's sent, and it's proved that a PIECE message is made only of bytes that passed that check as the piece that was picked. Recording those checksums and wording the message are only tested. The store refuses any change that would make a reading forget a confirmation, or give a name to a file that was removed or whose upload is overdue.
 
 **Only tested:** the rest, including parsing commands, writing replies, uploads and quotas. Beside fixed examples and simulated crashes, drawn cases are compared with plain models:
-- delivery.tests checks the exact order of pieces, in stories with repeated contents, mixed sizes, learned odds and every lookahead.
-- readers.tests checks each byte that the server sends to readers who reconnect and move, across power cuts and shutdowns, and the numbers in WAITS, with times to 5 ms for each wait.
+- delivery.tests checks the exact order of pieces, in stories with repeated contents, mixed sizes, leads, NEEDs, learned odds and every lookahead.
+- readers.tests checks each byte that the server sends to readers who reconnect and move, across power cuts and shutdowns, and the numbers in WAITS, stalls included, with times to 5 ms for each wait.
 - readings.tests checks just which reading makes way on a full server, and test/full.stet fills the built one.
 - media.tests checks which editions can send their files, as copies are damaged, uploaded again and swept, and what's sent of a file that's damaged at any piece.
 - authors.tests checks who may publish and see reports, and just which readings, editions and files each sweep keeps, and which uploads fit on a disk that's running out.
