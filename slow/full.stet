@@ -1,5 +1,6 @@
 // Fills the built server with its 200,000 readings, from loopback addresses that are known here by
 // number. PROGRAM is the server's path, and PORT is a free port.
+// It can take two minutes. In an empty folder, set those and use `stet run` on this file.
 import exec
 import net
 import settings
