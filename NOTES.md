@@ -6,7 +6,7 @@ None.
 ## Rules that must always hold
 1. While I lack any piece of the scene that I'm in, I'm sent nothing but that scene's pieces.
 2. I'm sent nothing for a scene that my flags keep me from reaching within the lookahead.
-3. Once the server has answered my confirmation of a piece, it never sends me that piece again, whichever branch uses it and under whatever name, even after a reconnection or a crash.
+3. Once the server has answered my confirmation of a piece, it never sends me that piece again, whichever branch or edition uses it and under whatever name, even after a reconnection, a crash or an UPDATE.
 4. I'm not kept waiting for nothing: if I have room for a piece, and lack one that I need or may soon need, one is sent.
 5. What I'm sent is exactly what the author uploaded.
 6. I can make a choice exactly when my flags allow it.
@@ -17,13 +17,19 @@ None.
 11. My reading is kept for 90 days after its last use, unless it makes way for a new one on a full server.
 12. No tail of my scene is sent while a piece of its leads could be, and no guessed tail while a guessed lead could be.
 13. Leads and NEED never change which pieces I may be sent, only their order.
+14. My reading changes edition only by UPDATE, and only to its story's latest.
+15. A move leaves me in the scene of the same name, with just those of my flags that the new edition names.
 
 ## Other rules
 - Readers have no accounts, so "the reader" is one reading: one trip through a story, over any number of connections. A client that begins another reading can confirm the files that it already has. One that loses its files has to begin another, since a confirmation can't be taken back.
 - A piece is missing until the reader confirms it, even once it's on its way.
 - Every choice counts toward the odds, even if one reader makes it again and again in a loop.
 - There's no command to take a story down. Its author can only publish another edition.
-- A reading stays with the edition that it began. It's removed, with its confirmations, after 90 days without use. READ, RESUME and each answered command are uses.
+- A reading is removed, with its confirmations, after 90 days without use. READ, RESUME, an UPDATE that isn't refused and each answered command are uses.
+- A move keeps my confirmations, by each file's checksum. Those of files that the new edition doesn't use are kept too, for as long as the reading is, since a later edition may use them again. A file that has changed at all is another file, and is sent whole.
+- After a move, a GOT for a file that only the earlier edition used gets `ERR missing`, and confirms nothing.
+- A move goes straight to the latest edition. Those in between don't matter, even if they lack my scene or my flags.
+- A flag that I set and then cleared isn't set, so it doesn't keep me from leaving an edition that didn't record its flags' names.
 - A reading counts against the IPv4 address or IPv6 /48 that began it, which is saved with it. A school or a proxy shares one address's 2,000, and its 100.
 - A reading that makes way for another may be in use. Its connection then ends with `ERR missing`, and any wait is counted as abandoned. A refused READ removes nothing.
 - An edition that isn't the latest is removed, with its report, once it has no readings.
@@ -34,9 +40,10 @@ None.
 - A lead belongs to a file's contents, throughout its edition. A name in `leads` must itself be listed by a scene, even if its contents are there under another name. One that couldn't be a file's name is refused like any other bad name.
 - My scene's leads go first, in the order that its author lists them. Then its tails take turns, by the lowest piece index and then that order. Then come the leads of all guesses, and then their tails, a file at a time. Guesses that tie, to one part in a billion, go in the order that the manuscript first names them.
 - Choices are counted apart for each set of open choices, for the first 64 such sets in a scene.
-- A reader is waiting while their window is open and part of their scene's leads is unconfirmed. The wait is abandoned if they choose, close their window, lose their connection or resume on another first, and those last two add at most a minute after their last saved command. Coming back begins another wait, so there can be more waits than arrivals.
+- A reader is waiting while their window is open and part of their scene's leads is unconfirmed. The wait is abandoned if they choose, close their window, lose their connection, or resume or update on another first, and those last two add at most a minute after their last saved command. Coming back begins another wait, so there can be more waits than arrivals.
 - NEED lengthens a lead until the reader's next accepted choice, or the end of their connection. SCENE always shows the author's lead.
 - A wait is a stall if a NEED began it, and stays one until it ends. The wait that begins when the reader opens their window again, or comes back, isn't one.
-- A wait is counted when it ends. One that's cut short by a crash or a failing disk is counted if the reading is resumed.
+- A wait is counted when it ends. One that's cut short by a crash or a failing disk is counted if the reading is resumed or updated, in the edition where it began.
+- A scene's line for readers who moved into it covers all the editions that they came from. Like any line of WAITS, it's listed only once one of its waits has been counted.
 - A connection that's silent for an hour is closed.
 - Each of a reader's commands is saved before it's answered, so while the disk is full, readers get `ERR down` too. REMOVE still works then, and the next sweep frees the file if no edition uses it.
