@@ -79,7 +79,13 @@ pub fn compile(text: [u8], sources: Map<Text, Source>) -> Story {
 
   check_leads_are_used(written)
   check_flags_are_set(written.scenes)
-  Story { title: written.title, lookahead: written.lookahead, scenes, assets: numbering.assets }
+  Story {
+    title: written.title,
+    lookahead: written.lookahead,
+    scenes,
+    assets: numbering.assets,
+    flag_names: numbering.flags.keys(),  // A Map keeps the order in which they were numbered.
+  }
 }
 
 // A lead belongs to the contents, and the largest under any of their names counts.

@@ -12,7 +12,13 @@ pub type Lookahead = Int where 0 <= it <= 4
 pub type Weight = Int where 1 <= it <= 1_000
 
 // A reading starts at the first scene, with no flags set.
-pub data Story { title: Text, lookahead: Lookahead, scenes: List<Scene>, assets: List<Asset> }
+pub data Story {
+  title: Text,
+  lookahead: Lookahead,
+  scenes: List<Scene>,
+  assets: List<Asset>,
+  flag_names: List<Text>? = none,  // By number. Editions from before UPDATE didn't record them.
+}
 
 pub data Scene { name: Name, text: Text, files: List<SceneFile>, choices: List<Choice> }
 
