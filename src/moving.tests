@@ -1,5 +1,6 @@
 import json
 import ./manuscript
+import ./samples
 
 // Each scene's one choice sets these flags.
 fn story_with(scenes: [Text], flags: [Text]) -> Story {
@@ -35,4 +36,24 @@ test "only a reader with no flag set can leave or enter an edition that didn't r
 
   place.flags.remove(0)
   expect place_in(to, from, place) == Place {}
+}
+
+// Each file is three pieces.
+fn story_using(files: [Str]) -> Story {
+  listed = json.encode(files.map(file => "{file}"))
+  text = `{"title": "T", "scenes": [{"name": "hall", "files": ` + listed + "}]}"
+  manuscript.compile(text, samples.sources(files, 3 << 16))
+}
+
+test "confirmations follow their files, and wait on the shelf while an edition doesn't use them" {
+  (first, second) = (story_using(["a", "b"]), story_using(["c", "d", "a"]))
+  var shelf = Shelf {}
+  shelf.add_all(first, BitSet.of([0, 2, 4]))
+  whole = copy shelf
+  expect shelf.take_for(second).list() == [6, 8]
+  expect shelf.files.size == 1 and whole.has_all(shelf) and not shelf.has_all(whole)
+
+  shelf.add_all(second, BitSet.of([6, 7, 8]))
+  expect shelf.take_for(first).list() == [0, 1, 2, 4]
+  expect shelf.files.is_empty()
 }
