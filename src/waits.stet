@@ -8,7 +8,7 @@ import ./values { Name }
 const max_report_lines = 1_000
 
 // How a reader came to a scene.
-pub type Entrance = opening | choice(from: Size, index: Size)
+pub type Entrance = opening | choice(from: Size, index: Size) | update(scene: Size)
 
 // A stall is a wait that a NEED began.
 pub data Wait { length: Duration, was_abandoned: Bool, is_stall: Bool }
@@ -44,6 +44,7 @@ fn key_of(edition: EditionId, entrance: Entrance) -> TallyKey {
   match entrance {
     :opening => (edition.0, edition.1, -1, -1)
     :choice(from, index) => (edition.0, edition.1, from, index)
+    :update(scene) => (edition.0, edition.1, -2, scene)
   }
 }
 
@@ -108,6 +109,7 @@ data ReportLine is Json {
   scene: Name,
   from: Name?,
   choice: Size?,
+  updated: Bool?,
   arrivals: Int,
   waits: Int,
   abandoned: Int,
@@ -124,17 +126,25 @@ pub fn Waits.report(self, edition: EditionId, story: Story) -> List<Text> {
 }
 
 fn Tally.report_line(self, story: Story) -> ReportLine {
-  var scene: Size = 0, from: Name? = none, choice: Size? = none
-  if @entrance is :choice(origin, index) {
-    scene = story.scenes[origin].choices[index].to
-    from = story.scenes[origin].name
-    choice = index
+  var scene: Size = 0, from: Name? = none, choice: Size? = none, updated: Bool? = none
+  match @entrance {
+    :opening => {}
+    :choice(origin, index) => {
+      scene = story.scenes[origin].choices[index].to
+      from = story.scenes[origin].name
+      choice = index
+    }
+    :update(landing) => {
+      scene = landing
+      updated = true
+    }
   }
 
   ReportLine {
     scene: story.scenes[scene].name,
     from,
     choice,
+    updated,
     arrivals: @arrivals,
     waits: @waits,
     abandoned: @abandoned,
