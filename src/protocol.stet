@@ -10,7 +10,12 @@ import ./values { Checksum, FileSize, Name }
 pub const max_line_size = 1_024
 
 // What a client can send before it has said who it is.
-pub type Greeting = stories | read(story: Name) | resume(token: Text) | author(token: Text)
+pub type Greeting =
+  | stories
+  | read(story: Name)
+  | resume(token: Text)
+  | update(token: Text)
+  | author(token: Text)
 
 pub type AuthorCommand =
   | put(name: Name, size: FileSize, checksum: Checksum)
@@ -32,6 +37,7 @@ pub fn parse_greeting(line: [u8]) -> Greeting {
     ["STORIES"] => :stories
     ["READ", story] => :read(parse_name(story))
     ["RESUME", token] => :resume(token)
+    ["UPDATE", token] => :update(token)
     ["AUTHOR", token] => :author(token)
     else => fail Refusal.malformed
   }

@@ -39,6 +39,14 @@ pub fn resume(edit connection: Connection, token: Str, media: Media) {
   serve(edit connection, hold, reading, media)
 }
 
+pub fn update(edit connection: Connection, token: Str, media: Media) {
+  (hold, reading) = save((state, tx) => {
+    state.readings.open_in_latest(token, state.editions, edit state.waits, tx.now)
+  })
+
+  serve(edit connection, hold, reading, media)
+}
+
 fn serve(edit connection: Connection, hold: Hold, reading: Reading, media: Media) {
   var session = open_session(hold, reading)
   connection.send("OK {session.hold.token}\n{session.scene_line()}")

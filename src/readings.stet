@@ -1,9 +1,10 @@
-// The saved readings. A reading is one reader's trip through one edition, over any number of
-// connections.
+// The saved readings. A reading is one reader's trip through a story, over any number of
+// connections. It's in one edition at a time.
 import addr { Addr }
 import server/store
 import ./delivery { Progress }
-import ./editions { EditionId }
+import ./editions { EditionId, Editions }
+import ./moving { Shelf }
 import ./refusal { Refusal }
 import ./waits { Entrance, Wait, Waits }
 
@@ -69,6 +70,10 @@ pub type Readings {
   rows: store.Table<Text, Reading, store.InMemory, ReadingIndexes> = store.Table(),
   uses: Int = 0,
 
+  // What a reading has confirmed of files that its edition doesn't use, since a later one may.
+  // That's kept out of its row, which is written again for each command.
+  shelves: store.Table<Text, Shelf> = store.Table(),
+
   // How many readings each source has, if that's more than is safe. See `count_holdings`.
   holdings: store.Table<u64, Int, store.Unsaved, HoldingIndexes> = store.Table(),
 }
@@ -124,6 +129,7 @@ fn Readings.remove(edit self, token: Str) {
 
   source = @rows.read(token, reading => reading.source) else return
   @rows.remove(token)
+  @shelves.remove(token)
   @count_holding(source)
 }
 
@@ -150,6 +156,42 @@ pub fn Readings.open(edit self, token: Str, edit waits: Waits, now: Moment) -> (
   reading = Reading { ..earlier, turn: earlier.turn + 1, used_at: now, last_use: @next_use() }
   @rows.put(token, reading)
   (Hold { token, turn: reading.turn }, reading)
+}
+
+// Like `open`, but first moves the reading to its story's latest edition.
+pub fn Readings.open_in_latest(
+  edit self,
+  token: Str,
+  editions: Editions,
+  edit waits: Waits,
+  now: Moment,
+) -> (Hold, Reading) {
+  earlier = @rows.get(token) else fail Refusal.no_reading
+  (latest, to) = editions.latest(earlier.edition.0) else panic("a story stays published")
+  if latest == earlier.edition { return @open(token, edit waits, now) }
+
+  from = editions.get(earlier.edition) else panic("an edition is kept while it's read")
+  place = moving.place_in(to.story.value, from.story.value, earlier.progress.place)
+    else fail Refusal.no_place
+  var shelf = @confirmations(token, editions)
+  progress = Progress { place, confirmed: shelf.take_for(to.story.value) }
+
+  // This comes before the move, so that a wait is counted in the edition that's left.
+  (hold, opened) = @open(token, edit waits, now)
+  moved = Reading { ..opened, edition: latest, progress, entrance: :update(place.scene) }
+  @rows.put(token, moved)
+  if shelf.files.is_empty() { @shelves.remove(token) } else { @shelves.put(token, shelf) }
+  waits.count_arrival(latest, moved.entrance)
+  (hold, moved)
+}
+
+// Returns all that the reading has confirmed, in any edition.
+fn Readings.confirmations(self, token: Str, editions: Editions) -> Shelf {
+  reading = @rows.get(token) else panic("the caller has found this reading")
+  edition = editions.get(reading.edition) else panic("an edition is kept while it's read")
+  var shelf = @shelves.get(token) else Shelf {}
+  shelf.add_all(edition.story.value, reading.progress.confirmed)
+  shelf
 }
 
 // Counts the reading's unfinished wait, if it has one. That goes by what was saved and not by what
@@ -196,13 +238,22 @@ pub fn Readings.advance(
   })
 }
 
-// A piece's number means something only in its own edition, so that mustn't change either.
-pub fn Readings.keep_confirmations_of(self, before: Readings) -> Bool {
-  @rows.all_changes(before.rows, (_, was, now) => match (was, now) {
-    (some(earlier), some(later)) => later.edition == earlier.edition
-      and later.progress.confirmed.has_all(earlier.progress.confirmed)
-    else => true
+// A piece's number means something only in its own edition, so a move is compared by contents.
+pub fn Readings.keep_confirmations_of(self, before: Readings, editions: Editions) -> Bool {
+  are_rows_kept = @rows.all_changes(before.rows, (token, was, now) => match (was, now) {
+    (some(earlier), some(later)) if later.edition == earlier.edition =>
+      later.progress.confirmed.has_all(earlier.progress.confirmed)
+    else => @keep_contents_of(before, token, editions)
   })
+
+  are_rows_kept and @shelves.all_changes(before.shelves, (token, _, _) => {
+    @keep_contents_of(before, token, editions)
+  })
+}
+
+fn Readings.keep_contents_of(self, before: Readings, token: Str, editions: Editions) -> Bool {
+  if not @rows.has(token) or not before.rows.has(token) { return true }
+  @confirmations(token, editions).has_all(before.confirmations(token, editions))
 }
 
 // Any change to a reading is a use, apart from the server's ending its wait.

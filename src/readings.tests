@@ -30,7 +30,8 @@ test "the store's rule refuses a change that forgets a confirmation" {
   (hold, _) = readings.open("token", edit waits, Moment.epoch())
   before = copy readings
   readings.advance(hold, Progress { confirmed: BitSet.of([7]) }, :opening, none, Moment.epoch())
-  expect readings.keep_confirmations_of(before) and not before.keep_confirmations_of(readings)
+  expect readings.keep_confirmations_of(before, Editions())
+  expect not before.keep_confirmations_of(readings, Editions())
 }
 
 // ## A full server

@@ -8,6 +8,7 @@ pub table Refusal | word: Str   | closes: Bool {
   down            | "down"      | true   // The server failed. A write may or may not be saved.
   moved           | "moved"     | true   // The reading has been resumed on another connection.
   no_reading      | "missing"   | true   // There's no such story to read, or no such reading.
+  no_place        | "no_place"  | true   // The reading can't be moved to the latest edition.
   missing         | "missing"   | false  // There's no such file, piece or edition.
   corrupt         | "corrupt"   | false  // An upload doesn't match its checksum.
   not_yours       | "not_yours" | false  // The story is another author's.

@@ -25,7 +25,7 @@ pub const database = saved_state.Database<State>.new()
 
 pub State is saved_state.Stored {
   fn rules(before: State, after: State, edit tx: saved_state.Tx) {
-    are_kept = after.readings.keep_confirmations_of(before.readings)
+    are_kept = after.readings.keep_confirmations_of(before.readings, before.editions)
     tx.guard_rule("a reading never forgets a confirmation", are_kept)
 
     are_unedited = after.editions.are_unedited_since(before.editions)

@@ -39,6 +39,7 @@ fn greet(edit connection: Connection, tokens: config.Tokens, media: Media) {
       :stories => connection.send(list_stories())
       :read(story) => return readers.begin(edit connection, story, media)
       :resume(token) => return readers.resume(edit connection, token, media)
+      :update(token) => return readers.update(edit connection, token, media)
       :author(token) => {
         author = sign_in(connection, token, tokens)
         connection.send("OK\n")

@@ -1,0 +1,207 @@
+// Readers who move to a later edition, on the real main with a simulated network, disk and clock.
+import json
+import server/scenarios { close, power_loss, start, wait, write_bytes }
+import ./clients { after_first_line, checksum_of, got, piece, pieces, publish, put, send, sign_in }
+import ./main
+
+with scenarios
+
+const first_edition = `{"title": "T", "lookahead": 1, "scenes": [`
+  + `{"name": "hall", "text": "A dor.", "files": ["hall.png"], "choices": [`
+  + `{"label": "", "to": "garden", "sets": ["key"]},`
+  + `{"label": "", "to": "vault", "needs": ["key"]},`
+  + `{"label": "", "to": "attic", "sets": ["lamp"]}]},`
+  + `{"name": "garden", "choices": [{"label": "", "to": "hall"}]},`
+  + `{"name": "attic", "choices": [{"label": "", "to": "hall"}]},`
+  + `{"name": "vault"}]}`
+
+const second_edition = `{"title": "T", "lookahead": 1, "leads": {"hall.ogg": 1}, "scenes": [`
+  + `{"name": "porch", "choices": [{"label": "", "to": "hall", "sets": ["rope"]}]},`
+  + `{"name": "hall", "text": "A door.", "files": ["hall.ogg"], "choices": [`
+  + `{"label": "", "to": "well", "needs": ["rope"]},`
+  + `{"label": "", "to": "vault", "needs": ["key"]},`
+  + `{"label": "", "to": "garden", "sets": ["key"]}]},`
+  + `{"name": "garden", "files": ["garden.png"], "choices": [{"label": "", "to": "hall"}]},`
+  + `{"name": "vault", "files": ["vault.png"]},`
+  + `{"name": "well", "files": ["well.png"]}]}`
+
+const third_edition = first_edition.replace(`"needs": ["key"]`, `"needs": ["lamp"]`)
+
+// This is hall.ogg, which is three pieces. Each picture holds its own name.
+const narration = "hall.ogg".pad_end(2 * 65_536 + 1)
+
+// Ann has published the first edition.
+fn with_manor(scenario: fn()) {
+  scenarios.run(main.main, settings: clients.server_settings, () => {
+    sign_in("ann")
+    expect put("ann", "hall.png", "hall.png") == "OK\n"
+    expect publish("ann", "manor", first_edition) == "OK 1\n"
+    scenario()
+  })
+}
+
+fn publish_second() {
+  expect put("ann", "hall.ogg", narration) == "OK\n"
+  for name in ["garden.png", "vault.png", "well.png"] { expect put("ann", name, name) == "OK\n" }
+  expect publish("ann", "manor", second_edition) == "OK 2\n"
+}
+
+fn publish_third() { expect publish("ann", "manor", third_edition) == "OK 3\n" }
+
+// Returns the reading's token.
+fn begin_reading(connection: Str, commands: Str = "") -> Text {
+  send(connection, "READ manor\n{commands}").words().list()[1]
+}
+
+// Returns a scene's text and its open choices.
+fn shown_by(line: Str) -> Text {
+  scene = json.parse(line.strip_prefix("SCENE ") else panic("no scene: {line}"))
+  numbers = scene.at("choices").items().map(choice => "{choice.at("number").int()}")
+  "{scene.at("text").text()} {numbers.join(" ")}"
+}
+
+fn come_back(connection: Str, verb: Str, token: Str) -> Text {
+  reply = send(connection, "{verb} {token}\n")
+  shown_by(reply.strip_prefix("OK {token}\n") else panic("{verb} got {reply}"))
+}
+
+fn expect_last_words(connection: Str, request: Str, expected: Str) {
+  reply = write_bytes(connection, request, 1s)
+  expect reply.bytes().utf8_lossy() == expected
+  expect reply.is_closed()
+}
+
+// Returns its lines without their times.
+fn report_on(edition: Int) -> List<Text> {
+  lines = after_first_line(send("ann", "WAITS manor {edition}\n"))
+  lines.lines().map(line => "{line.cut_text(`,"total_ms"`).0}}")
+}
+
+// ## The ticket's cases
+
+test "UPDATE moves me to the latest edition for good, and RESUME doesn't" {
+  with_manor(() => {
+    token = begin_reading("first", "CHOOSE 0\nCHOOSE 0\n")
+    publish_second()
+    expect come_back("second", "RESUME", token) == "A dor. 0 1 2"
+
+    reply = send("third", "UPDATE {token}\n")
+    expect reply.starts_with("OK {token}\n") and reply.contains(`"lead_pieces":1}`)
+    expect shown_by(after_first_line(reply)) == "A door. 1 2"
+
+    var command = "WINDOW 1\n"
+    for (file, index) in [
+      (narration[..], 0),
+      (narration[..], 1),
+      (narration[..], 2),
+      ("garden.png", 0),
+      ("vault.png", 0),
+    ] {
+      expect send("third", command) == "OK\n" + piece(file, index)
+      command = "GOT {checksum_of(file)} {index}\n"
+    }
+
+    expect send("third", command) == "OK\n"
+
+    power_loss()
+    start([])
+    expect come_back("fourth", "RESUME", token) == "A door. 1 2"
+  })
+}
+
+test "I can't move while I'm in a scene that has gone, and my other connection goes on" {
+  with_manor(() => {
+    token = begin_reading("first", "CHOOSE 2\n")
+    publish_second()
+    expect_last_words("second", "UPDATE {token}\n", "ERR no_place\n")
+    expect shown_by(send("first", "CHOOSE 0\n")) == "A dor. 0 2"
+    expect come_back("third", "UPDATE", token) == "A door. 2"
+    expect_last_words("first", "", "ERR moved\n")
+  })
+}
+
+test "a dropped flag is gone for good, but an edition that I skip drops nothing" {
+  with_manor(() => {
+    early = begin_reading("early", "CHOOSE 2\nCHOOSE 0\n")
+    late = begin_reading("late", "CHOOSE 2\nCHOOSE 0\n")
+    publish_second()
+    expect come_back("early, in 2", "UPDATE", early) == "A door. 2"
+    publish_third()
+    expect come_back("early, in 3", "UPDATE", early) == "A dor. 0 2"
+    expect come_back("late, in 3", "UPDATE", late) == "A dor. 0 1 2"
+  })
+}
+
+test "my wait is abandoned in the edition that I leave, and I arrive once in the new one" {
+  with_manor(() => {
+    token = begin_reading("first", "WINDOW 1\n")
+    publish_second()
+    _ = send("second", "UPDATE {token}\nWINDOW 1\n")
+    _ = send("second", "GOT {checksum_of(narration)} 0\n")
+    expect report_on(1) == [`{"scene":"hall","arrivals":1,"waits":1,"abandoned":1,"stalls":0}`]
+    expect report_on(2)
+      == [`{"scene":"hall","updated":true,"arrivals":1,"waits":1,"abandoned":0,"stalls":0}`]
+
+    both = "WAITS manor 1\nWAITS manor 2\n"
+    reports = send("ann", both)
+    expect come_back("third", "UPDATE", token) == "A door. 2"
+    expect send("ann", both) == reports
+  })
+}
+
+test "in the latest edition UPDATE is just RESUME, and it's refused as RESUME is" {
+  with_manor(() => {
+    token = begin_reading("first")
+    expect come_back("second", "UPDATE", token) == "A dor. 0 2"
+    expect send("third", "STORIES\nUPDATE {token}\n") == send("fourth", "STORIES\nRESUME {token}\n")
+    expect_last_words("stranger", "UPDATE unknown\n", "ERR missing\n")
+    expect_last_words("terse", "UPDATE\n", "ERR malformed\n")
+    expect_last_words("fourth", "UPDATE {token}\n", "ERR malformed\n")
+  })
+}
+
+test "the edition that I left is swept" {
+  with_manor(() => {
+    token = begin_reading("first")
+    publish_second()
+    _ = come_back("second", "UPDATE", token)
+    wait(11m, jumps: 2)
+    expect send("ann", "WAITS manor 1\n") == "ERR missing\n"
+    expect come_back("third", "RESUME", token) == "A door. 2"
+  })
+}
+
+// ## Confirmations
+
+test "a file that I've confirmed isn't sent again, even after an edition that didn't use it" {
+  with_manor(() => {
+    token = begin_reading("first", got("hall.png"))
+    publish_second()
+    _ = send("second", "UPDATE {token}\nGOT {checksum_of(narration)} 1\n")
+    expect send("ann", "REMOVE hall.png\n") == "OK\n"
+    wait(11m, jumps: 2)
+    expect clients.copies_of("hall.png").is_empty()
+
+    power_loss()
+    start([])
+    close("ann")
+    sign_in("ann")
+    expect put("ann", "again.png", "hall.png") == "OK\n"
+    renamed = third_edition.replace(`["hall.png"]`, `["well.png", "again.png", "hall.ogg"]`)
+    expect publish("ann", "manor", renamed) == "OK 3\n"
+    _ = come_back("third", "UPDATE", token)
+    expect send("third", "WINDOW 8\n")
+      == "OK\n" + pieces(["well.png"]) + piece(narration, 0) + piece(narration, 2)
+  })
+}
+
+test "a picture that has been corrected is sent, though I confirmed the wrong one" {
+  with_manor(() => {
+    token = begin_reading("first", got("hall.png"))
+    expect put("ann", "hall.png", "repainted") == "OK\n"
+    expect publish("ann", "manor", first_edition) == "OK 2\n"
+    _ = come_back("second", "UPDATE", token)
+    expect send("second", got("hall.png") + "WINDOW 8\n")
+      == "ERR missing\nOK\n" + pieces(["repainted"])
+  })
+}
