@@ -160,6 +160,24 @@ test "in the latest edition UPDATE is just RESUME, and it's refused as RESUME is
   })
 }
 
+// The last build without UPDATE saved this. It has the first edition, and two readings in its hall.
+const old_journal: [u8] = embed "testdata/before-update.journal"
+const has_key = "33462b8b9e37aef02046c63ce294dd8c"
+const has_no_flags = "9a7e3e9258eb38e2dd23620bbd3fdbc6"
+
+test "I can leave an edition that didn't record its flags' names only if I have none set" {
+  files: [(Str, [u8])] = [("data/store/state.1", old_journal)]
+  scenarios.run(main.main, settings: clients.server_settings, files: files, () => {
+    expect come_back("still latest", "UPDATE", has_key) == "A dor. 0 1 2"
+
+    sign_in("ann")
+    publish_second()
+    expect_last_words("refused", "UPDATE {has_key}\n", "ERR no_place\n")
+    expect come_back("stays", "RESUME", has_key) == "A dor. 0 1 2"
+    expect come_back("moves", "UPDATE", has_no_flags) == "A door. 2"
+  })
+}
+
 test "the edition that I left is swept" {
   with_manor(() => {
     token = begin_reading("first")
