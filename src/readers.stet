@@ -60,6 +60,9 @@ fn serve(edit connection: Connection, hold: Hold, reading: Reading, media: Media
 // done in `cores.compute` so that other readers aren't held up.
 fn open_session(hold: Hold, reading: Reading) -> Session {
   saved = database.state()
+
+  // Since the reading was opened, an UPDATE on another connection may have let a sweep take this.
+  if saved.editions.get(reading.edition) is none { saved.readings.check_hold(hold) }
   cores.compute(() => Session(saved.value, hold, reading)) else fail Refusal.down
 }
 

@@ -1,4 +1,6 @@
 import bitset { BitSet }
+import ./editions { Edition }
+import ./manuscript
 import ./samples
 
 fn reading_from(source: u64) -> Reading {
@@ -32,6 +34,45 @@ test "the store's rule refuses a change that forgets a confirmation" {
   readings.advance(hold, Progress { confirmed: BitSet.of([7]) }, :opening, none, Moment.epoch())
   expect readings.keep_confirmations_of(before, Editions())
   expect not before.keep_confirmations_of(readings, Editions())
+}
+
+// The reading has confirmed the hall's picture, which the second edition doesn't use.
+fn after_a_move() -> (Readings, Editions) {
+  var readings = Readings(), waits = Waits(), editions = Editions()
+  bare = manuscript.compile(`{"title": "T", "scenes": [{"name": "hall"}]}`, Map())
+  for story in [samples.manor_story(), bare] {
+    _ = editions.publish("manor", Edition {
+      author: "ann",
+      manuscript_size: 1,
+      story: Frozen.of(story),
+    })
+  }
+
+  progress = Progress { confirmed: BitSet.of([0]) }
+  readings.add("token", Reading { ..reading_from(1), progress }, edit waits)
+  _ = readings.open_in_latest("token", editions, edit waits, Moment.epoch())
+  (readings, editions)
+}
+
+test "the store's rule refuses a change that loses a shelf, or moves without one" {
+  (moved, editions) = after_a_move()
+  var emptied = copy moved
+  emptied.shelves.remove("token")
+  expect not emptied.keep_confirmations_of(moved, editions)
+
+  var before = Readings(), waits = Waits()
+  progress = Progress { confirmed: BitSet.of([0]) }
+  before.add("token", Reading { ..reading_from(1), progress }, edit waits)
+  var after = copy before
+  expect after.rows.update("token", reading => { reading.edition = ("manor", 2) })
+  expect not after.keep_confirmations_of(before, editions)
+}
+
+test "a reading's shelf is removed with it" {
+  var readings = after_a_move().0
+  expect readings.shelves.size() == 1
+  readings.remove_stale(Moment.epoch() + 24h * 91)
+  expect readings.shelves.size() == 0
 }
 
 // ## A full server

@@ -1,5 +1,6 @@
 // Readers who move to a later edition, on the real main with a simulated network, disk and clock.
 import json
+import tasks
 import server/scenarios { close, power_loss, start, wait, write_bytes }
 import ./clients { after_first_line, checksum_of, got, piece, pieces, publish, put, send, sign_in }
 import ./main
@@ -221,5 +222,110 @@ test "a picture that has been corrected is sent, though I confirmed the wrong on
     _ = come_back("second", "UPDATE", token)
     expect send("second", got("hall.png") + "WINDOW 8\n")
       == "ERR missing\nOK\n" + pieces(["repainted"])
+  })
+}
+
+// ## Uses, races and failures
+
+test "a refused UPDATE doesn't end my wait" {
+  with_manor(() => {
+    token = begin_reading("first", "WINDOW 1\n")
+    expect publish("ann", "manor", `{"title": "T", "scenes": [{"name": "porch"}]}`) == "OK 2\n"
+    expect_last_words("second", "UPDATE {token}\n", "ERR no_place\n")
+    expect send("first", got("hall.png")) == "OK\n"
+    expect report_on(1) == [`{"scene":"hall","arrivals":1,"waits":1,"abandoned":0,"stalls":0}`]
+  })
+}
+
+test "an UPDATE is a use unless it's refused" {
+  with_manor(() => {
+    (mover, stuck) = (begin_reading("mover"), begin_reading("stuck", "CHOOSE 2\n"))
+    publish_second()
+    current = begin_reading("current")
+
+    scenarios.move_clock(24h * 89)
+    expect come_back("mover, later", "UPDATE", mover) == "A door. 2"
+    expect come_back("current, later", "UPDATE", current) == " 0"
+    expect_last_words("stuck, later", "UPDATE {stuck}\n", "ERR no_place\n")
+
+    scenarios.move_clock(24h * 2)
+    wait(11m, jumps: 2)
+    expect come_back("mover, last", "RESUME", mover) == "A door. 2"
+    expect come_back("current, last", "RESUME", current) == " 0"
+    expect_last_words("stuck, last", "UPDATE {stuck}\n", "ERR missing\n")
+  })
+}
+
+test "when several connections update and resume at once, I move once and just one goes on" {
+  with_manor(() => {
+    token = begin_reading("first", "WINDOW 1\n")
+    publish_second()
+    verbs: [Str] = ["UPDATE", "RESUME", "UPDATE"]
+    greetings =
+      simulate(only: [], () => tasks.map_index(3, n => send("{n}", "{verbs[n]} {token}\n")))
+    replies = List.filled_by(3, n => {
+      unasked = after_first_line(after_first_line(greetings[n]))
+      if unasked != "" {
+        unasked
+      } else {
+        send("{n}", "WINDOW 1\n" + got(narration) + "WINDOW 0\n")
+      }
+    })
+
+    expect replies.count(reply => reply == "ERR moved\n") == 2
+    expect report_on(1) == [`{"scene":"hall","arrivals":1,"waits":1,"abandoned":1,"stalls":0}`]
+    expect report_on(2)
+      == [`{"scene":"hall","updated":true,"arrivals":1,"waits":1,"abandoned":0,"stalls":0}`]
+  })
+}
+
+test "a choice that comes while I'm being moved counts in neither edition" {
+  with_manor(() => {
+    token = begin_reading("old")
+    publish_second()
+    scenarios.set_disk_fault(:slow(500ms))
+    expect write_bytes("new", "UPDATE {token}\n", 10ms).bytes() == ""
+    expect send("old", "CHOOSE 0\n") == "ERR moved\n"
+    scenarios.set_disk_fault(:ok)
+    expect come_back("last", "RESUME", token) == "A door. 2"
+  })
+}
+
+test "whatever fails, I'm moved whole or not at all, and am moved if UPDATE says so" {
+  with_manor(() => {
+    token = begin_reading("first", got("hall.png") + "CHOOSE 0\nCHOOSE 0\n")
+    publish_second()
+    reply = simulate(() => send("second", "UPDATE {token}\n"))
+
+    shown = come_back("third", "RESUME", token)
+    expect shown == "A door. 1 2" or (shown == "A dor. 0 1 2" and not reply.starts_with("OK"))
+
+    close("ann")
+    sign_in("ann")
+    publish_third()
+    _ = come_back("fourth", "UPDATE", token)
+    expect send("fourth", "WINDOW 8\n") == "OK\n"
+  })
+}
+
+test "a RESUME that's overtaken by an UPDATE and a sweep is told that it has moved" {
+  with_manor(() => {
+    token = begin_reading("first")
+    publish_second()
+    power_loss()
+    start([])
+
+    // The first sweep begins during a slow save, and both commands then queue up beside it.
+    wait(10m - 1s, jumps: 2)
+    scenarios.set_disk_fault(:slow(2s))
+    _ = write_bytes("other", "READ manor\n", 10ms)
+    wait(each(0s, 1.5s, 2.5s))
+    simulate(only: [], () => {
+      _ = write_bytes("second", "RESUME {token}\n", 10ms)
+      _ = write_bytes("third", "UPDATE {token}\n", 10ms)
+      wait(20s)
+    })
+
+    expect send("second", "").ends_with("ERR moved\n")
   })
 }
