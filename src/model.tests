@@ -28,8 +28,17 @@ pub data Room { names: [FileName?; 4], doors: [Door; 3] }
 
 pub type Depth = Int where 0 <= it <= 4
 
+// Editions of one tale may differ in what they call its rooms and flags.
+pub data Naming { is_from_one: Bool = false, calls_blue_navy: Bool = false }
+
 // `leads` has an entry for each of `all_names`. It's left out unless some room lists that name.
-pub data Tale { rooms: [Room; 4], depth: Depth, lengths: [Length; 8], leads: [Length?; 16] }
+pub data Tale {
+  rooms: [Room; 4],
+  depth: Depth,
+  lengths: [Length; 8],
+  leads: [Length?; 16],
+  naming: Naming = Naming {},
+}
 
 // ## Writing it down
 
@@ -41,8 +50,16 @@ pub fn all_names() -> List<FileName> {
   List.filled_by(16, n => FileName { file: n / 2, is_copy: n % 2 == 1 })
 }
 
-fn Door.written(self) -> Text {
-  var fields: List<Text> = [`"label": ""`, "\"to\": \"{@to}\"", "\"weight\": {@weight()}"]
+pub fn Tale.name_of(self, room: Int) -> Int {
+  if @naming.is_from_one { room + 1 } else { room }
+}
+
+fn Door.written(self, tale: Tale) -> Text {
+  var fields: List<Text> = [
+    `"label": ""`,
+    "\"to\": \"{tale.name_of(@to)}\"",
+    "\"weight\": {@weight()}",
+  ]
   if @lock is :needs(flag) | :both(flag, _) { fields.push("\"needs\": [\"{flag.name}\"]") }
   if @lock is :unless(flag) | :both(_, flag) { fields.push("\"unless\": [\"{flag.name}\"]") }
   if @effect is :set(flag) { fields.push("\"sets\": [\"{flag.name}\"]") }
@@ -63,15 +80,16 @@ fn Tale.written_leads(self) -> List<(FileName, Length)> {
 pub fn Tale.manuscript(self) -> Text {
   scenes = List.filled_by(@rooms.size, at => {
     files = json.encode(@rooms[at].names.filter_map(name => name?.text()))
-    choices = @rooms[at].doors.map(door => door.written()).join(",")
-    "\{\"name\": \"{at}\", \"files\": {files}, \"choices\": [{choices}]}"
+    choices = @rooms[at].doors.map(door => door.written(self)).join(",")
+    "\{\"name\": \"{@name_of(at)}\", \"files\": {files}, \"choices\": [{choices}]}"
   })
 
   // Some choice has to set each flag, though no door leads to this one.
-  attic = `{"name": "attic", "choices": [{"label": "", "to": "0", "sets": ["red", "blue"]}]}`
+  attic = `{"name": "attic", "choices": [{"label": "", "to": "1", "sets": ["red", "blue"]}]}`
   leads = @written_leads().map(((name, lead)) => "\"{name.text()}\": {lead.bytes}").join(",")
-  "\{\"title\": \"T\", \"lookahead\": {@depth}, \"leads\": \{{leads}},"
+  text = "\{\"title\": \"T\", \"lookahead\": {@depth}, \"leads\": \{{leads}},"
     + "\"scenes\": [{scenes.join(",")},{attic}]}"
+  if @naming.calls_blue_navy { text.replace("blue", "navy") } else { text }
 }
 
 // ## Choices
@@ -180,6 +198,16 @@ pub fn Reader.connect(edit self, history: [Decision]) {
   @needs.clear()
   @window = 0
   @guesses = @tale.guesses(@spot, history)
+}
+
+// Returns false if that edition has no room of the same name. What's held stays held.
+pub fn Reader.move_to(edit self, edition: Tale) -> Bool {
+  name = @tale.name_of(@spot.room)
+  room = [0, 1, 2, 3].find_where(other => edition.name_of(other) == name) else return false
+  has_same_blue = edition.naming.calls_blue_navy == @tale.naming.calls_blue_navy
+  @spot = Spot { room, flags: @spot.flags.filter(flag => flag is :red or has_same_blue) }
+  @tale = edition
+  true
 }
 
 // Returns false if the door isn't open.

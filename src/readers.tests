@@ -25,6 +25,7 @@ type Step =
   | reconnect
   | move(then_on_old: Command)
   | move_quietly
+  | update(publishes_first: Bool)
   | lose_power
   | shut_down(while_saving: Command)
 
@@ -50,11 +51,12 @@ fn scene_line(reader: Reader) -> Text {
   })
 
   choices = reader.tale.open_doors(reader.spot).map(door => "\{\"number\":{door},\"label\":\"\"}")
-  "SCENE \{\"name\":\"{reader.spot.room}\",\"text\":\"\","
+  "SCENE \{\"name\":\"{reader.tale.name_of(reader.spot.room)}\",\"text\":\"\","
     + "\"files\":[{files.join(",")}],\"choices\":[{choices.join(",")}]}\n"
 }
 
-// All that the readers have done. A `way` into a scene is written as it begins a line of WAITS.
+// All that the readers have done in one edition. A `way` into a scene is written as it begins a
+// line of WAITS.
 data Diary { decisions: List<Decision> = [], arrivals: List<Text> = [], delays: List<Delay> = [] }
 data Delay { way: Text, ms: Int, was_abandoned: Bool, is_stall: Bool }
 
@@ -62,6 +64,7 @@ data Client {
   reader: Reader,
   connection: Text,
   token: Text,
+  edition: Size = 0,  // This counts from 0.
   way: Text = `"scene":"0"`,
   waiting_since: Int? = none,
   is_stalled: Bool = false,
@@ -81,6 +84,27 @@ fn Client.resume(edit self, edit diary: Diary) {
   @connection += "+"
   @settle_in(send(@connection, "RESUME {@token}\n"), edit diary)
 }
+
+// `tales` are the editions so far.
+fn Client.update(edit self, tales: [Tale], edit diaries: List<Diary>) {
+  latest = tales.size - 1
+  if @edition != latest and not @reader.move_to(tales[latest]) {
+    expect send("refused", "UPDATE {@token}\n") == "ERR no_place\n"
+    return close("refused")
+  }
+
+  @lose_connection(edit diaries[@edition])
+  if @edition != latest {
+    @edition = latest
+    @way = "\"scene\":\"{@scene_name()}\",\"updated\":true"
+    diaries[latest].arrivals.push(@way)
+  }
+
+  @connection += "+"
+  @settle_in(send(@connection, "UPDATE {@token}\n"), edit diaries[latest])
+}
+
+fn Client.scene_name(self) -> Int { @reader.tale.name_of(@reader.spot.room) }
 
 fn Client.settle_in(edit self, greeting: Str, edit diary: Diary) {
   @reader.connect(diary.decisions)
@@ -102,20 +126,20 @@ fn Client.imagine(edit self, command: Command, now: Int, edit diary: Diary) -> (
       ("WINDOW {3 * n}\n", "OK\n")
     }
     :choose(door) => {
-      from = @reader.spot.room
+      from = @scene_name()
       if not @reader.choose(door, edit diary.decisions) {
         return ("CHOOSE {door}\n", "ERR not_open\n")
       }
 
       @stop_waiting(now, was_abandoned: true, diary: edit diary)
-      @way = "\"scene\":\"{@reader.spot.room}\",\"from\":\"{from}\",\"choice\":{door}"
+      @way = "\"scene\":\"{@scene_name()}\",\"from\":\"{from}\",\"choice\":{door}"
       diary.arrivals.push(@way)
       ("CHOOSE {door}\n", scene_line(@reader))
     }
     :got_piece(n) | :bad(n) => {
       part = @part(n)
       verb = if command is :bad(_) { "BAD" } else { "GOT" }
-      if verb == "BAD" { @reader.reject(part) } else { @reader.confirm(part) }
+      if verb == "BAD" { @reader.reject(part) } else if in_story.has(part) { @reader.confirm(part) }
       ("{verb} {checksums[part.file]} {part.index}\n", ok_if(in_story.has(part)))
     }
     :need(n) => {
@@ -123,7 +147,7 @@ fn Client.imagine(edit self, command: Command, now: Int, edit diary: Diary) -> (
       ("NEED {checksums[part.file]} {part.index}\n", ok_if(@reader.need(part)))
     }
     :got_file(file) => {
-      for part in @reader.tale.parts_of([file]) { @reader.confirm(part) }
+      for part in in_story.filter(part => part.file == file) { @reader.confirm(part) }
       ("GOT {checksums[file]}\n", ok_if(in_story.any(part => part.file == file)))
     }
   }
@@ -176,10 +200,10 @@ fn Client.lose_connection(edit self, edit diary: Diary) {
 // server's timing of a wait can differ from the client's by this much.
 const jitter_ms = 5
 
-fn expect_report(diary: Diary) {
+fn expect_report(edition: Int, diary: Diary) {
   close("ann")
   sign_in("ann")
-  report = after_first_line(send("ann", "WAITS tale\n"))
+  report = after_first_line(send("ann", "WAITS tale {edition}\n"))
   lines = report.lines()
   ways = Set.of(diary.delays.map(delay => delay.way))
   expect lines.size == ways.size
@@ -202,8 +226,20 @@ fn expect_report(diary: Diary) {
   }
 }
 
-// Each step says whether it's the second reader's.
-fn expect_as_modeled(tale: Tale, steps: [(Bool, Step)]) {
+fn publish_next(tales: [Tale], edit diaries: List<Diary>) {
+  // This reader keeps a sweep from taking the last edition's report.
+  _ = send("keeper of {diaries.size}", "READ tale\n")
+  diaries[diaries.size - 1].arrivals.push("\"scene\":\"{tales[diaries.size - 1].name_of(0)}\"")
+
+  close("ann")
+  sign_in("ann")
+  expect publish("ann", "tale", tales[diaries.size].manuscript()) == "OK {diaries.size + 1}\n"
+  diaries.push(Diary {})
+}
+
+// Each step says whether it's the second reader's. `tales` are the editions that may be published.
+fn expect_as_modeled(tales: [Tale], steps: [(Bool, Step)]) {
+  tale = tales[0]
   scenarios.run(main.main, settings: clients.server_settings, () => {
     sign_in("ann")
     for name in model.all_names() {
@@ -212,10 +248,11 @@ fn expect_as_modeled(tale: Tale, steps: [(Bool, Step)]) {
 
     expect publish("ann", "tale", tale.manuscript()) == "OK 1\n"
 
-    var diary = Diary {}
-    var both = [Client(tale, "a", edit diary), Client(tale, "b", edit diary)]
+    var diaries: List<Diary> = [Diary {}]
+    var both = [Client(tale, "a", edit diaries[0]), Client(tale, "b", edit diaries[0])]
     for (is_second, step) in steps {
       edit client = both[if is_second { 1 } else { 0 }]
+      edit diary = diaries[client.edition]
       match step {
         :send(command) => client.run([command], edit diary)
         :choose(door) => client.run([:choose(door)], edit diary)
@@ -239,10 +276,14 @@ fn expect_as_modeled(tale: Tale, steps: [(Bool, Step)]) {
           last_words = write_bytes(left, "", 1s)
           expect last_words.bytes() == "ERR moved\n" and last_words.is_closed()
         }
+        :update(publishes_first) => {
+          if publishes_first and diaries.size < tales.size { publish_next(tales, edit diaries) }
+          client.update(tales[..diaries.size], edit diaries)
+        }
         :lose_power => {
           power_loss()
           start([])
-          for edit survivor in both { survivor.resume(edit diary) }
+          for edit survivor in both { survivor.resume(edit diaries[survivor.edition]) }
         }
         // The command is saved, but too late to be answered.
         :shut_down(command) => {
@@ -253,12 +294,12 @@ fn expect_as_modeled(tale: Tale, steps: [(Bool, Step)]) {
           send_sigterm()
           set_disk_fault(:ok)
           start([])
-          for edit survivor in both { survivor.resume(edit diary) }
+          for edit survivor in both { survivor.resume(edit diaries[survivor.edition]) }
         }
       }
     }
 
-    expect_report(diary)
+    for at, diary in diaries { expect_report(at + 1, diary) }
   })
 }
 
@@ -268,7 +309,7 @@ test "readers who come and go are sent what the model says, and WAITS adds up th
   leads: [Length?; 16],
   steps: [(Bool, Step); 24],
 ) {
-  expect_as_modeled(Tale { rooms, depth, lengths, leads }, steps)
+  expect_as_modeled([Tale { rooms, depth, lengths, leads }], steps)
 }
 
 // The readers above seldom stall. These begin by confirming every lead, in a story whose scenes all
@@ -291,5 +332,22 @@ test "WAITS adds up the stalls of readers who come and go" (
     steps.push((is_second, step))
   }
 
-  expect_as_modeled(Tale { rooms, depth, lengths, leads: [some(:tiny); 16] }, steps)
+  expect_as_modeled([Tale { rooms, depth, lengths, leads: [some(:tiny); 16] }], steps)
+}
+
+// Each round has one reader choose, confirm what's on its way, take any step, and send UPDATE.
+test "readers who move between editions keep what they've confirmed, and go by the new one" (
+  drawn: [Tale; 4],
+  rounds: [(Bool, Small, Step, Bool); 8],
+) {
+  var tales = drawn, steps = List<(Bool, Step)>()
+  tales[0].naming = model.Naming {}
+  for edit tale in tales { tale.lengths = lengths }
+  for (is_second, door, drawn_step, publishes_first) in rounds {
+    for step in [Step.choose(door), :confirm_all, drawn_step, :update(publishes_first)] {
+      steps.push((is_second, step))
+    }
+  }
+
+  expect_as_modeled(tales, steps)
 }
