@@ -57,8 +57,10 @@ fn download(port: net.Port, story: Str, commands: Str, count: Int) -> List<u8> {
   contents
 }
 
+fn largest_file() -> List<u8> { List.filled_by(256 << 20, at => u8(at % 251)) }
+
 fn try_largest_file(edit author: Connection, port: net.Port) {
-  narration = List.filled_by(256 << 20, at => u8(at % 251))
+  narration = largest_file()
   put(edit author, "narration", narration)
   publish(edit author, "long", [`{"name": "only", "files": ["narration"]}`])
   if download(port, "long", "WINDOW 64\n", narration.size / piece_size) != narration {
@@ -84,6 +86,50 @@ fn try_widest_story(edit author: Connection, port: net.Port) {
   scene = `{"name": "N", "files": ["N"], "choices": [` + choices.join(",") + "]}"
   publish(edit author, "wide", List.filled_by(16, n => scene.replace("N", "{n}")))
   _ = tasks.map_index(100, n => download(port, "wide", "WINDOW 64\nCHOOSE {n % 16}\n", 16))
+}
+
+// A reader sets all 4,096 flags and confirms the largest file. They move to an edition that numbers
+// the flags anew and lacks the file, and then to one that has it again.
+fn try_largest_move(edit author: Connection, port: net.Port) {
+  flags = List.filled_by(4_096, n => "\"{n.zero_pad(100)}\"")
+  corridor = List.filled_by(256, n => {
+    sets = flags[16 * n..16 * (n + 1)].join(",")
+    `{"name": "`
+      + "{n}"
+      + `", "choices": [{"label": "", "to": "`
+      + "{n + 1}"
+      + `", "sets": [`
+      + sets
+      + "]}]}"
+  })
+
+  door = `{"label": "", "to": "0", "needs": [` + "{flags[0]},{flags[4_095]}]}"
+  full = `{"name": "256", "files": ["narration", "picture"], "choices": [` + door + "]}"
+  publish(edit author, "moving", corridor + [full])
+
+  socket = net.connect("127.0.0.1", port)
+  var reader = listener.wrap_outgoing(socket.id(), 60s)
+  reader.send("READ moving\n" + "CHOOSE 0\n".repeat(256))
+  reading = "{next_line(edit reader).trim_prefix("OK ")}"
+  for _ in 0..=256 { _ = next_line(edit reader) }
+  ask(edit reader, "GOT {checksum_of(largest_file())}")
+
+  publish(edit author, "moving", corridor.reversed() + [full.replace(`"narration", `, "")])
+  expect_picture_after_move(port, reading)
+  publish(edit author, "moving", [full] + corridor)
+  expect_picture_after_move(port, reading)
+}
+
+fn expect_picture_after_move(port: net.Port, reading: Str) {
+  socket = net.connect("127.0.0.1", port)
+  var reader = listener.wrap_outgoing(socket.id(), 60s)
+  ask(edit reader, "UPDATE {reading}")
+  if not next_line(edit reader).contains(`"number":0`) { panic("a move lost a flag") }
+
+  ask(edit reader, "WINDOW 1")
+  if not next_line(edit reader).starts_with("PIECE {checksum_of("a picture")} ") {
+    panic("a move lost a confirmation")
+  }
 }
 
 // Begins readings until one is refused, and returns how many weren't.
@@ -118,10 +164,11 @@ fn main() {
     ask(edit author, "AUTHOR {token}")
     try_largest_file(edit author, port)
     try_widest_story(edit author, port)
+    try_largest_move(edit author, port)
   })
 
-  // Those began 102 readings. A simulated restart can't show this, since it keeps its secrets.
+  // Those began 103 readings. A simulated restart can't show this, since it keeps its secrets.
   with_server(port, () => {
-    if readings_left(port) != 2_000 - 102 { panic("a restart changed an address's quota") }
+    if readings_left(port) != 2_000 - 103 { panic("a restart changed an address's quota") }
   })
 }
