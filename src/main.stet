@@ -12,6 +12,8 @@ import ./authors
 import ./editions { Editions }
 import ./media { Media }
 import ./promises
+import ./readers
+import ./readings { Readings }
 import ./state { database, save }
 import ./sweep
 import ./talk
@@ -21,6 +23,10 @@ import ./waits { Waits }
 claim never uses Editions.publish except [authors.serve]
 claim never uses authors.report_waits except [authors.serve]
 claim never uses Waits.report except [authors.report_waits]
+
+// A reading is moved only by way of `talk.greet`, and the claim there.
+claim never uses Readings.open_in_latest except [readers.update]
+claim never uses readers.update except [talk.greet]
 
 // This key for a client changes at each restart, so only the listener's own reads may go by it.
 claim never uses listener.Connection.source except [listener.Connection.read_exact]

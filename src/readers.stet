@@ -40,6 +40,12 @@ pub fn resume(edit connection: Connection, token: Str, media: Media) {
 }
 
 pub fn update(edit connection: Connection, token: Str, media: Media) {
+  claim before serve(_, _, moved, _) {
+    any Readings.open_in_latest(_, asked, _, _, _) returned opened {
+      asked == token and identical(opened.1, moved)
+    }
+  }
+
   (hold, reading) = save((state, tx) => {
     state.readings.open_in_latest(token, state.editions, edit state.waits, tx.now)
   })

@@ -4,8 +4,9 @@ import addr { Addr }
 import server/store
 import ./delivery { Progress }
 import ./editions { EditionId, Editions }
-import ./moving { Shelf }
+import ./moving { Contents, Shelf }
 import ./refusal { Refusal }
+import ./story { are_distinct }
 import ./waits { Entrance, Wait, Waits }
 
 const max_readings = 200_000
@@ -113,6 +114,8 @@ pub fn Readings.add(
     @rows.size() >= capacity and every source: u64 { @share_of(source) <= 100 }
   }
 
+  require not @rows.has(token)
+
   if @held_by(reading.source) >= max_readings_per_source { fail Refusal.quota }
   if @rows.size() >= capacity {
     displaced = @next_to_go() else fail Refusal.down
@@ -149,6 +152,7 @@ pub fn Readings.open(edit self, token: Str, edit waits: Waits, now: Moment) -> (
       and result.0.token == token
       and result.0.turn > saved.turn
       and @is_current(result.0)
+      and @row(token)?.edition == saved.edition
   }
 
   @abandon_wait(token, edit waits, now)
@@ -166,6 +170,62 @@ pub fn Readings.open_in_latest(
   edit waits: Waits,
   now: Moment,
 ) -> (Hold, Reading) {
+  claim (fails Refusal.no_reading) == ((old self).row(token) is none)
+  claim if fails { identical(self, old self) and identical(waits, old waits) }
+  claim if succeeds {
+    @was_just_used(token, old self, now)
+      and @is_current(result.0)
+      and result.0.token == token
+      and identical(@row(token), some(result.1))
+  }
+
+  claim every other: Text {
+    other == token
+      or (identical(@row(other), (old self).row(other))
+        and identical(@shelves.row(other), (old @shelves).row(other)))
+  }
+
+  // It ends up in the latest edition, at the same place, unless there's no such place.
+  claim if (old self).row(token) is some(saved)
+      and editions.row(saved.edition) is some(left)
+      and editions.latest(saved.edition.0) is some((id, newest)) {
+    if id == saved.edition {
+      succeeds and result.1.edition == id and identical(result.1.progress, saved.progress)
+    } else if moving.has_place(newest.story.value, left.story.value, saved.progress.place) {
+      succeeds
+        and result.1.edition == id
+        and moving.is_same_place(
+          newest.story.value, result.1.progress.place, left.story.value, saved.progress.place,
+        )
+    } else {
+      fails Refusal.no_place
+    }
+  }
+
+  // A move neither forgets a confirmation nor makes one up, and leaves none on the shelf that the
+  // new edition could send.
+  claim if succeeds
+      and editions.row(result.1.edition) is some(entered)
+      and are_distinct(entered.story.assets) {
+    every piece: Contents {
+      @has_confirmed(token, editions, piece) == (old self).has_confirmed(token, editions, piece)
+    }
+  }
+
+  claim if succeeds
+      and result.1.edition != (old self).row(token)?.edition
+      and editions.row(result.1.edition) is some(entered)
+      and are_distinct(entered.story.assets) {
+    every asset in entered.story.assets {
+      every piece: Contents {
+        if moving.is_piece_of(asset, piece) {
+          result.1.progress.confirmed.has(asset.first_piece + piece.index)
+            == (old self).has_confirmed(token, editions, piece)
+        }
+      }
+    }
+  }
+
   earlier = @rows.get(token) else fail Refusal.no_reading
   (latest, to) = editions.latest(earlier.edition.0) else panic("a story stays published")
   if latest == earlier.edition { return @open(token, edit waits, now) }
@@ -185,8 +245,17 @@ pub fn Readings.open_in_latest(
   (hold, moved)
 }
 
+spec fn Readings.has_confirmed(self, token: Str, editions: Editions, piece: Contents) -> Bool {
+  reading = @row(token) else return false
+  edition = editions.row(reading.edition) else return false
+  (@shelves.row(token) is some(shelf) and shelf.has(piece))
+    or moving.is_confirmed(edition.story.value, reading.progress.confirmed, piece)
+}
+
 // Returns all that the reading has confirmed, in any edition.
 fn Readings.confirmations(self, token: Str, editions: Editions) -> Shelf {
+  claim every piece: Contents { result.has(piece) == @has_confirmed(token, editions, piece) }
+
   reading = @rows.get(token) else panic("the caller has found this reading")
   edition = editions.get(reading.edition) else panic("an edition is kept while it's read")
   var shelf = @shelves.get(token) else Shelf {}
@@ -254,6 +323,18 @@ pub fn Readings.keep_confirmations_of(self, before: Readings, editions: Editions
 fn Readings.keep_contents_of(self, before: Readings, token: Str, editions: Editions) -> Bool {
   if not @rows.has(token) or not before.rows.has(token) { return true }
   @confirmations(token, editions).has_all(before.confirmations(token, editions))
+}
+
+// A move also takes the reading from any connection that still goes by the earlier edition.
+pub fn Readings.move_only_to_latest(self, before: Readings, editions: Editions) -> Bool {
+  @rows.all_changes(before.rows, (_, was, now) => match (was, now) {
+    (some(earlier), some(later)) if later.edition != earlier.edition => editions.latest(
+      earlier.edition.0
+    ) is some((latest, _))
+      and later.edition == latest
+      and later.turn > earlier.turn
+    else => true
+  })
 }
 
 // Any change to a reading is a use, apart from the server's ending its wait.

@@ -28,6 +28,10 @@ pub State is saved_state.Stored {
     are_kept = after.readings.keep_confirmations_of(before.readings, before.editions)
     tx.guard_rule("a reading never forgets a confirmation", are_kept)
 
+    are_to_latest = after.readings.move_only_to_latest(before.readings, after.editions)
+    kept_moves = tx.keeps_rule("a reading moves only to its story's latest edition", are_to_latest)
+    proved require kept_moves
+
     are_unedited = after.editions.are_unedited_since(before.editions)
     kept_editions = tx.keeps_rule("a published edition never changes", are_unedited)
     proved require kept_editions

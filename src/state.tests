@@ -46,6 +46,24 @@ test "a confirmation can't be forgotten" {
   expect broken == "a reading never forgets a confirmation"
 }
 
+test "a reading can't move to an edition that isn't its story's latest" {
+  is_overtaken = each(false, true)
+  broken = rule_broken_by(state => {
+    expect state.readings.open_in_latest(
+      "token",
+      state.editions,
+      edit state.waits,
+      Moment.epoch(),
+    ) succeeds
+    if is_overtaken {
+      expect state.editions.publish("manor", edition_by("ann")) succeeds
+    }
+  })
+
+  expect broken
+    == if is_overtaken { "a reading moves only to its story's latest edition" } else { none }
+}
+
 test "an edition can't be replaced" {
   broken = rule_broken_by(state => {
     state.editions.remove(("manor", 3))

@@ -33,6 +33,10 @@ fn greet(edit connection: Connection, tokens: config.Tokens, media: Media) {
       and name == served
   }
 
+  claim before readers.update(_, moved, _) {
+    last protocol.parse_greeting returned greeting and greeting is :update(asked) and asked == moved
+  }
+
   loop {
     connection.mark_idle()
     match protocol.parse_greeting(connection.read_line(protocol.max_line_size)) {
