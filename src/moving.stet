@@ -91,15 +91,7 @@ pub fn Shelf.add_all(edit self, story: Story, confirmed: BitSet) {
     @has(piece) == ((old self).has(piece) or is_confirmed(story, confirmed, piece))
   }
 
-  for done, asset in story.assets {
-    invariant every piece: Contents {
-      @has(piece)
-        == ((old self).has(piece)
-          or any at in 0..done { is_confirmed_as(story.assets[at], confirmed, piece) })
-    }
-
-    @add_asset(asset, confirmed)
-  }
+  for asset in story.assets { @add_asset(asset, confirmed) }
 }
 
 fn Shelf.add_asset(edit self, asset: Asset, confirmed: BitSet) {
@@ -133,12 +125,6 @@ pub fn Shelf.take_for(edit self, story: Story) -> BitSet {
 
   var confirmed = BitSet()
   for done, asset in story.assets {
-    invariant every piece: Contents {
-      @has(piece)
-        == ((old self).has(piece)
-          and not any at in 0..done { is_piece_of(story.assets[at], piece) })
-    }
-
     invariant every file: Checksum {
       identical(@files.get(file), (old @files).get(file))
         or any at in 0..done { story.assets[at].checksum == file }
@@ -152,19 +138,6 @@ pub fn Shelf.take_for(edit self, story: Story) -> BitSet {
     }
 
     @take_asset(asset, edit confirmed)
-  }
-
-  prove every at in 0..story.assets.size {
-    every piece: Contents {
-      if are_distinct(story.assets) and is_piece_of(story.assets[at], piece) {
-        confirmed.has(story.assets[at].first_piece + piece.index) == (old self).has(piece)
-      }
-    }
-  } by {
-    spec own = story.assets[at]
-    prove if is_piece_of(own, piece) {
-      (old self).has_number(own, own.first_piece + piece.index) == (old self).has(piece)
-    }
   }
 
   confirmed
