@@ -62,15 +62,26 @@ To choose a lead, think of the slowest link that your readers have, and share it
 
 Then look at WAITS. `stalls` mean that a lead in that scene was too short. Other waits are for the leads themselves, and shorter ones would cut them.
 
+### Correcting a story
+Publish it again under the same name. New readers get the new edition, and those who are partway through stay where they are until their client sends UPDATE. That goes by names, so:
+- **Keep the name of each scene that a reader may be in.** They land in the scene of that name, even if no choice leads there any more. If it's gone, they can't move until they've reached one that you kept. To rescue readers from a dead end, keep its name and give it a way out.
+- **Keep the name of each flag that still matters,** and don't reuse one for something else. A reader who moves loses any flag that the new edition doesn't name, and a later edition can't give it back. To keep a flag that you aren't testing for now, leave it in some choice's `sets`.
+- **A new flag starts unset,** even for a reader who's past the choice that sets it. Check that they can still go on.
+
+You're free to reorder scenes and choices, and to rename files. A reader is sent only the contents that they haven't confirmed. Editions that were published before the server had UPDATE didn't record their flags' names, so only a reader with no flag set can move from or to one.
+
 ## The protocol
 A command is a line of words, and each gets one reply, in order. A checksum is SHA-256 in hex. A listing is `OK n` and then n lines. A connection begins with one of these:
 
 | Command | Reply |
 |-|-|
-| `STORIES` | A listing of `name "title"`. Any of these four may follow. |
+| `STORIES` | A listing of `name "title"`. Any of these five may follow. |
 | `READ story` | `OK token`, and a SCENE line. It begins a reading of the latest edition. |
 | `RESUME token` | The same, for a reading that began earlier. Any other connection to it ends. |
+| `UPDATE token` | The same as RESUME, but it first moves the reading to its story's latest edition, if it isn't there already. |
 | `AUTHOR token` | `OK` |
+
+Use RESUME to carry on with the story just as it was, as after a dropped connection in the middle of a scene. Use UPDATE when the reader can take a change, as when they open the story again or ask for corrections. The token stays the same, and there's no moving back. Show the SCENE that comes back afresh, since its text, files and choices' numbers may all be new. If the answer is `ERR no_place`, nothing has changed, so RESUME on a new connection, and try UPDATE again from a later scene. Keep the files that you've confirmed, even those that the new edition doesn't use, since they won't be sent again if a later one does.
 
 ### Readers
 | Command | Reply |
@@ -100,7 +111,7 @@ Begin playing a scene once you have the first `lead_pieces` of each file that ha
 
 To mend a file that readers get `LOST` for, upload it again under any name. Once PUT answers `OK`, all of your editions that use those contents can send them, even after that name is replaced or removed.
 
-Each line of WAITS is JSON. It has the `scene`, the scene that readers came `from` and their `choice` (both left out for the opening), counts of `arrivals`, `waits`, `abandoned` waits and `stalls`, and `total_ms` and `longest_ms`. A reader is waiting while their window is open and part of their scene's leads is unconfirmed. A stall is a wait that a NEED began, and it's in the other numbers too.
+Each line of WAITS is JSON. It has the `scene`, the scene that readers came `from` and their `choice` (both left out for the opening), counts of `arrivals`, `waits`, `abandoned` waits and `stalls`, and `total_ms` and `longest_ms`. A reader is waiting while their window is open and part of their scene's leads is unconfirmed. A stall is a wait that a NEED began, and it's in the other numbers too. Readers who moved into a scene by UPDATE have a line of their own until their next choice or move, with `"updated": true` and no `from` or `choice`. A move is an arrival there, and abandons any wait in the edition that was left.
 
 ### Refusals
 A refusal is `ERR` and a word.
@@ -111,8 +122,9 @@ A refusal is `ERR` and a word.
 | `denied` | The author's token is wrong. | closes |
 | `quota` | You already have all that you may store. | closes |
 | `down` | The server couldn't do its part. A write may or may not have been saved. | closes |
-| `moved` | The reading has been resumed on another connection. This may come between replies. | closes |
-| `missing` | There's no such story to READ or reading to RESUME, or your reading has been removed. | closes |
+| `moved` | The reading has been resumed or updated on another connection. This may come between replies. | closes |
+| `missing` | There's no such story to READ or reading to RESUME or UPDATE, or your reading has been removed. | closes |
+| `no_place` | UPDATE found no scene of your scene's name in the latest edition, or you have a flag set and either edition didn't record its flags' names. It changes nothing, and any other connection to the reading goes on. | closes |
 | `missing` | Any other command names a file, piece, story or edition that isn't there, or NEED names a file that isn't in the scene. | stays open |
 | `corrupt` | An upload doesn't match its checksum. | stays open |
 | `invalid` | A manuscript has a mistake, which the rest of the line describes. | stays open |
@@ -146,9 +158,11 @@ It's also proved that a piece is picked whenever there's room for one that's due
 | In every edition, names with the same checksum are one file, and no two files share a piece's number. A GOT confirms the pieces that it names, and no others. | The rest of compiling a manuscript: its scenes, their lists of files, choices, flags and leads. |
 | A lead is the pieces that hold its number of bytes. Asking for a piece of one of the scene's files lengthens just that file's lead, to that piece, and never shortens it. Only an accepted choice or a new connection undoes that, and each does. | That NEED asks for the piece that it names, its reply, and `lead_pieces` in SCENE. |
 | A reader's commands are answered only after a save. Saving a connection and resuming its reading keeps exactly its confirmations. A connection can't save once its reading has been resumed elsewhere, and checks for that before each piece. | The code in readers.stet that carries a session between those steps, and the store's surviving a crash. |
+| A reading changes edition only to its story's latest, and only in a change that takes it from its other connections. Only UPDATE calls the code that moves one, and resuming keeps its edition. A move lands in the scene of the same name, with just those flags set whose recorded names were set before. It's refused as `no_place` exactly when there's no such scene, or a flag is set and either edition has no names, and then changes nothing. | That compiling a manuscript records each flag's name under its own number, and what a move counts in WAITS. |
+| A move keeps exactly a reading's confirmations, by checksum and index, including those of files that the new edition doesn't use. In the new edition, a piece is confirmed exactly if it was before the move. | That what's kept of unused files lasts from one move to the next, which is also checked at run time, and goes when its reading does. |
 | A published edition never changes, and a story never changes hands. A valid edition is refused as `not_yours` exactly when the story is another's. An author gets WAITS for each of their editions, and anyone else gets `not_yours` for every edition number. PUBLISH and WAITS act for the author whose token was accepted. | Checking the token, and that a report has only its own edition's lines. |
 | After each command, a reader is waiting exactly when their window is open and they lack part of their scene's leads, and that's a stall exactly when a NEED began it. Counting a wait, a stall or an arrival adds the right amounts to its own line, and changes no other. | Timing a wait, ending it on a choice or a lost connection, that each is counted once and as what it was, and writing the report. |
-| Resuming a reading or saving a command records a use, and no change to a reading's place or confirmations records the wrong time. No change removes a reading within 90 days of its last use, except for one whose place a new reading takes when there are 200,000. That one's address holds more than 100, and it comes first among them in the recorded order of use. If the server's counts for each address are right, no address holds more, and a READ is refused for want of room only if none holds over 100. | That those counts are right, from each start on, and the time that's recorded for a command that changes nothing. |
+| Resuming or updating a reading, or saving a command, records a use, and no change to a reading's place or confirmations records the wrong time. No change removes a reading within 90 days of its last use, except for one whose place a new reading takes when there are 200,000. That one's address holds more than 100, and it comes first among them in the recorded order of use. If the server's counts for each address are right, no address holds more, and a READ is refused for want of room only if none holds over 100. | That those counts are right, from each start on, and the time that's recorded for a command that changes nothing. |
 | No change removes an edition that has a reading, or a story's latest edition. A sweep's first search finds only files that have no name, and its second drops those that an edition uses. A new edition can use only named files. | That a sweep spares an upload in progress, finds all that it should, deletes just what it found, and keeps the bytes that mended a file. |
 
 The proofs take the store's tables, and other libraries, to work as described.
@@ -157,13 +171,13 @@ The proofs take the store's tables, and other libraries, to work as described.
 
 **Only tested:** the rest, including parsing commands, writing replies, uploads and quotas. Beside fixed examples and simulated crashes, drawn cases are compared with plain models:
 - delivery.tests checks the exact order of pieces, in stories with repeated contents, mixed sizes, leads, NEEDs, learned odds and every lookahead.
-- readers.tests checks each byte that the server sends to readers who reconnect and move, across power cuts and shutdowns, and the numbers in WAITS, stalls included, with times to 5 ms for each wait.
+- readers.tests checks each byte that the server sends to readers who reconnect, change connections and move between editions, across power cuts and shutdowns, and the numbers in WAITS, stalls included, with times to 5 ms for each wait.
 - readings.tests checks just which reading makes way on a full server, and slow/full.stet, which the gate doesn't run, fills the built one.
 - media.tests checks which editions can send their files, as copies are damaged, uploaded again and swept, and what's sent of a file that's damaged at any piece.
 - authors.tests checks who may publish and see reports, and just which readings, editions and files each sweep keeps, and which uploads fit on a disk that's running out.
 
 ## How it's built
-- **story**, **manuscript**, **lookahead**, **delivery** and **session** are the rules, and use no network or disk.
+- **story**, **manuscript**, **lookahead**, **delivery**, **moving** and **session** are the rules, and use no network or disk.
 - **talk**, **readers** and **authors** serve connections, in the words of **protocol**.
 - **state** gathers the saved tables: **uploads**, **editions**, **readings**, **habits** and **waits**. **media** has the files' bytes, and **sweep** frees what's no longer used.
 - **promises** has a proof that spans several of those, and never runs.
