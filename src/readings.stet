@@ -114,8 +114,7 @@ pub fn Readings.add(
     @rows.size() >= capacity and every source: u64 { @share_of(source) <= 100 }
   }
 
-  require not @rows.has(token)
-
+  if @rows.has(token) { panic("a random token is never in use already") }
   if @held_by(reading.source) >= max_readings_per_source { fail Refusal.quota }
   if @rows.size() >= capacity {
     displaced = @next_to_go() else fail Refusal.down
