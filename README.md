@@ -147,29 +147,34 @@ A reading is kept for 90 days after its last use, with one exception. When the s
 **Proved,** of every piece that's picked for a connection:
 - While the reader lacks any of their scene, the piece is one of that scene's.
 - It belongs to a scene that they can reach within the lookahead, by choices that their flags would allow at each step.
-- They haven't confirmed it, it isn't already on its way, and it fits in their window. Nothing on a connection takes back a confirmation.
+- They haven't confirmed it, it isn't already on its way, and it fits in their window.
 - It's no tail of the scene while a piece of the scene's leads could be sent, and no guessed tail while a guessed lead could be.
-- It doesn't jump its queue. A scene's leads go in their author's order, its tails by index and then that order, guessed leads and guessed tails by rank and then by the manuscript's order, and each file from its first piece that's due. Working out the ranks from the odds is only tested.
+- It comes in the order that's given under [Leads](#leads), and each file's pieces go lowest first. Working out the guesses' priorities is only tested.
 
-It's also proved that a piece is picked whenever there's room for one that's due and readable, that a choice is accepted exactly when the flags allow it, and that it changes just the flags that it names. All of that goes by the connection's own record of its window, the pieces on their way and the files that it can't read. Keeping that record is only tested. Apart from the order, none of those rules depends on leads or NEED.
+It's also proved that a piece is picked whenever the window has room and the reader lacks one of their scene's, unless it's on its way or its file is `LOST`. The same goes for guesses, once all of the scene is confirmed and less than half of the window is in use. Leads and NEED change only the order.
 
-| Also proved | Where the proof stops, and tests take over |
+Those proofs stop at the picking. It's only tested that the server goes on to send the piece, and that a connection keeps a true record of its window, the pieces on their way and the files that it can't read. They also start from the story as the server holds it. Reading its scenes, lists of files, choices, flags and leads from the manuscript is only tested, here and below.
+
+| Also proved | But only tested |
 |-|-|
-| In every edition, names with the same checksum are one file, and no two files share a piece's number. A GOT confirms the pieces that it names, and no others. | The rest of compiling a manuscript: its scenes, their lists of files, choices, flags and leads. |
-| A lead is the pieces that hold its number of bytes. Asking for a piece of one of the scene's files lengthens just that file's lead, to that piece, and never shortens it. Only an accepted choice or a new connection undoes that, and each does. | That NEED asks for the piece that it names, its reply, and `lead_pieces` in SCENE. |
-| A reader's commands are answered only after a save. Saving a connection and resuming its reading keeps exactly its confirmations. A connection can't save once its reading has been resumed elsewhere, and checks for that before each piece. | The code in readers.stet that carries a session between those steps, and the store's surviving a crash. |
-| A reading changes edition only to its story's latest, and only in a change that takes it from its other connections. Only UPDATE calls the code that moves one, and resuming keeps its edition. A move lands in the scene of the same name, with just those flags set whose recorded names were set before. It's refused as `no_place` exactly when there's no such scene, or a flag is set and either edition has no names, and then changes nothing. | That compiling a manuscript records each flag's name under its own number, and what a move counts in WAITS. |
-| A move keeps exactly a reading's confirmations, by checksum and index, including those of files that the new edition doesn't use. In the new edition, a piece is confirmed exactly if it was before the move. | That what's kept of unused files lasts from one move to the next, which is also checked at run time, and goes when its reading does. |
-| A published edition never changes, and a story never changes hands. A valid edition is refused as `not_yours` exactly when the story is another's. An author gets WAITS for each of their editions, and anyone else gets `not_yours` for every edition number. PUBLISH and WAITS act for the author whose token was accepted. | Checking the token, and that a report has only its own edition's lines. |
-| After each command, a reader is waiting exactly when their window is open and they lack part of their scene's leads, and that's a stall exactly when a NEED began it. Counting a wait, a stall or an arrival adds the right amounts to its own line, and changes no other. | Timing a wait, ending it on a choice or a lost connection, that each is counted once and as what it was, and writing the report. |
-| Resuming or updating a reading, or saving a command, records a use, and no change to a reading's place or confirmations records the wrong time. No change removes a reading within 90 days of its last use, except for one whose place a new reading takes when there are 200,000. That one's address holds more than 100, and it comes first among them in the recorded order of use. If the server's counts for each address are right, no address holds more, and a READ is refused for want of room only if none holds over 100. | That those counts are right, from each start on, and the time that's recorded for a command that changes nothing. |
-| No change removes an edition that has a reading, or a story's latest edition. A sweep's first search finds only files that have no name, and its second drops those that an edition uses. A new edition can use only named files. | That a sweep spares an upload in progress, finds all that it should, deletes just what it found, and keeps the bytes that mended a file. |
+| A choice is accepted exactly when the flags allow it. It leads to its own scene, and changes just the flags that it names. | That CHOOSE makes the choice that it names, and that SCENE lists just the open ones. |
+| In an edition, names with the same checksum are one file. A GOT confirms the pieces that it names and no others, and nothing on a connection takes a confirmation back. | |
+| A lead is the pieces that hold its number of bytes. Asking for a piece of one of the scene's files lengthens just that file's lead, to that piece, and never shortens it. That lasts until the next accepted choice or connection. | That NEED asks for the piece that it names, its reply, and `lead_pieces` in SCENE. |
+| WINDOW, CHOOSE, GOT, BAD and NEED are answered only after a save. A reading that's saved and resumed has exactly the same confirmations. Once it's resumed elsewhere, the earlier connection can't save, and it checks for that before each piece. | The code in readers.stet that joins those steps, and that what's saved survives a crash. |
+| A reading changes edition only to its story's latest, and its other connections then lose it. Only UPDATE calls the code that moves one, and resuming keeps its edition. | |
+| A move lands in the scene of the same name, with just those of the reader's flags that the new edition names. It's refused as `no_place` exactly when there's no such scene, or a flag is set and either edition didn't record its flags' names. That refusal changes nothing. | That publishing records the right name for each flag, and what a move counts in WAITS. |
+| A move keeps exactly a reading's confirmations, including those of files that the new edition doesn't use. | That those of unused files last until the next move, which is also checked at run time, and that they go when the reading does. |
+| A published edition never changes, and a story never changes hands. PUBLISH and WAITS act for the author who signed in. A valid edition is refused as `not_yours` exactly when the story is another's. An author gets WAITS for each of their editions, and any other author gets `not_yours`, whichever edition they name. | Checking the token, and that a report has only its own edition's lines. |
+| After each command, a reader is waiting exactly when their window is open and they lack part of their scene's leads. That's a stall exactly when a NEED began it. Counting a wait, a stall or an arrival adds the right amounts to its own line, and changes no other. | Timing a wait, ending it on a choice or a lost connection, that each is counted once and as what it was, and writing the report. |
+| A reading is kept for 90 days after its last use, unless it makes way for a new one when the server has 200,000. Resuming it, updating it and saving a command each count as a use. | The time that's recorded for a command that changes nothing. |
+| A reading that makes way is its address's longest unused, and that address holds more than 100. If the server's counts are right, no other address holds more, and a full server turns a READ away only if none holds more than 100. | Which address a reading is counted against, and that the counts are right after a restart. |
+| An edition is never removed while it has a reading, or is its story's latest. A sweep's two checks rule out deleting a file that still has a name or is in an edition. A new edition can use only files that have names. | That a sweep goes by both checks, spares an upload in progress, finds all that it should, and keeps the bytes that mended a file. |
 
 The proofs take the store's tables, and other libraries, to work as described.
 
-**Checked at run time:** each piece is compared with its checksum from the upload before it's sent, and it's proved that a PIECE message is made only of bytes that passed that check as the piece that was picked. Recording those checksums and wording the message are only tested. The store refuses any change that would make a reading forget a confirmation, or give a name to a file that was removed or whose upload is overdue.
+**Checked at run time:** each piece is compared with its checksum from the upload, and it's proved that a PIECE message is made only from bytes that passed that check. It's only tested that those checksums are recorded rightly, that an edition goes to the right upload for each file, and that the message is worded rightly. The store refuses any change that would make a reading forget a confirmation, or give a name to a file that was removed or whose upload is overdue.
 
-**Only tested:** the rest, including parsing commands, writing replies, uploads and quotas. Beside fixed examples and simulated crashes, drawn cases are compared with plain models:
+**Only tested:** all the rest, including parsing commands, writing replies, uploads and quotas. Beside fixed examples and simulated crashes, drawn cases are compared with plain models:
 - delivery.tests checks the exact order of pieces, in stories with repeated contents, mixed sizes, leads, NEEDs, learned odds and every lookahead.
 - readers.tests checks each byte that the server sends to readers who reconnect, change connections and move between editions, across power cuts and shutdowns, and the numbers in WAITS, stalls included, with times to 5 ms for each wait.
 - readings.tests checks just which reading makes way on a full server, and slow/full.stet, which the gate doesn't run, fills the built one.
