@@ -1,5 +1,48 @@
 # Reviews
 
+## 2027-01-08, a second review, at c169df0
+**Two bugs found.** This looked where the review below didn't.
+
+### Bug 1: readers who are doing nothing slow every download, to minutes
+**Input:** On the built server, publish a story of one scene with a 256 MiB file, and another with no files. Open many connections, at most 2,000 from an address, that each send `READ` for the second story and then stay silent, as someone looking at a page does. One more reader then reads the first story over loopback, with `WINDOW 8`, confirming each piece.
+
+**The right answer:** about 2 s, however many others are connected. They ask for nothing and are sent nothing, and the server lets them stay for an hour.
+
+**What it did:** Everything arrived intact, but the server kept a core busy for the whole of each slow download.
+
+| Silent connections | The download | A CHOOSE | 30 readers at once, 4 MiB each |
+|-|-|-|-|
+| none | 1.5 s | about 1 ms | 0.4 s |
+| 1,000 readers | 30 s | 11 ms | 1.6 s |
+| 2,000 readers | 66 s | 24 ms | 3.6 s |
+| 5,000 readers | 173 s | 57 ms | 7.3 s |
+| 5,000 that sent only STORIES | 1.9 s | under 1 ms | 0.3 s |
+
+It was quick again once they had left. A window of 2 or 64 was just as slow. One stranger can make the row for 2,000, within their address's quota. It hasn't always been so: beside 2,000 silent readers, 32 MiB took 0.2 s when built at 6017fa8, and 8 s at 1db21df and today.
+
+### Bug 2: an upload that only just fails to fit shuts out all readers for an hour
+This is rare, and I saw it only on the tests' simulated disk, with the real `main`.
+
+**Input:** With the helpers in clients.tests, call `publish_manor()`, begin a reading, call `leave_room_for(400_200)`, and PUT a file of 400,000 bytes. It also happens with 400,400 bytes free, and for a file of 8,000,000 bytes with 8,003,900 free.
+
+**The right answer:** PUT gets `ERR down`, its bytes are deleted, and readers go on. NOTES.md says that "an upload that doesn't fit on the disk is deleted at once", and that's what happens with 390,000 bytes free.
+
+**What it did:** PUT got `ERR down`, but all of its bytes stayed on the disk. The reader's next command got `ERR down`, and so did a new READ, then and 55 minutes later. The author couldn't free those bytes, since REMOVE got `ERR missing`. READ worked again when I tried it after 71 minutes.
+
+### What held
+All of this was on the built server.
+- **Upgrades:** data saved by the builds at 99421a5, 6017fa8 and 1db21df, each killed during waits, and then resumed or updated by today's.
+- **A full server:** 200,000 readings from 101 addresses. It restarted in 1 s after a kill. Before and after that, newcomers displaced one early reading from each of the largest holders, and an address with 100 lost none.
+- **Names that begin other names,** for authors and stories, in FILES, WAITS and a real sweep of 36 editions and their files.
+- **Framing:** CRLF, tabs, a byte at a time, capital hex, a GOT cut short, 65,536 GOTs sent before any reply is read, and an upload made of commands.
+- **Manuscripts** with a byte order mark, in UTF-16 or Latin-1, or with half a surrogate pair, a repeated field, a line break in a field's name or a million open brackets.
+- **The rest:** eight copies of the data taken under load, a lost media folder that was then mended, a name removed and replaced during its own upload, and listening on IPv6.
+
+### For the owner to decide
+The five questions below still stand. There's one more:
+
+6. **Half a command holds back every piece.** After `READ`, `WINDOW 8` and the letters `GO`, sent together, no piece came while that line was unfinished. Nor did any come to a client that sent the first two and then closed its sending side. Rule 4 in NOTES.md has no such exception. Should pieces go on, or should README.md tell clients to send whole lines and keep both sides open?
+
 ## 2027-01-08, at e625598
 **No bug found.** All of this was tried on the built server, apart from the full disk.
 
