@@ -5,6 +5,7 @@ import exec
 import net
 import settings
 import sha256
+import sockets { Sockets }
 import tasks
 import server/listener { Connection }
 
@@ -132,6 +133,43 @@ fn expect_picture_after_move(port: net.Port, reading: Str) {
   }
 }
 
+fn time_download(port: net.Port) -> Duration {
+  began = Clock.monotonic()
+  _ = download(port, "film", "WINDOW 8\n", (32 << 20) / piece_size)
+  Clock.monotonic() - began
+}
+
+fn connect_from_elsewhere(port: net.Port) -> net.Conn {
+  :ok(socket) = Sockets.open(:ipv4) else panic("there's no socket")
+  if Sockets.bind(socket, net.any_host("127.1.0.1"), 0) is not :done { panic("can't bind") }
+  if Sockets.connect(socket, "127.0.0.1", port) is not :connected { panic("can't connect") }
+  socket
+}
+
+fn try_silent_readers(edit author: Connection, port: net.Port) {
+  put(edit author, "film", List.filled(32 << 20, u8(7)))
+  publish(edit author, "film", [`{"name": "only", "files": ["film"]}`])
+  alone = time_download(port)
+
+  silent = List.filled_by(2_000, _ => connect_from_elsewhere(port))
+  readings = silent.map(socket => {
+    var reader = listener.wrap_outgoing(socket.id(), 60s)
+    reader.send("READ film\n")
+    reading = "{next_line(edit reader).trim_prefix("OK ")}"
+    _ = next_line(edit reader)
+    reading
+  })
+
+  beside = time_download(port)
+  if beside > alone * 2 + 500ms { panic("silent readers slowed {alone} to {beside}") }
+
+  socket = net.connect("127.0.0.1", port)
+  var resumed = listener.wrap_outgoing(socket.id(), 60s)
+  ask(edit resumed, "RESUME {readings[1_000]}")
+  var left = listener.wrap_outgoing(silent[1_000].id(), 1s)
+  if next_line(edit left) != "ERR moved" { panic("a silent reader wasn't told of a move") }
+}
+
 // Begins readings until one is refused, and returns how many weren't.
 fn readings_left(port: net.Port) -> Int {
   for count in 0..=2_000 {
@@ -162,13 +200,15 @@ fn main() {
     socket = net.connect("127.0.0.1", port)
     var author = listener.wrap_outgoing(socket.id(), 60s)
     ask(edit author, "AUTHOR {token}")
+    try_silent_readers(edit author, port)
     try_largest_file(edit author, port)
     try_widest_story(edit author, port)
     try_largest_move(edit author, port)
   })
 
-  // Those began 103 readings. A simulated restart can't show this, since it keeps its secrets.
+  // Those began 105 readings from this address. A simulated restart can't show this, since it keeps
+  // its secrets.
   with_server(port, () => {
-    if readings_left(port) != 2_000 - 103 { panic("a restart changed an address's quota") }
+    if readings_left(port) != 2_000 - 105 { panic("a restart changed an address's quota") }
   })
 }
