@@ -1,0 +1,60 @@
+// A reader who's doing nothing should cost nothing. Work takes no time in a simulation, so this
+// counts how often the server turns to a socket. test/run.stet has the timing.
+import server/scenarios { close, wait, write_bytes }
+import ./clients { checksum_of, got, publish, publish_manor, put, send }
+import ./main
+import ./samples
+
+with scenarios
+
+type Step = read | resume | update | window | choose | got | bad | need | put | publish | sweep
+
+fn begin_reading(connection: Str) -> Text {
+  copy send(connection, "READ manor\n").words().list()[1]
+}
+
+// Returns how many times any socket was read while the steps were taken.
+fn reads_during(steps: [Step], silent_count: Size, is_window_open: Bool) -> Int {
+  var reads = 0
+  scenarios.run(main.main, settings: clients.server_settings, () => {
+    publish_manor()
+    var busy = begin_reading("busy")
+    silent = List.filled_by(silent_count, n => begin_reading("silent {n}"))
+    for n in 0..silent_count {
+      if is_window_open { _ = send("silent {n}", "WINDOW 8\n") }
+    }
+
+    before = Net.read.calls.size
+    for step in steps {
+      if step is :read | :resume | :update { close("busy") }
+      match step {
+        :read => busy = begin_reading("busy")
+        :resume => _ = send("busy", "RESUME {busy}\n")
+        :update => _ = send("busy", "UPDATE {busy}\n")
+        :window => _ = send("busy", "WINDOW 8\n")
+        :choose => _ = send("busy", "CHOOSE 1\n")
+        :got => _ = send("busy", got("hall.png"))
+        :bad => _ = send("busy", "BAD {checksum_of("hall.png")} 0\n")
+        :need => _ = send("busy", "NEED {checksum_of("hall.png")} 0\n")
+        :put => expect put("ann", "vault.png", "repainted") == "OK\n"
+        :publish => expect publish("ann", "manor", samples.manor).starts_with("OK")
+        :sweep => wait(6m, jumps: 2)
+      }
+    }
+
+    reads = Net.read.calls.size - before
+    for n, token in silent {
+      _ = send("elsewhere {n}", "{["RESUME", "UPDATE"][n % 2]} {token}\n")
+      expect write_bytes("silent {n}", "", 1ms).bytes() == "ERR moved\n"
+    }
+  })
+
+  reads
+}
+
+test "whatever others do, silent readers add no work, and are still told at once of a move" (
+  steps: [Step; 8],
+  is_window_open: Bool,
+) {
+  expect reads_during(steps, 2, is_window_open) == reads_during(steps, 0, is_window_open)
+}
