@@ -19,6 +19,7 @@ None.
 13. Leads and NEED never change which pieces I may be sent, only their order.
 14. My reading changes edition only by UPDATE, and only to its story's latest.
 15. A move leaves me in the scene of the same name, with just those of my flags that the new edition names.
+16. Readers who are doing nothing don't slow me down, and each is still told at once if its reading is resumed elsewhere.
 
 ## Other rules
 - Readers have no accounts, so "the reader" is one reading: one trip through a story, over any number of connections. A client that begins another reading can confirm the files that it already has. One that loses its files has to begin another, since a confirmation can't be taken back.

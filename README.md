@@ -177,6 +177,7 @@ The proofs take the store's tables, and other libraries, to work as described.
 **Only tested:** all the rest, including parsing commands, writing replies, uploads and quotas. Beside fixed examples and simulated crashes, drawn cases are compared with plain models:
 - delivery.tests checks the exact order of pieces, in stories with repeated contents, mixed sizes, leads, NEEDs, learned odds and every lookahead.
 - readers.tests checks each byte that the server sends to readers who reconnect, change connections and move between editions, across power cuts and shutdowns, and the numbers in WAITS, stalls included, with times to 5 ms for each wait.
+- silence.tests checks that silent readers add no work to what others do, and are still told at once of a move. test/run.stet times a download beside 2,000 of them.
 - readings.tests checks just which reading makes way on a full server, and slow/full.stet, which the gate doesn't run, fills the built one.
 - media.tests checks which editions can send their files, as copies are damaged, uploaded again and swept, and what's sent of a file that's damaged at any piece.
 - authors.tests checks who may publish and see reports, and just which readings, editions and files each sweep keeps, and which uploads fit on a disk that's running out.

@@ -327,7 +327,7 @@ test "a connection ends if its reading has been swept away" {
     publish_manor()
     _ = begin_reading("reader")
     sweep_after(24h * 91)
-    expect_last_words("reader", "WINDOW 1\n", "ERR missing\n")
+    expect_last_words("reader", each("WINDOW 1\n", ""), "ERR missing\n")
   })
 }
 

@@ -10,7 +10,7 @@ import ./protocol { ReaderCommand }
 import ./readings { Hold, Reading, Readings }
 import ./refusal { Refusal }
 import ./session { Session }
-import ./state { database, save }
+import ./state { database, loss_of, save }
 
 // How many confirmations may share one write to the disk.
 const max_batch_size = 64
@@ -130,11 +130,11 @@ fn answer_commands(edit connection: Connection, edit session: Session) {
 fn read_command(edit connection: Connection, hold: Hold) -> ReaderCommand {
   loop {
     database.state().readings.check_hold(hold)
-    loss = database.watch(state => not state.readings.is_held_by(hold)) catch _ {
-      fail Refusal.down
-    }
-
-    line = connection.read_line_or(protocol.max_line_size, loss.key, () => loss.is_due())
+    line = connection.read_line_or(
+      protocol.max_line_size,
+      loss_of(hold.token),
+      () => not database.state().readings.is_held_by(hold),
+    )
     return protocol.parse_reader_command(line else continue)
   }
 }

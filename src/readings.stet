@@ -279,6 +279,17 @@ pub fn Readings.is_held_by(self, hold: Hold) -> Bool {
   @rows.read(hold.token, reading => reading.turn) == hold.turn
 }
 
+// Returns the tokens of the readings that have been opened again or removed.
+pub fn Readings.taken_since(self, before: Readings) -> List<Text> {
+  var tokens = List<Text>()
+  _ = @rows.all_changes(before.rows, (token, was, now) => {
+    if was is some(earlier) and now?.turn != earlier.turn { tokens.push(token) }
+    true
+  })
+
+  tokens
+}
+
 pub fn Readings.check_hold(self, hold: Hold) {
   claim succeeds == @is_current(hold)
 

@@ -1,5 +1,6 @@
 // All that the server saves, apart from the bytes of uploaded files.
 import error
+import tasks
 import server/rules
 import server/saved_state
 import server/store
@@ -83,10 +84,23 @@ spec fn State.is_valid(self) -> Bool {
 
 pub proof fn new_state_is_valid() { claim State {}.is_valid() }
 
+const hold_lost = tasks.Notify.new()
+
+// This is woken once a change has taken the reading from its connection. `database.watch` won't do,
+// since it wakes every reader when a counter changes, and at the first save after a quiet spell.
+pub fn loss_of(token: Str) -> tasks.Notify { hold_lost.derive_from_text(token) }
+
 // Runs `apply` on a draft of the State, and waits until its edits are on disk.
 pub fn save<T: Copy + Owned>(apply: saved_state.Edit<State, T, Refusal>) -> T {
-  database.change(rules.no_caller(), apply) catch error.Error(failure) {
+  (outcome, taken) = database.change(rules.no_caller(), (state, tx) => {
+    before = copy state.readings
+    applied = apply(edit state, edit tx)
+    (applied, state.readings.taken_since(before))
+  }) catch error.Error(failure) {
     Log.line("can't save a change: {failure}")
     fail Refusal.down
   }
+
+  for token in taken { loss_of(token).wake_all() }
+  outcome
 }
