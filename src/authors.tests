@@ -2,7 +2,7 @@
 // server is compared with plain lists.
 import json
 import server/scenarios { close, count_files_containing, move_clock, power_loss, start, wait }
-import ./clients { after_first_line, pieces, send, sign_in }
+import ./clients { after_first_line, bytes_of_media, pieces, send, sign_in }
 import ./main
 
 with scenarios
@@ -178,17 +178,6 @@ test "a story stays its author's, and a sweep keeps just what's still needed" (s
 
 const block = 10_000
 type Blocks = Int where 1 <= it <= 15
-
-fn bytes_of_media() -> Int {
-  var total = 0
-  scenarios.main_host().edit_disk(disk => {
-    for path, contents in disk.files {
-      if path.starts_with("data/media/") { total += contents.size }
-    }
-  })
-
-  total
-}
 
 test "as the disk runs out, only the uploads that were accepted take up room" (
   room: Blocks,

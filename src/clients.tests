@@ -37,6 +37,23 @@ pub fn publish_manor() {
   expect publish("ann", "manor", samples.manor) == "OK 1\n"
 }
 
+pub const long_hall = "a".repeat(65_536) + "b".repeat(65_536) + "c"
+
+pub fn hall_pieces(indexes: [Size]) -> Text {
+  indexes.map(index => piece(long_hall, index)).join("")
+}
+
+// Ann publishes a manor of two scenes, each of which leads to the other. Its hall has three pieces.
+pub fn publish_small_manor() {
+  sign_in("ann")
+  expect put("ann", "hall.png", long_hall) == "OK\n"
+  expect put("ann", "garden.png", "garden.png") == "OK\n"
+  story = `{"title": "T", "lookahead": 1, "scenes": [`
+    + `{"name": "hall", "files": ["hall.png"], "choices": [{"label": "", "to": "garden"}]},`
+    + `{"name": "garden", "files": ["garden.png"], "choices": [{"label": "", "to": "hall"}]}]}`
+  expect publish("ann", "manor", story) == "OK 1\n"
+}
+
 // The command that confirms a whole file.
 pub fn got(contents: Str) -> Text { "GOT {checksum_of(contents)}\n" }
 
@@ -57,6 +74,17 @@ pub fn after_first_line(reply: Str) -> Text { reply.cut('\n').1 else panic("no r
 // The server's disk has just this much free.
 pub fn leave_room_for(bytes: Int) {
   scenarios.main_host().edit_disk(disk => { disk.free_bytes = bytes })
+}
+
+pub fn bytes_of_media() -> Int {
+  var total = 0
+  scenarios.main_host().edit_disk(disk => {
+    for path, contents in disk.files {
+      if path.starts_with("data/media/") { total += contents.size }
+    }
+  })
+
+  total
 }
 
 pub fn copies_of(contents: Str) -> List<Text> {

@@ -6,8 +6,8 @@ import server/scenarios {
   write_bytes,
 }
 import ./clients {
-  after_first_line, checksum_of, copies_of, damage_file, got, leave_room_for, lost, pieces, publish,
-  publish_manor, put, send, sign_in,
+  after_first_line, checksum_of, copies_of, damage_file, got, hall_pieces, leave_room_for,
+  long_hall, lost, pieces, publish, publish_manor, put, send, sign_in,
 }
 import ./samples
 
@@ -416,8 +416,6 @@ test "confirmations are answered even if a bad line follows them" {
 
 // ## Mending
 
-const long_hall = "a".repeat(65_536) + "b".repeat(65_536) + "c"
-
 fn publish_long_hall() {
   sign_in("ann")
   expect put("ann", "hall.png", long_hall) == "OK\n"
@@ -425,10 +423,6 @@ fn publish_long_hall() {
 }
 
 const hall_story = `{"title": "T", "scenes": [{"name": "hall", "files": ["hall.png"]}]}`
-
-fn hall_pieces(indexes: [Size]) -> Text {
-  indexes.map(index => clients.piece(long_hall, index)).join("")
-}
 
 // Returns what's sent when a new connection begins with these commands, and opens its window.
 fn sent_after(greeting: Str) -> Text {
