@@ -1,6 +1,9 @@
 // Uploads fail on the real server, and it has to give their room back.
-import server/scenarios { close, power_loss, start }
-import ./clients { bytes_of_media, checksum_of, hall_pieces, leave_room_for, long_hall, send }
+import tasks
+import server/scenarios { close, kill, power_loss, send_sigterm, set_disk_fault, start, wait }
+import ./clients {
+  bytes_of_media, checksum_of, copies_of, hall_pieces, leave_room_for, long_hall, send,
+}
 import ./main
 
 with scenarios
@@ -33,7 +36,7 @@ test "an upload that fails as it fills the disk doesn't shut readers out" {
     expect send("ann", header + "f".repeat(mishap.sent)) == mishap.reply
     if mishap is :cut {
       close("ann")
-      scenarios.wait(10ms)
+      wait(10ms)
     }
 
     expect bytes_of_media() == stored
@@ -46,5 +49,121 @@ test "an upload that fails as it fills the disk doesn't shut readers out" {
     power_loss()
     start([])
     expect listed_files() == pictures and bytes_of_media() == stored
+  })
+}
+
+// ## Any failure
+
+type Ending = finished | corrupt | closed | silent | killed | shut_down
+type Spare = Int where 0 <= it <= 9
+type Syncs = Int where 0 <= it <= 4
+
+// A sync that's said to have failed may have reached the disk all the same.
+type Trouble = healthy | nearly_full(hundreds: Spare) | failing(after: Syncs, reach_disk: Bool)
+
+const film = "f".repeat(65_536) + "ilm"
+
+fn set_trouble(trouble: Trouble) {
+  set_disk_fault(
+    if trouble is :failing(after, _) { :error_after(after) } else { :ok },
+    optional: true,
+  )
+  scenarios.main_host().edit_disk(disk => {
+    disk.free_bytes = if trouble is :nearly_full(spare) { film.size + 100 * spare } else { 1 << 30 }
+    disk.false_sync_failures = if trouble is :failing(_, true) { 1 } else { 0 }
+  })
+}
+
+// Returns the reply.
+fn upload_film(name: Str, ending: Ending) -> Text {
+  body = match ending {
+    :finished => film[..]
+    :corrupt => film.replace("m", "n")
+    :closed | :silent | :killed | :shut_down => film[..film.size - 1]
+  }
+
+  reply = send("ann", "PUT {name} {film.size} {checksum_of(film)}\n{body}")
+  match ending {
+    :finished | :corrupt => {}
+    :closed => close("ann")
+    :silent => wait(61s)
+    :killed => kill()
+    :shut_down => send_sigterm()
+  }
+
+  wait(10ms)
+  reply
+}
+
+// `stored` is what the disk held before, all of which the manor uses.
+fn expect_only_saved_bytes(stored: Int, was_accepted: Bool) {
+  is_listed = listed_files().contains(checksum_of(film))
+  expect is_listed or not was_accepted
+  expect bytes_of_media() == stored + if is_listed { film.size } else { 0 }
+  expect copies_of(film).size == if is_listed { 1 } else { 0 }
+  expect copies_of(long_hall).size == 1
+}
+
+test "however an upload ends, the disk has its bytes just if it was saved" (
+  trouble: Trouble,
+  replaces_hall: Bool,
+  loses_power_in_trouble: Bool,
+) {
+  ending = each(Ending.all)
+  with_server(() => {
+    clients.publish_small_manor()
+    stored = bytes_of_media()
+
+    set_trouble(trouble)
+    was_accepted = upload_film(if replaces_hall { "hall.png" } else { "film" }, ending) == "OK\n"
+    is_in_doubt = ending is :finished and trouble is :failing(_, _)
+    if not was_accepted and not is_in_doubt and ending is not :killed {
+      expect bytes_of_media() == stored
+    }
+
+    wait(3s)
+    if loses_power_in_trouble { power_loss() }
+    set_trouble(:healthy)
+    if loses_power_in_trouble or ending is :killed | :shut_down { start([]) }
+    wait(2s)
+    expect_only_saved_bytes(stored, was_accepted)
+
+    power_loss()
+    start([])
+    expect_only_saved_bytes(stored, was_accepted)
+  })
+}
+
+test "whatever fails, an upload's bytes soon go, unless it was saved" {
+  with_server(() => {
+    clients.publish_small_manor()
+    stored = bytes_of_media()
+    was_accepted = simulate(() => clients.put("ann", "hall.png", film)) == "OK\n"
+
+    close("ann")
+    wait(2s)
+    expect_only_saved_bytes(stored, was_accepted)
+    power_loss()
+    start([])
+    expect_only_saved_bytes(stored, was_accepted)
+  })
+}
+
+test "one upload's failure costs nothing of others that are arriving, even under the same name" {
+  with_server(() => {
+    clients.publish_small_manor()
+    stored = bytes_of_media()
+    begun =
+      "AUTHOR ann-0123456789abcdef\nPUT film {film.size} {checksum_of(film)}\n{film[..65_537]}"
+    for connection in ["good", "garbled", "cut"] { expect send(connection, begun) == "OK\n" }
+
+    close("cut")
+    replies = simulate(only: [], () => {
+      tasks.map([("good", "lm"), ("garbled", "??")], ((connection, rest)) => send(connection, rest))
+    })
+
+    expect replies == ["OK\n", "ERR corrupt\n"]
+    wait(2s)
+    expect_only_saved_bytes(stored, was_accepted: true)
   })
 }
