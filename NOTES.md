@@ -20,6 +20,7 @@ None.
 14. My reading changes edition only by UPDATE, and only to its story's latest.
 15. A move leaves me in the scene of the same name, with just those of my flags that the new edition names.
 16. Readers who are doing nothing don't slow me down, and each is still told at once if its reading is resumed elsewhere.
+17. An upload that's known to have failed takes no disk, and deleting it never costs a file that FILES lists or an edition uses.
 
 ## Other rules
 - Readers have no accounts, so "the reader" is one reading: one trip through a story, over any number of connections. A client that begins another reading can confirm the files that it already has. One that loses its files has to begin another, since a confirmation can't be taken back.
@@ -34,7 +35,8 @@ None.
 - A reading counts against the IPv4 address or IPv6 /48 that began it, which is saved with it. A school or a proxy shares one address's 2,000, and its 100.
 - A reading that makes way for another may be in use. Its connection then ends with `ERR missing`, and any wait is counted as abandoned. A refused READ removes nothing.
 - An edition that isn't the latest is removed, with its report, once it has no readings.
-- A file that was replaced or removed counts against its author's quota until no edition uses it. A failed upload counts for an hour, which is also how long an upload may take. Both are freed by a sweep every ten minutes, but an upload that doesn't fit on the disk is deleted at once.
+- A file that was replaced or removed counts against its author's quota until no edition uses it. A failed upload counts for an hour, which is also how long an upload may take. Both are freed by a sweep every ten minutes.
+- A failed upload's bytes are deleted at once. If it may have been saved, or the disk won't delete them, the server tries again every second. Those that a crash left are deleted at the next start.
 - A reader who gets `LOST` gets no guesses while they're in that file's scene, even if only its tail is lost. Only the server's log reports the damage, and the author isn't told.
 - Each upload is stored apart, and counts against the quota, even if the author already has the same contents. Mending takes no more room than that. A sweep that can't read a file which may be the only good copy leaves it for the next sweep.
 - A flag that no choice sets is reported only if the manuscript has no other mistake. The first is named, going by scene, then choice, then `needs`, `unless` and `clears`. Any choice may be the one that sets it, even one that no reader can reach. Only PUBLISH checks this, so an older edition may have such a flag.

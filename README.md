@@ -103,7 +103,7 @@ Begin playing a scene once you have the first `lead_pieces` of each file that ha
 ### Authors
 | Command | Reply |
 |-|-|
-| `PUT name size checksum`, then the bytes | `OK`. It replaces any file of yours by that name. |
+| `PUT name size checksum`, then the bytes | `OK`. It replaces any file of yours by that name. One that fails takes no disk, but counts against your quota for an hour. |
 | `FILES` | A listing of `name size checksum`. |
 | `REMOVE name` | `OK`. Neither this nor PUT changes an edition that's already published. |
 | `PUBLISH story size`, then the manuscript | `OK edition`, or `ERR invalid` and what's wrong. |
@@ -180,10 +180,11 @@ The proofs take the store's tables, and other libraries, to work as described.
 - silence.tests checks that silent readers add no work to what others do, and are still told at once of a move. test/run.stet times a download beside 2,000 of them.
 - readings.tests checks just which reading makes way on a full server, and slow/full.stet, which the gate doesn't run, fills the built one.
 - media.tests checks which editions can send their files, as copies are damaged, uploaded again and swept, and what's sent of a file that's damaged at any piece.
+- leftovers.tests checks that the disk keeps an upload's bytes just if it was saved, however the upload ends and however the disk fails.
 - authors.tests checks who may publish and see reports, and just which readings, editions and files each sweep keeps, and which uploads fit on a disk that's running out.
 
 ## How it's built
 - **story**, **manuscript**, **lookahead**, **delivery**, **moving** and **session** are the rules, and use no network or disk.
 - **talk**, **readers** and **authors** serve connections, in the words of **protocol**.
-- **state** gathers the saved tables: **uploads**, **editions**, **readings**, **habits** and **waits**. **media** has the files' bytes, and **sweep** frees what's no longer used.
+- **state** gathers the saved tables: **uploads**, **editions**, **readings**, **habits** and **waits**. **media** has the files' bytes, **leftovers** deletes those that failed uploads left behind, and **sweep** frees what's no longer used.
 - **promises** has a proof that spans several of those, and never runs.

@@ -4,6 +4,7 @@ import cores
 import io
 import server/listener { Connection }
 import ./editions { Edition, EditionId, Editions }
+import ./leftovers { Attempt }
 import ./manuscript { ManuscriptSize, Source }
 import ./media { Media }
 import ./protocol { AuthorCommand }
@@ -63,16 +64,25 @@ fn put(
     new_id
   })
 
-  checksums = media.receive(edit connection, id, size) catch io.Error(failure) {
-    Log.line("can't store an upload: {failure}")
+  attempt = Attempt(id)
+  {
+    checksums = media.receive(edit connection, id, size) catch io.Error(failure) {
+      Log.line("can't store an upload: {failure}")
+      fail Refusal.down
+    }
 
-    // It may have filled the disk, which readers need too. If this fails, a sweep tries again.
-    media.remove(id) catch _ {}
-    fail Refusal.down
+    if checksums.whole != expected { fail Refusal.corrupt }
+    save((state, tx) => state.uploads.finish(id, name, checksums, tx.now))
+  } catch failure {
+    // Its bytes may have filled the disk, which readers need too. Its row stays, for the quota.
+    if failure is not Refusal(:in_doubt) {
+      as_cleanup(() => media.remove(id)) catch _ {}  // leftovers.stet tries again.
+    }
+
+    fail failure
   }
 
-  if checksums.whole != expected { fail Refusal.corrupt }
-  save((state, tx) => state.uploads.finish(id, name, checksums, tx.now))
+  attempt.accept()
 }
 
 fn remove(author: Str, name: Name) {

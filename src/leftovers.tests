@@ -52,6 +52,17 @@ test "an upload that fails as it fills the disk doesn't shut readers out" {
   })
 }
 
+test "an upload that fills the disk as the server crashes doesn't shut readers out" {
+  with_server(() => {
+    clients.publish_small_manor()
+    leave_room_for(393_416)
+    expect send("ann", "PUT film 400000 {checksum_of("?")}\n" + "f".repeat(393_216)) == ""
+    kill()
+    start([])
+    expect send("reader", "READ manor\nWINDOW 1\n").ends_with(hall_pieces([0]))
+  })
+}
+
 // ## Any failure
 
 type Ending = finished | corrupt | closed | silent | killed | shut_down
@@ -95,6 +106,21 @@ fn upload_film(name: Str, ending: Ending) -> Text {
   reply
 }
 
+type Outage = spared | crash | power_cut
+
+// Ends the trouble, after the outage.
+fn recover(outage: Outage) {
+  match outage {
+    :spared => {}
+    :crash => if scenarios.program_is_running() { kill() }
+    :power_cut => power_loss()
+  }
+
+  set_trouble(:healthy)
+  if not scenarios.program_is_running() { start([]) }
+  wait(2s)
+}
+
 // `stored` is what the disk held before, all of which the manor uses.
 fn expect_only_saved_bytes(stored: Int, was_accepted: Bool) {
   is_listed = listed_files().contains(checksum_of(film))
@@ -107,7 +133,7 @@ fn expect_only_saved_bytes(stored: Int, was_accepted: Bool) {
 test "however an upload ends, the disk has its bytes just if it was saved" (
   trouble: Trouble,
   replaces_hall: Bool,
-  loses_power_in_trouble: Bool,
+  outage: Outage,
 ) {
   ending = each(Ending.all)
   with_server(() => {
@@ -122,10 +148,7 @@ test "however an upload ends, the disk has its bytes just if it was saved" (
     }
 
     wait(3s)
-    if loses_power_in_trouble { power_loss() }
-    set_trouble(:healthy)
-    if loses_power_in_trouble or ending is :killed | :shut_down { start([]) }
-    wait(2s)
+    recover(outage)
     expect_only_saved_bytes(stored, was_accepted)
 
     power_loss()
@@ -165,5 +188,47 @@ test "one upload's failure costs nothing of others that are arriving, even under
     expect replies == ["OK\n", "ERR corrupt\n"]
     wait(2s)
     expect_only_saved_bytes(stored, was_accepted: true)
+  })
+}
+
+test "an upload that may have been saved keeps its bytes until that's known" {
+  outage = each(Outage.all)
+  with_server(() => {
+    clients.publish_small_manor()
+    stored = bytes_of_media()
+    set_trouble(:failing(after: 3, reach_disk: true))  // The fourth sync is the one that names it.
+    expect upload_film("film", :finished) == "ERR down\n"
+    wait(5s)
+    expect copies_of(film).size == 1
+
+    // The store takes the change back once the disk works, unless the power is cut first.
+    recover(outage)
+    expect copies_of(film).size == if outage is :power_cut { 1 } else { 0 }
+
+    power_loss()
+    start([])
+    expect_only_saved_bytes(stored, was_accepted: outage is :power_cut)
+  })
+}
+
+test "bytes that can't be deleted at first go once they can, and hold up no others" {
+  with_server(() => {
+    clients.publish_small_manor()
+    stored = bytes_of_media()
+    expect send("ann", "PUT film {film.size + 1} {checksum_of(film)}\n{film[..65_536]}") == ""
+    stuck = copies_of(film[..65_536])
+    scenarios.main_host().edit_disk(disk => { disk.denied = copy stuck })
+    close("ann")
+
+    clients.sign_in("ann")
+    set_trouble(:failing(after: 3, reach_disk: false))
+    expect upload_film("film", :finished) == "ERR down\n"
+    set_trouble(:healthy)
+    wait(2s)
+    expect bytes_of_media() == stored + 65_536
+
+    scenarios.main_host().edit_disk(disk => disk.denied.clear())
+    wait(2s)
+    expect bytes_of_media() == stored
   })
 }

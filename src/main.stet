@@ -10,6 +10,7 @@ import server/listener
 import server/saved_state
 import ./authors
 import ./editions { Editions }
+import ./leftovers { Backlog, Leftovers }
 import ./media { Media }
 import ./promises
 import ./readers
@@ -44,7 +45,9 @@ fn run_listener(address: net.Address, tokens: config.Tokens, files: Media) {
     port => Console.line("listening on {address.line_with_port(port)}"),
     connection => talk.handle_connection(edit connection, tokens, files),
     talk.send_goodbye,
-    background: () => sweep.run_regularly(files),
+    background: () => {
+      _ = tasks.all(() => sweep.run_regularly(files), () => leftovers.clear_promptly(files))
+    },
   )
   if not has_listened { tasks.quit(1) }
 }
@@ -63,6 +66,8 @@ fn main() {
       state.readings.count_holdings()
     })
 
-    database.upkeep().run(() => run_listener(options.listen, tokens, files))
+    with Leftovers = Backlog { ids: database.state().uploads.unfinished() } {
+      database.upkeep().run(() => run_listener(options.listen, tokens, files))
+    }
   }
 }

@@ -849,13 +849,23 @@ test "an upload that's still arriving isn't swept away" {
   })
 }
 
-test "a failed upload is swept away" {
+test "a failed upload's bytes go at once, and it counts against the quota for an hour" {
   with_server(() => {
     sign_in("ann")
     expect send("ann", "PUT a 7 {checksum_of("perfect")}\ngarbled") == "ERR corrupt\n"
-    expect is_on_disk("garbled")
-    sweep_after(1h)
     expect not is_on_disk("garbled")
+
+    // With that one, these leave room for less than one more of the largest files.
+    largest = "AUTHOR ann-0123456789abcdef\nPUT a {256 << 20} {checksum_of("a")}\n"
+    for _ in 0..63 {
+      expect send("cut", largest) == "OK\n"
+      scenarios.close("cut")
+    }
+
+    sweep_after(40m)
+    expect_last_words("early", largest, "OK\nERR quota\n")
+    sweep_after(10m)
+    expect send("late", largest) == "OK\n"
   })
 }
 

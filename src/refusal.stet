@@ -5,7 +5,8 @@ pub table Refusal | word: Str   | closes: Bool {
   malformed       | "malformed" | true   // The line isn't a command.
   denied          | "denied"    | true   // The author's token is wrong.
   quota           | "quota"     | true   // The client already has all that it may store.
-  down            | "down"      | true   // The server failed. A write may or may not be saved.
+  down            | "down"      | true   // The server failed.
+  in_doubt        | "down"      | true   // The server failed, and a change may have been saved.
   moved           | "moved"     | true   // The reading has been resumed on another connection.
   no_reading      | "missing"   | true   // There's no such story to read, or no such reading.
   no_place        | "no_place"  | true   // The reading can't be moved to the latest edition.

@@ -98,7 +98,7 @@ pub fn save<T: Copy + Owned>(apply: saved_state.Edit<State, T, Refusal>) -> T {
     (applied, state.readings.taken_since(before))
   }) catch error.Error(failure) {
     Log.line("can't save a change: {failure}")
-    fail Refusal.down
+    fail if failure.had_no_effect() { Refusal.down } else { Refusal.in_doubt }
   }
 
   for token in taken { loss_of(token).wake_all() }

@@ -72,6 +72,13 @@ pub fn Uploads.is_named(self, id: FileId) -> Bool {
   @rows.get(id)?.name is not none
 }
 
+// This stays true once it has lost its name, when an edition may still use it.
+pub fn Uploads.was_accepted(self, id: FileId) -> Bool { @rows.get(id)?.checksums is not none }
+
+pub fn Uploads.unfinished(self) -> Set<FileId> {
+  Set.of(@rows.all().keys().filter(id => not @was_accepted(id)))
+}
+
 // Returns the files that an author's next manuscript may use, in the order of their names.
 pub fn Uploads.sources(self, author: Str) -> Map<Text, Source> {
   var sources = Map<Text, Source>()
