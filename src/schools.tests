@@ -1,0 +1,66 @@
+// One address reaches its 2,000 readings on the real server.
+import server/scenarios { close, move_clock }
+import ./clients { publish_small_manor, send }
+import ./main
+
+with scenarios
+
+fn with_manor(scenario: fn()) {
+  settings: [Str] = ["--listen", "0.0.0.0:8090", "AUTHORS=ann:ann-0123456789abcdef"]
+  scenarios.run(main.main, settings: settings, () => {
+    publish_small_manor()
+    scenario()
+  })
+}
+
+// Returns the reply's first line.
+fn ask(greeting: Str) -> Text {
+  reply = send("pupil", "{greeting}\n")
+  close("pupil")
+  reply.cut('\n').0
+}
+
+fn token_in(reply: Str) -> Text {
+  reply.cut('\n').0.strip_prefix("OK ") else panic("READ got {reply}")
+}
+
+fn begin_readings(count: Size) -> List<Text> {
+  List.filled_by(count, _ => token_in(ask("READ manor")))
+}
+
+fn begin_reading_elsewhere() -> Text {
+  var reply = List<u8>()
+  server = scenarios.main_host().address()
+  _ = scenarios.host("library").run_function(() => {
+    scenarios.exchange(8090, "READ manor\n", 1_000, 0, edit reply, address: server)
+  })
+
+  token_in(reply.utf8_lossy())
+}
+
+test "a full address's new reading takes the place of its own longest unused, after 30 days" {
+  set_time_limit(120s)
+  with_manor(() => {
+    outsider = begin_reading_elsewhere()
+    tokens = begin_readings(2_000)
+    move_clock(24h * 29)
+    expect ask("READ manor") == "ERR quota"
+    expect ask("RESUME {tokens[0]}") == "OK {tokens[0]}"
+
+    move_clock(24h * 2)
+    expect ask("READ manor").starts_with("OK ")
+    expect ask("RESUME {tokens[1]}") == "ERR missing"
+    for kept in [tokens[0], tokens[2], outsider] { expect ask("RESUME {kept}") == "OK {kept}" }
+  })
+}
+
+test "a full address's refused READ removes nothing" {
+  set_time_limit(120s)
+  with_manor(() => {
+    tokens = begin_readings(2_000)
+    move_clock(24h * 31)
+    expect ask("READ nope") == "ERR missing"
+    for kept in tokens { expect ask("RESUME {kept}") == "OK {kept}" }
+    expect ask("READ manor") == "ERR quota"
+  })
+}
