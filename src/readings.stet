@@ -92,6 +92,18 @@ pub spec fn Readings.was_just_used(self, token: Str, before: Readings, now: Mome
   @row(token) is some(used) and used.used_at == now and before.uses < used.last_use <= @uses
 }
 
+spec fn Readings.is_longest_unused(self, token: Str, source: u64) -> Bool {
+  @row(token) is some(idle) and idle.source == source and every other: Text {
+    if @row(other) is some(rival) and rival.source == source {
+      (idle.last_use, idle.used_at) <= (rival.last_use, rival.used_at)
+    }
+  }
+}
+
+spec fn Readings.is_spare(self, token: Str, source: u64, now: Moment) -> Bool {
+  @is_longest_unused(token, source) and @row(token) is some(idle) and now - idle.used_at > 24h * 30
+}
+
 // On a full server, the new reading takes the place of another.
 pub fn Readings.add(
   edit self,
@@ -109,7 +121,22 @@ pub fn Readings.add(
 
   claim if (old self).has_right_holdings() { @has_right_holdings() }
   claim if fails { identical(self, old self) }
-  claim (fails Refusal.quota) == ((old self).share_of(reading.source) >= 2_000)
+
+  // A full address is refused only if its longest unused reading has been used within 30 days.
+  spec is_at_quota = (old self).share_of(reading.source) >= 2_000
+  claim (fails Refusal.quota)
+    == (is_at_quota
+      and not any own: Text { (old self).is_spare(own, reading.source, reading.used_at) })
+
+  // Otherwise it pays with that one, and nobody else pays, even on a full server.
+  claim if is_at_quota and succeeds {
+    @rows.size() == (old @rows).size() and every other: Text {
+      other == token
+        or identical(@row(other), (old self).row(other))
+        or (@row(other) is none and (old self).is_spare(other, reading.source, reading.used_at))
+    }
+  }
+
   claim if fails Refusal.down and @has_right_holdings() {
     @rows.size() >= capacity and every source: u64 { @share_of(source) <= 100 }
   }
