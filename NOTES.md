@@ -14,7 +14,7 @@ None.
 8. A sweep never takes an edition or a file that my reading still needs.
 9. Mending a file never changes what an edition says or sends, and never sends me a piece that I've confirmed.
 10. While my address holds 100 readings or fewer, nobody else's READ can cost me one.
-11. My reading is kept for 90 days after its last use, unless it makes way for a new one on a full server.
+11. My reading is kept for 90 days after its last use, unless it makes way on a full server, or after 30 days for one from my own full address.
 12. No tail of my scene is sent while a piece of its leads could be, and no guessed tail while a guessed lead could be.
 13. Leads and NEED never change which pieces I may be sent, only their order.
 14. My reading changes edition only by UPDATE, and only to its story's latest.
@@ -33,6 +33,7 @@ None.
 - A move goes straight to the latest edition. Those in between don't matter, even if they lack my scene or my flags.
 - A flag that I set and then cleared isn't set, so it doesn't keep me from leaving an edition that didn't record its flags' names.
 - A reading counts against the IPv4 address or IPv6 /48 that began it, which is saved with it. A school or a proxy shares one address's 2,000, and its 100.
+- An address's longest unused reading goes by the order of its uses, and its 30 days by the clock. If the clock has been set back, no other goes in its stead.
 - A reading that makes way for another may be in use. Its connection then ends with `ERR missing`, and any wait is counted as abandoned. A refused READ removes nothing.
 - An edition that isn't the latest is removed, with its report, once it has no readings.
 - A file that was replaced or removed counts against its author's quota until no edition uses it. A failed upload counts for an hour, which is also how long an upload may take. Both are freed by a sweep every ten minutes.

@@ -141,7 +141,11 @@ A refusal is `ERR` and a word.
 | author | 20,000 files of 16 GiB in all, and 1,000 editions with 256 MiB of manuscripts |
 | address | 2,000 saved readings, out of the server's 200,000 |
 
-A reading is kept for 90 days after its last use, with one exception. When the server has its 200,000, a new reading takes the place of the longest unused one of the address that holds the most, provided that it holds more than 100. If none does, READ gets `ERR down`. So an address with 100 readings or fewer never loses one early.
+A reading is kept for 90 days after its last use, with two exceptions:
+- When an address has its 2,000, a new reading from there takes the place of that address's own longest unused, provided that it has been unused for more than 30 days. Otherwise READ gets `ERR quota`. No other reading goes, even on a full server.
+- When the server has its 200,000, any other new reading takes the place of the longest unused one of the address that holds the most, provided that it holds more than 100. If none does, READ gets `ERR down`.
+
+So an address with 100 readings or fewer never loses one early.
 
 ## What's proved, and what isn't
 **Proved,** of every piece that's picked for a connection:
@@ -166,8 +170,9 @@ Those proofs stop at the picking. It's only tested that the server goes on to se
 | A move keeps exactly a reading's confirmations, including those of files that the new edition doesn't use. | That those of unused files last until the next move, which is also checked at run time, and that they go when the reading does. |
 | A published edition never changes, and a story never changes hands. PUBLISH and WAITS act for the author who signed in. A valid edition is refused as `not_yours` exactly when the story is another's. An author gets WAITS for each of their editions, and any other author gets `not_yours`, whichever edition they name. | Checking the token, and that a report has only its own edition's lines. |
 | After each command, a reader is waiting exactly when their window is open and they lack part of their scene's leads. That's a stall exactly when a NEED began it. Counting a wait, a stall or an arrival adds the right amounts to its own line, and changes no other. | Timing a wait, ending it on a choice or a lost connection, that each is counted once and as what it was, and writing the report. |
-| A reading is kept for 90 days after its last use, unless it makes way for a new one when the server has 200,000. Resuming it, updating it and saving a command each count as a use. | The time that's recorded for a command that changes nothing. |
-| A reading that makes way is its address's longest unused, and that address holds more than 100. If the server's counts are right, no other address holds more, and a full server turns a READ away only if none holds more than 100. | Which address a reading is counted against, and that the counts are right after a restart. |
+| A reading is kept for 90 days after its last use, unless it makes way for a new one when the server has 200,000, or after 30 days for one from its own address when that has 2,000. Resuming it, updating it and saving a command each count as a use. | The time that's recorded for a command that changes nothing. |
+| An address with 2,000 readings is refused another exactly when its longest unused has been used within 30 days. Otherwise that one goes, and no other. | That the wait of the one that goes is counted, and that its connection is told. |
+| A reading that makes way on a full server is its address's longest unused, and that address holds more than 100. If the server's counts are right, no other address holds more, and a full server turns a READ away only if none holds more than 100. | Which address a reading is counted against, and that the counts are right after a restart. |
 | An edition is never removed while it has a reading, or is its story's latest. A sweep's two checks rule out deleting a file that still has a name or is in an edition. A new edition can use only files that have names. | That a sweep goes by both checks, spares an upload in progress, finds all that it should, and keeps the bytes that mended a file. |
 
 The proofs take the store's tables, and other libraries, to work as described.

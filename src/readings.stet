@@ -13,6 +13,7 @@ const max_readings = 200_000
 const max_readings_per_source = 2_000
 const safe_readings_per_source = 100  // A full server takes none from a source with so few.
 const stale_after = 24h * 90
+const spare_after = 24h * 30  // A source that has its most can then reuse a reading's place.
 
 // A reader who vanishes partway through a wait is taken to have waited no longer than this after
 // their last command, however long their connection takes to time out.
@@ -104,7 +105,7 @@ spec fn Readings.is_spare(self, token: Str, source: u64, now: Moment) -> Bool {
   @is_longest_unused(token, source) and @row(token) is some(idle) and now - idle.used_at > 24h * 30
 }
 
-// On a full server, the new reading takes the place of another.
+// If its source or the server is full, the new reading takes the place of another.
 pub fn Readings.add(
   edit self,
   token: Str,
@@ -142,9 +143,7 @@ pub fn Readings.add(
   }
 
   if @rows.has(token) { panic("a random token is never in use already") }
-  if @held_by(reading.source) >= max_readings_per_source { fail Refusal.quota }
-  if @rows.size() >= capacity {
-    displaced = @next_to_go() else fail Refusal.down
+  if @to_make_way_for(reading, capacity) is some(displaced) {
     @abandon_wait(displaced, edit waits, reading.used_at)
     @remove(displaced)
   }
@@ -411,6 +410,38 @@ pub fn Readings.count_holdings(edit self) {
   for source in sources { @count_holding(source) }
 }
 
+// Returns none if there's room already.
+fn Readings.to_make_way_for(self, newcomer: Reading, capacity: Size) -> Text? {
+  if @held_by(newcomer.source) >= max_readings_per_source {
+    return some(@spare_of(newcomer.source, newcomer.used_at) else fail Refusal.quota)
+  }
+
+  if @rows.size() < capacity { return none }
+  some(@next_to_go() else fail Refusal.down)
+}
+
+fn Readings.spare_of(self, source: u64, now: Moment) -> Text? {
+  claim if result is some(token) {
+    @is_spare(token, source, now)
+  } else {
+    every token: Text { not @is_spare(token, source, now) }
+  }
+
+  token = try @longest_unused(source)
+  used_at = @rows.read(token, reading => reading.used_at) else panic("an index lists only rows")
+  if now - used_at > spare_after { token } else { none }
+}
+
+fn Readings.longest_unused(self, source: u64) -> Text? {
+  claim if result is some(token) {
+    @is_longest_unused(token, source)
+  } else {
+    every token: Text { @row(token)?.source != source }
+  }
+
+  @rows.all_by(it => it.use_order).under(source).limit(1).keys().first()
+}
+
 // Returns the longest unused reading of the source that holds the most, unless that source is safe.
 fn Readings.next_to_go(self) -> Text? {
   claim if result is some(token) {
@@ -435,18 +466,16 @@ fn Readings.next_to_go(self) -> Text? {
 
   // Nobody's safety rests on `holdings`.
   if @held_by(source) <= safe_readings_per_source { return none }
-  oldest = @rows.all_by(it => it.use_order).under(source).limit(1).keys()
 
-  // Without these steps, the claims above need a much longer search.
+  // Without this step, the claims above need a much longer search.
   prove any token: Text { @row(token)?.source == source }
-  prove not oldest.is_empty()
-  prove @row(oldest[0])?.source == source
-  oldest.first()
+  @longest_unused(source)
 }
 
 // ## Sweeping
 
-// The only fresh reading that may go is the one whose place a new one takes, on a full server.
+// The only fresh reading that may go is the one whose place a new one takes, on a full server or
+// from its own full source.
 pub fn Readings.keep_fresh_ones_of(self, before: Readings, now: Moment) -> Bool {
   @rows.all_changes(before.rows, (token, was, kept) => match (was, kept) {
     (some(removed), none) => now - removed.used_at > 24h * 90
@@ -454,6 +483,11 @@ pub fn Readings.keep_fresh_ones_of(self, before: Readings, now: Moment) -> Bool 
         and @rows.size() == before.rows.size()
         and before.held_by(removed.source) > 100
         and before.next_to_go() == token)
+      or (before.held_by(removed.source) >= 2_000
+        and @rows.size() == before.rows.size()
+        and @held_by(removed.source) == before.held_by(removed.source)
+        and now - removed.used_at > 24h * 30
+        and before.spare_of(removed.source, now) == token)
     else => true
   })
 }

@@ -116,11 +116,17 @@ test "readings that were saved before uses were numbered make way first, in orde
   }
 }
 
-fn Readings.may_replace(self, tokens: [Str], newcomers: Size) -> Bool {
+fn Readings.may_replace(
+  self,
+  tokens: [Str],
+  newcomers: Size,
+  source: u64 = 2_000,
+  now: Moment = Moment.epoch(),
+) -> Bool {
   var after = copy self
   for token in tokens { after.remove(token) }
-  for n in 0..newcomers { after.rows.insert("new {n}", reading_from(2_000)) }
-  after.keep_fresh_ones_of(self, Moment.epoch())
+  for n in 0..newcomers { after.rows.insert("new {n}", reading_from(source)) }
+  after.keep_fresh_ones_of(self, now)
 }
 
 test "the store's rule lets a fresh reading go only as the one that makes way" {
@@ -141,6 +147,44 @@ test "the store's rule lets a fresh reading go only as the one that makes way" {
   expect not readings.may_replace(["0"], 0) and not readings.may_replace(["0", "2000"], 2)
   for other in ["2000", "1", "2"] { expect not readings.may_replace([other], 1) }
 }
+
+// ## A full address
+
+test "a full address gives up just its own reading, after more than 30 days, even on a full server" {
+  // Address 1 holds as many as address 0, and has the longest unused reading of all.
+  var readings = filled(2, 2_000), waits = Waits()
+  _ = readings.open("0", edit waits, Moment.epoch())
+  expect readings.rows.update("2", reading => { reading.waited = 4s })
+  readings.shelves.put("2", Shelf {})
+
+  capacity = each(4_000, 4_001)
+  early = Reading { ..reading_from(0), used_at: Moment.epoch() + 24h * 30 }
+  expect readings.add("new", early, edit waits, capacity) fails :quota
+  readings.add("new", Reading { ..early, used_at: early.used_at + 1ms }, edit waits, capacity)
+
+  expect readings.rows.size() == 4_000 and not readings.rows.has("2")
+  expect readings.shelves.size() == 0
+  expect waits.report(("manor", 1), samples.manor_story()) == [
+    `{"scene":"hall","arrivals":0,"waits":1,"abandoned":1,"stalls":0,`
+      + `"total_ms":64000,"longest_ms":64000}`,
+  ]
+}
+
+test "the store's rule lets a reading go after 30 days only for one from its own full address" {
+  var readings = filled(1, 1_999), waits = Waits()
+  late = Moment.epoch() + 24h * 30 + 1ms
+  expect not readings.may_replace(["0"], 1, source: 0, now: late)
+  readings.add("last", reading_from(0), edit waits)
+
+  expect readings.may_replace(["0"], 1, source: 0, now: late)
+  expect not readings.may_replace(["0"], 1, source: 0, now: late - 1ms)
+  expect not readings.may_replace(["0"], 1, source: 1, now: late)
+  expect not readings.may_replace(["1"], 1, source: 0, now: late)
+  expect not readings.may_replace(["0"], 0, source: 0, now: late)
+  expect not readings.may_replace(["0", "1"], 2, source: 0, now: late)
+}
+
+// ## Against a model
 
 type Address = Int where 0 <= it <= 4
 type NearShare = Int where 99 <= it <= 103

@@ -1,4 +1,5 @@
 // One address reaches its 2,000 readings on the real server.
+import tasks
 import server/scenarios { close, move_clock }
 import ./clients { publish_small_manor, send }
 import ./main
@@ -62,5 +63,22 @@ test "a full address's refused READ removes nothing" {
     expect ask("READ nope") == "ERR missing"
     for kept in tokens { expect ask("RESUME {kept}") == "OK {kept}" }
     expect ask("READ manor") == "ERR quota"
+  })
+}
+
+test "pupils who begin at once each take one place, and a connection that loses its own ends" {
+  set_time_limit(120s)
+  with_manor(() => {
+    _ = send("left open", "READ manor\n")
+    spare = begin_readings(1)
+    move_clock(48h)
+    kept = begin_readings(1_998)
+    move_clock(24h * 29)
+
+    replies = tasks.map_index(3, n => copy send("{n}", "READ manor\n").first_bytes(3))
+    expect replies.sorted() == ["ERR", "OK ", "OK "]
+    expect send("left open", "") == "ERR missing\n"
+    expect ask("RESUME {spare[0]}") == "ERR missing"
+    expect ask("RESUME {kept[0]}") == "OK {kept[0]}"
   })
 }
