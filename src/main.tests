@@ -553,6 +553,37 @@ test "a reader who's partway through a file is sent the rest once, while it's me
   })
 }
 
+// The reader confirms the hall's first two pieces, and is told that it's lost.
+fn lose_last_piece_of_hall() {
+  clients.publish_small_manor()
+  damage_file(long_hall, long_hall.replace("c", "d"))
+  expect send("reader", "READ manor\nWINDOW 1\n").ends_with(hall_pieces([0]))
+  expect send("reader", "GOT {checksum_of(long_hall)} 0\n") == "OK\n" + hall_pieces([1])
+  expect send("reader", "GOT {checksum_of(long_hall)} 1\n") == "OK\n" + lost(long_hall)
+}
+
+test "a mended file reaches a reader who stays connected, after their next accepted choice" {
+  with_server(() => {
+    lose_last_piece_of_hall()
+    expect put("ann", "hall.png", long_hall) == "OK\n"
+    expect send("reader", "CHOOSE 5\n") == "ERR not_open\n"
+    expect after_first_line(send("reader", "CHOOSE 0\n")) == pieces(["garden.png"])
+    expect send("reader", got("garden.png")) == "OK\n" + hall_pieces([2])
+    expect send("reader", "GOT {checksum_of(long_hall)} 2\n") == "OK\n"
+  })
+}
+
+test "a file that's still damaged is LOST once more after each choice" {
+  with_server(() => {
+    lose_last_piece_of_hall()
+    expect send("reader", "CHOOSE 5\n") == "ERR not_open\n"
+    expect after_first_line(send("reader", "CHOOSE 0\n")) == pieces(["garden.png"])
+    expect send("reader", got("garden.png")) == "OK\n" + lost(long_hall)
+    expect after_first_line(send("reader", "CHOOSE 0\n")) == lost(long_hall)
+    expect send("reader", "") == ""
+  })
+}
+
 // ## Waits
 
 // Returns Ann's report, with its times rounded down to whole seconds.
