@@ -38,6 +38,8 @@ pub type Delivery {
   }
   // Only the reader's asking lengthens a lead, and only a choice undoes that.
   claim every method except [need, choose] { identical(@needed, old @needed) }
+  // Only a failed read makes it give up on an asset, and only a choice makes it try again.
+  claim every method except [give_up, choose] { identical(@unreadable, old @unreadable) }
   // Nothing takes back a confirmation.
   claim every method {
     identical(@story, old @story) and every number: Size {
@@ -226,6 +228,16 @@ pub fn Delivery.choose(edit self, index: Size, picks: fn(Menu) -> Picks) -> Bool
 
   claim if result { @guesses == lookahead.guesses(@story.value, @place, picks) }
   claim if result { @has_authors_leads() } else { identical(@needed, old @needed) }
+
+  // After a choice, all that the reader lacks may be sent, apart from what's on its way.
+  claim @in_flight == old @in_flight
+  claim if result {
+    every piece: Piece {
+      @is_sendable(piece) == (@lacks(piece) and not @in_flight.has(piece))
+    }
+  } else {
+    identical(@unreadable, old @unreadable)
+  }
 
   choice = @story.scenes[@place.scene].choices.get(index) else return false
   if not choice.is_open(@place.flags) { return false }

@@ -90,19 +90,22 @@ fn need_in_both(edit delivery: Delivery, edit reader: Reader, asset: Size, index
   expect delivery.need(piece) == reader.need(delivery.part_of(piece))
 }
 
-test "any reader of any story is sent just what the model says, in its order" (
-  tale: Tale,
-  steps: [Step; 70],
-) {
+// Each step comes with the parts that are damaged while it's taken.
+fn expect_as_modeled(tale: Tale, steps: [(Step, List<Part>)]) {
   var delivery = begin(story_of(tale), 6), habits = Habits()
   var reader = Reader { tale }, history = List<Decision>()
   reader.connect(history)
   reader.window = 6
-  for step in steps {
+  for (step, damaged) in steps {
+    reader.damaged = damaged
     match step {
       :send => {
         var sent = List<Part>()
-        while delivery.next_piece() is some(piece) { sent.push(delivery.part_of(piece)) }
+        while delivery.next_piece() is some(piece) {
+          sent.push(delivery.part_of(piece))
+          if damaged.has(delivery.part_of(piece)) { delivery.give_up(piece) }
+        }
+
         expect sent == reader.receive()
       }
       :confirm(n) => if n < reader.on_the_way.size {
@@ -138,7 +141,27 @@ test "any reader of any story is sent just what the model says, in its order" (
   }
 }
 
-// A reader soon holds most of so small a story, which hides their guesses from the test above.
+test "any reader of any story is sent just what the model says, in its order" (
+  tale: Tale,
+  steps: [Step; 70],
+) {
+  expect_as_modeled(tale, steps.map(step => (step, List<Part>())))
+}
+
+test "as files are damaged and mended, each is tried again just when the model says" (
+  tale: Tale,
+  turns: [(Step, [(File, Small); 6]); 30],
+) {
+  var steps = List<(Step, List<Part>)>()
+  for (step, spots) in turns {
+    steps.push((step, []))
+    steps.push((:send, spots.map(((file, index)) => Part { file, index })))
+  }
+
+  expect_as_modeled(tale, steps)
+}
+
+// A reader soon holds most of so small a story, which hides their guesses from the tests above.
 test "the guesses are in the model's order after any choices" (tale: Tale, doors: [Small; 30]) {
   var delivery = begin(story_of(tale), 0), habits = Habits()
   var reader = Reader { tale }, history = List<Decision>()

@@ -191,11 +191,14 @@ pub data Reader {
   window: Int = 0,
   guesses: List<Int> = [],
   needs: List<Part> = [],
+  damaged: List<Part> = [],  // What the server can't read just now.
+  lost: List<Int> = [],      // The files that the reader has been told are LOST.
 }
 
 pub fn Reader.connect(edit self, history: [Decision]) {
   @on_the_way.clear()
   @needs.clear()
+  @lost.clear()
   @window = 0
   @guesses = @tale.guesses(@spot, history)
 }
@@ -218,6 +221,7 @@ pub fn Reader.choose(edit self, door: Int, edit history: List<Decision>) -> Bool
   @spot = @tale.beyond(@spot, door)
   @guesses = @tale.guesses(@spot, history)
   @needs.clear()
+  @lost.clear()
   history.push(decision)
   true
 }
@@ -253,7 +257,7 @@ fn Reader.tails_among(self, parts: [Part]) -> List<Part> {
 
 pub fn Reader.lacks_leads(self) -> Bool { not @leads_among(@missing_from_scene()).is_empty() }
 
-// Returns all that the reader should be sent now, in order.
+// Returns all that the reader should be sent now, in order. A damaged part stands for a LOST.
 pub fn Reader.receive(edit self) -> List<Part> {
   missing = @missing_from_scene()
   (wanted, room) = if missing.is_empty() {
@@ -265,8 +269,9 @@ pub fn Reader.receive(edit self) -> List<Part> {
 
   var sent = List<Part>()
   for part in wanted {
+    if @lost.has(part.file) { continue }
     if @on_the_way.size < room and not @held.has(part) and not @on_the_way.has(part) {
-      @on_the_way.push(part)
+      if @damaged.has(part) { @lost.push(part.file) } else { @on_the_way.push(part) }
       sent.push(part)
     }
   }
