@@ -94,7 +94,7 @@ Use RESUME to carry on with the story just as it was, as after a dropped connect
 
 `SCENE` is followed by JSON with the scene's `name`, `text`, `files` (each with a `name`, `size` and `sha256`, and if it has a tail, the number of `lead_pieces` that its author chose) and open `choices` (each with a `number` and a `label`). Elsewhere `file` is a file's checksum, so the same contents under two names are one file. A `name` may be one like `../x`, so a client should save files by checksum. Between replies, the server sends:
 - `PIECE file index size checksum`, and after that line `size` bytes, which belong at `index` × 65,536 in the file.
-- `LOST file`, if its own copy is damaged or can't be read. It tries again on the next connection.
+- `LOST file`, if its own copy is damaged or can't be read. It tries again after your next accepted choice, or on the next connection. When the file's turn comes, you then get the rest of it, or `LOST` once more.
 
 A client should first confirm whatever it already has, including any GOT that went unanswered, and then open its window. Guesses come only once all of the scene is confirmed, tails included, and take only half of the window, rounded up. Those already on their way can't be called back after a choice, so keep the window small on a slow link.
 
@@ -109,7 +109,7 @@ Begin playing a scene once you have the first `lead_pieces` of each file that ha
 | `PUBLISH story size`, then the manuscript | `OK edition`, or `ERR invalid` and what's wrong. |
 | `WAITS story [edition]` | A listing of the 1,000 places with the most waiting, the worst first. |
 
-To mend a file that readers get `LOST` for, upload it again under any name. Once PUT answers `OK`, all of your editions that use those contents can send them, even after that name is replaced or removed.
+To mend a file that readers get `LOST` for, upload it again under any name. Once PUT answers `OK`, all of your editions that use those contents can send them, even after that name is replaced or removed. A reader who got `LOST` is sent them after their next choice, or when they reconnect.
 
 Each line of WAITS is JSON. It has the `scene`, the scene that readers came `from` and their `choice` (both left out for the opening), counts of `arrivals`, `waits`, `abandoned` waits and `stalls`, and `total_ms` and `longest_ms`. A reader is waiting while their window is open and part of their scene's leads is unconfirmed. A stall is a wait that a NEED began, and it's in the other numbers too. Readers who moved into a scene by UPDATE have a line of their own until their next choice or move, with `"updated": true` and no `from` or `choice`. A move is an arrival there, and abandons any wait in the edition that was left.
 
@@ -155,7 +155,7 @@ So an address with 100 readings or fewer never loses one early.
 - It's no tail of the scene while a piece of the scene's leads could be sent, and no guessed tail while a guessed lead could be.
 - It comes in the order that's given under [Leads](#leads), and each file's pieces go lowest first. Working out the guesses' priorities is only tested.
 
-It's also proved that a piece is picked whenever the window has room and the reader lacks one of their scene's, unless it's on its way or its file is `LOST`. The same goes for guesses, once all of the scene is confirmed and less than half of the window is in use. Leads and NEED change only the order.
+It's also proved that a piece is picked whenever the window has room and the reader lacks one of their scene's, unless it's on its way or its file is `LOST`. The same goes for guesses, once all of the scene is confirmed and less than half of the window is in use. Leads and NEED change only the order. An accepted choice makes every `LOST` file one that may be picked again, and no other command does.
 
 Those proofs stop at the picking. It's only tested that the server goes on to send the piece, and that a connection keeps a true record of its window, the pieces on their way and the files that it can't read. They also start from the story as the server holds it. Reading its scenes, lists of files, choices, flags and leads from the manuscript is only tested, here and below.
 
@@ -180,7 +180,7 @@ The proofs take the store's tables, and other libraries, to work as described.
 **Checked at run time:** each piece is compared with its checksum from the upload, and it's proved that a PIECE message is made only from bytes that passed that check. It's only tested that those checksums are recorded rightly, that an edition goes to the right upload for each file, and that the message is worded rightly. The store refuses any change that would make a reading forget a confirmation, or give a name to a file that was removed or whose upload is overdue.
 
 **Only tested:** all the rest, including parsing commands, writing replies, uploads and quotas. Beside fixed examples and simulated crashes, drawn cases are compared with plain models:
-- delivery.tests checks the exact order of pieces, in stories with repeated contents, mixed sizes, leads, NEEDs, learned odds and every lookahead.
+- delivery.tests checks the exact order of pieces, in stories with repeated contents, mixed sizes, leads, NEEDs, damaged files, learned odds and every lookahead.
 - readers.tests checks each byte that the server sends to readers who reconnect, change connections and move between editions, across power cuts and shutdowns, and the numbers in WAITS, stalls included, with times to 5 ms for each wait.
 - silence.tests checks that silent readers add no work to what others do, and are still told at once of a move. test/run.stet times a download beside 2,000 of them.
 - readings.tests checks just which reading makes way on a full server, and slow/full.stet, which the gate doesn't run, fills the built one.

@@ -246,6 +246,7 @@ pub fn Delivery.choose(edit self, index: Size, picks: fn(Menu) -> Picks) -> Bool
   @guesses = lookahead.guesses(@story.value, place, picks)
   @place = place
   @needed.clear()
+  @unreadable = BitSet()
   true
 }
 
@@ -452,8 +453,8 @@ inline fn Delivery.first_unsent(self, asset: Size, section: Section) -> Piece? {
   none
 }
 
-// The piece couldn't be read from the disk. Its asset is skipped from now on, so that one bad file
-// doesn't hold up the others.
+// The piece couldn't be read from the disk. Its asset is skipped until the next choice, so that one
+// bad file doesn't hold up the others.
 pub fn Delivery.give_up(edit self, piece: Piece) {
   @reject(piece)
   @unreadable.add(piece.asset)
