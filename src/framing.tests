@@ -37,3 +37,38 @@ test "a line that's never finished is never carried out, and ends the connection
     expect after_first_line(send("again", "RESUME {token}\n")).starts_with(`SCENE {"name":"hall"`)
   })
 }
+
+type Index = Int where 0 <= it <= 2
+type Command = window(Index) | choose | got_piece(Index) | got_garden | bad(Index) | need(Index)
+
+fn Command.line(self) -> Text {
+  match self {
+    :window(size) => "WINDOW {size * size}"
+    :choose => "CHOOSE 0"
+    :got_piece(index) => "GOT {checksum_of(long_hall)} {index}"
+    :got_garden => "GOT {checksum_of("garden.png")}"
+    :bad(index) => "BAD {checksum_of(long_hall)} {index}"
+    :need(index) => "NEED {checksum_of(long_hall)} {index}"
+  }
+}
+
+// Each write ends one command, and begins the next.
+test "wherever their lines are cut, a reader is sent just what they would be for whole ones" (
+  commands: [(Command, u8); 6],
+  has_crlf: Bool,
+  is_garden_lost: Bool,
+) {
+  with_manor(() => {
+    if is_garden_lost { clients.damage_file("garden.png", none) }
+    for reader in ["whole", "cut"] { _ = send(reader, "READ manor\n") }
+
+    var line = "WINDOW 2\n", sent: Size = 0
+    for (command, cut) in commands {
+      next = command.line() + if has_crlf { "\r\n" } else { "\n" }
+      begun = cut % next.size
+      expect send("cut", line[sent..] + next[..begun]) == send("whole", line)
+      line = next
+      sent = begun
+    }
+  })
+}
