@@ -49,5 +49,5 @@ None.
 - A wait is a stall if a NEED began it, and stays one until it ends. The wait that begins when the reader opens their window again, or comes back, isn't one.
 - A wait is counted when it ends. One that's cut short by a crash or a failing disk is counted if the reading is resumed or updated, in the edition where it began.
 - A scene's line for readers who moved into it covers all the editions that they came from. Like any line of WAITS, it's listed only once one of its waits has been counted.
-- A connection that's silent for an hour is closed.
+- A connection that's silent for an hour is closed. One that's partway through a line is closed after a silent minute, which begins once there's nothing more to send it.
 - Each of a reader's commands is saved before it's answered, so while the disk is full, readers get `ERR down` too. REMOVE still works then, and the next sweep frees the file if no edition uses it.

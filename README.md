@@ -71,7 +71,7 @@ Publish it again under the same name. New readers get the new edition, and those
 You're free to reorder scenes and choices, and to rename files. A reader is sent only the contents that they haven't confirmed. Editions that were published before the server had UPDATE didn't record their flags' names, so only a reader with no flag set can move from or to one.
 
 ## The protocol
-A command is a line of words, and each gets one reply, in order. A checksum is SHA-256 in hex. A listing is `OK n` and then n lines. A connection begins with one of these:
+A command is a line of words, and each gets one reply, in order. A line that's never finished is never carried out, and ends the connection after a minute's wait. A checksum is SHA-256 in hex. A listing is `OK n` and then n lines. A connection begins with one of these:
 
 | Command | Reply |
 |-|-|
@@ -95,6 +95,8 @@ Use RESUME to carry on with the story just as it was, as after a dropped connect
 `SCENE` is followed by JSON with the scene's `name`, `text`, `files` (each with a `name`, `size` and `sha256`, and if it has a tail, the number of `lead_pieces` that its author chose) and open `choices` (each with a `number` and a `label`). Elsewhere `file` is a file's checksum, so the same contents under two names are one file. A `name` may be one like `../x`, so a client should save files by checksum. Between replies, the server sends:
 - `PIECE file index size checksum`, and after that line `size` bytes, which belong at `index` × 65,536 in the file.
 - `LOST file`, if its own copy is damaged or can't be read. It tries again after your next accepted choice, or on the next connection. When the file's turn comes, you then get the rest of it, or `LOST` once more.
+
+A whole command that has arrived goes before the next piece, and pieces go on while a line is unfinished.
 
 A client should first confirm whatever it already has, including any GOT that went unanswered, and then open its window. Guesses come only once all of the scene is confirmed, tails included, and take only half of the window, rounded up. Those already on their way can't be called back after a choice, so keep the window small on a slow link.
 
@@ -182,6 +184,7 @@ The proofs take the store's tables, and other libraries, to work as described.
 **Only tested:** all the rest, including parsing commands, writing replies, uploads and quotas. Beside fixed examples and simulated crashes, drawn cases are compared with plain models:
 - delivery.tests checks the exact order of pieces, in stories with repeated contents, mixed sizes, leads, NEEDs, damaged files, learned odds and every lookahead.
 - readers.tests checks each byte that the server sends to readers who reconnect, change connections and move between editions, across power cuts and shutdowns, and the numbers in WAITS, stalls included, with times to 5 ms for each wait.
+- framing.tests checks that a reader is sent the same wherever their lines are cut.
 - silence.tests checks that silent readers add no work to what others do, and are still told at once of a move. test/run.stet times a download beside 2,000 of them.
 - readings.tests checks just which reading makes way on a full server, and slow/full.stet, which the gate doesn't run, fills the built one.
 - media.tests checks which editions can send their files, as copies are damaged, uploaded again and swept, and what's sent of a file that's damaged at any piece.

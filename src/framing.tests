@@ -1,5 +1,5 @@
 // A reader's commands reach the real server in parts.
-import server/scenarios { wait, write_bytes }
+import server/scenarios { checkpoint, send_sigterm, wait, write_bytes }
 import ./clients { after_first_line, checksum_of, got, hall_pieces, long_hall, pieces, send }
 import ./main
 
@@ -35,6 +35,65 @@ test "a line that's never finished is never carried out, and ends the connection
     last_words = write_bytes("reader", "", 1ms)
     expect last_words.bytes() == "" and last_words.is_closed()
     expect after_first_line(send("again", "RESUME {token}\n")).starts_with(`SCENE {"name":"hall"`)
+  })
+}
+
+const film = "f".repeat(20 << 16)
+
+// The reader takes nothing yet, so the server is stuck among its guesses, with `begun` unread.
+fn begin_on_slow_link(begun: Str) -> Text {
+  expect clients.put("ann", "film", film) == "OK\n"
+  story = `{"title": "T", "scenes": [{"name": "foyer", "choices": [{"label": "", "to": "exit"},`
+    + `{"label": "", "to": "show"}]}, {"name": "exit"}, {"name": "show", "files": ["film"]}]}`
+  expect clients.publish("ann", "cinema", story) == "OK 1\n"
+
+  _ = send("reader", "READ cinema\n")
+  early = write_bytes("reader", "WINDOW 64\n{begun}", 0s).bytes().utf8_lossy()
+  wait(1s)
+  early
+}
+
+test "a choice goes before the next piece, even if it arrives in parts" {
+  cut = each(0, 3, 8)
+  with_manor(() => {
+    all = begin_on_slow_link("CHOOSE 0\n"[..cut]) + send("reader", "CHOOSE 0\n"[cut..])
+    expect 1 <= all.count("PIECE") < 20 and all.ends_with(`"files":[],"choices":[]}` + "\n")
+  })
+}
+
+test "an overlong line ends the connection before the next piece" {
+  with_manor(() => {
+    longest = "WINDOW 8".pad_end(1_024)
+    expect after_greeting(send("fits", "READ manor\nWINDOW 1\n{longest}\r"))
+      == "OK\n" + hall_pieces([0])
+    expect send("fits", "\n") == "OK\n" + hall_pieces([1, 2])
+    expect after_greeting(send("long", "READ manor\nWINDOW 1\n{longest}  "))
+      == "OK\nERR malformed\n"
+  })
+}
+
+test "a reader who's partway through a line is told at once of a move, and can't hold off a shutdown" {
+  with_manor(() => {
+    token = copy send("old", "READ manor\nWINDOW 8\nGO").words().list()[1]
+    _ = send("new", "RESUME {token}\nWINDOW 8\nGO")
+    expect write_bytes("old", "", 1ms).bytes() == "ERR moved\n"
+
+    // A request that has begun gets a few seconds to finish.
+    since = checkpoint()
+    send_sigterm()
+    expect since.exit_codes() == [0] and checkpoint().at - since.at < 4_000
+  })
+}
+
+test "the minute's wait for the rest of a line begins when there's no more to send" {
+  with_manor(() => {
+    early = begin_on_slow_link("GO")
+    wait(50s)
+    expect (early + send("reader", "")).count("PIECE") == 20
+    wait(58s)
+    expect not write_bytes("reader", "", 0s).is_closed()
+    wait(3s)
+    expect write_bytes("reader", "", 1ms).is_closed()
   })
 }
 

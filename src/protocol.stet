@@ -71,6 +71,11 @@ pub fn parse_reader_command(line: [u8]) -> ReaderCommand {
   }
 }
 
+// Whether it would take more input to read the next line, or to know that it's too long.
+pub fn is_unfinished(input: [u8]) -> Bool {
+  input.size < max_line_size + "\r\n".size and not input.has('\n')
+}
+
 // Whether this input begins with a whole, well-formed GOT.
 pub fn starts_with_confirmation(input: [u8]) -> Bool {
   end = input.first_items(max_line_size).find('\n') else return false

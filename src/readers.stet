@@ -91,8 +91,9 @@ fn deliver(edit connection: Connection, edit session: Session, media: Media) {
   loop {
     // Commands come first, so that a choice redirects the very next piece.
     connection.mark_idle()
-    if not has_input(edit connection) and session.delivery.next_piece() is some(piece) {
+    if not has_command(edit connection) and session.delivery.next_piece() is some(piece) {
       send_piece(edit connection, edit session, piece, media)
+      connection.flush()  // `send` holds its output back while there's part of a line to read.
     } else {
       answer_commands(edit connection, edit session)
     }
@@ -101,10 +102,17 @@ fn deliver(edit connection: Connection, edit session: Session, media: Media) {
 
 const never_woken = tasks.Notify.new()
 
-// Just after a `read_line_or`, a wait of 0s can miss input that's in the socket, and `peek` can't.
-fn has_input(edit connection: Connection) -> Bool {
-  connection.wait_for_input_or(never_woken, 0s, () => false) is :input
-    or Net.peek(connection.socket) is :has_input
+// Takes in what has arrived, and returns whether the next line can be read without waiting.
+fn has_command(edit connection: Connection) -> Bool {
+  _ = connection.wait_for_input_or(never_woken, 0s, () => false)
+
+  // That misses what's in the socket just after a `read_line_or`, or behind part of a line.
+  while protocol.is_unfinished(connection.buffered()) {
+    if Net.peek(connection.socket) is not :has_input { return false }
+    connection.fill_buffer()
+  }
+
+  true
 }
 
 // Runs the next command, and any confirmations that have arrived behind it. None is answered until
