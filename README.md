@@ -68,10 +68,12 @@ Publish it again under the same name. New readers get the new edition, and those
 - **Keep the name of each flag that still matters,** and don't reuse one for something else. A reader who moves loses any flag that the new edition doesn't name, and a later edition can't give it back. To keep a flag that you aren't testing for now, leave it in some choice's `sets`.
 - **A new flag starts unset,** even for a reader who's past the choice that sets it. Check that they can still go on.
 
+**You can't retire an edition or withdraw a file from it.** An old edition and its files go on being sent, and go on counting against your quota, for as long as it has a reading. Neither REMOVE nor a new edition changes that, and a reader can keep a reading for as long as they like, so check your files before you publish.
+
 You're free to reorder scenes and choices, and to rename files. A reader is sent only the contents that they haven't confirmed. Editions that were published before the server had UPDATE didn't record their flags' names, so only a reader with no flag set can move from or to one.
 
 ## The protocol
-A command is a line of words, and each gets one reply, in order. A line that's never finished is never carried out, and ends the connection after a minute's wait. A checksum is SHA-256 in hex. A listing is `OK n` and then n lines. A connection begins with one of these:
+A command is a line of words, and each gets one reply, in order. A line that's never finished is never carried out, and ends the connection after a minute's wait. Keep both sides of the connection open, since closing your sending side ends it. A checksum is SHA-256 in hex. A listing is `OK n` and then n lines. A connection begins with one of these:
 
 | Command | Reply |
 |-|-|
@@ -111,7 +113,7 @@ Begin playing a scene once you have the first `lead_pieces` of each file that ha
 | `PUBLISH story size`, then the manuscript | `OK edition`, or `ERR invalid` and what's wrong. |
 | `WAITS story [edition]` | A listing of the 1,000 places with the most waiting, the worst first. |
 
-To mend a file that readers get `LOST` for, upload it again under any name. Once PUT answers `OK`, all of your editions that use those contents can send them, even after that name is replaced or removed. A reader who got `LOST` is sent them after their next choice, or when they reconnect.
+To mend a file that readers get `LOST` for, upload it again under any name, which needs room in your quota. Once PUT answers `OK`, all of your editions that use those contents can send them, even after that name is replaced or removed. A reader who got `LOST` is sent them after their next choice, or when they reconnect.
 
 Each line of WAITS is JSON. It has the `scene`, the scene that readers came `from` and their `choice` (both left out for the opening), counts of `arrivals`, `waits`, `abandoned` waits and `stalls`, and `total_ms` and `longest_ms`. A reader is waiting while their window is open and part of their scene's leads is unconfirmed. A stall is a wait that a NEED began, and it's in the other numbers too. Readers who moved into a scene by UPDATE have a line of their own until their next choice or move, with `"updated": true` and no `from` or `choice`. A move is an arrival there, and abandons any wait in the edition that was left.
 

@@ -1,4 +1,5 @@
 # Reviews
+The bugs below have since been mended, and the owner has settled the questions. README.md and NOTES.md say what holds today.
 
 ## 2027-01-08, a second review, at c169df0
 **Two bugs found.** This looked where the review below didn't.
