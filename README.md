@@ -159,7 +159,7 @@ So an address with 100 readings or fewer never loses one early.
 - It's no tail of the scene while a piece of the scene's leads could be sent, and no guessed tail while a guessed lead could be.
 - It comes in the order that's given under [Leads](#leads), and each file's pieces go lowest first. Working out the guesses' priorities is only tested.
 
-It's also proved that a piece is picked whenever the window has room and the reader lacks one of their scene's, unless it's on its way or its file is `LOST`. The same goes for guesses, once all of the scene is confirmed and less than half of the window is in use. Leads and NEED change only the order. An accepted choice makes every `LOST` file one that may be picked again, and no other command does.
+It's also proved that a piece is picked whenever the window has room and the reader lacks one of their scene's, unless it's on its way or its file is `LOST`. The same goes for guesses, once all of the scene is confirmed and less than half of the window is in use. Leads and NEED change only the order. An accepted choice lets every `LOST` file be picked again, and a refused one doesn't.
 
 Those proofs stop at the picking. It's only tested that the server goes on to send the piece, and that a connection keeps a true record of its window, the pieces on their way and the files that it can't read. They also start from the story as the server holds it. Reading its scenes, lists of files, choices, flags and leads from the manuscript is only tested, here and below.
 
