@@ -1,9 +1,11 @@
 // Drawn authors publish over each other while readers come and go and sweeps run, and the real
 // server is compared with plain lists.
 import json
-import server/scenarios { close, count_files_containing, move_clock, power_loss, start, wait }
-import ./clients { after_first_line, bytes_of_media, pieces, send, sign_in }
-import ./main
+import server/scenarios { count_files_containing, move_clock, power_loss, start, wait }
+import ./clients {
+  after_first_line, bytes_of_media, leave_room_for, pieces, send, sign_in, sign_in_again, token_in,
+  with_server,
+}
 
 with scenarios
 
@@ -71,7 +73,7 @@ fn World.read(edit self, title: Title) {
   expect (reply == "ERR missing\n") == (@latest(title) is none)
 
   book = @latest(title) else return
-  @bookmarks.push(Bookmark { token: reply.words().list()[1], book })
+  @bookmarks.push(Bookmark { token: token_in(reply), book })
   @visit(book)
 }
 
@@ -88,7 +90,7 @@ fn World.resume(edit self, at: Size) {
 fn World.sweep(edit self, days: Int) {
   move_clock(24h * days)
   wait(11m, jumps: 2)
-  sign_in_again()
+  sign_in_again(["ann", "bob"])
 
   for edit bookmark in @bookmarks { bookmark.idle_days += days }
 
@@ -104,13 +106,6 @@ fn World.sweep(edit self, days: Int) {
 
   expect @uploads.filter(contents => count_files_containing(contents) > 0)
     == @uploads.filter(contents => needed.has(contents))
-}
-
-fn sign_in_again() {
-  for author in Author.all {
-    close(author.name)
-    sign_in(author.name)
-  }
 }
 
 fn World.expect_reports(self) {
@@ -138,7 +133,7 @@ fn World.expect_reports(self) {
 }
 
 test "a story stays its author's, and a sweep keeps just what's still needed" (steps: [Step; 24]) {
-  scenarios.run(main.main, settings: clients.server_settings, () => {
+  with_server(() => {
     var world = World {}
     for author in Author.all {
       sign_in(author.name)
@@ -164,7 +159,7 @@ test "a story stays its author's, and a sweep keeps just what's still needed" (s
         :lose_power => {
           power_loss()
           start([])
-          sign_in_again()
+          sign_in_again(["ann", "bob"])
         }
       }
     }
@@ -183,10 +178,10 @@ test "as the disk runs out, only the uploads that were accepted take up room" (
   room: Blocks,
   sizes: [Blocks; 3],
 ) {
-  scenarios.run(main.main, settings: clients.server_settings, () => {
+  with_server(() => {
     sign_in("ann")
     expect clients.put("ann", "first", "x".repeat(block)) == "OK\n"  // This creates the store.
-    clients.leave_room_for(block * room + block / 2)  // The half is for the store's journal.
+    leave_room_for(block * room + block / 2)  // The half is for the store's journal.
 
     var accepted = 0
     for name, size in sizes {

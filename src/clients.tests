@@ -1,23 +1,53 @@
 // Clients for the tests that run the real main on a simulated network, disk and clock.
 import codec
 import sha256
-import server/scenarios { write_bytes }
+import server/scenarios { close, write_bytes }
+import ./main
 import ./samples
 
-pub const server_settings: [Str] = [
+const settings: [Str] = [
   "--listen",
-  "127.0.0.1:8090",
+  "0.0.0.0:8090",
   "AUTHORS=ann:ann-0123456789abcdef,bob:bob-0123456789abcdef",
 ]
+
+// Starts a server that has nothing on its disk but these files.
+pub fn with_server(files: [(Str, [u8])] = [], scenario: fn()) {
+  scenarios.run(main.main, settings: settings, files: files, scenario)
+}
 
 // Sends text on the named connection, which stays open, and returns what comes back.
 pub fn send(connection: Str, text: Str) -> Text {
   write_bytes(connection, text, 1s).bytes().utf8_lossy()
 }
 
+pub fn expect_last_words(connection: Str, request: Str, expected: Str) {
+  reply = write_bytes(connection, request, 1s)
+  expect reply.bytes().utf8_lossy() == expected
+  expect reply.is_closed()
+}
+
 // An author's connection has the author's name.
 pub fn sign_in(author: Str) {
   expect send(author, "AUTHOR {author}-0123456789abcdef\n") == "OK\n"
+}
+
+// Use this once a restart or a long silence may have ended their connections.
+pub fn sign_in_again(authors: [Str]) {
+  for author in authors {
+    close(author)
+    sign_in(author)
+  }
+}
+
+pub fn token_in(reply: Str) -> Text {
+  ["OK", token, "SCENE", ..] = reply.words().list() else panic("READ got {reply}")
+  token
+}
+
+// Sends `then` along with the READ, and returns the reading's token.
+pub fn begin_reading(connection: Str, story: Str = "manor", then: Str = "") -> Text {
+  token_in(send(connection, "READ {story}\n{then}"))
 }
 
 pub fn checksum_of(contents: Str) -> Text { codec.hex(sha256.sha256(contents)) }

@@ -1,16 +1,11 @@
 // A reader's commands reach the real server in parts.
 import server/scenarios { checkpoint, send_sigterm, wait, write_bytes }
-import ./clients { after_first_line, checksum_of, got, hall_pieces, long_hall, pieces, send }
-import ./main
+import ./clients {
+  after_first_line, begin_reading, checksum_of, damage_file, got, hall_pieces, long_hall, pieces,
+  publish, publish_small_manor, put, send, with_server,
+}
 
 with scenarios
-
-fn with_manor(scenario: fn()) {
-  scenarios.run(main.main, settings: clients.server_settings, () => {
-    clients.publish_small_manor()
-    scenario()
-  })
-}
 
 fn after_greeting(reply: Str) -> Text {
   expect reply.starts_with("OK ") and after_first_line(reply).starts_with("SCENE ")
@@ -18,7 +13,8 @@ fn after_greeting(reply: Str) -> Text {
 }
 
 test "pieces go on while a line is unfinished" {
-  with_manor(() => {
+  with_server(() => {
+    publish_small_manor()
     expect after_greeting(send("reader", "READ manor\nWINDOW 8\nGO"))
       == "OK\n" + hall_pieces([0, 1, 2])
     expect send("reader", got(long_hall)[2..]) == "OK\n" + pieces(["garden.png"])
@@ -27,8 +23,9 @@ test "pieces go on while a line is unfinished" {
 
 test "a line that's never finished is never carried out, and ends the connection after a minute" {
   window = each("", "WINDOW 8\n")
-  with_manor(() => {
-    token = copy send("reader", "READ manor\n{window}CHOOSE 0").words().list()[1]
+  with_server(() => {
+    publish_small_manor()
+    token = begin_reading("reader", then: "{window}CHOOSE 0")
     wait(58s)
     expect not write_bytes("reader", "", 0s).is_closed()
     wait(3s)
@@ -42,10 +39,10 @@ const film = "f".repeat(20 << 16)
 
 // The reader takes nothing yet, so the server is stuck among its guesses, with `begun` unread.
 fn begin_on_slow_link(begun: Str) -> Text {
-  expect clients.put("ann", "film", film) == "OK\n"
+  expect put("ann", "film", film) == "OK\n"
   story = `{"title": "T", "scenes": [{"name": "foyer", "choices": [{"label": "", "to": "exit"},`
     + `{"label": "", "to": "show"}]}, {"name": "exit"}, {"name": "show", "files": ["film"]}]}`
-  expect clients.publish("ann", "cinema", story) == "OK 1\n"
+  expect publish("ann", "cinema", story) == "OK 1\n"
 
   _ = send("reader", "READ cinema\n")
   early = write_bytes("reader", "WINDOW 64\n{begun}", 0s).bytes().utf8_lossy()
@@ -55,14 +52,16 @@ fn begin_on_slow_link(begun: Str) -> Text {
 
 test "a choice goes before the next piece, even if it arrives in parts" {
   cut = each(0, 3, 8)
-  with_manor(() => {
+  with_server(() => {
+    publish_small_manor()
     all = begin_on_slow_link("CHOOSE 0\n"[..cut]) + send("reader", "CHOOSE 0\n"[cut..])
     expect 1 <= all.count("PIECE") < 20 and all.ends_with(`"files":[],"choices":[]}` + "\n")
   })
 }
 
 test "an overlong line ends the connection before the next piece" {
-  with_manor(() => {
+  with_server(() => {
+    publish_small_manor()
     longest = "WINDOW 8".pad_end(1_024)
     expect after_greeting(send("fits", "READ manor\nWINDOW 1\n{longest}\r"))
       == "OK\n" + hall_pieces([0])
@@ -73,8 +72,9 @@ test "an overlong line ends the connection before the next piece" {
 }
 
 test "a reader who's partway through a line is told at once of a move, and can't hold off a shutdown" {
-  with_manor(() => {
-    token = copy send("old", "READ manor\nWINDOW 8\nGO").words().list()[1]
+  with_server(() => {
+    publish_small_manor()
+    token = begin_reading("old", then: "WINDOW 8\nGO")
     _ = send("new", "RESUME {token}\nWINDOW 8\nGO")
     expect write_bytes("old", "", 1ms).bytes() == "ERR moved\n"
 
@@ -86,7 +86,8 @@ test "a reader who's partway through a line is told at once of a move, and can't
 }
 
 test "the minute's wait for the rest of a line begins when there's no more to send" {
-  with_manor(() => {
+  with_server(() => {
+    publish_small_manor()
     early = begin_on_slow_link("GO")
     wait(50s)
     expect (early + send("reader", "")).count("PIECE") == 20
@@ -117,8 +118,9 @@ test "wherever their lines are cut, a reader is sent just what they would be for
   has_crlf: Bool,
   is_garden_lost: Bool,
 ) {
-  with_manor(() => {
-    if is_garden_lost { clients.damage_file("garden.png", none) }
+  with_server(() => {
+    publish_small_manor()
+    if is_garden_lost { damage_file("garden.png", none) }
     for reader in ["whole", "cut"] { _ = send(reader, "READ manor\n") }
 
     var line = "WINDOW 2\n", sent: Size = 0

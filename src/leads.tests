@@ -1,18 +1,12 @@
 // Stories with leads, read from the real main on a simulated network, disk and clock.
 import json
-import server/scenarios { close, power_loss, start, wait }
-import ./clients { after_first_line, checksum_of, publish, put, send, sign_in }
-import ./main
+import server/scenarios { power_loss, start, wait }
+import ./clients {
+  after_first_line, begin_reading, checksum_of, damage_file, piece, publish, put, send, sign_in,
+  sign_in_again, with_server,
+}
 
 with scenarios
-
-// Ann has signed in.
-fn with_server(scenario: fn()) {
-  scenarios.run(main.main, settings: clients.server_settings, () => {
-    sign_in("ann")
-    scenario()
-  })
-}
 
 // Returns each file's name, with its `lead_pieces` if it has any.
 fn leads_in(scene_line: Str) -> Text {
@@ -54,7 +48,7 @@ fn say(reader: Str, lines: [Str]) -> Text {
   for name, checksum in checksums {
     for index in 0..sizes[name] {
       if reply.contains("PIECE {checksum} {index} ") {
-        reply = reply.replace(clients.piece(contents_of(name), index), "{name} {index}\n")
+        reply = reply.replace(piece(contents_of(name), index), "{name} {index}\n")
       }
     }
 
@@ -89,17 +83,15 @@ const manor_with_leads = manor.trim_suffix("}")
 const duet = `{"title": "Duet", "scenes": [{"name": "only", "files": ["voice", "music"]}],`
   + `"leads": {"voice": 131072, "music": 1}}`
 
-// Uploads the files that the manuscript names, and publishes it as "story".
-fn publish_first(manuscript: Str) {
+// Ann uploads the files that the manuscript names, and publishes it as "story".
+fn publish_with_files(manuscript: Str) {
+  sign_in("ann")
   for name, _ in sizes {
     if manuscript.contains(name) { expect put("ann", name, contents_of(name)) == "OK\n" }
   }
 
   expect publish("ann", "story", manuscript) == "OK 1\n"
 }
-
-// Returns the reading's token.
-fn begin_reading(reader: Str) -> Text { send(reader, "READ story\n").words().list()[1] }
 
 // ## Publishing
 
@@ -116,6 +108,7 @@ fn leads_in_copies(reader: Str) -> Text {
 
 test "a lead belongs to the contents, and the largest counts" {
   with_server(() => {
+    sign_in("ann")
     for name in ["a.ogg", "b.ogg", "c.ogg"] {
       expect put("ann", name, "s".repeat(4 << 16)) == "OK\n"
     }
@@ -139,7 +132,7 @@ test "a lead belongs to the contents, and the largest counts" {
 
 test "my scene's leads go first, then its tails, the guessed leads and the guessed tails" {
   with_server(() => {
-    publish_first(manor_with_leads)
+    publish_with_files(manor_with_leads)
     expect leads_in(after_first_line(send("reader", "READ story\n"))) == "hall.ogg=2 hall.png"
     expect read_slowly("reader")
       == "hall.ogg 0, hall.ogg 1, hall.png 0, hall.png 1, hall.ogg 2, hall.ogg 3, "
@@ -150,10 +143,10 @@ test "my scene's leads go first, then its tails, the guessed leads and the guess
 
 test "a guess whose lead is damaged loses its tail too, and holds up nothing else" {
   with_server(() => {
-    publish_first(manor_with_leads)
+    publish_with_files(manor_with_leads)
     garden = contents_of("garden.ogg")
-    clients.damage_file(garden, "?" + garden[1..])
-    _ = begin_reading("reader")
+    damage_file(garden, "?" + garden[1..])
+    _ = begin_reading("reader", "story")
     expect read_slowly("reader")
       == "hall.ogg 0, hall.ogg 1, hall.png 0, hall.png 1, hall.ogg 2, hall.ogg 3, "
         + "LOST garden.ogg, cellar.png 0, cellar.ogg 0, cellar.ogg 1, cellar.ogg 2"
@@ -162,8 +155,8 @@ test "a guess whose lead is damaged loses its tail too, and holds up nothing els
 
 test "my scene's tails take turns, and needn't wait for its leads to be confirmed" {
   with_server(() => {
-    publish_first(duet)
-    _ = begin_reading("reader")
+    publish_with_files(duet)
+    _ = begin_reading("reader", "story")
     expect say("reader", ["WINDOW 8"])
       == "OK, voice 0, voice 1, music 0, music 1, voice 2, music 2, voice 3, music 3"
   })
@@ -171,8 +164,8 @@ test "my scene's tails take turns, and needn't wait for its leads to be confirme
 
 test "a reading of an edition with no leads goes on without them" {
   with_server(() => {
-    publish_first(manor)
-    token = begin_reading("before")
+    publish_with_files(manor)
+    token = begin_reading("before", "story")
     expect publish("ann", "story", manor_with_leads) == "OK 2\n"
     expect leads_in(after_first_line(send("reader", "RESUME {token}\n"))) == "hall.ogg hall.png"
     expect read_slowly("reader")
@@ -205,8 +198,8 @@ const got_hall_leads: [Str] = [
 
 test "leaving with only a tail to come abandons nothing, though that tail holds back guesses" {
   with_server(() => {
-    publish_first(manor_with_leads)
-    _ = begin_reading("reader")
+    publish_with_files(manor_with_leads)
+    _ = begin_reading("reader", "story")
     expect say("reader", ["WINDOW 8"])
       == "OK, hall.ogg 0, hall.ogg 1, hall.png 0, hall.png 1, hall.ogg 2, hall.ogg 3"
     expect say("reader", got_hall_leads) == "OK, OK, OK, OK"
@@ -217,8 +210,8 @@ test "leaving with only a tail to come abandons nothing, though that tail holds 
 
 test "a wait in an edition with no leads lasts until the whole scene is confirmed" {
   with_server(() => {
-    publish_first(manor)
-    token = begin_reading("before")
+    publish_with_files(manor)
+    token = begin_reading("before", "story")
     expect publish("ann", "story", manor_with_leads) == "OK 2\n"
     _ = send("reader", "RESUME {token}\nWINDOW 1\n")
     _ = say("reader", got_hall_leads + ["GOT hall.ogg 2"])
@@ -232,8 +225,8 @@ test "a wait in an edition with no leads lasts until the whole scene is confirme
 
 test "NEED lengthens a lead, and never shortens it" {
   with_server(() => {
-    publish_first(duet)
-    _ = begin_reading("reader")
+    publish_with_files(duet)
+    _ = begin_reading("reader", "story")
     expect say("reader", ["NEED voice 3", "NEED voice 0", "WINDOW 8"])
       == "OK, OK, OK, voice 0, voice 1, voice 2, voice 3, music 0, music 1, music 2, music 3"
     expect say("reader", ["GOT voice", "GOT music"]) == "OK, OK"
@@ -244,8 +237,8 @@ test "NEED lengthens a lead, and never shortens it" {
 // The reader gets and confirms the hall's leads, and then needs both pieces of its tail. They've
 // confirmed the first, and the second is on its way.
 fn run_out_in_the_hall() {
-  publish_first(manor_with_leads)
-  _ = begin_reading("reader")
+  publish_with_files(manor_with_leads)
+  _ = begin_reading("reader", "story")
   expect say("reader", ["WINDOW 1"]) == "OK, hall.ogg 0"
   expect got_hall_leads.map(line => say("reader", [line]))
     == ["OK, hall.ogg 1", "OK, hall.png 0", "OK, hall.png 1", "OK, hall.ogg 2"]
@@ -287,8 +280,8 @@ test "a refused choice doesn't end a NEED" {
 
 test "a crash ends a NEED, and its wait is counted when the reading is resumed" {
   with_server(() => {
-    publish_first(manor_with_leads)
-    token = begin_reading("before")
+    publish_with_files(manor_with_leads)
+    token = begin_reading("before", "story")
     _ = say("before", got_hall_leads)
     expect say("before", ["WINDOW 1"]) == "OK, hall.ogg 2"
     expect say("before", ["NEED hall.ogg 3", "GOT hall.ogg 2"]) == "OK, OK, hall.ogg 3"
@@ -298,16 +291,15 @@ test "a crash ends a NEED, and its wait is counted when the reading is resumed" 
     expect leads_in(after_first_line(send("after", "RESUME {token}\n"))) == "hall.ogg=2 hall.png"
     expect say("after", ["WINDOW 1"]) == "OK, hall.ogg 3"
     expect say("after", ["GOT hall.ogg 3"]) == "OK, garden.ogg 0"
-    close("ann")
-    sign_in("ann")
+    sign_in_again(["ann"])
     expect opening_counts() == "1 arrivals, 1 waits, 1 abandoned, 1 stalls"
   })
 }
 
 test "a stall is counted on the way into its scene, and the wait after a pause isn't one" {
   with_server(() => {
-    publish_first(manor_with_leads)
-    _ = begin_reading("reader")
+    publish_with_files(manor_with_leads)
+    _ = begin_reading("reader", "story")
     _ = say("reader", ["GOT garden.ogg 0", "CHOOSE 0", "WINDOW 1", "NEED garden.ogg 1"])
     _ = say("reader", ["WINDOW 0", "WINDOW 1", "GOT garden.ogg 1"])
     [line] = report() else panic("the reader waited in one place")
@@ -320,8 +312,8 @@ test "a stall is counted on the way into its scene, and the wait after a pause i
 
 test "a NEED draws out a wait that has already begun, but doesn't make it a stall" {
   with_server(() => {
-    publish_first(manor_with_leads)
-    _ = begin_reading("reader")
+    publish_with_files(manor_with_leads)
+    _ = begin_reading("reader", "story")
     _ = say("reader", ["WINDOW 1", "NEED hall.ogg 2"])
     _ = say("reader", got_hall_leads)
     expect report().is_empty()

@@ -2,20 +2,16 @@
 import tasks
 import server/scenarios { close, kill, power_loss, send_sigterm, set_disk_fault, start, wait }
 import ./clients {
-  bytes_of_media, checksum_of, copies_of, hall_pieces, leave_room_for, long_hall, send,
+  after_first_line, bytes_of_media, checksum_of, copies_of, hall_pieces, leave_room_for, long_hall,
+  publish_small_manor, put, send, sign_in, with_server,
 }
-import ./main
 
 with scenarios
-
-fn with_server(scenario: fn()) {
-  scenarios.run(main.main, settings: clients.server_settings, scenario)
-}
 
 fn listed_files() -> Text {
   listing = send("lister", "AUTHOR ann-0123456789abcdef\nFILES\n")
   close("lister")
-  clients.after_first_line(listing)
+  after_first_line(listing)
 }
 
 table Mishap | free: Int | claimed: Str | sent: Size | reply: Str {
@@ -27,7 +23,7 @@ table Mishap | free: Int | claimed: Str | sent: Size | reply: Str {
 test "an upload that fails as it fills the disk doesn't shut readers out" {
   mishap = each(Mishap.all)
   with_server(() => {
-    clients.publish_small_manor()
+    publish_small_manor()
     _ = send("reader", "READ manor\n")
     stored = bytes_of_media()
 
@@ -54,7 +50,7 @@ test "an upload that fails as it fills the disk doesn't shut readers out" {
 
 test "an upload that fills the disk as the server crashes doesn't shut readers out" {
   with_server(() => {
-    clients.publish_small_manor()
+    publish_small_manor()
     leave_room_for(393_416)
     expect send("ann", "PUT film 400000 {checksum_of("?")}\n" + "f".repeat(393_216)) == ""
     kill()
@@ -137,7 +133,7 @@ test "however an upload ends, the disk has its bytes just if it was saved" (
 ) {
   ending = each(Ending.all)
   with_server(() => {
-    clients.publish_small_manor()
+    publish_small_manor()
     stored = bytes_of_media()
 
     set_trouble(trouble)
@@ -159,9 +155,9 @@ test "however an upload ends, the disk has its bytes just if it was saved" (
 
 test "whatever fails, an upload's bytes soon go, unless it was saved" {
   with_server(() => {
-    clients.publish_small_manor()
+    publish_small_manor()
     stored = bytes_of_media()
-    was_accepted = simulate(() => clients.put("ann", "hall.png", film)) == "OK\n"
+    was_accepted = simulate(() => put("ann", "hall.png", film)) == "OK\n"
 
     close("ann")
     wait(2s)
@@ -174,7 +170,7 @@ test "whatever fails, an upload's bytes soon go, unless it was saved" {
 
 test "one upload's failure costs nothing of others that are arriving, even under the same name" {
   with_server(() => {
-    clients.publish_small_manor()
+    publish_small_manor()
     stored = bytes_of_media()
     begun =
       "AUTHOR ann-0123456789abcdef\nPUT film {film.size} {checksum_of(film)}\n{film[..65_537]}"
@@ -194,7 +190,7 @@ test "one upload's failure costs nothing of others that are arriving, even under
 test "an upload that may have been saved keeps its bytes until that's known" {
   outage = each(Outage.all)
   with_server(() => {
-    clients.publish_small_manor()
+    publish_small_manor()
     stored = bytes_of_media()
     set_trouble(:failing(after: 3, reach_disk: true))  // The fourth sync is the one that names it.
     expect upload_film("film", :finished) == "ERR down\n"
@@ -213,14 +209,14 @@ test "an upload that may have been saved keeps its bytes until that's known" {
 
 test "bytes that can't be deleted at first go once they can, and hold up no others" {
   with_server(() => {
-    clients.publish_small_manor()
+    publish_small_manor()
     stored = bytes_of_media()
     expect send("ann", "PUT film {film.size + 1} {checksum_of(film)}\n{film[..65_536]}") == ""
     stuck = copies_of(film[..65_536])
     scenarios.main_host().edit_disk(disk => { disk.denied = copy stuck })
     close("ann")
 
-    clients.sign_in("ann")
+    sign_in("ann")
     set_trouble(:failing(after: 3, reach_disk: false))
     expect upload_film("film", :finished) == "ERR down\n"
     set_trouble(:healthy)

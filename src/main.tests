@@ -2,26 +2,17 @@
 import json
 import tasks
 import server/scenarios {
-  checkpoint, count_files_containing, power_loss, send_sigterm, set_disk_fault, start, wait,
-  write_bytes,
+  checkpoint, close, count_files_containing, move_clock, power_loss, send_sigterm, set_disk_fault,
+  start, wait, write_bytes,
 }
 import ./clients {
-  after_first_line, checksum_of, copies_of, damage_file, got, hall_pieces, leave_room_for,
-  long_hall, lost, pieces, publish, publish_manor, put, send, sign_in,
+  after_first_line, begin_reading, checksum_of, copies_of, damage_file, expect_last_words, got,
+  hall_pieces, leave_room_for, long_hall, lost, pieces, publish, publish_manor, publish_small_manor,
+  put, send, sign_in, sign_in_again, with_server,
 }
 import ./samples
 
 with scenarios
-
-fn with_server(scenario: fn()) {
-  scenarios.run(main, settings: clients.server_settings, scenario)
-}
-
-fn expect_last_words(connection: Str, request: Str, expected: Str) {
-  reply = write_bytes(connection, request, 1s)
-  expect reply.bytes().utf8_lossy() == expected
-  expect reply.is_closed()
-}
 
 test "a shutdown doesn't wait for an idle client" {
   with_server(() => {
@@ -120,10 +111,10 @@ test "the server starts and sweeps on a full disk, though it has readings to cou
     expect put("ann", "film", "f".repeat(400_000)) == "OK\n"
     expect send("ann", "REMOVE film\n") == "OK\n"
     stale = begin_reading("stale")
-    scenarios.move_clock(48h)
+    move_clock(48h)
     for _ in 0..101 {
       _ = begin_reading("reader")
-      scenarios.close("reader")
+      close("reader")
     }
 
     leave_room_for(0)
@@ -300,13 +291,6 @@ test "a piece that's damaged on the server's disk isn't sent" {
 
 // ## Resuming
 
-// Returns the reading's token.
-fn begin_reading(connection: Str) -> Text {
-  ["OK", token, "SCENE", ..] =
-    send(connection, "READ manor\n").words().list() else panic("no token")
-  token
-}
-
 test "an unknown story or token is refused" {
   with_server(() => expect_last_words("reader", each("READ a\n", "RESUME a\n"), "ERR missing\n"))
 }
@@ -428,7 +412,7 @@ const hall_story = `{"title": "T", "scenes": [{"name": "hall", "files": ["hall.p
 fn sent_after(greeting: Str) -> Text {
   _ = send("reader", greeting)
   sent = send("reader", "WINDOW 8\n").strip_prefix("OK\n") else panic("no window")
-  scenarios.close("reader")
+  close("reader")
   sent
 }
 
@@ -446,7 +430,7 @@ test "uploading a lost file again mends its edition for good" {
     publish_long_hall()
     token = begin_reading("first")
     expect send("first", "GOT {checksum_of(long_hall)} 0\n") == "OK\n"
-    scenarios.close("first")
+    close("first")
     damage_file(long_hall, each(none, some("abc")))
     expect sent_after("RESUME {token}\n") == lost(long_hall)
 
@@ -458,8 +442,7 @@ test "uploading a lost file again mends its edition for good" {
     power_loss()
     start([])
     expect sent_after("READ manor\n") == hall_pieces([0, 1, 2])
-    scenarios.close("ann")
-    sign_in("ann")
+    sign_in_again(["ann"])
     expect publish("ann", "manor", hall_story) == "OK 2\n"
   })
 }
@@ -491,8 +474,7 @@ test "whatever fails, a file is mended if PUT says so, and only if PUT was saved
 
     power_loss()
     start([])
-    scenarios.close("ann")
-    sign_in("ann")
+    sign_in_again(["ann"])
     was_saved = send("ann", "FILES\n").contains("spare.png")
     expect was_saved or reply != "OK\n"
     expect sent_after("READ manor\n")
@@ -555,7 +537,7 @@ test "a reader who's partway through a file is sent the rest once, while it's me
 
 // The reader confirms the hall's first two pieces, and is told that it's lost.
 fn lose_last_piece_of_hall() {
-  clients.publish_small_manor()
+  publish_small_manor()
   damage_file(long_hall, long_hall.replace("c", "d"))
   expect send("reader", "READ manor\nWINDOW 1\n").ends_with(hall_pieces([0]))
   expect send("reader", "GOT {checksum_of(long_hall)} 0\n") == "OK\n" + hall_pieces([1])
@@ -625,7 +607,7 @@ test "a wait is abandoned if the reader moves on, pauses or leaves" {
     _ = send("reader", "READ manor\nWINDOW 8\n")
     wait(4s)
     command = each("CHOOSE 2\n", "WINDOW 0\n", "")
-    if command == "" { scenarios.close("reader") } else { _ = send("reader", command) }
+    if command == "" { close("reader") } else { _ = send("reader", command) }
     wait(5s)
     expect waits_in("manor")
       == ["opening > hall: 1 arrivals, 1 waits, 1 abandoned, 4s total, 4s longest"]
@@ -656,7 +638,7 @@ test "a wait on a dead connection ends when the reading is resumed" {
     wait(4s)
     _ = send("new", "RESUME {token}\n")
     wait(2m)
-    scenarios.close("dead")
+    close("dead")
     expect waits_in("manor")
       == ["opening > hall: 1 arrivals, 1 waits, 1 abandoned, 4s total, 4s longest"]
   })
@@ -672,8 +654,7 @@ test "a wait is counted once if its end is saved, but a shutdown cuts off the an
     send_sigterm()
     set_disk_fault(:ok)
     start([])
-    scenarios.close("ann")
-    sign_in("ann")
+    sign_in_again(["ann"])
     expect waits_in("manor")
       == ["opening > hall: 1 arrivals, 1 waits, 0 abandoned, 4s total, 4s longest"]
   })
@@ -686,8 +667,7 @@ test "a reader who vanishes doesn't count as waiting until their connection ends
     wait(30m)
     send_sigterm()
     start([])
-    scenarios.close("ann")
-    sign_in("ann")
+    sign_in_again(["ann"])
     expect waits_in("manor")
       == ["opening > hall: 1 arrivals, 1 waits, 1 abandoned, 60s total, 60s longest"]
   })
@@ -699,8 +679,8 @@ test "setting the clock back doesn't make a wait negative" {
     _ = send("reader", "READ manor\nWINDOW 8\n")
     wait(4s)
     _ = send("reader", "WINDOW 4\n")
-    scenarios.move_clock(-1h)
-    scenarios.close("reader")
+    move_clock(-1h)
+    close("reader")
     expect waits_in("manor")
       == ["opening > hall: 1 arrivals, 1 waits, 1 abandoned, 4s total, 4s longest"]
   })
@@ -713,7 +693,7 @@ test "a refused command still shows that a waiting reader is there" {
     wait(30s)
     expect send("reader", "CHOOSE 0\n") == "ERR not_open\n"
     wait(2m)
-    scenarios.close("reader")
+    close("reader")
     expect waits_in("manor")
       == ["opening > hall: 1 arrivals, 1 waits, 1 abandoned, 90s total, 90s longest"]
   })
@@ -739,7 +719,7 @@ test "each edition has its own report, which only its author sees" {
 fn is_on_disk(contents: Str) -> Bool { count_files_containing(contents) > 0 }
 
 fn sweep_after(time: Duration) {
-  scenarios.move_clock(time)
+  move_clock(time)
   wait(11m)
 }
 
@@ -772,7 +752,7 @@ test "a choice is a use, even by a reader who never opens their window" {
     token = begin_reading("reader")
     wait(50m, jumps: 5)
     _ = send("reader", "CHOOSE 1\n")
-    scenarios.close("reader")
+    close("reader")
 
     sweep_after(24h * 90 - 21m)
     expect after_first_line(send("back", "RESUME {token}\n")).starts_with(`SCENE {"name":"cellar"`)
@@ -798,8 +778,8 @@ test "a reading lasts for 90 days from its last use, whatever that was" (
     publish_manor()
     token = begin_reading("reader")
     for use in [earlier, each(Use.all)] {
-      scenarios.move_clock(50m)
-      if use is :resume { scenarios.close("reader") }
+      move_clock(50m)
+      if use is :resume { close("reader") }
       reply = send("reader", match use {
         :resume => "RESUME {token}\n"
         :open_window => "WINDOW 1\n"
@@ -816,9 +796,9 @@ test "a reading lasts for 90 days from its last use, whatever that was" (
     }
 
     // Leaving isn't a use. The next sweep comes within ten minutes of the clock's new time.
-    scenarios.move_clock(30m)
-    scenarios.close("reader")
-    scenarios.move_clock(24h * 90 - 30m - if is_late { 0s } else { 12m })
+    move_clock(30m)
+    close("reader")
+    move_clock(24h * 90 - 30m - if is_late { 0s } else { 12m })
     wait(11m, jumps: 2)
     expect send("back", "RESUME {token}\n").starts_with(if is_late { "ERR missing" } else { "OK" })
   })
@@ -890,7 +870,7 @@ test "a failed upload's bytes go at once, and it counts against the quota for an
     largest = "AUTHOR ann-0123456789abcdef\nPUT a {256 << 20} {checksum_of("a")}\n"
     for _ in 0..63 {
       expect send("cut", largest) == "OK\n"
-      scenarios.close("cut")
+      close("cut")
     }
 
     sweep_after(40m)
@@ -908,8 +888,7 @@ test "whatever fails, an upload replaces a file whole or not at all, and an acce
 
     power_loss()
     start([])
-    scenarios.close("ann")
-    sign_in("ann")
+    sign_in_again(["ann"])
     expect publish("ann", "s", one_file_story) == "OK 1\n"
     sent = send("reader", "READ s\nWINDOW 1\n")
     expect sent.ends_with(pieces(["new"])) or (sent.ends_with(pieces(["old"])) and reply != "OK\n")

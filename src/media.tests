@@ -1,7 +1,9 @@
 // Drawn accidents befall the real server's files, while authors upload the same few contents again.
 import server/scenarios { close, move_clock, power_loss, start, wait }
-import ./clients { checksum_of, lost, pieces, publish, put, send, sign_in }
-import ./main
+import ./clients {
+  begin_reading, checksum_of, lost, piece, pieces, publish, put, send, sign_in, sign_in_again,
+  with_server,
+}
 
 with scenarios
 
@@ -62,7 +64,7 @@ fn World.put_and_publish(edit self, author: Author, picture: Picture, slot: Slot
   number = 1 + @bookmarks.count(bookmark => bookmark.author == author)
   expect publish(author.name, author.name, story) == "OK {number}\n"
 
-  token = copy send("reader", "READ {author.name}\n").words().list()[1]
+  token = begin_reading("reader", author.name)
   close("reader")
   @bookmarks.push(Bookmark { author, picture, token })
 }
@@ -87,16 +89,9 @@ fn World.spoil(edit self, victim: Accepted, is_deleted: Bool) {
 fn World.sweep(self) {
   move_clock(1h)
   wait(11m, jumps: 2)
-  sign_in_again()
+  sign_in_again(["ann", "bob"])
   needed = @named.values() + @accepted.filter(file => file.is_published).map(file => file.path)
   expect media_paths().filter(path => not needed.has(path)) == []
-}
-
-fn sign_in_again() {
-  for author in Author.all {
-    close(author.name)
-    sign_in(author.name)
-  }
 }
 
 fn World.expect_deliveries(self) {
@@ -116,7 +111,7 @@ fn World.expect_deliveries(self) {
 test "an edition can send whatever its author has uploaded since it was spoiled" (
   steps: [Step; 12],
 ) {
-  scenarios.run(main.main, settings: clients.server_settings, () => {
+  with_server(() => {
     var world = World {}
     for author in Author.all { sign_in(author.name) }
     world.put_and_publish(:ann, :hall, :one)
@@ -148,7 +143,7 @@ test "an edition can send whatever its author has uploaded since it was spoiled"
         :lose_power => {
           power_loss()
           start([])
-          sign_in_again()
+          sign_in_again(["ann", "bob"])
         }
       }
 
@@ -194,7 +189,7 @@ test "wherever its copies are damaged, a file is sent as it was uploaded, or is 
   harms: (Harm, Harm?),
   is_guess: Bool,
 ) {
-  scenarios.run(main.main, settings: clients.server_settings, () => {
+  with_server(() => {
     size = offset_of(end.0, end.1, 4 << 16) + 1
     contents = ["a", "b", "c", "d"].map(letter => letter.repeat(65_536)).join("").first_bytes(size)
     copies = [harms.0.done_to(contents)][..] + [harms.1].filter_map(harm => harm?.done_to(contents))
@@ -212,7 +207,7 @@ test "wherever its copies are damaged, a file is sent as it was uploaded, or is 
         break
       }
 
-      expected += clients.piece(contents, index)
+      expected += piece(contents, index)
     }
 
     _ = send("reader", if is_guess { "READ s\n" } else { "READ s\nCHOOSE 0\n" })

@@ -3,8 +3,9 @@ import json
 import server/scenarios {
   checkpoint, close, power_loss, send_sigterm, set_disk_fault, start, wait, write_bytes,
 }
-import ./clients { after_first_line, checksum_of, publish, put, send, sign_in }
-import ./main
+import ./clients {
+  after_first_line, checksum_of, publish, put, send, sign_in, sign_in_again, token_in, with_server,
+}
 import ./model { Decision, File, FileName, Length, Part, Reader, Room, Small, Tale }
 
 with scenarios
@@ -73,7 +74,7 @@ data Client {
 
 fn Client.new(tale: Tale, connection: Str, edit diary: Diary) -> Client {
   reply = send(connection, "READ tale\n")
-  var client = Client { reader: Reader { tale }, connection, token: reply.words().list()[1] }
+  var client = Client { reader: Reader { tale }, connection, token: token_in(reply) }
   diary.arrivals.push(client.way)
   client.settle_in(reply, edit diary)
   client
@@ -201,8 +202,7 @@ fn Client.lose_connection(edit self, edit diary: Diary) {
 const jitter_ms = 5
 
 fn expect_report(edition: Int, diary: Diary) {
-  close("ann")
-  sign_in("ann")
+  sign_in_again(["ann"])
   report = after_first_line(send("ann", "WAITS tale {edition}\n"))
   lines = report.lines()
   ways = Set.of(diary.delays.map(delay => delay.way))
@@ -231,8 +231,7 @@ fn publish_next(tales: [Tale], edit diaries: List<Diary>) {
   _ = send("keeper of {diaries.size}", "READ tale\n")
   diaries[diaries.size - 1].arrivals.push("\"scene\":\"{tales[diaries.size - 1].name_of(0)}\"")
 
-  close("ann")
-  sign_in("ann")
+  sign_in_again(["ann"])
   expect publish("ann", "tale", tales[diaries.size].manuscript()) == "OK {diaries.size + 1}\n"
   diaries.push(Diary {})
 }
@@ -240,7 +239,7 @@ fn publish_next(tales: [Tale], edit diaries: List<Diary>) {
 // Each step says whether it's the second reader's. `tales` are the editions that may be published.
 fn expect_as_modeled(tales: [Tale], steps: [(Bool, Step)]) {
   tale = tales[0]
-  scenarios.run(main.main, settings: clients.server_settings, () => {
+  with_server(() => {
     sign_in("ann")
     for name in model.all_names() {
       expect put("ann", name.text(), contents_of(name.file)) == "OK\n"

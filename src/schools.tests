@@ -1,18 +1,9 @@
 // One address reaches its 2,000 readings on the real server.
 import tasks
 import server/scenarios { close, move_clock }
-import ./clients { publish_small_manor, send }
-import ./main
+import ./clients { begin_reading, publish_small_manor, send, token_in, with_server }
 
 with scenarios
-
-fn with_manor(scenario: fn()) {
-  settings: [Str] = ["--listen", "0.0.0.0:8090", "AUTHORS=ann:ann-0123456789abcdef"]
-  scenarios.run(main.main, settings: settings, () => {
-    publish_small_manor()
-    scenario()
-  })
-}
 
 // Returns the reply's first line.
 fn ask(greeting: Str) -> Text {
@@ -21,12 +12,12 @@ fn ask(greeting: Str) -> Text {
   reply.cut('\n').0
 }
 
-fn token_in(reply: Str) -> Text {
-  reply.cut('\n').0.strip_prefix("OK ") else panic("READ got {reply}")
-}
-
 fn begin_readings(count: Size) -> List<Text> {
-  List.filled_by(count, _ => token_in(ask("READ manor")))
+  List.filled_by(count, _ => {
+    token = begin_reading("pupil")
+    close("pupil")
+    token
+  })
 }
 
 fn begin_reading_elsewhere() -> Text {
@@ -41,7 +32,8 @@ fn begin_reading_elsewhere() -> Text {
 
 test "a full address's new reading takes the place of its own longest unused, after 30 days" {
   set_time_limit(120s)
-  with_manor(() => {
+  with_server(() => {
+    publish_small_manor()
     outsider = begin_reading_elsewhere()
     tokens = begin_readings(2_000)
     move_clock(24h * 29)
@@ -57,7 +49,8 @@ test "a full address's new reading takes the place of its own longest unused, af
 
 test "a full address's refused READ removes nothing" {
   set_time_limit(120s)
-  with_manor(() => {
+  with_server(() => {
+    publish_small_manor()
     tokens = begin_readings(2_000)
     move_clock(24h * 31)
     expect ask("READ nope") == "ERR missing"
@@ -68,7 +61,8 @@ test "a full address's refused READ removes nothing" {
 
 test "pupils who begin at once each take one place, and a connection that loses its own ends" {
   set_time_limit(120s)
-  with_manor(() => {
+  with_server(() => {
+    publish_small_manor()
     _ = send("left open", "READ manor\n")
     spare = begin_readings(1)
     move_clock(48h)

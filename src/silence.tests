@@ -1,22 +1,17 @@
 // A reader who's doing nothing should cost nothing. Work takes no time in a simulation, so this
 // counts how often the server turns to a socket. test/run.stet has the timing.
 import server/scenarios { close, wait, write_bytes }
-import ./clients { checksum_of, got, publish, publish_manor, put, send }
-import ./main
+import ./clients { begin_reading, checksum_of, got, publish, publish_manor, put, send, with_server }
 import ./samples
 
 with scenarios
 
 type Step = read | resume | update | window | choose | got | bad | need | put | publish | sweep
 
-fn begin_reading(connection: Str) -> Text {
-  copy send(connection, "READ manor\n").words().list()[1]
-}
-
 // Returns how many times any socket was read while the steps were taken.
 fn reads_during(steps: [Step], silent_count: Size, is_window_open: Bool) -> Int {
   var reads = 0
-  scenarios.run(main.main, settings: clients.server_settings, () => {
+  with_server(() => {
     publish_manor()
     var busy = begin_reading("busy")
     silent = List.filled_by(silent_count, n => begin_reading("silent {n}"))

@@ -1,9 +1,11 @@
 // Readers who move to a later edition, on the real main with a simulated network, disk and clock.
 import json
 import tasks
-import server/scenarios { close, power_loss, start, wait, write_bytes }
-import ./clients { after_first_line, checksum_of, got, piece, pieces, publish, put, send, sign_in }
-import ./main
+import server/scenarios { move_clock, power_loss, start, wait, write_bytes }
+import ./clients {
+  after_first_line, begin_reading, checksum_of, copies_of, expect_last_words, got, piece, pieces,
+  publish, put, send, sign_in, sign_in_again, with_server,
+}
 
 with scenarios
 
@@ -31,14 +33,10 @@ const third_edition = first_edition.replace(`"needs": ["key"]`, `"needs": ["lamp
 // This is hall.ogg, which is three pieces. Each picture holds its own name.
 const narration = "hall.ogg".pad_end(2 * 65_536 + 1)
 
-// Ann has published the first edition.
-fn with_manor(scenario: fn()) {
-  scenarios.run(main.main, settings: clients.server_settings, () => {
-    sign_in("ann")
-    expect put("ann", "hall.png", "hall.png") == "OK\n"
-    expect publish("ann", "manor", first_edition) == "OK 1\n"
-    scenario()
-  })
+fn publish_first() {
+  sign_in("ann")
+  expect put("ann", "hall.png", "hall.png") == "OK\n"
+  expect publish("ann", "manor", first_edition) == "OK 1\n"
 }
 
 fn publish_second() {
@@ -48,11 +46,6 @@ fn publish_second() {
 }
 
 fn publish_third() { expect publish("ann", "manor", third_edition) == "OK 3\n" }
-
-// Returns the reading's token.
-fn begin_reading(connection: Str, commands: Str = "") -> Text {
-  send(connection, "READ manor\n{commands}").words().list()[1]
-}
 
 // Returns a scene's text and its open choices.
 fn shown_by(line: Str) -> Text {
@@ -66,12 +59,6 @@ fn come_back(connection: Str, verb: Str, token: Str) -> Text {
   shown_by(reply.strip_prefix("OK {token}\n") else panic("{verb} got {reply}"))
 }
 
-fn expect_last_words(connection: Str, request: Str, expected: Str) {
-  reply = write_bytes(connection, request, 1s)
-  expect reply.bytes().utf8_lossy() == expected
-  expect reply.is_closed()
-}
-
 // Returns its lines without their times.
 fn report_on(edition: Int) -> List<Text> {
   lines = after_first_line(send("ann", "WAITS manor {edition}\n"))
@@ -81,8 +68,9 @@ fn report_on(edition: Int) -> List<Text> {
 // ## The ticket's cases
 
 test "UPDATE moves me to the latest edition for good, and RESUME doesn't" {
-  with_manor(() => {
-    token = begin_reading("first", "CHOOSE 0\nCHOOSE 0\n")
+  with_server(() => {
+    publish_first()
+    token = begin_reading("first", then: "CHOOSE 0\nCHOOSE 0\n")
     publish_second()
     expect come_back("second", "RESUME", token) == "A dor. 0 1 2"
 
@@ -111,8 +99,9 @@ test "UPDATE moves me to the latest edition for good, and RESUME doesn't" {
 }
 
 test "I can't move while I'm in a scene that has gone, and my other connection goes on" {
-  with_manor(() => {
-    token = begin_reading("first", "CHOOSE 2\n")
+  with_server(() => {
+    publish_first()
+    token = begin_reading("first", then: "CHOOSE 2\n")
     publish_second()
     expect_last_words("second", "UPDATE {token}\n", "ERR no_place\n")
     expect shown_by(send("first", "CHOOSE 0\n")) == "A dor. 0 2"
@@ -122,9 +111,10 @@ test "I can't move while I'm in a scene that has gone, and my other connection g
 }
 
 test "a dropped flag is gone for good, but an edition that I skip drops nothing" {
-  with_manor(() => {
-    early = begin_reading("early", "CHOOSE 2\nCHOOSE 0\n")
-    late = begin_reading("late", "CHOOSE 2\nCHOOSE 0\n")
+  with_server(() => {
+    publish_first()
+    early = begin_reading("early", then: "CHOOSE 2\nCHOOSE 0\n")
+    late = begin_reading("late", then: "CHOOSE 2\nCHOOSE 0\n")
     publish_second()
     expect come_back("early, in 2", "UPDATE", early) == "A door. 2"
     publish_third()
@@ -134,8 +124,9 @@ test "a dropped flag is gone for good, but an edition that I skip drops nothing"
 }
 
 test "my wait is abandoned in the edition that I leave, and I arrive once in the new one" {
-  with_manor(() => {
-    token = begin_reading("first", "WINDOW 1\n")
+  with_server(() => {
+    publish_first()
+    token = begin_reading("first", then: "WINDOW 1\n")
     publish_second()
     _ = send("second", "UPDATE {token}\nWINDOW 1\n")
     _ = send("second", "GOT {checksum_of(narration)} 0\n")
@@ -151,7 +142,8 @@ test "my wait is abandoned in the edition that I leave, and I arrive once in the
 }
 
 test "in the latest edition UPDATE is just RESUME, and it's refused as RESUME is" {
-  with_manor(() => {
+  with_server(() => {
+    publish_first()
     token = begin_reading("first")
     expect come_back("second", "UPDATE", token) == "A dor. 0 2"
     expect send("third", "STORIES\nUPDATE {token}\n") == send("fourth", "STORIES\nRESUME {token}\n")
@@ -168,7 +160,7 @@ const has_no_flags = "9a7e3e9258eb38e2dd23620bbd3fdbc6"
 
 test "I can leave an edition that didn't record its flags' names only if I have none set" {
   files: [(Str, [u8])] = [("data/store/state.1", old_journal)]
-  scenarios.run(main.main, settings: clients.server_settings, files: files, () => {
+  with_server(files, () => {
     expect come_back("still latest", "UPDATE", has_key) == "A dor. 0 1 2"
 
     sign_in("ann")
@@ -180,7 +172,8 @@ test "I can leave an edition that didn't record its flags' names only if I have 
 }
 
 test "the edition that I left is swept" {
-  with_manor(() => {
+  with_server(() => {
+    publish_first()
     token = begin_reading("first")
     publish_second()
     _ = come_back("second", "UPDATE", token)
@@ -193,18 +186,18 @@ test "the edition that I left is swept" {
 // ## Confirmations
 
 test "a file that I've confirmed isn't sent again, even after an edition that didn't use it" {
-  with_manor(() => {
-    token = begin_reading("first", got("hall.png"))
+  with_server(() => {
+    publish_first()
+    token = begin_reading("first", then: got("hall.png"))
     publish_second()
     _ = send("second", "UPDATE {token}\nGOT {checksum_of(narration)} 1\n")
     expect send("ann", "REMOVE hall.png\n") == "OK\n"
     wait(11m, jumps: 2)
-    expect clients.copies_of("hall.png").is_empty()
+    expect copies_of("hall.png").is_empty()
 
     power_loss()
     start([])
-    close("ann")
-    sign_in("ann")
+    sign_in_again(["ann"])
     expect put("ann", "again.png", "hall.png") == "OK\n"
     renamed = third_edition.replace(`["hall.png"]`, `["well.png", "again.png", "hall.ogg"]`)
     expect publish("ann", "manor", renamed) == "OK 3\n"
@@ -215,8 +208,9 @@ test "a file that I've confirmed isn't sent again, even after an edition that di
 }
 
 test "a picture that has been corrected is sent, though I confirmed the wrong one" {
-  with_manor(() => {
-    token = begin_reading("first", got("hall.png"))
+  with_server(() => {
+    publish_first()
+    token = begin_reading("first", then: got("hall.png"))
     expect put("ann", "hall.png", "repainted") == "OK\n"
     expect publish("ann", "manor", first_edition) == "OK 2\n"
     _ = come_back("second", "UPDATE", token)
@@ -228,8 +222,9 @@ test "a picture that has been corrected is sent, though I confirmed the wrong on
 // ## Uses, races and failures
 
 test "a refused UPDATE doesn't end my wait" {
-  with_manor(() => {
-    token = begin_reading("first", "WINDOW 1\n")
+  with_server(() => {
+    publish_first()
+    token = begin_reading("first", then: "WINDOW 1\n")
     expect publish("ann", "manor", `{"title": "T", "scenes": [{"name": "porch"}]}`) == "OK 2\n"
     expect_last_words("second", "UPDATE {token}\n", "ERR no_place\n")
     expect send("first", got("hall.png")) == "OK\n"
@@ -238,17 +233,18 @@ test "a refused UPDATE doesn't end my wait" {
 }
 
 test "an UPDATE is a use unless it's refused" {
-  with_manor(() => {
-    (mover, stuck) = (begin_reading("mover"), begin_reading("stuck", "CHOOSE 2\n"))
+  with_server(() => {
+    publish_first()
+    (mover, stuck) = (begin_reading("mover"), begin_reading("stuck", then: "CHOOSE 2\n"))
     publish_second()
     current = begin_reading("current")
 
-    scenarios.move_clock(24h * 89)
+    move_clock(24h * 89)
     expect come_back("mover, later", "UPDATE", mover) == "A door. 2"
     expect come_back("current, later", "UPDATE", current) == " 0"
     expect_last_words("stuck, later", "UPDATE {stuck}\n", "ERR no_place\n")
 
-    scenarios.move_clock(24h * 2)
+    move_clock(24h * 2)
     wait(11m, jumps: 2)
     expect come_back("mover, last", "RESUME", mover) == "A door. 2"
     expect come_back("current, last", "RESUME", current) == " 0"
@@ -257,8 +253,9 @@ test "an UPDATE is a use unless it's refused" {
 }
 
 test "when several connections update and resume at once, I move once and just one goes on" {
-  with_manor(() => {
-    token = begin_reading("first", "WINDOW 1\n")
+  with_server(() => {
+    publish_first()
+    token = begin_reading("first", then: "WINDOW 1\n")
     publish_second()
     verbs: [Str] = ["UPDATE", "RESUME", "UPDATE"]
     greetings =
@@ -280,7 +277,8 @@ test "when several connections update and resume at once, I move once and just o
 }
 
 test "a choice that comes while I'm being moved counts in neither edition" {
-  with_manor(() => {
+  with_server(() => {
+    publish_first()
     token = begin_reading("old")
     publish_second()
     scenarios.set_disk_fault(:slow(500ms))
@@ -292,16 +290,16 @@ test "a choice that comes while I'm being moved counts in neither edition" {
 }
 
 test "whatever fails, I'm moved whole or not at all, and am moved if UPDATE says so" {
-  with_manor(() => {
-    token = begin_reading("first", got("hall.png") + "CHOOSE 0\nCHOOSE 0\n")
+  with_server(() => {
+    publish_first()
+    token = begin_reading("first", then: got("hall.png") + "CHOOSE 0\nCHOOSE 0\n")
     publish_second()
     reply = simulate(() => send("second", "UPDATE {token}\n"))
 
     shown = come_back("third", "RESUME", token)
     expect shown == "A door. 1 2" or (shown == "A dor. 0 1 2" and not reply.starts_with("OK"))
 
-    close("ann")
-    sign_in("ann")
+    sign_in_again(["ann"])
     publish_third()
     _ = come_back("fourth", "UPDATE", token)
     expect send("fourth", "WINDOW 8\n") == "OK\n"
@@ -309,7 +307,8 @@ test "whatever fails, I'm moved whole or not at all, and am moved if UPDATE says
 }
 
 test "a RESUME that's overtaken by an UPDATE and a sweep is told that it has moved" {
-  with_manor(() => {
+  with_server(() => {
+    publish_first()
     token = begin_reading("first")
     publish_second()
     power_loss()
