@@ -1,11 +1,10 @@
 // Drawn authors publish over each other while readers come and go and sweeps run, and the real
 // server is compared with plain lists.
-import json
 import server/scenarios { count_files_containing, move_clock, power_loss, start, wait }
 import ./clients {
-  after_first_line, bytes_of_media, leave_room_for, pieces, send, sign_in, sign_in_again, token_in,
-  with_server,
+  bytes_of_media, leave_room_for, pieces, send, sign_in, sign_in_again, token_in, with_server,
 }
+import ./reports { parse_report }
 
 with scenarios
 
@@ -117,8 +116,7 @@ fn World.expect_reports(self) {
       } else if @swept_books.has(at) {
         expect reply == "ERR missing\n"
       } else {
-        expect after_first_line(reply).lines().sum(line => json.parse(line).at("waits").int())
-          == book.waits
+        expect parse_report(reply).sum(line => line.waits) == book.waits
       }
 
       if @latest(book.title) == at {

@@ -5,6 +5,7 @@ import ./clients {
   after_first_line, begin_reading, checksum_of, damage_file, piece, publish, put, send, sign_in,
   sign_in_again, with_server,
 }
+import ./reports { report_on, waits_in }
 
 with scenarios
 
@@ -177,21 +178,6 @@ test "a reading of an edition with no leads goes on without them" {
 
 // ## Waits
 
-// Returns the lines of Ann's report on the first edition.
-fn report() -> List<Text> {
-  after_first_line(send("ann", "WAITS story 1\n")).lines().map(line => "{line}")
-}
-
-// Returns the counts on the opening's line, which must be the only one.
-fn opening_counts() -> Text {
-  lines = report()
-  expect lines.size == 1 and not lines[0].contains(`"from"`)
-  line = json.parse(lines[0])
-  ["arrivals", "waits", "abandoned", "stalls"]
-    .map(name => "{line.at(name).int()} {name}")
-    .join(", ")
-}
-
 const got_hall_leads: [Str] = [
   "GOT hall.ogg 0", "GOT hall.ogg 1", "GOT hall.png 0", "GOT hall.png 1",
 ]
@@ -204,7 +190,7 @@ test "leaving with only a tail to come abandons nothing, though that tail holds 
       == "OK, hall.ogg 0, hall.ogg 1, hall.png 0, hall.png 1, hall.ogg 2, hall.ogg 3"
     expect say("reader", got_hall_leads) == "OK, OK, OK, OK"
     expect say("reader", ["CHOOSE 0"]) == "SCENE, garden.ogg 0, garden.ogg 1, garden.ogg 2"
-    expect opening_counts() == "1 arrivals, 1 waits, 0 abandoned, 0 stalls"
+    expect waits_in("story 1") == ["opening > hall: 1 arrivals, 1 waits, 0 abandoned, 0 stalls"]
   })
 }
 
@@ -215,9 +201,9 @@ test "a wait in an edition with no leads lasts until the whole scene is confirme
     expect publish("ann", "story", manor_with_leads) == "OK 2\n"
     _ = send("reader", "RESUME {token}\nWINDOW 1\n")
     _ = say("reader", got_hall_leads + ["GOT hall.ogg 2"])
-    expect report().is_empty()
+    expect report_on("story 1").is_empty()
     _ = say("reader", ["GOT hall.ogg 3"])
-    expect opening_counts() == "1 arrivals, 1 waits, 0 abandoned, 0 stalls"
+    expect waits_in("story 1") == ["opening > hall: 1 arrivals, 1 waits, 0 abandoned, 0 stalls"]
   })
 }
 
@@ -230,7 +216,7 @@ test "NEED lengthens a lead, and never shortens it" {
     expect say("reader", ["NEED voice 3", "NEED voice 0", "WINDOW 8"])
       == "OK, OK, OK, voice 0, voice 1, voice 2, voice 3, music 0, music 1, music 2, music 3"
     expect say("reader", ["GOT voice", "GOT music"]) == "OK, OK"
-    expect opening_counts() == "1 arrivals, 1 waits, 0 abandoned, 0 stalls"
+    expect waits_in("story 1") == ["opening > only: 1 arrivals, 1 waits, 0 abandoned, 0 stalls"]
   })
 }
 
@@ -254,8 +240,8 @@ test "a reader whose sound runs out waits until they have all that they needed" 
     run_out_in_the_hall()
     wait(1s)
     expect say("reader", ["GOT hall.ogg 3"]) == "OK, garden.ogg 0"
-    expect opening_counts() == "1 arrivals, 2 waits, 0 abandoned, 1 stalls"
-    expect json.parse(report()[0]).at("longest_ms").int() >= 1_000
+    expect waits_in("story 1") == ["opening > hall: 1 arrivals, 2 waits, 0 abandoned, 1 stalls"]
+    expect report_on("story 1")[0].longest_ms >= 1_000
   })
 }
 
@@ -264,7 +250,7 @@ test "a choice ends a NEED, even if it comes back to the same scene" {
     run_out_in_the_hall()
     expect say("reader", ["CHOOSE 3"]) == "SCENE"
     expect say("reader", ["GOT hall.ogg 3"]) == "OK, garden.ogg 0"
-    expect opening_counts() == "1 arrivals, 2 waits, 1 abandoned, 1 stalls"
+    expect waits_in("story 1") == ["opening > hall: 1 arrivals, 2 waits, 1 abandoned, 1 stalls"]
   })
 }
 
@@ -272,9 +258,9 @@ test "a refused choice doesn't end a NEED" {
   with_server(() => {
     run_out_in_the_hall()
     expect say("reader", ["CHOOSE 2"]) == "ERR not_open"
-    expect opening_counts() == "1 arrivals, 1 waits, 0 abandoned, 0 stalls"
+    expect waits_in("story 1") == ["opening > hall: 1 arrivals, 1 waits, 0 abandoned, 0 stalls"]
     _ = say("reader", ["GOT hall.ogg 3"])
-    expect opening_counts() == "1 arrivals, 2 waits, 0 abandoned, 1 stalls"
+    expect waits_in("story 1") == ["opening > hall: 1 arrivals, 2 waits, 0 abandoned, 1 stalls"]
   })
 }
 
@@ -292,7 +278,7 @@ test "a crash ends a NEED, and its wait is counted when the reading is resumed" 
     expect say("after", ["WINDOW 1"]) == "OK, hall.ogg 3"
     expect say("after", ["GOT hall.ogg 3"]) == "OK, garden.ogg 0"
     sign_in_again(["ann"])
-    expect opening_counts() == "1 arrivals, 1 waits, 1 abandoned, 1 stalls"
+    expect waits_in("story 1") == ["opening > hall: 1 arrivals, 1 waits, 1 abandoned, 1 stalls"]
   })
 }
 
@@ -302,11 +288,8 @@ test "a stall is counted on the way into its scene, and the wait after a pause i
     _ = begin_reading("reader", "story")
     _ = say("reader", ["GOT garden.ogg 0", "CHOOSE 0", "WINDOW 1", "NEED garden.ogg 1"])
     _ = say("reader", ["WINDOW 0", "WINDOW 1", "GOT garden.ogg 1"])
-    [line] = report() else panic("the reader waited in one place")
-    expect line.starts_with(
-      `{"scene":"garden","from":"hall","choice":0,`
-        + `"arrivals":1,"waits":2,"abandoned":1,"stalls":1,`
-    )
+    expect waits_in("story 1")
+      == ["hall, choice 0 > garden: 1 arrivals, 2 waits, 1 abandoned, 1 stalls"]
   })
 }
 
@@ -316,8 +299,8 @@ test "a NEED draws out a wait that has already begun, but doesn't make it a stal
     _ = begin_reading("reader", "story")
     _ = say("reader", ["WINDOW 1", "NEED hall.ogg 2"])
     _ = say("reader", got_hall_leads)
-    expect report().is_empty()
+    expect report_on("story 1").is_empty()
     _ = say("reader", ["GOT hall.ogg 2"])
-    expect opening_counts() == "1 arrivals, 1 waits, 0 abandoned, 0 stalls"
+    expect waits_in("story 1") == ["opening > hall: 1 arrivals, 1 waits, 0 abandoned, 0 stalls"]
   })
 }

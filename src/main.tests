@@ -1,5 +1,4 @@
 // These tests run the real main on a simulated network, disk and clock.
-import json
 import tasks
 import server/scenarios {
   checkpoint, close, count_files_containing, move_clock, power_loss, send_sigterm, set_disk_fault,
@@ -11,6 +10,7 @@ import ./clients {
   put, send, sign_in, sign_in_again, with_server,
 }
 import ./samples
+import ./reports { report_on, waits_in }
 
 with scenarios
 
@@ -568,17 +568,6 @@ test "a file that's still damaged is LOST once more after each choice" {
 
 // ## Waits
 
-// Returns Ann's report, with its times rounded down to whole seconds.
-fn waits_in(story: Str) -> List<Text> {
-  after_first_line(send("ann", "WAITS {story}\n")).lines().map(text => {
-    line = json.parse(text)
-    place = "{line.at("from").opt_text() else "opening"} > {line.at("scene").text()}"
-    counts = ["arrivals", "waits", "abandoned"].map(name => "{line.at(name).int()} {name}")
-    times = ["total", "longest"].map(name => "{line.at("{name}_ms").int() / 1000}s {name}")
-    "{place}: {(counts + times).join(", ")}"
-  })
-}
-
 test "an author sees where readers waited, the worst place first" {
   with_server(() => {
     publish_manor()
@@ -594,9 +583,9 @@ test "an author sees where readers waited, the worst place first" {
     _ = send("ready", "READ manor\n" + got("hall.png") + "WINDOW 8\n")
     _ = send("ready", got("music.ogg") + got("cellar.png") + "CHOOSE 1\n")
 
-    expect waits_in("manor") == [
-      "hall > cellar: 3 arrivals, 2 waits, 0 abandoned, 8s total, 5s longest",
-      "opening > hall: 3 arrivals, 2 waits, 0 abandoned, 2s total, 1s longest",
+    expect waits_in("manor", with_times: true) == [
+      "hall, choice 1 > cellar: 3 arrivals, 2 waits, 0 abandoned, 0 stalls, 8s total, 5s longest",
+      "opening > hall: 3 arrivals, 2 waits, 0 abandoned, 0 stalls, 2s total, 1s longest",
     ]
   })
 }
@@ -609,8 +598,8 @@ test "a wait is abandoned if the reader moves on, pauses or leaves" {
     command = each("CHOOSE 2\n", "WINDOW 0\n", "")
     if command == "" { close("reader") } else { _ = send("reader", command) }
     wait(5s)
-    expect waits_in("manor")
-      == ["opening > hall: 1 arrivals, 1 waits, 1 abandoned, 4s total, 4s longest"]
+    expect waits_in("manor", with_times: true)
+      == ["opening > hall: 1 arrivals, 1 waits, 1 abandoned, 0 stalls, 4s total, 4s longest"]
   })
 }
 
@@ -625,8 +614,8 @@ test "a command that comes too late for its connection neither ends a wait nor b
     set_disk_fault(:slow(500ms))
     expect write_bytes("new", "RESUME {token}\n", 10ms).bytes() == ""
     expect send("old", each("CHOOSE 2\n", "WINDOW 0\n", got("hall.png"))) == "ERR moved\n"
-    expect waits_in("manor")
-      == ["opening > hall: 1 arrivals, 1 waits, 1 abandoned, 4s total, 4s longest"]
+    expect waits_in("manor", with_times: true)
+      == ["opening > hall: 1 arrivals, 1 waits, 1 abandoned, 0 stalls, 4s total, 4s longest"]
   })
 }
 
@@ -639,8 +628,8 @@ test "a wait on a dead connection ends when the reading is resumed" {
     _ = send("new", "RESUME {token}\n")
     wait(2m)
     close("dead")
-    expect waits_in("manor")
-      == ["opening > hall: 1 arrivals, 1 waits, 1 abandoned, 4s total, 4s longest"]
+    expect waits_in("manor", with_times: true)
+      == ["opening > hall: 1 arrivals, 1 waits, 1 abandoned, 0 stalls, 4s total, 4s longest"]
   })
 }
 
@@ -655,8 +644,8 @@ test "a wait is counted once if its end is saved, but a shutdown cuts off the an
     set_disk_fault(:ok)
     start([])
     sign_in_again(["ann"])
-    expect waits_in("manor")
-      == ["opening > hall: 1 arrivals, 1 waits, 0 abandoned, 4s total, 4s longest"]
+    expect waits_in("manor", with_times: true)
+      == ["opening > hall: 1 arrivals, 1 waits, 0 abandoned, 0 stalls, 4s total, 4s longest"]
   })
 }
 
@@ -668,8 +657,8 @@ test "a reader who vanishes doesn't count as waiting until their connection ends
     send_sigterm()
     start([])
     sign_in_again(["ann"])
-    expect waits_in("manor")
-      == ["opening > hall: 1 arrivals, 1 waits, 1 abandoned, 60s total, 60s longest"]
+    expect waits_in("manor", with_times: true)
+      == ["opening > hall: 1 arrivals, 1 waits, 1 abandoned, 0 stalls, 60s total, 60s longest"]
   })
 }
 
@@ -681,8 +670,8 @@ test "setting the clock back doesn't make a wait negative" {
     _ = send("reader", "WINDOW 4\n")
     move_clock(-1h)
     close("reader")
-    expect waits_in("manor")
-      == ["opening > hall: 1 arrivals, 1 waits, 1 abandoned, 4s total, 4s longest"]
+    expect waits_in("manor", with_times: true)
+      == ["opening > hall: 1 arrivals, 1 waits, 1 abandoned, 0 stalls, 4s total, 4s longest"]
   })
 }
 
@@ -694,8 +683,8 @@ test "a refused command still shows that a waiting reader is there" {
     expect send("reader", "CHOOSE 0\n") == "ERR not_open\n"
     wait(2m)
     close("reader")
-    expect waits_in("manor")
-      == ["opening > hall: 1 arrivals, 1 waits, 1 abandoned, 90s total, 90s longest"]
+    expect waits_in("manor", with_times: true)
+      == ["opening > hall: 1 arrivals, 1 waits, 1 abandoned, 0 stalls, 90s total, 90s longest"]
   })
 }
 
@@ -704,7 +693,7 @@ test "each edition has its own report, which only its author sees" {
     publish_manor()
     _ = send("reader", "READ manor\nWINDOW 8\n" + got("hall.png"))
     expect publish("ann", "manor", samples.manor) == "OK 2\n"
-    expect waits_in("manor 1").size == 1
+    expect report_on("manor 1").size == 1
     expect send("ann", "WAITS manor\nWAITS manor 3\nWAITS other\n")
       == "OK 0\nERR missing\nERR missing\n"
 

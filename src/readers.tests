@@ -1,12 +1,10 @@
 // Drawn readers use the real server, and every byte that they're sent is compared with the model.
-import json
 import server/scenarios {
   checkpoint, close, power_loss, send_sigterm, set_disk_fault, start, wait, write_bytes,
 }
-import ./clients {
-  after_first_line, checksum_of, publish, put, send, sign_in, sign_in_again, token_in, with_server,
-}
+import ./clients { checksum_of, publish, put, send, sign_in, sign_in_again, token_in, with_server }
 import ./model { Decision, File, FileName, Length, Part, Reader, Room, Small, Tale }
+import ./reports { report_on }
 
 with scenarios
 
@@ -56,8 +54,7 @@ fn scene_line(reader: Reader) -> Text {
     + "\"files\":[{files.join(",")}],\"choices\":[{choices.join(",")}]}\n"
 }
 
-// All that the readers have done in one edition. A `way` into a scene is written as it begins a
-// line of WAITS.
+// All that the readers have done in one edition. A `way` is written as in `ReportLine.way`.
 data Diary { decisions: List<Decision> = [], arrivals: List<Text> = [], delays: List<Delay> = [] }
 data Delay { way: Text, ms: Int, was_abandoned: Bool, is_stall: Bool }
 
@@ -66,7 +63,7 @@ data Client {
   connection: Text,
   token: Text,
   edition: Size = 0,  // This counts from 0.
-  way: Text = `"scene":"0"`,
+  way: Text = "opening > 0",
   waiting_since: Int? = none,
   is_stalled: Bool = false,
   last_spoke: Int = 0,
@@ -97,7 +94,7 @@ fn Client.update(edit self, tales: [Tale], edit diaries: List<Diary>) {
   @lose_connection(edit diaries[@edition])
   if @edition != latest {
     @edition = latest
-    @way = "\"scene\":\"{@scene_name()}\",\"updated\":true"
+    @way = "update > {@scene_name()}"
     diaries[latest].arrivals.push(@way)
   }
 
@@ -133,7 +130,7 @@ fn Client.imagine(edit self, command: Command, now: Int, edit diary: Diary) -> (
       }
 
       @stop_waiting(now, was_abandoned: true, diary: edit diary)
-      @way = "\"scene\":\"{@scene_name()}\",\"from\":\"{from}\",\"choice\":{door}"
+      @way = "{from}, choice {door} > {@scene_name()}"
       diary.arrivals.push(@way)
       ("CHOOSE {door}\n", scene_line(@reader))
     }
@@ -203,33 +200,32 @@ const jitter_ms = 5
 
 fn expect_report(edition: Int, diary: Diary) {
   sign_in_again(["ann"])
-  report = after_first_line(send("ann", "WAITS tale {edition}\n"))
-  lines = report.lines()
+  lines = report_on("tale {edition}")
   ways = Set.of(diary.delays.map(delay => delay.way))
   expect lines.size == ways.size
-  expect lines.map(line => -json.parse(line).at("total_ms").int()).is_sorted()
+  expect lines.map(line => -line.total_ms).is_sorted()
 
   for way in ways {
     here = diary.delays.filter(delay => delay.way == way)
-    found = lines.filter(line => line.starts_with("\{{way},\"arrivals\""))
+    found = lines.filter(line => line.way() == way)
     expect found.size == 1
 
-    line = json.parse(found[0])
-    expect line.at("arrivals").int() == diary.arrivals.count(other => other == way)
-    expect line.at("waits").int() == here.size
-    expect line.at("abandoned").int() == here.count(delay => delay.was_abandoned)
-    expect line.at("stalls").int() == here.count(delay => delay.is_stall)
+    line = found[0]
+    expect line.arrivals == diary.arrivals.count(other => other == way)
+    expect line.waits == here.size
+    expect line.abandoned == here.count(delay => delay.was_abandoned)
+    expect line.stalls == here.count(delay => delay.is_stall)
 
     times = here.map(delay => delay.ms)
-    expect (line.at("total_ms").int() - times.sum()).abs() <= jitter_ms * here.size
-    expect (line.at("longest_ms").int() - (times.max() else 0)).abs() <= jitter_ms
+    expect (line.total_ms - times.sum()).abs() <= jitter_ms * here.size
+    expect (line.longest_ms - (times.max() else 0)).abs() <= jitter_ms
   }
 }
 
 fn publish_next(tales: [Tale], edit diaries: List<Diary>) {
   // This reader keeps a sweep from taking the last edition's report.
   _ = send("keeper of {diaries.size}", "READ tale\n")
-  diaries[diaries.size - 1].arrivals.push("\"scene\":\"{tales[diaries.size - 1].name_of(0)}\"")
+  diaries[diaries.size - 1].arrivals.push("opening > {tales[diaries.size - 1].name_of(0)}")
 
   sign_in_again(["ann"])
   expect publish("ann", "tale", tales[diaries.size].manuscript()) == "OK {diaries.size + 1}\n"

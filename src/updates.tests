@@ -6,6 +6,7 @@ import ./clients {
   after_first_line, begin_reading, checksum_of, copies_of, expect_last_words, got, piece, pieces,
   publish, put, send, sign_in, sign_in_again, with_server,
 }
+import ./reports { waits_in }
 
 with scenarios
 
@@ -57,12 +58,6 @@ fn shown_by(line: Str) -> Text {
 fn come_back(connection: Str, verb: Str, token: Str) -> Text {
   reply = send(connection, "{verb} {token}\n")
   shown_by(reply.strip_prefix("OK {token}\n") else panic("{verb} got {reply}"))
-}
-
-// Returns its lines without their times.
-fn report_on(edition: Int) -> List<Text> {
-  lines = after_first_line(send("ann", "WAITS manor {edition}\n"))
-  lines.lines().map(line => "{line.cut_text(`,"total_ms"`).0}}")
 }
 
 // ## The ticket's cases
@@ -130,9 +125,8 @@ test "my wait is abandoned in the edition that I leave, and I arrive once in the
     publish_second()
     _ = send("second", "UPDATE {token}\nWINDOW 1\n")
     _ = send("second", "GOT {checksum_of(narration)} 0\n")
-    expect report_on(1) == [`{"scene":"hall","arrivals":1,"waits":1,"abandoned":1,"stalls":0}`]
-    expect report_on(2)
-      == [`{"scene":"hall","updated":true,"arrivals":1,"waits":1,"abandoned":0,"stalls":0}`]
+    expect waits_in("manor 1") == ["opening > hall: 1 arrivals, 1 waits, 1 abandoned, 0 stalls"]
+    expect waits_in("manor 2") == ["update > hall: 1 arrivals, 1 waits, 0 abandoned, 0 stalls"]
 
     both = "WAITS manor 1\nWAITS manor 2\n"
     reports = send("ann", both)
@@ -228,7 +222,7 @@ test "a refused UPDATE doesn't end my wait" {
     expect publish("ann", "manor", `{"title": "T", "scenes": [{"name": "porch"}]}`) == "OK 2\n"
     expect_last_words("second", "UPDATE {token}\n", "ERR no_place\n")
     expect send("first", got("hall.png")) == "OK\n"
-    expect report_on(1) == [`{"scene":"hall","arrivals":1,"waits":1,"abandoned":0,"stalls":0}`]
+    expect waits_in("manor 1") == ["opening > hall: 1 arrivals, 1 waits, 0 abandoned, 0 stalls"]
   })
 }
 
@@ -270,9 +264,8 @@ test "when several connections update and resume at once, I move once and just o
     })
 
     expect replies.count(reply => reply == "ERR moved\n") == 2
-    expect report_on(1) == [`{"scene":"hall","arrivals":1,"waits":1,"abandoned":1,"stalls":0}`]
-    expect report_on(2)
-      == [`{"scene":"hall","updated":true,"arrivals":1,"waits":1,"abandoned":0,"stalls":0}`]
+    expect waits_in("manor 1") == ["opening > hall: 1 arrivals, 1 waits, 1 abandoned, 0 stalls"]
+    expect waits_in("manor 2") == ["update > hall: 1 arrivals, 1 waits, 0 abandoned, 0 stalls"]
   })
 }
 
