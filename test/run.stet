@@ -1,54 +1,42 @@
 // Runs the built server on real sockets, with the largest file, the widest story and many readers.
-// PROGRAM is the server's path, and PORT is a free port.
 import codec
-import exec
-import net
-import settings
 import sha256
-import sockets { Sockets }
 import tasks
-import server/listener { Connection }
+import ./built { begin_readings, Client, expect_reply, sign_in, with_server }
 
-const token = "ann-0123456789abcdef"
+// These parts count on having an address, and so a quota of readings, to themselves.
+const silent_address = 2
+const restart_address = 3
+
 const piece_size = 65_536
 
 fn checksum_of(contents: [u8]) -> Text { codec.hex(sha256.sha256(contents)) }
 
-fn next_line(edit connection: Connection) -> Text { connection.read_line(1 << 16).utf8_lossy() }
-
-fn ask(edit connection: Connection, command: Str, body: [u8] = []) {
-  connection.send("{command}\n")
-  connection.send(body)
-  reply = next_line(edit connection)
-  if not reply.starts_with("OK") { panic("{command} got {reply}") }
+fn put(edit author: Client, name: Str, contents: [u8]) {
+  author.expect_reply("PUT {name} {contents.size} {checksum_of(contents)}", "OK", contents)
 }
 
-fn put(edit author: Connection, name: Str, contents: [u8]) {
-  ask(edit author, "PUT {name} {contents.size} {checksum_of(contents)}", contents)
-}
-
-fn publish(edit author: Connection, name: Str, scenes: [Text], leads: Str = `{}`) {
+fn publish(edit author: Client, name: Str, scenes: [Text], leads: Str = `{}`) {
   manuscript =
     `{"title": "T", "lookahead": 4, "leads": ` + leads + `, "scenes": [` + scenes.join(",") + "]}"
-  ask(edit author, "PUBLISH {name} {4 << 20}", manuscript.pad_end(4 << 20))
+  author.expect_reply("PUBLISH {name} {4 << 20}", "OK", manuscript.pad_end(4 << 20))
 }
 
 // Checks and confirms pieces until it has `count` different ones, and returns all their bytes.
-fn download(port: net.Port, story: Str, commands: Str, count: Int) -> List<u8> {
-  socket = net.connect("127.0.0.1", port)
-  var reader = listener.wrap_outgoing(socket.id(), 60s)
-  ask(edit reader, "READ {story}", commands)
+fn download(story: Str, commands: Str, count: Int) -> List<u8> {
+  var reader = Client()
+  _ = reader.begin_reading(story, then: commands)
 
   var seen = Set<Text>(), contents = List<u8>()
   while seen.size < count {
-    line = next_line(edit reader)
+    line = reader.next_line()
     match line.words().list() {
       ["PIECE", file, index, size, checksum] => {
-        piece = reader.read_exact(size.to_int() else panic("a piece has no size"))
+        piece = reader.connection.read_exact(size.to_int() else panic("a piece has no size"))
         if checksum_of(piece) != checksum { panic("a piece is damaged") }
         if not seen.add("{file} {index}") { panic("a piece came twice") }
         contents.append(piece)
-        reader.send("GOT {file} {index}\n")
+        reader.connection.send("GOT {file} {index}\n")
       }
       ["OK"] | ["SCENE", ..] => {}
       else => panic("unexpected: {line}")
@@ -60,11 +48,11 @@ fn download(port: net.Port, story: Str, commands: Str, count: Int) -> List<u8> {
 
 fn largest_file() -> List<u8> { List.filled_by(256 << 20, at => u8(at % 251)) }
 
-fn try_largest_file(edit author: Connection, port: net.Port) {
+fn try_largest_file(edit author: Client) {
   narration = largest_file()
   put(edit author, "narration", narration)
   publish(edit author, "long", [`{"name": "only", "files": ["narration"]}`])
-  if download(port, "long", "WINDOW 64\n", narration.size / piece_size) != narration {
+  if download("long", "WINDOW 64\n", narration.size / piece_size) != narration {
     panic("the file isn't what was uploaded")
   }
 
@@ -74,24 +62,24 @@ fn try_largest_file(edit author: Connection, port: net.Port) {
   publish(edit author, "long", [scene], leads: `{"narration": 1}`)
   half = narration.size / 2
   need = "NEED {checksum_of(narration)} {half / piece_size - 1}\n"
-  sent = download(port, "long", need + "WINDOW 64\n", narration.size / piece_size + 1)
+  sent = download("long", need + "WINDOW 64\n", narration.size / piece_size + 1)
   if sent != concat([narration[..half], "a picture", narration[half..]]) {
     panic("the lead and the tail came in the wrong order")
   }
 }
 
 // Each of sixteen scenes leads to them all, so there are 65,536 routes to look along.
-fn try_widest_story(edit author: Connection, port: net.Port) {
+fn try_widest_story(edit author: Client) {
   for n in 0..16 { put(edit author, "{n}", "picture {n}") }
   choices = List.filled_by(16, n => `{"label": "", "to": "N", "sets": ["N"]}`.replace("N", "{n}"))
   scene = `{"name": "N", "files": ["N"], "choices": [` + choices.join(",") + "]}"
   publish(edit author, "wide", List.filled_by(16, n => scene.replace("N", "{n}")))
-  _ = tasks.map_index(100, n => download(port, "wide", "WINDOW 64\nCHOOSE {n % 16}\n", 16))
+  _ = tasks.map_index(100, n => download("wide", "WINDOW 64\nCHOOSE {n % 16}\n", 16))
 }
 
 // A reader sets all 4,096 flags and confirms the largest file. They move to an edition that numbers
 // the flags anew and lacks the file, and then to one that has it again.
-fn try_largest_move(edit author: Connection, port: net.Port) {
+fn try_largest_move(edit author: Client) {
   flags = List.filled_by(4_096, n => "\"{n.zero_pad(100)}\"")
   corridor = List.filled_by(256, n => {
     sets = flags[16 * n..16 * (n + 1)].join(",")
@@ -108,107 +96,76 @@ fn try_largest_move(edit author: Connection, port: net.Port) {
   full = `{"name": "256", "files": ["narration", "picture"], "choices": [` + door + "]}"
   publish(edit author, "moving", corridor + [full])
 
-  socket = net.connect("127.0.0.1", port)
-  var reader = listener.wrap_outgoing(socket.id(), 60s)
-  reader.send("READ moving\n" + "CHOOSE 0\n".repeat(256))
-  reading = "{next_line(edit reader).trim_prefix("OK ")}"
-  for _ in 0..=256 { _ = next_line(edit reader) }
-  ask(edit reader, "GOT {checksum_of(largest_file())}")
+  var reader = Client()
+  reading = reader.begin_reading("moving", then: "CHOOSE 0\n".repeat(256))
+  for _ in 0..256 { _ = reader.next_line() }
+  reader.expect_reply("GOT {checksum_of(largest_file())}", "OK")
 
   publish(edit author, "moving", corridor.reversed() + [full.replace(`"narration", `, "")])
-  expect_picture_after_move(port, reading)
+  expect_picture_after_move(reading)
   publish(edit author, "moving", [full] + corridor)
-  expect_picture_after_move(port, reading)
+  expect_picture_after_move(reading)
 }
 
-fn expect_picture_after_move(port: net.Port, reading: Str) {
-  socket = net.connect("127.0.0.1", port)
-  var reader = listener.wrap_outgoing(socket.id(), 60s)
-  ask(edit reader, "UPDATE {reading}")
-  if not next_line(edit reader).contains(`"number":0`) { panic("a move lost a flag") }
+fn expect_picture_after_move(reading: Str) {
+  var reader = Client()
+  reader.expect_reply("UPDATE {reading}", "OK")
+  if not reader.next_line().contains(`"number":0`) { panic("a move lost a flag") }
 
-  ask(edit reader, "WINDOW 1")
-  if not next_line(edit reader).starts_with("PIECE {checksum_of("a picture")} ") {
+  reader.expect_reply("WINDOW 1", "OK")
+  if not reader.next_line().starts_with("PIECE {checksum_of("a picture")} ") {
     panic("a move lost a confirmation")
   }
 }
 
-fn time_download(port: net.Port) -> Duration {
+fn time_download() -> Duration {
   began = Clock.monotonic()
-  _ = download(port, "film", "WINDOW 8\n", (32 << 20) / piece_size)
+  _ = download("film", "WINDOW 8\n", (32 << 20) / piece_size)
   Clock.monotonic() - began
 }
 
-fn connect_from_elsewhere(port: net.Port) -> net.Conn {
-  :ok(socket) = Sockets.open(:ipv4) else panic("there's no socket")
-  if Sockets.bind(socket, net.any_host("127.1.0.1"), 0) is not :done { panic("can't bind") }
-  if Sockets.connect(socket, "127.0.0.1", port) is not :connected { panic("can't connect") }
-  socket
-}
-
-fn try_silent_readers(edit author: Connection, port: net.Port) {
+fn try_silent_readers(edit author: Client) {
   put(edit author, "film", List.filled(32 << 20, u8(7)))
   publish(edit author, "film", [`{"name": "only", "files": ["film"]}`])
-  alone = time_download(port)
+  alone = time_download()
 
-  silent = List.filled_by(2_000, _ => connect_from_elsewhere(port))
-  readings = silent.map(socket => {
-    var reader = listener.wrap_outgoing(socket.id(), 60s)
-    reader.send("READ film\n")
-    reading = "{next_line(edit reader).trim_prefix("OK ")}"
-    _ = next_line(edit reader)
-    reading
-  })
+  var silent = List.filled_by(2_000, _ => Client(silent_address)), readings = List<Text>()
+  for edit reader in silent { readings.push(reader.begin_reading("film")) }
 
-  beside = time_download(port)
+  beside = time_download()
   if beside > alone * 2 + 500ms { panic("silent readers slowed {alone} to {beside}") }
 
-  socket = net.connect("127.0.0.1", port)
-  var resumed = listener.wrap_outgoing(socket.id(), 60s)
-  ask(edit resumed, "RESUME {readings[1_000]}")
-  var left = listener.wrap_outgoing(silent[1_000].id(), 1s)
-  if next_line(edit left) != "ERR moved" { panic("a silent reader wasn't told of a move") }
+  var resumed = Client()
+  resumed.expect_reply("RESUME {readings[1_000]}", "OK")
+  edit left = silent[1_000]
+  left.connection.idle_timeout = 1s
+  if left.next_line() != "ERR moved" { panic("a silent reader wasn't told of a move") }
 }
 
-// Begins readings until one is refused, and returns how many weren't.
-fn readings_left(port: net.Port) -> Int {
-  for count in 0..=2_000 {
-    socket = net.connect("127.0.0.1", port)
-    var reader = listener.wrap_outgoing(socket.id(), 60s)
-    reader.send("READ long\n")
-    if next_line(edit reader) == "ERR quota" { return count }
-  }
-
-  panic("an address has no quota")
+// Neither resuming a reading nor moving it takes any more of the quota.
+fn use_half_a_quota(edit author: Client) {
+  publish(edit author, "short", [`{"name": "only"}`])
+  readings = begin_readings("short", restart_address, 1_000)
+  publish(edit author, "short", [`{"name": "only"}`])
+  expect_reply(restart_address, "RESUME {readings[0]}", "OK")
+  expect_reply(restart_address, "UPDATE {readings[1]}", "OK")
 }
 
-fn with_server<E>(port: net.Port, work: fn() fails E) {
-  program = Env.get("PROGRAM") else panic("PROGRAM isn't set")
-  command = exec.any_program(program, ["--listen", "127.0.0.1:{port}"])
-  authors = exec.Variable { name: "AUTHORS", value: "ann:{token}" }
-  start = exec.Start { output: :pipe, error: :inherit, env: [authors] }
-  :started(server) = exec.start(command, start) else panic("the server didn't start")
-  if Exec.stream(server, :output)?.next() is none { panic("the server didn't start") }
-
-  work()
-  if exec.stop(server, :term, 10s) is not :exited(0) { panic("the server didn't stop cleanly") }
+// A simulated restart can't show that an address keeps its quota, since it keeps its secrets.
+fn expect_half_a_quota_left() {
+  _ = begin_readings("short", restart_address, 1_000)
+  expect_reply(restart_address, "READ short", "ERR quota")
 }
 
 fn main() {
-  port = settings.port("PORT") else panic("PORT isn't set")
-  with_server(port, () => {
-    socket = net.connect("127.0.0.1", port)
-    var author = listener.wrap_outgoing(socket.id(), 60s)
-    ask(edit author, "AUTHOR {token}")
-    try_silent_readers(edit author, port)
-    try_largest_file(edit author, port)
-    try_widest_story(edit author, port)
-    try_largest_move(edit author, port)
+  with_server(() => {
+    var author = sign_in()
+    try_silent_readers(edit author)
+    try_largest_file(edit author)
+    try_widest_story(edit author)
+    try_largest_move(edit author)
+    use_half_a_quota(edit author)
   })
 
-  // Those began 105 readings from this address. A simulated restart can't show this, since it keeps
-  // its secrets.
-  with_server(port, () => {
-    if readings_left(port) != 2_000 - 105 { panic("a restart changed an address's quota") }
-  })
+  with_server(expect_half_a_quota_left)
 }
