@@ -1,7 +1,7 @@
 import ./habits { Habits }
 import ./manuscript { Source }
-import ./model { Decision, File, Part, Reader, Small, Tale }
-import ./samples
+import ./testing/model { Decision, File, Part, Reader, Small, Tale }
+import ./testing/samples
 
 fn no_picks(_menu: Menu) -> Picks { Picks {} }
 

@@ -1,4 +1,4 @@
-import ./samples
+import ./testing/samples
 
 test "an author has a quota of editions, and of their bytes" {
   (manuscript_size, allowed) = each((1, 1_000), (4 << 20, 64))

@@ -1,5 +1,5 @@
 import ./manuscript
-import ./samples
+import ./testing/samples
 
 fn guessed(story: Story, place: Place = Place {}, picks: Picks = Picks {}) -> Text {
   guesses(story, place, _ => picks).map(asset => story.assets[asset].file).join(" ")

@@ -4,13 +4,13 @@ import server/scenarios {
   checkpoint, close, count_files_containing, move_clock, power_loss, send_sigterm, set_disk_fault,
   start, wait, write_bytes,
 }
-import ./clients {
+import ./testing/clients {
   after_first_line, begin_reading, checksum_of, copies_of, damage_file, expect_last_words, got,
   hall_pieces, leave_room_for, long_hall, lost, pieces, publish, publish_manor, publish_small_manor,
   put, send, sign_in, sign_in_again, with_server,
 }
-import ./samples
-import ./reports { report_on, waits_in }
+import ./testing/samples
+import ./testing/reports { report_on, waits_in }
 
 with scenarios
 

@@ -1,4 +1,4 @@
-import ./samples
+import ./testing/samples
 
 fn with_scenes(scenes: Str) -> Text { `{"title": "T", "scenes": [` + scenes + "]}" }
 

@@ -1,6 +1,6 @@
 import json
 import ./manuscript
-import ./samples
+import ./testing/samples
 
 // Each scene's one choice sets these flags.
 fn story_with(scenes: [Text], flags: [Text]) -> Story {

@@ -1,7 +1,7 @@
 import bitset { BitSet }
 import ./editions { Edition }
 import ./manuscript
-import ./samples
+import ./testing/samples
 
 fn reading_from(source: u64) -> Reading {
   Reading { edition: ("manor", 1), source, used_at: Moment.epoch() }

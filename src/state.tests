@@ -4,7 +4,7 @@ import bitset { BitSet }
 import ./delivery { Progress }
 import ./editions { Edition }
 import ./readings { Hold, Reading }
-import ./samples
+import ./testing/samples
 import ./uploads { Checksums }
 
 const no_checksums = Checksums { whole: [0; 32], pieces: [] }

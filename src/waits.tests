@@ -1,4 +1,4 @@
-import ./samples
+import ./testing/samples
 
 test "a report has the 1,000 worst places, to the millisecond" {
   manor = samples.manor_story()

@@ -1,7 +1,7 @@
 // Uploads fail on the real server, and it has to give their room back.
 import tasks
 import server/scenarios { close, kill, power_loss, send_sigterm, set_disk_fault, start, wait }
-import ./clients {
+import ../testing/clients {
   after_first_line, bytes_of_media, checksum_of, copies_of, hall_pieces, leave_room_for, long_hall,
   publish_small_manor, put, send, sign_in, with_server,
 }

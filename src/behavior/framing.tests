@@ -1,6 +1,6 @@
 // A reader's commands reach the real server in parts.
 import server/scenarios { checkpoint, send_sigterm, wait, write_bytes }
-import ./clients {
+import ../testing/clients {
   after_first_line, begin_reading, checksum_of, damage_file, got, hall_pieces, long_hall, pieces,
   publish, publish_small_manor, put, send, with_server,
 }

@@ -2,9 +2,11 @@
 import server/scenarios {
   checkpoint, close, power_loss, send_sigterm, set_disk_fault, start, wait, write_bytes,
 }
-import ./clients { checksum_of, publish, put, send, sign_in, sign_in_again, token_in, with_server }
-import ./model { Decision, File, FileName, Length, Part, Reader, Room, Small, Tale }
-import ./reports { report_on }
+import ../testing/clients {
+  checksum_of, publish, put, send, sign_in, sign_in_again, token_in, with_server,
+}
+import ../testing/model { Decision, File, FileName, Length, Part, Reader, Room, Small, Tale }
+import ../testing/reports { report_on }
 
 with scenarios
 

@@ -1,8 +1,8 @@
 // Stories for tests.
 import sha256
-import ./manuscript { Source }
-import ./story { Story }
-import ./values { FileSize }
+import ../manuscript { Source }
+import ../story { Story }
+import ../values { FileSize }
 
 // The vault needs the key from the cellar. The cellar and the garden share their music.
 pub const manor = """

@@ -1,11 +1,11 @@
 // Stories with leads, read from the real main on a simulated network, disk and clock.
 import json
 import server/scenarios { power_loss, start, wait }
-import ./clients {
+import ../testing/clients {
   after_first_line, begin_reading, checksum_of, damage_file, piece, publish, put, send, sign_in,
   sign_in_again, with_server,
 }
-import ./reports { report_on, waits_in }
+import ../testing/reports { report_on, waits_in }
 
 with scenarios
 

@@ -1,7 +1,7 @@
 // One address reaches its 2,000 readings on the real server.
 import tasks
 import server/scenarios { close, move_clock }
-import ./clients { begin_reading, publish_small_manor, send, token_in, with_server }
+import ../testing/clients { begin_reading, publish_small_manor, send, token_in, with_server }
 
 with scenarios
 

@@ -2,7 +2,7 @@
 import codec
 import sha256
 import server/scenarios { close, write_bytes }
-import ./main
+import ../main
 import ./samples
 
 const settings: [Str] = [

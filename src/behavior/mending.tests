@@ -1,6 +1,6 @@
 // Drawn accidents befall the real server's files, while authors upload the same few contents again.
 import server/scenarios { close, move_clock, power_loss, start, wait }
-import ./clients {
+import ../testing/clients {
   begin_reading, checksum_of, lost, piece, pieces, publish, put, send, sign_in, sign_in_again,
   with_server,
 }

@@ -2,11 +2,11 @@
 import json
 import tasks
 import server/scenarios { move_clock, power_loss, start, wait, write_bytes }
-import ./clients {
+import ../testing/clients {
   after_first_line, begin_reading, checksum_of, copies_of, expect_last_words, got, piece, pieces,
   publish, put, send, sign_in, sign_in_again, with_server,
 }
-import ./reports { waits_in }
+import ../testing/reports { waits_in }
 
 with scenarios
 
@@ -60,7 +60,7 @@ fn come_back(connection: Str, verb: Str, token: Str) -> Text {
   shown_by(reply.strip_prefix("OK {token}\n") else panic("{verb} got {reply}"))
 }
 
-// ## The ticket's cases
+// ## Where I land, and what's counted
 
 test "UPDATE moves me to the latest edition for good, and RESUME doesn't" {
   with_server(() => {

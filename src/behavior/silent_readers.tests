@@ -1,8 +1,10 @@
 // A reader who's doing nothing should cost nothing. Work takes no time in a simulation, so this
 // counts how often the server turns to a socket. test/run.stet has the timing.
 import server/scenarios { close, wait, write_bytes }
-import ./clients { begin_reading, checksum_of, got, publish, publish_manor, put, send, with_server }
-import ./samples
+import ../testing/clients {
+  begin_reading, checksum_of, got, publish, publish_manor, put, send, with_server,
+}
+import ../testing/samples
 
 with scenarios
 

@@ -1,10 +1,11 @@
 // Drawn authors publish over each other while readers come and go and sweeps run, and the real
 // server is compared with plain lists.
 import server/scenarios { count_files_containing, move_clock, power_loss, start, wait }
-import ./clients {
-  bytes_of_media, leave_room_for, pieces, send, sign_in, sign_in_again, token_in, with_server,
+import ../testing/clients {
+  bytes_of_media, leave_room_for, pieces, publish, put, send, sign_in, sign_in_again, token_in,
+  with_server,
 }
-import ./reports { parse_report }
+import ../testing/reports { parse_report }
 
 with scenarios
 
@@ -40,13 +41,13 @@ fn World.latest(self, title: Title) -> Size? { @books.find_last_where(book => bo
 
 fn World.put(edit self, author: Author, slot: Slot) {
   contents = "upload {@uploads.size}."
-  expect clients.put(author.name, slot.name, contents) == "OK\n"
+  expect put(author.name, slot.name, contents) == "OK\n"
   @uploads.push(contents)
   @named[(author, slot)] = contents
 }
 
 fn World.publish(edit self, author: Author, title: Title) {
-  reply = clients.publish(author.name, title.name, two_file_story)
+  reply = publish(author.name, title.name, two_file_story)
   contents = Slot.all.filter_map(slot => @named.get((author, slot)).map(text => copy text))
   earlier = @books.filter(book => book.title == title)
   if contents.size < 2 {
@@ -178,13 +179,13 @@ test "as the disk runs out, only the uploads that were accepted take up room" (
 ) {
   with_server(() => {
     sign_in("ann")
-    expect clients.put("ann", "first", "x".repeat(block)) == "OK\n"  // This creates the store.
-    leave_room_for(block * room + block / 2)  // The half is for the store's journal.
+    expect put("ann", "first", "x".repeat(block)) == "OK\n"  // This creates the store.
+    leave_room_for(block * room + block / 2)                 // The half is for the store's journal.
 
     var accepted = 0
     for name, size in sizes {
       fits = accepted + size <= room
-      reply = clients.put("ann", "{name}", "x".repeat(block * size))
+      reply = put("ann", "{name}", "x".repeat(block * size))
       expect reply == if fits { "OK\n" } else { "ERR down\n" }
       if fits { accepted += size } else { sign_in("ann") }
       expect bytes_of_media() == block * (1 + accepted)
