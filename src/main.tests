@@ -5,12 +5,15 @@ import server/scenarios {
   start, wait, write_bytes,
 }
 import ./testing/clients {
-  after_first_line, begin_reading, checksum_of, copies_of, damage_file, expect_last_words, got,
-  hall_pieces, leave_room_for, long_hall, lost, pieces, publish, publish_manor, publish_small_manor,
-  put, send, sign_in, sign_in_again, with_server,
+  after_first_line, begin_reading, checksum_of, expect_last_words, got, hall_pieces, long_hall,
+  lost, pieces, publish, publish_manor, publish_small_manor, put, send, sign_in, sign_in_again,
+  with_server,
 }
-import ./testing/samples
+import ./testing/disks {
+  copies_of, damage_file, is_on_disk, leave_room_for, set_denied, sweep_after,
+}
 import ./testing/reports { report_on, waits_in }
+import ./testing/samples
 
 with scenarios
 
@@ -140,7 +143,6 @@ test "each author has files of their own, which they can replace and remove" {
 }
 
 const short_story = `{"title": "Short", "scenes": [{"name": "end"}]}`
-const one_file_story = `{"title": "S", "scenes": [{"name": "s", "files": ["a"]}]}`
 
 test "only its author can publish a story again" {
   with_server(() => {
@@ -518,10 +520,6 @@ test "a sweep keeps a mending upload that it can't read, and frees the files aft
   })
 }
 
-fn set_denied(paths: [Text]) {
-  scenarios.main_host().edit_disk(disk => { disk.denied = copy paths })
-}
-
 test "a reader who's partway through a file is sent the rest once, while it's mended and swept" {
   with_server(() => {
     publish_long_hall()
@@ -705,13 +703,6 @@ test "each edition has its own report, which only its author sees" {
 
 // ## Sweeping
 
-fn is_on_disk(contents: Str) -> Bool { count_files_containing(contents) > 0 }
-
-fn sweep_after(time: Duration) {
-  move_clock(time)
-  wait(11m)
-}
-
 test "a replaced file is kept for just as long as someone may be reading its edition" {
   with_server(() => {
     publish_manor()
@@ -817,7 +808,7 @@ test "a story that's published while its file is removed and swept is whole, or 
 
     set_disk_fault(:slow(1s))
     requests = [
-      ("ann", "PUBLISH s {one_file_story.size}\n{one_file_story}"),
+      ("ann", "PUBLISH s {samples.one_file_story.size}\n{samples.one_file_story}"),
       ("other", "REMOVE a\n"),
     ]
     replies = simulate(only: [], () => tasks.map(requests, ((connection, request)) => {
@@ -844,7 +835,7 @@ test "an upload that's still arriving isn't swept away" {
     expect send("ann", "PUT a 7 {checksum_of("picture")}\npic") == ""
     wait(20s)
     expect send("ann", "ture") == "OK\n"
-    expect publish("ann", "s", one_file_story) == "OK 1\n"
+    expect publish("ann", "s", samples.one_file_story) == "OK 1\n"
     expect send("reader", "READ s\nWINDOW 1\n").ends_with(pieces(["picture"]))
   })
 }
@@ -878,7 +869,7 @@ test "whatever fails, an upload replaces a file whole or not at all, and an acce
     power_loss()
     start([])
     sign_in_again(["ann"])
-    expect publish("ann", "s", one_file_story) == "OK 1\n"
+    expect publish("ann", "s", samples.one_file_story) == "OK 1\n"
     sent = send("reader", "READ s\nWINDOW 1\n")
     expect sent.ends_with(pieces(["new"])) or (sent.ends_with(pieces(["old"])) and reply != "OK\n")
   })

@@ -2,9 +2,10 @@
 import tasks
 import server/scenarios { close, kill, power_loss, send_sigterm, set_disk_fault, start, wait }
 import ../testing/clients {
-  after_first_line, bytes_of_media, checksum_of, copies_of, hall_pieces, leave_room_for, long_hall,
-  publish_small_manor, put, send, sign_in, with_server,
+  after_first_line, checksum_of, hall_pieces, long_hall, publish_small_manor, put, send, sign_in,
+  with_server,
 }
+import ../testing/disks { bytes_of_media, copies_of, leave_room_for, set_denied }
 
 with scenarios
 
@@ -213,7 +214,7 @@ test "bytes that can't be deleted at first go once they can, and hold up no othe
     stored = bytes_of_media()
     expect send("ann", "PUT film {film.size + 1} {checksum_of(film)}\n{film[..65_536]}") == ""
     stuck = copies_of(film[..65_536])
-    scenarios.main_host().edit_disk(disk => { disk.denied = copy stuck })
+    set_denied(stuck)
     close("ann")
 
     sign_in("ann")
@@ -223,7 +224,7 @@ test "bytes that can't be deleted at first go once they can, and hold up no othe
     wait(2s)
     expect bytes_of_media() == stored + 65_536
 
-    scenarios.main_host().edit_disk(disk => disk.denied.clear())
+    set_denied([])
     wait(2s)
     expect bytes_of_media() == stored
   })

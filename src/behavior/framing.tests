@@ -1,9 +1,10 @@
 // A reader's commands reach the real server in parts.
 import server/scenarios { checkpoint, send_sigterm, wait, write_bytes }
 import ../testing/clients {
-  after_first_line, begin_reading, checksum_of, damage_file, got, hall_pieces, long_hall, pieces,
-  publish, publish_small_manor, put, send, with_server,
+  after_first_line, begin_reading, checksum_of, got, hall_pieces, long_hall, pieces, publish,
+  publish_small_manor, put, send, with_server,
 }
+import ../testing/disks { damage_file }
 
 with scenarios
 

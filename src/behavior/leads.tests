@@ -2,9 +2,10 @@
 import json
 import server/scenarios { power_loss, start, wait }
 import ../testing/clients {
-  after_first_line, begin_reading, checksum_of, damage_file, piece, publish, put, send, sign_in,
-  sign_in_again, with_server,
+  after_first_line, begin_reading, checksum_of, piece, publish, put, send, sign_in, sign_in_again,
+  with_server,
 }
+import ../testing/disks { damage_file }
 import ../testing/reports { report_on, waits_in }
 
 with scenarios

@@ -4,6 +4,7 @@ import ../testing/clients {
   begin_reading, checksum_of, lost, piece, pieces, publish, put, send, sign_in, sign_in_again,
   with_server,
 }
+import ../testing/disks { media_paths }
 
 with scenarios
 
@@ -40,12 +41,6 @@ data World {
   named: Map<(Author, Slot), Text> = Map(),  // The path of the file that has each name.
   sendable: Set<(Author, Picture)> = Set(),
   bookmarks: List<Bookmark> = [],  // There's one in each edition.
-}
-
-fn media_paths() -> List<Text> {
-  scenarios.main_host().edit_disk(disk => {
-    disk.files.keys().filter(path => path.starts_with("data/media/"))
-  })
 }
 
 fn World.put(edit self, author: Author, picture: Picture, slot: Slot) {

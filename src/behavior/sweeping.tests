@@ -2,9 +2,9 @@
 // server is compared with plain lists.
 import server/scenarios { count_files_containing, move_clock, power_loss, start, wait }
 import ../testing/clients {
-  bytes_of_media, leave_room_for, pieces, publish, put, send, sign_in, sign_in_again, token_in,
-  with_server,
+  pieces, publish, put, send, sign_in, sign_in_again, token_in, with_server,
 }
+import ../testing/disks { bytes_of_media, leave_room_for }
 import ../testing/reports { parse_report }
 
 with scenarios

@@ -3,9 +3,10 @@ import json
 import tasks
 import server/scenarios { move_clock, power_loss, start, wait, write_bytes }
 import ../testing/clients {
-  after_first_line, begin_reading, checksum_of, copies_of, expect_last_words, got, piece, pieces,
-  publish, put, send, sign_in, sign_in_again, with_server,
+  after_first_line, begin_reading, checksum_of, expect_last_words, got, piece, pieces, publish, put,
+  send, sign_in, sign_in_again, with_server,
 }
+import ../testing/disks { copies_of }
 import ../testing/reports { waits_in }
 
 with scenarios

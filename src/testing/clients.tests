@@ -100,36 +100,3 @@ pub fn lost(contents: Str) -> Text { "LOST {checksum_of(contents)}\n" }
 
 // What follows a reply's first line.
 pub fn after_first_line(reply: Str) -> Text { reply.cut('\n').1 else panic("no reply: {reply}") }
-
-// The server's disk has just this much free.
-pub fn leave_room_for(bytes: Int) {
-  scenarios.main_host().edit_disk(disk => { disk.free_bytes = bytes })
-}
-
-pub fn bytes_of_media() -> Int {
-  var total = 0
-  scenarios.main_host().edit_disk(disk => {
-    for path, contents in disk.files {
-      if path.starts_with("data/media/") { total += contents.size }
-    }
-  })
-
-  total
-}
-
-pub fn copies_of(contents: Str) -> List<Text> {
-  scenarios.main_host().edit_disk(disk => {
-    disk.files.keys().filter(path => disk.files[path] == contents)
-  })
-}
-
-// Replaces every copy of a file on the server's disk, or with none deletes them.
-pub fn damage_file(contents: Str, damaged: Str?) {
-  for path in copies_of(contents) {
-    if damaged is some(text) {
-      scenarios.write_file(path, text)
-    } else {
-      scenarios.remove_file(path)
-    }
-  }
-}

@@ -19,6 +19,8 @@ pub const manor = """
 
 pub const manor_files: [Str] = ["hall.png", "cellar.png", "music.ogg", "garden.png", "vault.png"]
 
+pub const one_file_story = `{"title": "S", "scenes": [{"name": "s", "files": ["a"]}]}`
+
 // Makes a different file of that size for each name. A file's id is its name.
 pub fn sources(names: [Str], size: FileSize) -> Map<Text, Source> {
   var found = Map<Text, Source>()
