@@ -1,17 +1,14 @@
 // These tests run the real main on a simulated network, disk and clock.
 import tasks
 import server/scenarios {
-  checkpoint, close, count_files_containing, move_clock, power_loss, send_sigterm, set_disk_fault,
-  start, wait, write_bytes,
+  checkpoint, close, move_clock, power_loss, send_sigterm, set_disk_fault, start, wait, write_bytes,
 }
 import ./testing/clients {
   after_first_line, begin_reading, checksum_of, expect_last_words, got, hall_pieces, long_hall,
   lost, pieces, publish, publish_manor, publish_small_manor, put, send, sign_in, sign_in_again,
   with_server,
 }
-import ./testing/disks {
-  copies_of, damage_file, is_on_disk, leave_room_for, set_denied, sweep_after,
-}
+import ./testing/disks { copies_of, damage_file, is_on_disk, set_denied, sweep_after }
 import ./testing/reports { report_on, waits_in }
 import ./testing/samples
 
@@ -47,143 +44,6 @@ test "the refusals that are said to leave a connection open do" {
       reply = write_bytes(connection, request, 1s)
       expect reply.bytes().starts_with("ERR {word}") and not reply.is_closed()
     }
-  })
-}
-
-// ## Authors
-
-test "only an author who has signed in can upload" {
-  with_server(() => {
-    upload = "PUT a 1 {checksum_of("a")}\na"
-    expect_last_words("stranger", upload, "ERR malformed\n")
-    expect_last_words("guesser", "AUTHOR not-the-right-token\n{upload}", "ERR denied\n")
-  })
-}
-
-test "an upload is accepted only if it matches its checksum" {
-  with_server(() => {
-    sign_in("ann")
-    expect send("ann", "PUT hall.png 3 {checksum_of("abc")}\nabd") == "ERR corrupt\n"
-    expect put("ann", "hall.png", "a picture of a hall") == "OK\n"
-    expect count_files_containing("a picture of a hall") == 1
-  })
-}
-
-test "the body of a refused upload isn't run as commands" {
-  with_server(() => {
-    sign_in("ann")
-    header = each("PUT a 0", "PUT a 268435457", "PUT a 99999999999999999999", "PUT a? 1")
-    body = "PUT b 1 {checksum_of("b")}\nb"
-    expect_last_words("ann", "{header} {checksum_of(body)}\n{body}", "ERR malformed\n")
-  })
-}
-
-test "an upload to a full disk is refused" {
-  with_server(() => {
-    sign_in("ann")
-    set_disk_fault(:full)
-    expect_last_words("ann", "PUT a 1 {checksum_of("a")}\na", "ERR down\n")
-  })
-}
-
-test "an upload that doesn't fit on the disk doesn't shut readers out" {
-  with_server(() => {
-    publish_manor()
-    leave_room_for(200_000)
-    expect put("ann", "film", "f".repeat(400_000)) == "ERR down\n"
-    expect send("reader", "READ manor\nWINDOW 1\n").ends_with(pieces(["hall.png"]))
-  })
-}
-
-test "an author can remove a file to make room on a full disk" {
-  with_server(() => {
-    publish_manor()
-    expect put("ann", "film", "f".repeat(400_000)) == "OK\n"
-    leave_room_for(0)
-    expect send("early", "READ manor\n") == "ERR down\n"
-
-    expect send("ann", "REMOVE film\n") == "OK\n"
-    wait(11m)
-    expect send("late", "READ manor\nWINDOW 1\n").ends_with(pieces(["hall.png"]))
-  })
-}
-
-test "the server starts and sweeps on a full disk, though it has readings to count" {
-  with_server(() => {
-    publish_manor()
-    expect put("ann", "film", "f".repeat(400_000)) == "OK\n"
-    expect send("ann", "REMOVE film\n") == "OK\n"
-    stale = begin_reading("stale")
-    move_clock(48h)
-    for _ in 0..101 {
-      _ = begin_reading("reader")
-      close("reader")
-    }
-
-    leave_room_for(0)
-    start([])
-    expect send("reader", "STORIES\n") == "OK 1\nmanor \"The Manor\"\n"
-    sweep_after(24h * 89)
-    expect send("back", "RESUME {stale}\n") == "ERR missing\n"
-    expect send("late", "READ manor\nWINDOW 1\n").ends_with(pieces(["hall.png"]))
-  })
-}
-
-test "each author has files of their own, which they can replace and remove" {
-  with_server(() => {
-    for author in ["ann", "bob"] { sign_in(author) }
-    for (name, contents) in [("b", "old"), ("a", "a"), ("c", "c"), ("b", "newer")] {
-      expect put("ann", name, contents) == "OK\n"
-    }
-
-    expect send("bob", "REMOVE a\nFILES\n") == "ERR missing\nOK 0\n"
-    expect send("ann", "REMOVE c\n") == "OK\n"
-    expect send("ann", "FILES\n") == "OK 2\na 1 {checksum_of("a")}\nb 5 {checksum_of("newer")}\n"
-  })
-}
-
-const short_story = `{"title": "Short", "scenes": [{"name": "end"}]}`
-
-test "only its author can publish a story again" {
-  with_server(() => {
-    publish_manor()
-    sign_in("bob")
-    expect publish("bob", "manor", short_story) == "ERR not_yours\n"
-    expect publish("bob", "man", short_story) == "OK 1\n"
-    expect publish("ann", "manor", samples.manor.replace("The", "A")) == "OK 2\n"
-    expect send("reader", "STORIES\n") == "OK 2\nman \"Short\"\nmanor \"A Manor\"\n"
-  })
-}
-
-test "a manuscript with a mistake isn't published, and the reason takes one line" {
-  with_server(() => {
-    sign_in("bob")
-    expect publish("bob", "manor", samples.manor)
-      == "ERR invalid in scene hall, hall.png hasn't been uploaded\n"
-    expect publish("bob", "manor", `{"two\nlines": 1}`).lines().size == 1
-    expect send("reader", "STORIES\n") == "OK 0\n"
-  })
-}
-
-test "a misspelled flag is refused, but not one that's set later, or never tested" {
-  with_server(() => {
-    sign_in("ann")
-    story = `{"title": "T", "scenes": [`
-      + `{"name": "hall", "choices": [{"label": "", "to": "hall", "needs": ["kye"]}]},`
-      + `{"name": "attic", "choices": [{"label": "", "to": "hall", "sets": ["key", "seen"]}]}]}`
-    expect publish("ann", "manor", story) == "ERR invalid in scene hall, no choice sets kye\n"
-    expect publish("ann", "manor", story.replace("kye", "key")) == "OK 1\n"
-  })
-}
-
-test "when two authors publish under one name at once, only one gets it" {
-  with_server(() => {
-    for author in ["ann", "bob"] { sign_in(author) }
-    replies = simulate(only: [], () => {
-      tasks.map(["ann", "bob"], author => publish(author, "short", short_story))
-    })
-
-    expect replies.sorted() == ["ERR not_yours\n", "OK 1\n"]
   })
 }
 
@@ -703,29 +563,6 @@ test "each edition has its own report, which only its author sees" {
 
 // ## Sweeping
 
-test "a replaced file is kept for just as long as someone may be reading its edition" {
-  with_server(() => {
-    publish_manor()
-    expect put("ann", "hall.png", "first draft") == "OK\n"
-    expect publish("ann", "manor", samples.manor) == "OK 2\n"
-    token = begin_reading("reader")
-    expect put("ann", "hall.png", "second draft") == "OK\n"
-    expect publish("ann", "manor", samples.manor) == "OK 3\n"
-    expect send("ann", "REMOVE hall.png\n") == "OK\n"
-
-    sweep_after(24h * 89)
-    expect send("ann", "WAITS manor 1\n") == "ERR missing\n"
-    expect send("back", "RESUME {token}\nWINDOW 1\n").ends_with(pieces(["first draft"]))
-    sweep_after(24h * 89)
-    expect is_on_disk("first draft")
-
-    sweep_after(24h)
-    expect not is_on_disk("first draft")
-    expect send("late", "RESUME {token}\n") == "ERR missing\n"
-    expect send("new", "READ manor\nWINDOW 1\n").ends_with(pieces(["second draft"]))
-  })
-}
-
 test "a choice is a use, even by a reader who never opens their window" {
   with_server(() => {
     publish_manor()
@@ -796,81 +633,5 @@ test "another author can't tell which editions still exist" {
 
     expect send("bob", "WAITS nope\n") == "ERR missing\n"
     expect send("ann", "WAITS manor 1\nWAITS manor 3\n") == "ERR missing\nERR missing\n"
-  })
-}
-
-test "a story that's published while its file is removed and swept is whole, or is refused" {
-  with_server(() => {
-    sweep_at = checkpoint().at + 10m.ms()
-    for connection in ["ann", "other"] { _ = send(connection, "AUTHOR ann-0123456789abcdef\n") }
-    expect put("ann", "a", "picture") == "OK\n"
-    wait(Duration.from_ms(sweep_at - checkpoint().at) - each(0s, 500ms, 1500ms))
-
-    set_disk_fault(:slow(1s))
-    requests = [
-      ("ann", "PUBLISH s {samples.one_file_story.size}\n{samples.one_file_story}"),
-      ("other", "REMOVE a\n"),
-    ]
-    replies = simulate(only: [], () => tasks.map(requests, ((connection, request)) => {
-      write_bytes(connection, request, 10s).bytes().utf8_lossy()
-    }))
-
-    set_disk_fault(:ok)
-    wait(10s)
-    expect replies[1] == "OK\n"
-    sent = send("reader", "READ s\nWINDOW 1\n")
-    if replies[0] == "OK 1\n" {
-      expect sent.ends_with(pieces(["picture"]))
-    } else {
-      expect replies[0] is "ERR missing\n" | "ERR invalid in scene s, a hasn't been uploaded\n"
-      expect sent == "ERR missing\n"
-    }
-  })
-}
-
-test "an upload that's still arriving isn't swept away" {
-  with_server(() => {
-    sign_in("ann")
-    wait(9m + 50s)
-    expect send("ann", "PUT a 7 {checksum_of("picture")}\npic") == ""
-    wait(20s)
-    expect send("ann", "ture") == "OK\n"
-    expect publish("ann", "s", samples.one_file_story) == "OK 1\n"
-    expect send("reader", "READ s\nWINDOW 1\n").ends_with(pieces(["picture"]))
-  })
-}
-
-test "a failed upload's bytes go at once, and it counts against the quota for an hour" {
-  with_server(() => {
-    sign_in("ann")
-    expect send("ann", "PUT a 7 {checksum_of("perfect")}\ngarbled") == "ERR corrupt\n"
-    expect not is_on_disk("garbled")
-
-    // With that one, these leave room for less than one more of the largest files.
-    largest = "AUTHOR ann-0123456789abcdef\nPUT a {256 << 20} {checksum_of("a")}\n"
-    for _ in 0..63 {
-      expect send("cut", largest) == "OK\n"
-      close("cut")
-    }
-
-    sweep_after(40m)
-    expect_last_words("early", largest, "OK\nERR quota\n")
-    sweep_after(10m)
-    expect send("late", largest) == "OK\n"
-  })
-}
-
-test "whatever fails, an upload replaces a file whole or not at all, and an accepted one is kept" {
-  with_server(() => {
-    sign_in("ann")
-    expect put("ann", "a", "old") == "OK\n"
-    reply = simulate(() => put("ann", "a", "new"))
-
-    power_loss()
-    start([])
-    sign_in_again(["ann"])
-    expect publish("ann", "s", samples.one_file_story) == "OK 1\n"
-    sent = send("reader", "READ s\nWINDOW 1\n")
-    expect sent.ends_with(pieces(["new"])) or (sent.ends_with(pieces(["old"])) and reply != "OK\n")
   })
 }

@@ -1,11 +1,13 @@
-// Uploads fail on the real server, and it has to give their room back.
+// An upload that fails takes no disk, and deleting it costs no other file.
 import tasks
 import server/scenarios { close, kill, power_loss, send_sigterm, set_disk_fault, start, wait }
 import ../testing/clients {
-  after_first_line, checksum_of, hall_pieces, long_hall, publish_small_manor, put, send, sign_in,
-  with_server,
+  after_first_line, checksum_of, expect_last_words, hall_pieces, long_hall, pieces, publish_manor,
+  publish_small_manor, put, send, sign_in, with_server,
 }
-import ../testing/disks { bytes_of_media, copies_of, leave_room_for, set_denied }
+import ../testing/disks {
+  bytes_of_media, copies_of, is_on_disk, leave_room_for, set_denied, sweep_after,
+}
 
 with scenarios
 
@@ -13,6 +15,45 @@ fn listed_files() -> Text {
   listing = send("lister", "AUTHOR ann-0123456789abcdef\nFILES\n")
   close("lister")
   after_first_line(listing)
+}
+
+test "a failed upload's bytes go at once, and it counts against the quota for an hour" {
+  with_server(() => {
+    sign_in("ann")
+    expect send("ann", "PUT a 7 {checksum_of("perfect")}\ngarbled") == "ERR corrupt\n"
+    expect not is_on_disk("garbled")
+
+    // With that one, these leave room for less than one more of the largest files.
+    largest = "AUTHOR ann-0123456789abcdef\nPUT a {256 << 20} {checksum_of("a")}\n"
+    for _ in 0..63 {
+      expect send("cut", largest) == "OK\n"
+      close("cut")
+    }
+
+    sweep_after(40m)
+    expect_last_words("early", largest, "OK\nERR quota\n")
+    sweep_after(10m)
+    expect send("late", largest) == "OK\n"
+  })
+}
+
+// ## A full disk
+
+test "an upload to a full disk is refused" {
+  with_server(() => {
+    sign_in("ann")
+    set_disk_fault(:full)
+    expect_last_words("ann", "PUT a 1 {checksum_of("a")}\na", "ERR down\n")
+  })
+}
+
+test "an upload that doesn't fit on the disk doesn't shut readers out" {
+  with_server(() => {
+    publish_manor()
+    leave_room_for(200_000)
+    expect put("ann", "film", "f".repeat(400_000)) == "ERR down\n"
+    expect send("reader", "READ manor\nWINDOW 1\n").ends_with(pieces(["hall.png"]))
+  })
 }
 
 table Mishap | free: Int | claimed: Str | sent: Size | reply: Str {
@@ -57,6 +98,29 @@ test "an upload that fills the disk as the server crashes doesn't shut readers o
     kill()
     start([])
     expect send("reader", "READ manor\nWINDOW 1\n").ends_with(hall_pieces([0]))
+  })
+}
+
+const block = 10_000
+type Blocks = Int where 1 <= it <= 15
+
+test "as the disk runs out, only the uploads that were accepted take up room" (
+  room: Blocks,
+  sizes: [Blocks; 3],
+) {
+  with_server(() => {
+    sign_in("ann")
+    expect put("ann", "first", "x".repeat(block)) == "OK\n"  // This creates the store.
+    leave_room_for(block * room + block / 2)                 // The half is for the store's journal.
+
+    var accepted = 0
+    for name, size in sizes {
+      fits = accepted + size <= room
+      reply = put("ann", "{name}", "x".repeat(block * size))
+      expect reply == if fits { "OK\n" } else { "ERR down\n" }
+      if fits { accepted += size } else { sign_in("ann") }
+      expect bytes_of_media() == block * (1 + accepted)
+    }
   })
 }
 

@@ -1,13 +1,121 @@
-// Drawn authors publish over each other while readers come and go and sweeps run, and the real
-// server is compared with plain lists.
-import server/scenarios { count_files_containing, move_clock, power_loss, start, wait }
-import ../testing/clients {
-  pieces, publish, put, send, sign_in, sign_in_again, token_in, with_server,
+// A sweep frees the editions and files that nobody can use any more, and no others. expiry.tests
+// has when it takes a reading, and mending.tests has what it does with a file that mended another.
+import tasks
+import server/scenarios {
+  checkpoint, close, count_files_containing, move_clock, power_loss, set_disk_fault, start, wait,
+  write_bytes,
 }
-import ../testing/disks { bytes_of_media, leave_room_for }
+import ../testing/clients {
+  begin_reading, checksum_of, pieces, publish, publish_manor, put, send, sign_in, sign_in_again,
+  token_in, with_server,
+}
+import ../testing/disks { is_on_disk, leave_room_for, sweep_after }
 import ../testing/reports { parse_report }
+import ../testing/samples
 
 with scenarios
+
+test "a replaced file is kept for just as long as someone may be reading its edition" {
+  with_server(() => {
+    publish_manor()
+    expect put("ann", "hall.png", "first draft") == "OK\n"
+    expect publish("ann", "manor", samples.manor) == "OK 2\n"
+    token = begin_reading("reader")
+    expect put("ann", "hall.png", "second draft") == "OK\n"
+    expect publish("ann", "manor", samples.manor) == "OK 3\n"
+    expect send("ann", "REMOVE hall.png\n") == "OK\n"
+
+    sweep_after(24h * 89)
+    expect send("ann", "WAITS manor 1\n") == "ERR missing\n"
+    expect send("back", "RESUME {token}\nWINDOW 1\n").ends_with(pieces(["first draft"]))
+    sweep_after(24h * 89)
+    expect is_on_disk("first draft")
+
+    sweep_after(24h)
+    expect not is_on_disk("first draft")
+    expect send("late", "RESUME {token}\n") == "ERR missing\n"
+    expect send("new", "READ manor\nWINDOW 1\n").ends_with(pieces(["second draft"]))
+  })
+}
+
+test "an upload that's still arriving isn't swept away" {
+  with_server(() => {
+    sign_in("ann")
+    wait(9m + 50s)
+    expect send("ann", "PUT a 7 {checksum_of("picture")}\npic") == ""
+    wait(20s)
+    expect send("ann", "ture") == "OK\n"
+    expect publish("ann", "s", samples.one_file_story) == "OK 1\n"
+    expect send("reader", "READ s\nWINDOW 1\n").ends_with(pieces(["picture"]))
+  })
+}
+
+test "a story that's published while its file is removed and swept is whole, or is refused" {
+  with_server(() => {
+    sweep_at = checkpoint().at + 10m.ms()
+    for connection in ["ann", "other"] { _ = send(connection, "AUTHOR ann-0123456789abcdef\n") }
+    expect put("ann", "a", "picture") == "OK\n"
+    wait(Duration.from_ms(sweep_at - checkpoint().at) - each(0s, 500ms, 1500ms))
+
+    set_disk_fault(:slow(1s))
+    requests = [
+      ("ann", "PUBLISH s {samples.one_file_story.size}\n{samples.one_file_story}"),
+      ("other", "REMOVE a\n"),
+    ]
+    replies = simulate(only: [], () => tasks.map(requests, ((connection, request)) => {
+      write_bytes(connection, request, 10s).bytes().utf8_lossy()
+    }))
+
+    set_disk_fault(:ok)
+    wait(10s)
+    expect replies[1] == "OK\n"
+    sent = send("reader", "READ s\nWINDOW 1\n")
+    if replies[0] == "OK 1\n" {
+      expect sent.ends_with(pieces(["picture"]))
+    } else {
+      expect replies[0] is "ERR missing\n" | "ERR invalid in scene s, a hasn't been uploaded\n"
+      expect sent == "ERR missing\n"
+    }
+  })
+}
+
+// ## A full disk
+
+test "an author can remove a file to make room on a full disk" {
+  with_server(() => {
+    publish_manor()
+    expect put("ann", "film", "f".repeat(400_000)) == "OK\n"
+    leave_room_for(0)
+    expect send("early", "READ manor\n") == "ERR down\n"
+
+    expect send("ann", "REMOVE film\n") == "OK\n"
+    wait(11m)
+    expect send("late", "READ manor\nWINDOW 1\n").ends_with(pieces(["hall.png"]))
+  })
+}
+
+test "the server starts and sweeps on a full disk, though it has readings to count" {
+  with_server(() => {
+    publish_manor()
+    expect put("ann", "film", "f".repeat(400_000)) == "OK\n"
+    expect send("ann", "REMOVE film\n") == "OK\n"
+    stale = begin_reading("stale")
+    move_clock(48h)
+    for _ in 0..101 {
+      _ = begin_reading("reader")
+      close("reader")
+    }
+
+    leave_room_for(0)
+    start([])
+    expect send("reader", "STORIES\n") == "OK 1\nmanor \"The Manor\"\n"
+    sweep_after(24h * 89)
+    expect send("back", "RESUME {stale}\n") == "ERR missing\n"
+    expect send("late", "READ manor\nWINDOW 1\n").ends_with(pieces(["hall.png"]))
+  })
+}
+
+// ## Drawn authors publish over each other, while readers come and go and sweeps run
 
 type Author = ann | bob
 type Title = man | manor  // One name begins the other, as keys in a table might.
@@ -167,28 +275,5 @@ test "a story stays its author's, and a sweep keeps just what's still needed" (s
     world.sweep(50)
     for at in 0..world.bookmarks.size { world.resume(at) }
     world.expect_reports()
-  })
-}
-
-const block = 10_000
-type Blocks = Int where 1 <= it <= 15
-
-test "as the disk runs out, only the uploads that were accepted take up room" (
-  room: Blocks,
-  sizes: [Blocks; 3],
-) {
-  with_server(() => {
-    sign_in("ann")
-    expect put("ann", "first", "x".repeat(block)) == "OK\n"  // This creates the store.
-    leave_room_for(block * room + block / 2)                 // The half is for the store's journal.
-
-    var accepted = 0
-    for name, size in sizes {
-      fits = accepted + size <= room
-      reply = put("ann", "{name}", "x".repeat(block * size))
-      expect reply == if fits { "OK\n" } else { "ERR down\n" }
-      if fits { accepted += size } else { sign_in("ann") }
-      expect bytes_of_media() == block * (1 + accepted)
-    }
   })
 }
