@@ -1,12 +1,186 @@
-// Drawn accidents befall the real server's files, while authors upload the same few contents again.
-import server/scenarios { close, move_clock, power_loss, start, wait }
+// A damaged file is LOST and is never sent wrong, and its author mends it by uploading it again.
+import server/scenarios { checkpoint, close, move_clock, power_loss, start, wait }
 import ../testing/clients {
-  begin_reading, checksum_of, lost, piece, pieces, publish, put, send, sign_in, sign_in_again,
-  with_server,
+  after_first_line, begin_reading, checksum_of, got, hall_pieces, long_hall, lost, piece, pieces,
+  publish, publish_manor, publish_small_manor, put, send, sign_in, sign_in_again, with_server,
 }
-import ../testing/disks { media_paths }
+import ../testing/disks { copies_of, damage_file, is_on_disk, media_paths, set_denied, sweep_after }
 
 with scenarios
+
+test "a piece that's damaged on the server's disk isn't sent" {
+  with_server(() => {
+    publish_manor()
+    damage_file("music.ogg", each("music.mp3", "music"))
+    _ = send("reader", "READ manor\n" + got("hall.png"))
+    expect send("reader", "WINDOW 1\n")
+      == "OK\nLOST {checksum_of("music.ogg")}\n" + pieces(["garden.png"])
+  })
+}
+
+fn publish_long_hall() {
+  sign_in("ann")
+  expect put("ann", "hall.png", long_hall) == "OK\n"
+  expect publish("ann", "manor", hall_story) == "OK 1\n"
+}
+
+const hall_story = `{"title": "T", "scenes": [{"name": "hall", "files": ["hall.png"]}]}`
+
+// Returns what's sent when a new connection begins with these commands, and opens its window.
+fn sent_after(greeting: Str) -> Text {
+  _ = send("reader", greeting)
+  sent = send("reader", "WINDOW 8\n").strip_prefix("OK\n") else panic("no window")
+  close("reader")
+  sent
+}
+
+test "a reader gets the pieces before a damaged one, then LOST, and no more" {
+  with_server(() => {
+    publish_long_hall()
+    (at, expected) = each((65_536 + 7, hall_pieces([0])), (131_072, hall_pieces([0, 1])))
+    damage_file(long_hall, long_hall[..at] + "?" + long_hall[at + 1..])
+    expect sent_after("READ manor\n") == expected + lost(long_hall)
+  })
+}
+
+test "uploading a lost file again mends its edition for good" {
+  with_server(() => {
+    publish_long_hall()
+    token = begin_reading("first")
+    expect send("first", "GOT {checksum_of(long_hall)} 0\n") == "OK\n"
+    close("first")
+    damage_file(long_hall, each(none, some("abc")))
+    expect sent_after("RESUME {token}\n") == lost(long_hall)
+
+    expect put("ann", "spare.png", long_hall) == "OK\n"
+    expect sent_after("RESUME {token}\n") == hall_pieces([1, 2])
+
+    expect send("ann", "REMOVE spare.png\n") == "OK\n"
+    sweep_after(0s)
+    power_loss()
+    start([])
+    expect sent_after("READ manor\n") == hall_pieces([0, 1, 2])
+    sign_in_again(["ann"])
+    expect publish("ann", "manor", hall_story) == "OK 2\n"
+  })
+}
+
+test "another author's upload, a refused one and one of other contents mend nothing" {
+  with_server(() => {
+    publish_long_hall()
+    damage_file(long_hall, "?" + long_hall[1..])
+    sign_in("bob")
+    expect put("bob", "hall.png", long_hall) == "OK\n"
+    expect sent_after("READ manor\n") == lost(long_hall)
+
+    for (claimed, body) in [(long_hall[..], long_hall.replace("c", "d")), ("other", long_hall)] {
+      expect send("ann", "PUT hall.png {body.size} {checksum_of(claimed)}\n{body}")
+        == "ERR corrupt\n"
+      expect sent_after("READ manor\n") == lost(long_hall)
+    }
+
+    expect put("ann", "hall.png", "repainted") == "OK\n"
+    expect sent_after("READ manor\n") == lost(long_hall)
+  })
+}
+
+test "whatever fails, a file is mended if PUT says so, and only if PUT was saved" {
+  with_server(() => {
+    publish_manor()
+    damage_file("hall.png", none)
+    reply = simulate(() => put("ann", "spare.png", "hall.png"))
+
+    power_loss()
+    start([])
+    sign_in_again(["ann"])
+    was_saved = send("ann", "FILES\n").contains("spare.png")
+    expect was_saved or reply != "OK\n"
+    expect sent_after("READ manor\n")
+      == if was_saved { pieces(["hall.png"]) } else { lost("hall.png") }
+  })
+}
+
+test "whatever fails during a sweep, a mended file stays mended" {
+  with_server(() => {
+    sweep_at = checkpoint().at + 10m.ms()
+    publish_manor()
+    expect put("ann", "twin.png", "hall.png") == "OK\n"
+    damage_file("hall.png", "smudge")
+    expect put("ann", "spare.png", "hall.png") == "OK\n"
+    expect send("ann", "REMOVE spare.png\nREMOVE twin.png\n") == "OK\nOK\n"
+    wait(Duration.from_ms(sweep_at - checkpoint().at) - 1s, jumps: 2)
+    simulate(() => wait(2s))
+
+    power_loss()
+    start([])
+    expect sent_after("READ manor\n") == pieces(["hall.png"])
+    wait(11m, jumps: 2)
+    expect sent_after("READ manor\n") == pieces(["hall.png"])
+    expect not is_on_disk("smudge")
+  })
+}
+
+test "a sweep keeps a mending upload that it can't read, and frees the files after it" {
+  with_server(() => {
+    publish_long_hall()
+    damage_file(long_hall, none)
+    expect put("ann", "spare.png", long_hall) == "OK\n"
+    expect put("ann", "spare.png", "a sketch") == "OK\n"
+    expect send("ann", "REMOVE spare.png\n") == "OK\n"
+
+    set_denied(copies_of(long_hall))
+    sweep_after(0s)
+    set_denied([])
+    expect not is_on_disk("a sketch")
+    expect sent_after("READ manor\n") == hall_pieces([0, 1, 2])
+  })
+}
+
+test "a reader who's partway through a file is sent the rest once, while it's mended and swept" {
+  with_server(() => {
+    publish_long_hall()
+    expect send("reader", "READ manor\nWINDOW 1\n").ends_with(hall_pieces([0]))
+    damage_file(long_hall, long_hall.replace("c", "d"))
+    expect put("ann", "hall.png", long_hall) == "OK\n"
+    expect send("reader", "GOT {checksum_of(long_hall)} 0\n") == "OK\n" + hall_pieces([1])
+    expect send("ann", "REMOVE hall.png\n") == "OK\n"
+    sweep_after(0s)
+    expect send("reader", "WINDOW 8\n") == "OK\n" + hall_pieces([2])
+  })
+}
+
+// The reader confirms the hall's first two pieces, and is told that it's lost.
+fn lose_last_piece_of_hall() {
+  publish_small_manor()
+  damage_file(long_hall, long_hall.replace("c", "d"))
+  expect send("reader", "READ manor\nWINDOW 1\n").ends_with(hall_pieces([0]))
+  expect send("reader", "GOT {checksum_of(long_hall)} 0\n") == "OK\n" + hall_pieces([1])
+  expect send("reader", "GOT {checksum_of(long_hall)} 1\n") == "OK\n" + lost(long_hall)
+}
+
+test "a mended file reaches a reader who stays connected, after their next accepted choice" {
+  with_server(() => {
+    lose_last_piece_of_hall()
+    expect put("ann", "hall.png", long_hall) == "OK\n"
+    expect send("reader", "CHOOSE 5\n") == "ERR not_open\n"
+    expect after_first_line(send("reader", "CHOOSE 0\n")) == pieces(["garden.png"])
+    expect send("reader", got("garden.png")) == "OK\n" + hall_pieces([2])
+    expect send("reader", "GOT {checksum_of(long_hall)} 2\n") == "OK\n"
+  })
+}
+
+test "a file that's still damaged is LOST once more after each choice" {
+  with_server(() => {
+    lose_last_piece_of_hall()
+    expect send("reader", "CHOOSE 5\n") == "ERR not_open\n"
+    expect after_first_line(send("reader", "CHOOSE 0\n")) == pieces(["garden.png"])
+    expect send("reader", got("garden.png")) == "OK\n" + lost(long_hall)
+    expect after_first_line(send("reader", "CHOOSE 0\n")) == lost(long_hall)
+    expect send("reader", "") == ""
+  })
+}
+
+// ## Drawn accidents, while authors upload the same few contents again
 
 type Author = ann | bob
 type Picture = hall | garden  // A picture's contents are its name.
