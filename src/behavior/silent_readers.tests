@@ -1,16 +1,29 @@
-// A reader who's doing nothing should cost nothing. Work takes no time in a simulation, so this
-// counts how often the server turns to a socket. test/run.stet has the timing.
+// A reader who's doing nothing costs nothing, and may stay for an hour. test/run.stet times a
+// download beside 2,000 of them.
 import server/scenarios { close, wait, write_bytes }
 import ../testing/clients {
-  begin_reading, checksum_of, got, publish, publish_manor, put, send, with_server,
+  begin_reading, checksum_of, expect_last_words, got, publish, publish_manor, put, send,
+  with_server,
 }
 import ../testing/samples
 
 with scenarios
 
+test "a reader who's silent for an hour is disconnected" {
+  with_server(() => {
+    publish_manor()
+    _ = begin_reading("reader")
+    wait(59m, jumps: 2)
+    expect not write_bytes("reader", "", 1s).is_closed()
+    wait(2m)
+    expect_last_words("reader", "", "")
+  })
+}
+
 type Step = read | resume | update | window | choose | got | bad | need | put | publish | sweep
 
-// Returns how many times any socket was read while the steps were taken.
+// Work takes no time in a simulation, so this counts how many times any socket was read while the
+// steps were taken.
 fn reads_during(steps: [Step], silent_count: Size, is_window_open: Bool) -> Int {
   var reads = 0
   with_server(() => {

@@ -67,6 +67,15 @@ pub fn publish_manor() {
   expect publish("ann", "manor", samples.manor) == "OK 1\n"
 }
 
+// Ann also publishes a second edition, whose garden's picture has twenty pieces. Returns that.
+pub fn publish_large_garden() -> Text {
+  publish_manor()
+  garden = "g".repeat(20 << 16)
+  expect put("ann", "garden.png", garden) == "OK\n"
+  expect publish("ann", "manor", samples.manor) == "OK 2\n"
+  garden
+}
+
 pub const long_hall = "a".repeat(65_536) + "b".repeat(65_536) + "c"
 
 pub fn hall_pieces(indexes: [Size]) -> Text {
