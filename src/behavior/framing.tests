@@ -1,8 +1,10 @@
 // A reader's commands reach the real server in parts.
+import net
+import server/listener
 import server/scenarios { checkpoint, send_sigterm, wait, write_bytes }
 import ../testing/clients {
   after_first_line, begin_reading, checksum_of, got, hall_pieces, long_hall, pieces, publish,
-  publish_small_manor, put, send, with_server,
+  publish_small_manor, put, send, token_in, with_server,
 }
 import ../testing/disks { damage_file }
 
@@ -33,6 +35,24 @@ test "a line that's never finished is never carried out, and ends the connection
     last_words = write_bytes("reader", "", 1ms)
     expect last_words.bytes() == "" and last_words.is_closed()
     expect after_first_line(send("again", "RESUME {token}\n")).starts_with(`SCENE {"name":"hall"`)
+  })
+}
+
+test "closing my sending side ends the connection, and doesn't finish my last line" {
+  with_server(() => {
+    publish_small_manor()
+    socket = net.connect("127.0.0.1", scenarios.port)
+    var reader = listener.wrap_outgoing(socket.id(), 1s)
+    reader.send("READ manor\n")
+    greeting = List.filled_by(2, _ => reader.read_line(1_024).utf8_lossy()).join("\n")
+
+    reader.send(got(long_hall).trim_end())
+    reader.flush()
+    Net.shutdown(socket.id())
+    expect reader.read_some(1) fails :closed
+
+    _ = send("again", "RESUME {token_in(greeting)}\n")
+    expect send("again", "WINDOW 8\n") == "OK\n" + hall_pieces([0, 1, 2])
   })
 }
 

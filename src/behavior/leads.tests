@@ -1,9 +1,9 @@
 // Stories with leads, read from the real main on a simulated network, disk and clock.
 import json
-import server/scenarios { power_loss, start, wait }
+import server/scenarios { close, power_loss, start, wait }
 import ../testing/clients {
-  after_first_line, begin_reading, checksum_of, piece, publish, put, send, sign_in, sign_in_again,
-  with_server,
+  after_first_line, begin_reading, checksum_of, hall_pieces, long_hall, piece, publish,
+  publish_small_manor, put, send, sign_in, sign_in_again, with_server,
 }
 import ../testing/disks { damage_file }
 import ../testing/reports { report_on, waits_in }
@@ -303,5 +303,24 @@ test "a NEED draws out a wait that has already begun, but doesn't make it a stal
     expect report_on("story 1").is_empty()
     _ = say("reader", ["GOT hall.ogg 2"])
     expect waits_in("story 1") == ["opening > hall: 1 arrivals, 1 waits, 0 abandoned, 0 stalls"]
+  })
+}
+
+test "a stall that has ended doesn't make the next scene's wait one" {
+  with_server(() => {
+    publish_small_manor(leads: `{"hall.png": 1}`)
+    hall = checksum_of(long_hall)
+    _ = begin_reading("reader", then: "GOT {hall} 0\n")
+    expect send("reader", "WINDOW 1\n") == "OK\n" + hall_pieces([1])
+    expect send("reader", "NEED {hall} 1\n") == "OK\n"
+    expect send("reader", "GOT {hall} 1\n") == "OK\n" + hall_pieces([2])
+
+    reply = send("reader", "CHOOSE 0\n")
+    expect reply.starts_with("SCENE ") and after_first_line(reply) == ""
+    close("reader")
+    expect waits_in("manor").sorted() == [
+      "hall, choice 0 > garden: 1 arrivals, 1 waits, 1 abandoned, 0 stalls",
+      "opening > hall: 1 arrivals, 1 waits, 0 abandoned, 1 stalls",
+    ]
   })
 }

@@ -169,6 +169,25 @@ test "a mended file reaches a reader who stays connected, after their next accep
   })
 }
 
+test "nothing but a choice brings a mended file to a reader who stays connected" {
+  with_server(() => {
+    publish_small_manor()
+    damage_file(long_hall, long_hall.replace("c", "d"))
+    _ = begin_reading("reader")
+    expect send("reader", "WINDOW 8\n") == "OK\n" + hall_pieces([0, 1]) + lost(long_hall)
+
+    expect put("ann", "hall.png", long_hall) == "OK\n"
+    hall = checksum_of(long_hall)
+    for command in ["BAD {hall} 2\n", "NEED {hall} 2\n", "WINDOW 9\n"] {
+      expect send("reader", command) == "OK\n"
+    }
+
+    reply = send("reader", "CHOOSE 0\n")
+    expect reply.starts_with("SCENE ") and after_first_line(reply) == pieces(["garden.png"])
+    expect send("reader", got("garden.png")) == "OK\n" + hall_pieces([2])
+  })
+}
+
 test "a file that's still damaged is LOST once more after each choice" {
   with_server(() => {
     lose_last_piece_of_hall()

@@ -1,8 +1,11 @@
 // Who may publish, and what's refused. ../manuscript.tests has each mistake in a manuscript, and
 // the drawn test in sweeping.tests has authors publish over each other.
+import json
 import tasks
 import server/scenarios
-import ../testing/clients { publish, publish_manor, send, sign_in, with_server }
+import ../testing/clients {
+  publish, publish_manor, publish_small_manor, send, sign_in, with_server,
+}
 import ../testing/samples
 
 with scenarios
@@ -49,5 +52,35 @@ test "a misspelled flag is refused, but not one that's set later, or never teste
       + `{"name": "attic", "choices": [{"label": "", "to": "hall", "sets": ["key", "seen"]}]}]}`
     expect publish("ann", "manor", story) == "ERR invalid in scene hall, no choice sets kye\n"
     expect publish("ann", "manor", story.replace("kye", "key")) == "OK 1\n"
+  })
+}
+
+table Limit | most: Size {
+  lookahead | 4
+  title     | 500
+  files     | 64
+  choices   | 16
+  flags     | 16
+  weight    | 1_000
+}
+
+// The manuscript has `amount` of what's limited, and 1 of everything else.
+fn manuscript_with(limit: Limit, amount: Size) -> Text {
+  [lookahead, title, files, choices, flags, weight] =
+    Limit.all.map(other => if other == limit { amount } else { 1 }) else panic("there are six")
+  sets = json.encode(List.filled_by(flags, n => "flag{n}"))
+  choice = "\{\"label\": \"\", \"to\": \"hall\", \"weight\": {weight}, \"sets\": {sets}}"
+  scene = "\{\"name\": \"hall\", \"files\": [{List.filled(files, `"garden.png"`).join(",")}],"
+    + "\"choices\": [{List.filled(choices, choice).join(",")}]}"
+  "\{\"title\": \"{"t".repeat(title)}\", \"lookahead\": {lookahead}, \"scenes\": [{scene}]}"
+}
+
+test "a manuscript may reach each limit, and one that's over it uses up no edition's number" {
+  limit = each(Limit.all)
+  with_server(() => {
+    publish_small_manor()
+    refusal = publish("ann", "manor", manuscript_with(limit, limit.most + 1))
+    expect refusal.strip_prefix("ERR invalid ") is some(reason) and not reason.is_blank()
+    expect publish("ann", "manor", manuscript_with(limit, limit.most)) == "OK 2\n"
   })
 }

@@ -1,7 +1,8 @@
 // Which refusals end a connection, and which leave it open.
 import server/scenarios { write_bytes }
 import ../testing/clients {
-  begin_reading, checksum_of, expect_last_words, got, publish_manor, sign_in, with_server,
+  begin_reading, checksum_of, expect_last_words, got, publish_manor, publish_small_manor, sign_in,
+  with_server,
 }
 
 with scenarios
@@ -37,5 +38,14 @@ test "confirmations are answered even if a bad line follows them" {
     publish_manor()
     _ = begin_reading("reader")
     expect_last_words("reader", got("hall.png") + "GOT it\n", "OK\nERR malformed\n")
+  })
+}
+
+test "a line that isn't a reader's command ends their connection" {
+  line = each("WINDOW 65", "WINDOW -1", "window 1", "STORIES", "")
+  with_server(() => {
+    publish_small_manor()
+    _ = begin_reading("reader")
+    expect_last_words("reader", "{line}\n", "ERR malformed\n")
   })
 }

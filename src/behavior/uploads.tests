@@ -61,3 +61,11 @@ test "whatever fails, an upload replaces a file whole or not at all, and an acce
     expect sent.ends_with(pieces(["new"])) or (sent.ends_with(pieces(["old"])) and reply != "OK\n")
   })
 }
+
+test "a name may have 100 letters, and no more" {
+  with_server(() => {
+    sign_in("ann")
+    expect put("ann", "a".repeat(100), "a") == "OK\n"
+    expect put("ann", "a".repeat(101), "a") == "ERR malformed\n"
+  })
+}

@@ -83,11 +83,13 @@ pub fn hall_pieces(indexes: [Size]) -> Text {
 }
 
 // Ann publishes a manor of two scenes, each of which leads to the other. Its hall has three pieces.
-pub fn publish_small_manor() {
+pub fn publish_small_manor(leads: Str = `{}`) {
   sign_in("ann")
   expect put("ann", "hall.png", long_hall) == "OK\n"
   expect put("ann", "garden.png", "garden.png") == "OK\n"
-  story = `{"title": "T", "lookahead": 1, "scenes": [`
+  story = `{"title": "T", "lookahead": 1, "leads": `
+    + leads
+    + `, "scenes": [`
     + `{"name": "hall", "files": ["hall.png"], "choices": [{"label": "", "to": "garden"}]},`
     + `{"name": "garden", "files": ["garden.png"], "choices": [{"label": "", "to": "hall"}]}]}`
   expect publish("ann", "manor", story) == "OK 1\n"
