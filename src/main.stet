@@ -63,7 +63,7 @@ fn main() {
     files = media.open("{data}/media")
     save((state, tx) => {
       tx.allow_when_full()
-      state.readings.count_holdings()
+      state.readings.count_shares()
     })
 
     with Leftovers = Backlog { ids: database.state().uploads.unfinished() } {

@@ -17,10 +17,10 @@ const max_batch_size = 64
 
 pub fn begin(edit connection: Connection, story: Str, media: Media) {
   token = codec.hex(Random.bytes(16))
-  source = readings.source_of(connection.address())
+  address = readings.address_key(connection.address())
   (hold, reading) = save((state, tx) => {
     (edition, _) = state.editions.latest(story) else fail Refusal.no_reading
-    state.readings.add(token, Reading { edition, source, used_at: tx.now }, edit state.waits)
+    state.readings.add(token, Reading { edition, address, used_at: tx.now }, edit state.waits)
     state.waits.count_arrival(edition, :opening)
     state.readings.open(token, edit state.waits, tx.now)
   })

@@ -10,10 +10,10 @@ import ./story { are_distinct }
 import ./waits { Entrance, Wait, Waits }
 
 const max_readings = 200_000
-const max_readings_per_source = 2_000
-const safe_readings_per_source = 100  // A full server takes none from a source with so few.
+const max_readings_per_address = 2_000
+const safe_readings_per_address = 100  // A full server takes none from an address with so few.
 const stale_after = 24h * 90
-const spare_after = 24h * 30  // A source that has its most can then reuse a reading's place.
+const spare_after = 24h * 30  // An address that has its most can then reuse a reading's place.
 
 // A reader who vanishes partway through a wait is taken to have waited no longer than this after
 // their last command, however long their connection takes to time out.
@@ -25,7 +25,7 @@ pub data Hold { token: Text, turn: Int }
 
 pub data Reading {
   edition: EditionId,
-  source: u64,  // `source_of` the address that began it.
+  address: AddressKey,  // Where it was begun from.
   used_at: Moment,
   turn: Int = 0,
   progress: Progress = Progress {},
@@ -35,10 +35,15 @@ pub data Reading {
   is_stall: Bool = false,    // If the reader is waiting, whether that's a stall.
 }
 
+pub Reading is store.Row { address as "source" }
+
 pub data UnfinishedWait { so_far: Duration, is_stall: Bool }
 
-// Whose quota a reading counts against. One client often has all of an IPv6 /48.
-pub fn source_of(address: Addr?) -> u64 {
+// Whose quota a reading counts against: an IPv4 address, or an IPv6 /48, which is often all one
+// client's.
+pub type AddressKey = u64
+
+pub fn address_key(address: Addr?) -> AddressKey {
   match address?.unmapped() {
     some(:v4(number)) => (4 << 48) | u64(number)
     some(:v6(high, _)) => (6 << 48) | (high >> 16)
@@ -47,25 +52,26 @@ pub fn source_of(address: Addr?) -> u64 {
 }
 
 data ReadingIndexes {
-  source: store.Index<u64>,
+  address: store.Index<AddressKey>,
   edition: store.Index<EditionId>,
   used_at: store.Index<Moment>,
-  use_order: store.Index<(u64, Int, Moment)>,  // The time orders readings saved with no `last_use`.
+  // The time orders readings saved with no `last_use`.
+  use_order: store.Index<(AddressKey, Int, Moment)>,
 }
 
 ReadingIndexes is store.Indexes<Text, Reading> {
   fn add_keys(edit self, _token: Text, reading: Reading) {
-    @source.add(reading.source)
+    @address.add(reading.address)
     @edition.add(reading.edition)
     @used_at.add(reading.used_at)
-    @use_order.add((reading.source, reading.last_use, reading.used_at))
+    @use_order.add((reading.address, reading.last_use, reading.used_at))
   }
 }
 
-data HoldingIndexes { count: store.Index<Int> }
+data ShareIndexes { count: store.Index<Int> }
 
-HoldingIndexes is store.Indexes<u64, Int> {
-  fn add_keys(edit self, _source: u64, count: Int) { @count.add(count) }
+ShareIndexes is store.Indexes<AddressKey, Int> {
+  fn add_keys(edit self, _address: AddressKey, count: Int) { @count.add(count) }
 }
 
 pub type Readings {
@@ -76,8 +82,9 @@ pub type Readings {
   // That's kept out of its row, which is written again for each command.
   shelves: store.Table<Text, Shelf> = store.Table(),
 
-  // How many readings each source has, if that's more than is safe. See `count_holdings`.
-  holdings: store.Table<u64, Int, store.Unsaved, HoldingIndexes> = store.Table(),
+  // An address's share is how many readings it has. These are the ones that are more than is safe.
+  // See `count_shares`.
+  shares: store.Table<AddressKey, Int, store.Unsaved, ShareIndexes> = store.Table(),
 }
 
 pub Readings is store.Tables
@@ -93,19 +100,19 @@ pub spec fn Readings.was_just_used(self, token: Str, before: Readings, now: Mome
   @row(token) is some(used) and used.used_at == now and before.uses < used.last_use <= @uses
 }
 
-spec fn Readings.is_longest_unused(self, token: Str, source: u64) -> Bool {
-  @row(token) is some(idle) and idle.source == source and every other: Text {
-    if @row(other) is some(rival) and rival.source == source {
+spec fn Readings.is_longest_unused(self, token: Str, address: AddressKey) -> Bool {
+  @row(token) is some(idle) and idle.address == address and every other: Text {
+    if @row(other) is some(rival) and rival.address == address {
       (idle.last_use, idle.used_at) <= (rival.last_use, rival.used_at)
     }
   }
 }
 
-spec fn Readings.is_spare(self, token: Str, source: u64, now: Moment) -> Bool {
-  @is_longest_unused(token, source) and @row(token) is some(idle) and now - idle.used_at > 24h * 30
+spec fn Readings.is_spare(self, token: Str, address: AddressKey, now: Moment) -> Bool {
+  @is_longest_unused(token, address) and @row(token) is some(idle) and now - idle.used_at > 24h * 30
 }
 
-// If its source or the server is full, the new reading takes the place of another.
+// If its address or the server is full, the new reading takes the place of another.
 pub fn Readings.add(
   edit self,
   token: Str,
@@ -113,33 +120,33 @@ pub fn Readings.add(
   edit waits: Waits,
   capacity: Size = max_readings,
 ) {
-  // While my address holds 100 readings or fewer, nobody's READ can cost me one.
+  // While my address has 100 readings or fewer, nobody's READ can cost me one.
   claim every other: Text {
-    if (old self).row(other) is some(mine) and (old self).share_of(mine.source) <= 100 {
+    if (old self).row(other) is some(mine) and (old self).share_of(mine.address) <= 100 {
       identical(@row(other), (old self).row(other))
     }
   }
 
-  claim if (old self).has_right_holdings() { @has_right_holdings() }
+  claim if (old self).has_right_shares() { @has_right_shares() }
   claim if fails { identical(self, old self) }
 
   // A full address is refused only if its longest unused reading has been used within 30 days.
-  spec is_at_quota = (old self).share_of(reading.source) >= 2_000
+  spec is_at_quota = (old self).share_of(reading.address) >= 2_000
   claim (fails Refusal.quota)
     == (is_at_quota
-      and not any own: Text { (old self).is_spare(own, reading.source, reading.used_at) })
+      and not any own: Text { (old self).is_spare(own, reading.address, reading.used_at) })
 
   // Otherwise it pays with that one, and nobody else pays, even on a full server.
   claim if is_at_quota and succeeds {
     @rows.size() == (old @rows).size() and every other: Text {
       other == token
         or identical(@row(other), (old self).row(other))
-        or (@row(other) is none and (old self).is_spare(other, reading.source, reading.used_at))
+        or (@row(other) is none and (old self).is_spare(other, reading.address, reading.used_at))
     }
   }
 
-  claim if fails Refusal.down and @has_right_holdings() {
-    @rows.size() >= capacity and every source: u64 { @share_of(source) <= 100 }
+  claim if fails Refusal.down and @has_right_shares() {
+    @rows.size() >= capacity and every address: AddressKey { @share_of(address) <= 100 }
   }
 
   if @rows.has(token) { panic("a random token is never in use already") }
@@ -149,16 +156,16 @@ pub fn Readings.add(
   }
 
   @rows.insert(token, Reading { ..reading, last_use: @next_use() })
-  @count_holding(reading.source)
+  @count_share(reading.address)
 }
 
 fn Readings.remove(edit self, token: Str) {
-  claim if (old self).has_right_holdings() { @has_right_holdings() }
+  claim if (old self).has_right_shares() { @has_right_shares() }
 
-  source = @rows.read(token, reading => reading.source) else return
+  address = @rows.read(token, reading => reading.address) else return
   @rows.remove(token)
   @shelves.remove(token)
-  @count_holding(source)
+  @count_share(address)
 }
 
 fn Readings.next_use(edit self) -> Int {
@@ -291,7 +298,7 @@ fn Readings.confirmations(self, token: Str, editions: Editions) -> Shelf {
 // Counts the reading's unfinished wait, if it has one. That goes by what was saved and not by what
 // a connection remembers, since a connection may not learn whether its last save was made.
 pub fn Readings.abandon_wait(edit self, token: Str, edit waits: Waits, now: Moment) {
-  claim if (old self).has_right_holdings() { @has_right_holdings() }
+  claim if (old self).has_right_shares() { @has_right_shares() }
 
   reading = @rows.get(token) else return
   waited = reading.waited else return
@@ -383,111 +390,113 @@ pub fn Readings.record_uses_since(self, before: Readings, now: Moment) -> Bool {
 
 // ## Making room
 
-fn Readings.held_by(self, source: u64) -> Int { @rows.count_by(it => it.source, source) }
-
-spec fn Readings.share_of(self, source: u64) -> Int {
-  min(@rows.rows_with(it => it.source, source).size(), 1 << 50)  // The store counts no higher.
+fn Readings.count_from(self, address: AddressKey) -> Int {
+  @rows.count_by(it => it.address, address)
 }
 
-spec fn Readings.has_right_holdings(self) -> Bool {
-  every source: u64 {
-    (@holdings.row(source) else 100) == max(@share_of(source), 100)
+spec fn Readings.share_of(self, address: AddressKey) -> Int {
+  min(@rows.rows_with(it => it.address, address).size(), 1 << 50)  // The store counts no higher.
+}
+
+spec fn Readings.has_right_shares(self) -> Bool {
+  every address: AddressKey {
+    (@shares.row(address) else 100) == max(@share_of(address), 100)
   }
 }
 
-fn Readings.count_holding(edit self, source: u64) {
-  count = @held_by(source)
-  if count > safe_readings_per_source {
-    @holdings.put(source, count)
+fn Readings.count_share(edit self, address: AddressKey) {
+  count = @count_from(address)
+  if count > safe_readings_per_address {
+    @shares.put(address, count)
   } else {
-    @holdings.remove(source)
+    @shares.remove(address)
   }
 }
 
 // The counts aren't saved, so call this at each start.
-pub fn Readings.count_holdings(edit self) {
-  sources = Set.of(@rows.all().map(row => row.read(reading => reading.source)))
-  for source in sources { @count_holding(source) }
+pub fn Readings.count_shares(edit self) {
+  addresses = Set.of(@rows.all().map(row => row.read(reading => reading.address)))
+  for address in addresses { @count_share(address) }
 }
 
 // Returns none if there's room already.
 fn Readings.to_make_way_for(self, newcomer: Reading, capacity: Size) -> Text? {
-  if @held_by(newcomer.source) >= max_readings_per_source {
-    return some(@spare_of(newcomer.source, newcomer.used_at) else fail Refusal.quota)
+  if @count_from(newcomer.address) >= max_readings_per_address {
+    return some(@spare_of(newcomer.address, newcomer.used_at) else fail Refusal.quota)
   }
 
   if @rows.size() < capacity { return none }
   some(@next_to_go() else fail Refusal.down)
 }
 
-fn Readings.spare_of(self, source: u64, now: Moment) -> Text? {
+fn Readings.spare_of(self, address: AddressKey, now: Moment) -> Text? {
   claim if result is some(token) {
-    @is_spare(token, source, now)
+    @is_spare(token, address, now)
   } else {
-    every token: Text { not @is_spare(token, source, now) }
+    every token: Text { not @is_spare(token, address, now) }
   }
 
-  token = try @longest_unused(source)
+  token = try @longest_unused(address)
   used_at = @rows.read(token, reading => reading.used_at) else panic("an index lists only rows")
   if now - used_at > spare_after { token } else { none }
 }
 
-fn Readings.longest_unused(self, source: u64) -> Text? {
+fn Readings.longest_unused(self, address: AddressKey) -> Text? {
   claim if result is some(token) {
-    @is_longest_unused(token, source)
+    @is_longest_unused(token, address)
   } else {
-    every token: Text { @row(token)?.source != source }
+    every token: Text { @row(token)?.address != address }
   }
 
-  @rows.all_by(it => it.use_order).under(source).limit(1).keys().first()
+  @rows.all_by(it => it.use_order).under(address).limit(1).keys().first()
 }
 
-// Returns the longest unused reading of the source that holds the most, unless that source is safe.
+// Returns the longest unused reading of the address that has the most, unless that address is safe.
 fn Readings.next_to_go(self) -> Text? {
   claim if result is some(token) {
-    @row(token) is some(going) and @share_of(going.source) > 100 and every other: Text {
-      if @row(other) is some(staying) and staying.source == going.source {
+    @row(token) is some(going) and @share_of(going.address) > 100 and every other: Text {
+      if @row(other) is some(staying) and staying.address == going.address {
         going.last_use <= staying.last_use
       }
     }
   }
 
-  claim if @has_right_holdings() {
-    every other: u64 {
+  claim if @has_right_shares() {
+    every other: AddressKey {
       if result is some(token) and @row(token) is some(going) {
-        @share_of(other) <= @share_of(going.source)
+        @share_of(other) <= @share_of(going.address)
       } else {
         @share_of(other) <= 100
       }
     }
   }
 
-  source = try @holdings.all_by(it => it.count).reversed().limit(1).keys().first()
+  address = try @shares.all_by(it => it.count).reversed().limit(1).keys().first()
 
-  // Nobody's safety rests on `holdings`.
-  if @held_by(source) <= safe_readings_per_source { return none }
+  // Nobody's safety rests on `shares`.
+  if @count_from(address) <= safe_readings_per_address { return none }
 
   // Without this step, the claims above need a much longer search.
-  prove any token: Text { @row(token)?.source == source }
-  @longest_unused(source)
+  prove any token: Text { @row(token)?.address == address }
+  @longest_unused(address)
 }
 
 // ## Sweeping
 
 // The only fresh reading that may go is the one whose place a new one takes, on a full server or
-// from its own full source.
+// from its own full address.
 pub fn Readings.keep_fresh_ones_of(self, before: Readings, now: Moment) -> Bool {
   @rows.all_changes(before.rows, (token, was, kept) => match (was, kept) {
     (some(removed), none) => now - removed.used_at > 24h * 90
       or (before.rows.size() >= 200_000
         and @rows.size() == before.rows.size()
-        and before.held_by(removed.source) > 100
+        and before.count_from(removed.address) > 100
         and before.next_to_go() == token)
-      or (before.held_by(removed.source) >= 2_000
+      or (before.count_from(removed.address) >= 2_000
         and @rows.size() == before.rows.size()
-        and @held_by(removed.source) == before.held_by(removed.source)
+        and @count_from(removed.address) == before.count_from(removed.address)
         and now - removed.used_at > 24h * 30
-        and before.spare_of(removed.source, now) == token)
+        and before.spare_of(removed.address, now) == token)
     else => true
   })
 }
@@ -501,11 +510,11 @@ pub fn Readings.remove_stale(edit self, now: Moment) {
         and now - gone.used_at > 24h * 90)
   }
 
-  claim if (old self).has_right_holdings() { @has_right_holdings() }
+  claim if (old self).has_right_shares() { @has_right_shares() }
 
   stale = @rows.all_by(it => it.used_at).before(now - stale_after).limit(10_000).keys()
   for token in stale {
-    invariant if (old self).has_right_holdings() { @has_right_holdings() }
+    invariant if (old self).has_right_shares() { @has_right_shares() }
 
     @remove(token)
   }

@@ -3,8 +3,8 @@ import ./editions { Edition }
 import ./manuscript
 import ./testing/samples
 
-fn reading_from(source: u64) -> Reading {
-  Reading { edition: ("manor", 1), source, used_at: Moment.epoch() }
+fn reading_from(address: u64) -> Reading {
+  Reading { edition: ("manor", 1), address, used_at: Moment.epoch() }
 }
 
 test "one address can't take all the readings" {
@@ -15,7 +15,7 @@ test "one address can't take all the readings" {
 }
 
 fn share_a_quota(one: Str, other: Str) -> Bool {
-  source_of(addr.parse(one)) == source_of(addr.parse(other))
+  address_key(addr.parse(one)) == address_key(addr.parse(other))
 }
 
 test "each IPv4 address and each IPv6 /48 has a quota of its own" {
@@ -77,16 +77,16 @@ test "a reading's shelf is removed with it" {
 
 // ## A full server
 
-fn filled(sources: Size, each_holds: Size) -> Readings {
+fn filled(addresses: Size, each_has: Size) -> Readings {
   var readings = Readings(), waits = Waits()
-  for n in 0..sources * each_holds {
-    readings.add("{n}", reading_from(u64(n % sources)), edit waits)
+  for n in 0..addresses * each_has {
+    readings.add("{n}", reading_from(u64(n % addresses)), edit waits)
   }
 
   readings
 }
 
-test "a full server turns a newcomer away if no address holds more than 100" {
+test "a full server turns a newcomer away if no address has more than 100" {
   set_time_limit(120s)
   var readings = filled(2_000, 100), waits = Waits()
   expect readings.add("new", reading_from(2_000), edit waits) fails :down
@@ -109,7 +109,7 @@ test "readings that were saved before uses were numbered make way first, in orde
     readings.rows.insert(token, Reading { ..reading_from(0), used_at: Moment.epoch() - age })
   }
 
-  readings.count_holdings()
+  readings.count_shares()
   for token in ["b", "a", "0"] {
     readings.add("for {token}", reading_from(1), edit waits, capacity: 103)
     expect not readings.rows.has(token) and readings.rows.size() == 103
@@ -120,12 +120,12 @@ fn Readings.may_replace(
   self,
   tokens: [Str],
   newcomers: Size,
-  source: u64 = 2_000,
+  address: u64 = 2_000,
   now: Moment = Moment.epoch(),
 ) -> Bool {
   var after = copy self
   for token in tokens { after.remove(token) }
-  for n in 0..newcomers { after.rows.insert("new {n}", reading_from(source)) }
+  for n in 0..newcomers { after.rows.insert("new {n}", reading_from(address)) }
   after.keep_fresh_ones_of(self, now)
 }
 
@@ -134,11 +134,9 @@ test "the store's rule lets a fresh reading go only as the one that makes way" {
   var readings = filled(2_000, 100), waits = Waits()
   expect not readings.may_replace(["0"], 1)
 
-  // Address 0 comes to hold 102, and address 1 holds 101.
+  // Address 0 comes to have 102, and address 1 has 101.
   for token in ["7", "8", "9"] { readings.remove(token) }
-  for (token, source) in [("a", 0), ("b", 0)] {
-    readings.add(token, reading_from(u64(source)), edit waits)
-  }
+  for token in ["a", "b"] { readings.add(token, reading_from(0), edit waits) }
 
   expect not readings.may_replace(["0"], 1)  // There's still room for one.
   readings.add("c", reading_from(1), edit waits)
@@ -151,7 +149,7 @@ test "the store's rule lets a fresh reading go only as the one that makes way" {
 // ## A full address
 
 test "a full address gives up just its own reading, after more than 30 days, even on a full server" {
-  // Address 1 holds as many as address 0, and has the longest unused reading of all.
+  // Address 1 has as many as address 0, and has the longest unused reading of all.
   var readings = filled(2, 2_000), waits = Waits()
   _ = readings.open("0", edit waits, Moment.epoch())
   expect readings.rows.update("2", reading => { reading.waited = 4s })
@@ -173,15 +171,15 @@ test "a full address gives up just its own reading, after more than 30 days, eve
 test "the store's rule lets a reading go after 30 days only for one from its own full address" {
   var readings = filled(1, 1_999), waits = Waits()
   late = Moment.epoch() + 24h * 30 + 1ms
-  expect not readings.may_replace(["0"], 1, source: 0, now: late)
+  expect not readings.may_replace(["0"], 1, address: 0, now: late)
   readings.add("last", reading_from(0), edit waits)
 
-  expect readings.may_replace(["0"], 1, source: 0, now: late)
-  expect not readings.may_replace(["0"], 1, source: 0, now: late - 1ms)
-  expect not readings.may_replace(["0"], 1, source: 1, now: late)
-  expect not readings.may_replace(["1"], 1, source: 0, now: late)
-  expect not readings.may_replace(["0"], 0, source: 0, now: late)
-  expect not readings.may_replace(["0", "1"], 2, source: 0, now: late)
+  expect readings.may_replace(["0"], 1, address: 0, now: late)
+  expect not readings.may_replace(["0"], 1, address: 0, now: late - 1ms)
+  expect not readings.may_replace(["0"], 1, address: 1, now: late)
+  expect not readings.may_replace(["1"], 1, address: 0, now: late)
+  expect not readings.may_replace(["0"], 0, address: 0, now: late)
+  expect not readings.may_replace(["0", "1"], 2, address: 0, now: late)
 }
 
 // ## Against a model
@@ -209,7 +207,7 @@ data Crowd {
 }
 
 fn Crowd.tokens_of(self, address: Address) -> List<Text> {
-  @in_use_order.filter(held => held.1 == address).map(held => held.0)
+  @in_use_order.filter(entry => entry.1 == address).map(entry => entry.0)
 }
 
 fn Crowd.add(edit self, address: Address) {
@@ -229,18 +227,18 @@ fn Crowd.add(edit self, address: Address) {
 fn Crowd.read(edit self, address: Address) {
   if @in_use_order.size < @capacity { return @add(address) }
 
-  holdings = List.filled_by(5, other => @tokens_of(other))
-  most = holdings.map(tokens => tokens.size).max() else 0
+  by_address = List.filled_by(5, other => @tokens_of(other))
+  most = by_address.map(tokens => tokens.size).max() else 0
   if most <= 100 {
     expect @add(address) fails :down
     return
   }
 
   @add(address)
-  candidates = holdings.filter(tokens => tokens.size == most).map(tokens => tokens[0])
+  candidates = by_address.filter(tokens => tokens.size == most).map(tokens => tokens[0])
   gone = candidates.filter(token => not @readings.rows.has(token))
   expect gone.size == 1
-  @in_use_order.retain(held => held.0 != gone[0])
+  @in_use_order.retain(entry => entry.0 != gone[0])
 }
 
 fn Crowd.use(edit self, nth: Few, address: Address, is_resumed: Bool) {
@@ -252,7 +250,7 @@ fn Crowd.use(edit self, nth: Few, address: Address, is_resumed: Bool) {
     @readings.advance(Hold { token, turn }, Progress {}, :opening, none, @now)
   }
 
-  @in_use_order.retain(held => held.0 != token)
+  @in_use_order.retain(entry => entry.0 != token)
   @in_use_order.push((token, address))
 }
 
@@ -261,11 +259,11 @@ const long_ago = Moment.epoch() - 24h
 
 fn Crowd.expire(edit self, count: Few) {
   cutoff = long_ago + 1ms * count
-  @in_use_order.retain(held => (@readings.rows.get(held.0)?.used_at else cutoff) >= cutoff)
+  @in_use_order.retain(entry => (@readings.rows.get(entry.0)?.used_at else cutoff) >= cutoff)
   @readings.remove_stale(cutoff + 24h * 90)
 }
 
-test "on a full server, a new reading costs only the largest holder, and only beyond 100" (
+test "on a full server, a new reading costs only the address with the most, and only beyond 100" (
   shares: [NearShare; 3],
   spare: Few,
   steps: [Step; 20],
@@ -290,11 +288,11 @@ test "on a full server, a new reading costs only the largest holder, and only be
       :expire(count) => crowd.expire(count)
       :set_clock(seconds) => crowd.now += 1s * seconds
       :restart => {
-        crowd.readings.holdings.clear()
-        crowd.readings.count_holdings()
+        crowd.readings.shares.clear()
+        crowd.readings.count_shares()
       }
     }
 
-    expect crowd.readings.rows.all().keys() == crowd.in_use_order.map(held => held.0).sorted()
+    expect crowd.readings.rows.all().keys() == crowd.in_use_order.map(entry => entry.0).sorted()
   }
 }

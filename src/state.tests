@@ -24,7 +24,7 @@ fn sample_state() -> State {
   state.uploads.begin("arriving", "ann", 1, Moment.epoch())
   for _ in 0..3 { _ = state.editions.publish("manor", edition_by("ann")) }
   progress = Progress { confirmed: BitSet.of([0]) }
-  reading = Reading { edition: ("manor", 2), source: 1, used_at: Moment.epoch(), progress }
+  reading = Reading { edition: ("manor", 2), address: 1, used_at: Moment.epoch(), progress }
   state.readings.add("token", reading, edit state.waits)
   state
 }
