@@ -1,11 +1,11 @@
 // When a reader is waiting, how that's counted, and who may see it. leads.tests has stalls, and
 // updates.tests has what a move counts.
 import server/scenarios {
-  close, move_clock, send_sigterm, set_disk_fault, start, wait, write_bytes,
+  close, move_clock, power_loss, send_sigterm, set_disk_fault, start, wait, write_bytes,
 }
 import ../testing/clients {
   begin_reading, expect_last_words, got, publish, publish_manor, send, sign_in, sign_in_again,
-  with_server,
+  token_in, with_server,
 }
 import ../testing/disks { sweep_after }
 import ../testing/reports { report_on, waits_in }
@@ -130,6 +130,38 @@ test "a refused command still shows that a waiting reader is there" {
     close("reader")
     expect waits_in("manor", with_times: true)
       == ["opening > hall: 1 arrivals, 1 waits, 1 abandoned, 0 stalls, 90s total, 90s longest"]
+  })
+}
+
+// A build that saved version 1 of a Reading was killed as it wrote this. In the small manor, one
+// reader had been stalled in the hall for 2 s, and one had waited in the garden for 3 s. A third
+// had left during a stall of 0.2 s, which had been counted.
+const old_journal: [u8] = embed "testdata/unfinished-waits.journal"
+
+const old_tokens: [Str] = [
+  "95437a9847364cd63c5c7de67707ee1f",
+  "4fc760102875e3e6cc62b9c090295b7c",
+  "2d53cddbb0ec8b3dd26747f9b2e4d6fa",
+]
+
+test "the waits that an earlier build left unfinished are each counted once, as what they were" {
+  files: [(Str, [u8])] = [("data/store/state.1", old_journal)]
+  with_server(files, () => {
+    for _ in 0..2 {
+      for token in old_tokens {
+        expect token_in(send("reader", "RESUME {token}\n")) == token
+        close("reader")
+      }
+
+      power_loss()
+      start([])
+    }
+
+    sign_in("ann")
+    expect waits_in("manor", with_times: true) == [
+      "hall, choice 0 > garden: 1 arrivals, 1 waits, 1 abandoned, 0 stalls, 63s total, 63s longest",
+      "opening > hall: 3 arrivals, 2 waits, 2 abandoned, 2 stalls, 62s total, 62s longest",
+    ]
   })
 }
 
