@@ -22,7 +22,7 @@ pub fn confirmation_outlasts_its_connection(
   _ = first.answer(command, state.habits, heard_at)
   first.save_to(edit state, now)
   (hold, reading) = state.readings.open(first.hold.token, edit state.waits, now)
-  second = Session(state, hold, reading)
+  second = Session(state, hold, reading, heard_at)
 
   proof_only(
     if identical(second.delivery.story, before.story) and are_distinct(before.story.assets) {

@@ -69,7 +69,8 @@ fn open_session(hold: Hold, reading: Reading) -> Session {
 
   // Since the reading was opened, an UPDATE on another connection may have let a sweep take this.
   if saved.editions.get(reading.edition) is none { saved.readings.check_hold(hold) }
-  cores.compute(() => Session(saved.value, hold, reading)) else fail Refusal.down
+  now = Clock.monotonic()
+  cores.compute(() => Session(saved.value, hold, reading, now)) else fail Refusal.down
 }
 
 // If this can't be saved, the wait is counted when the reading is resumed.

@@ -27,17 +27,44 @@ pub data Reading {
   edition: EditionId,
   address: AddressKey,  // Where it was begun from.
   used_at: Moment,
+  last_use: Int = 0,  // Uses are numbered, since several can share a `used_at`.
   turn: Int = 0,
   progress: Progress = Progress {},
   entrance: Entrance = :opening,
-  waited: Duration? = none,  // If the reader is waiting, how long they had waited by `used_at`.
-  last_use: Int = 0,         // Uses are numbered, since several can share a `used_at`.
-  is_stall: Bool = false,    // If the reader is waiting, whether that's a stall.
+  wait: Wait? = none,  // The one that was under way at `used_at`, until it's counted.
 }
 
-pub Reading is store.Row { address as "source" }
+pub Reading is store.Row {
+  version = 2
 
-pub data UnfinishedWait { so_far: Duration, is_stall: Bool }
+  fn upgrade(take old: ReadingV1) -> Reading {
+    Reading {
+      edition: old.edition,
+      address: old.source,
+      used_at: old.used_at,
+      last_use: old.last_use,
+      turn: old.turn,
+      progress: old.progress,
+      entrance: old.entrance,
+      wait: old.waited.map(length => Wait { length, is_stall: old.is_stall }),
+    }
+  }
+}
+
+// This is a Reading as earlier builds saved it.
+data ReadingV1 {
+  edition: EditionId,
+  source: u64,
+  used_at: Moment,
+  turn: Int = 0,
+  progress: Progress = Progress {},
+  entrance: Entrance = :opening,
+  waited: Duration? = none,
+  last_use: Int = 0,
+  is_stall: Bool = false,
+}
+
+pub ReadingV1 is store.Row
 
 // Whose quota a reading counts against: an IPv4 address, or an IPv6 /48, which is often all one
 // client's.
@@ -180,7 +207,7 @@ pub fn Readings.open(edit self, token: Str, edit waits: Waits, now: Moment) -> (
   claim if succeeds and (old self).row(token) is some(saved) {
     identical(result.1.progress, saved.progress)
       and result.1.edition == saved.edition
-      and result.1.waited is none
+      and result.1.wait is none
       and result.0.token == token
       and result.0.turn > saved.turn
       and @is_current(result.0)
@@ -298,14 +325,16 @@ fn Readings.confirmations(self, token: Str, editions: Editions) -> Shelf {
 // Counts the reading's unfinished wait, if it has one. That goes by what was saved and not by what
 // a connection remembers, since a connection may not learn whether its last save was made.
 pub fn Readings.abandon_wait(edit self, token: Str, edit waits: Waits, now: Moment) {
+  claim @row(token)?.wait is none
+  claim if (old self).row(token)?.wait is none { identical(waits, old waits) }
   claim if (old self).has_right_shares() { @has_right_shares() }
 
   reading = @rows.get(token) else return
-  waited = reading.waited else return
+  wait = reading.wait else return
   silence = min(max(now - reading.used_at, 0s), max_silent_wait)  // The clock may have gone back.
-  wait = Wait { length: waited + silence, was_abandoned: true, is_stall: reading.is_stall }
-  waits.count_wait(reading.edition, reading.entrance, wait)
-  @rows.put(token, Reading { ..reading, waited: none })
+  whole = Wait { ..wait, length: wait.length + silence }
+  waits.count_wait(reading.edition, reading.entrance, whole, was_abandoned: true)
+  @rows.put(token, Reading { ..reading, wait: none })
 }
 
 pub fn Readings.is_held_by(self, hold: Hold) -> Bool {
@@ -335,7 +364,7 @@ pub fn Readings.advance(
   hold: Hold,
   progress: Progress,
   entrance: Entrance,
-  wait: UnfinishedWait?,
+  wait: Wait?,
   now: Moment,
 ) {
   @check_hold(hold)
@@ -343,8 +372,7 @@ pub fn Readings.advance(
   _ = @rows.update(hold.token, reading => {
     reading.progress = progress
     reading.entrance = entrance
-    reading.waited = wait?.so_far
-    reading.is_stall = wait?.is_stall else false
+    reading.wait = wait
     reading.used_at = now
     reading.last_use = use
   })
@@ -384,7 +412,7 @@ pub fn Readings.move_only_to_latest(self, before: Readings, editions: Editions) 
 pub fn Readings.record_uses_since(self, before: Readings, now: Moment) -> Bool {
   @rows.all_changes(before.rows, (_, was, kept) => {
     later = kept else return true
-    later.used_at == now or (was is some(earlier) and later == Reading { ..earlier, waited: none })
+    later.used_at == now or (was is some(earlier) and later == Reading { ..earlier, wait: none })
   })
 }
 

@@ -7,6 +7,8 @@ fn reading_from(address: u64) -> Reading {
   Reading { edition: ("manor", 1), address, used_at: Moment.epoch() }
 }
 
+const short_wait = Wait { length: 4s, is_stall: false }
+
 test "one address can't take all the readings" {
   var readings = Readings(), waits = Waits()
   for n in 0..2_000 { readings.add("{n}", reading_from(1), edit waits) }
@@ -95,7 +97,7 @@ test "a full server turns a newcomer away if no address has more than 100" {
 
 test "the wait of a reading that makes way is counted as abandoned" {
   var readings = filled(1, 101), waits = Waits()
-  expect readings.rows.update("0", reading => { reading.waited = 4s })
+  expect readings.rows.update("0", reading => { reading.wait = short_wait })
   readings.add("new", reading_from(1), edit waits, capacity: 101)
   expect waits.report(("manor", 1), samples.manor_story()) == [
     `{"scene":"hall","arrivals":0,"waits":1,"abandoned":1,"stalls":0,`
@@ -152,7 +154,7 @@ test "a full address gives up just its own reading, after more than 30 days, eve
   // Address 1 has as many as address 0, and has the longest unused reading of all.
   var readings = filled(2, 2_000), waits = Waits()
   _ = readings.open("0", edit waits, Moment.epoch())
-  expect readings.rows.update("2", reading => { reading.waited = 4s })
+  expect readings.rows.update("2", reading => { reading.wait = short_wait })
   readings.shelves.put("2", Shelf {})
 
   capacity = each(4_000, 4_001)

@@ -5,7 +5,7 @@ import ./editions { EditionId }
 import ./habits { Habits }
 import ./lookahead { Menu }
 import ./protocol { ReaderCommand }
-import ./readings { Hold, Reading, UnfinishedWait }
+import ./readings { Hold, Reading }
 import ./refusal { Refusal }
 import ./state { State }
 import ./story { are_distinct, Story }
@@ -13,20 +13,19 @@ import ./values { Checksum }
 import ./waits { Entrance, Wait }
 
 // Something that the saved statistics should count.
-type Event = chose(menu: Menu, choice: Size) | waited(Entrance, Wait)
-
-data Waiting { since: MonotonicTime, last_heard: MonotonicTime, is_stall: Bool }
+type Event = chose(menu: Menu, choice: Size) | waited(Entrance, Wait, was_abandoned: Bool)
 
 pub type Session {
   pub readonly hold: Hold,
   pub delivery: Delivery,
   pub readonly edition: EditionId,
   entrance: Entrance,
-  waiting: Waiting? = none,
+  last_heard: MonotonicTime,
+  wait: Wait? = none,  // The one that was under way at `last_heard`.
   unsaved: List<Event> = [],
 }
 
-pub fn Session.new(state: State, hold: Hold, reading: Reading) -> Session {
+pub fn Session.new(state: State, hold: Hold, reading: Reading, now: MonotonicTime) -> Session {
   claim identical(result.delivery.progress(), reading.progress)
   claim state.editions.get(reading.edition) is some(begun)
     and identical(result.delivery.story, begun.story)
@@ -35,7 +34,7 @@ pub fn Session.new(state: State, hold: Hold, reading: Reading) -> Session {
   Reading { edition, progress, entrance, .. } = reading
   story = state.editions.get(edition)?.story else panic("an edition is kept while it's read")
   delivery = Delivery(story, progress, menu => state.habits.picks(edition, menu))
-  Session { hold, delivery, edition, entrance }
+  Session { hold, delivery, edition, entrance, last_heard: now }
 }
 
 // A change may run more than once, so call `mark_saved` after it.
@@ -44,24 +43,22 @@ pub fn Session.save_to(self, edit state: State, now: Moment) {
   claim if succeeds {
     state.readings.row(@hold.token) is some(saved)
       and identical(saved.progress, @delivery.progress())
+      and saved.wait == @wait
   }
 
   claim if succeeds {
     state.readings.was_just_used(@hold.token, (old state).readings, now)
   }
 
-  unfinished = @waiting.map(waiting => {
-    UnfinishedWait { so_far: waiting.last_heard - waiting.since, is_stall: waiting.is_stall }
-  })
-
-  state.readings.advance(@hold, @delivery.progress(), @entrance, unfinished, now)
+  state.readings.advance(@hold, @delivery.progress(), @entrance, @wait, now)
   for event in @unsaved {
     match event {
       :chose(menu, choice) => {
         state.habits.count(@edition, menu, choice)
         state.waits.count_arrival(@edition, :choice(menu.scene, choice))
       }
-      :waited(entrance, wait) => state.waits.count_wait(@edition, entrance, wait)
+      :waited(entrance, wait, was_abandoned) =>
+        state.waits.count_wait(@edition, entrance, wait, was_abandoned)
     }
   }
 }
@@ -99,25 +96,26 @@ pub fn Session.answer(
     }
   }
 
-  claim (@waiting is not none) == (@delivery.window > 0 and not @delivery.has_leads())
+  claim (@wait is not none) == (@delivery.window > 0 and not @delivery.has_leads())
 
   // A wait is a stall if a NEED began it. One goes on unless there's a choice to count.
-  claim if @waiting is some(wait) {
-    if (old @waiting) is some(earlier) and @unsaved.size == (old @unsaved).size {
+  claim if @wait is some(wait) {
+    if (old @wait) is some(earlier) and @unsaved.size == (old @unsaved).size {
       wait.is_stall == earlier.is_stall
     } else {
       wait.is_stall == (command is :need(_, _))
     }
   }
 
-  reply = @run(command, habits, now) catch reason { protocol.refusal_line(reason) }
-  @track_wait(now, is_after_need: command is :need(_, _))
+  @add_time_until(now)
+  reply = @run(command, habits) catch reason { protocol.refusal_line(reason) }
+  @track_wait(is_after_need: command is :need(_, _))
   reply
 }
 
-fn Session.run(edit self, command: ReaderCommand, habits: Habits, now: MonotonicTime) -> Text {
+fn Session.run(edit self, command: ReaderCommand, habits: Habits) -> Text {
   match command {
-    :choose(index) => @choose(index, habits, now)
+    :choose(index) => @choose(index, habits)
     :window(size) => @delivery.window = size
     :got_piece(file, index) => @delivery.confirm(@find_piece(file, index))
     :got_file(file) => @delivery.confirm_asset(@find_asset(file))
@@ -132,11 +130,11 @@ pub fn Session.scene_line(self) -> Text {
   protocol.scene_line(@delivery.story.value, @delivery.place)
 }
 
-fn Session.choose(edit self, index: Size, habits: Habits, now: MonotonicTime) {
+fn Session.choose(edit self, index: Size, habits: Habits) {
   offered = lookahead.menu_at(@delivery.story.value, @delivery.place)
   if not @delivery.choose(index, menu => habits.picks(@edition, menu)) { fail Refusal.not_open }
 
-  @end_wait(now, was_abandoned: true)
+  @end_wait(was_abandoned: true)
   @entrance = :choice(offered.scene, index)
   @unsaved.push(:chose(offered, index))
 }
@@ -153,19 +151,22 @@ fn Session.find_piece(self, file: Checksum, index: Size) -> Piece {
 
 // ## Waits
 
+fn Session.add_time_until(edit self, now: MonotonicTime) {
+  if edit @wait is some(wait) { wait.length += now - @last_heard }
+  @last_heard = now
+}
+
 // A reader is waiting while they lack part of their scene's leads and have a window open for it.
-fn Session.track_wait(edit self, now: MonotonicTime, is_after_need: Bool) {
+fn Session.track_wait(edit self, is_after_need: Bool) {
   has_leads = @delivery.has_leads()
   if has_leads or @delivery.window == 0 {
-    @end_wait(now, was_abandoned: not has_leads)
-  } else {
-    is_stall = @waiting?.is_stall else is_after_need
-    @waiting = Waiting { since: @waiting?.since else now, last_heard: now, is_stall }
+    @end_wait(was_abandoned: not has_leads)
+  } else if @wait is none {
+    @wait = Wait { length: 0s, is_stall: is_after_need }
   }
 }
 
-fn Session.end_wait(edit self, now: MonotonicTime, was_abandoned: Bool) {
-  waiting = @waiting.take() else return
-  wait = Wait { length: now - waiting.since, was_abandoned, is_stall: waiting.is_stall }
-  @unsaved.push(:waited(@entrance, wait))
+fn Session.end_wait(edit self, was_abandoned: Bool) {
+  wait = @wait.take() else return
+  @unsaved.push(:waited(@entrance, wait, was_abandoned))
 }

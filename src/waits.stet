@@ -1,4 +1,10 @@
 // Where readers have had to wait, for the story's author to see.
+//
+// A wait that's under way is saved with its reading. It's counted just once because the change that
+// counts it also takes it off the reading. There are two such changes:
+// - If a command ends the wait, `Session.save_to` counts it as it saves that command.
+// - If the connection is gone or has lost its reading, `Readings.abandon_wait` counts the saved
+//   one. From then on that connection can save nothing, so it can't count its own copy.
 import json { Json }
 import server/store
 import ./editions { EditionId }
@@ -10,8 +16,9 @@ const max_report_lines = 1_000
 // How a reader came to a scene.
 pub type Entrance = opening | choice(from: Size, index: Size) | update(scene: Size)
 
-// A stall is a wait that a NEED began.
-pub data Wait { length: Duration, was_abandoned: Bool, is_stall: Bool }
+// It may be under way, and then `length` is how long it has lasted so far. A stall is a wait that a
+// NEED began.
+pub data Wait { length: Duration, is_stall: Bool }
 
 data Tally {
   entrance: Entrance,
@@ -27,11 +34,11 @@ spec fn Tally.adds_arrival_to(self, was: Tally) -> Bool {
   @arrivals == was.arrivals + 1 and self == Tally { ..was, arrivals: @arrivals }
 }
 
-spec fn Tally.adds_wait_to(self, was: Tally, wait: Wait) -> Bool {
+spec fn Tally.adds_wait_to(self, was: Tally, wait: Wait, was_abandoned: Bool) -> Bool {
   @entrance == was.entrance
     and @arrivals == was.arrivals
     and @waits == was.waits + 1
-    and @abandoned == was.abandoned + (if wait.was_abandoned { 1 } else { 0 })
+    and @abandoned == was.abandoned + (if was_abandoned { 1 } else { 0 })
     and @stalls == was.stalls + (if wait.is_stall { 1 } else { 0 })
     and @total == was.total + wait.length
     and @longest == max(was.longest, wait.length)
@@ -73,13 +80,20 @@ pub fn Waits.count_arrival(edit self, edition: EditionId, entrance: Entrance) {
   @edit_tally(edition, entrance, tally => { tally.arrivals += 1 })
 }
 
-pub fn Waits.count_wait(edit self, edition: EditionId, entrance: Entrance, wait: Wait) {
-  claim @tally(edition, entrance).adds_wait_to((old self).tally(edition, entrance), wait)
+pub fn Waits.count_wait(
+  edit self,
+  edition: EditionId,
+  entrance: Entrance,
+  wait: Wait,
+  was_abandoned: Bool,
+) {
+  claim @tally(edition, entrance)
+    .adds_wait_to((old self).tally(edition, entrance), wait, was_abandoned)
   claim @differ_only_at(old self, edition, entrance)
 
   @edit_tally(edition, entrance, tally => {
     tally.waits += 1
-    if wait.was_abandoned { tally.abandoned += 1 }
+    if was_abandoned { tally.abandoned += 1 }
     if wait.is_stall { tally.stalls += 1 }
     tally.total += wait.length
     tally.longest = max(tally.longest, wait.length)
