@@ -33,3 +33,18 @@ pub fn confirmation_outlasts_its_connection(
     }
   )
 }
+
+// Once a wait has been counted as abandoned, resuming its reading counts nothing more.
+pub fn abandoned_wait_is_counted_once(
+  edit state: State,
+  token: Str,
+  left_at: Moment,
+  now: Moment,
+) -> ProofOnly<Bool> {
+  claim succeeds and result
+
+  state.readings.abandon_wait(token, edit state.waits, left_at)
+  counted = copy state.waits
+  _ = state.readings.open(token, edit state.waits, now) catch _ {}
+  proof_only(identical(state.waits, counted))
+}

@@ -67,8 +67,8 @@ pub type Readings {
   // That's kept out of its row, which is written again for each command.
   shelves: store.Table<Text, Shelf> = store.Table(),
 
-  // An address's share is how many readings it has. These are the ones that are more than is safe.
-  // See `count_shares`.
+  // An address's share is how many readings it has. This has those that are over `safe_share`,
+  // and `count_shares` fills it.
   shares: store.Table<AddressKey, Int, store.Unsaved, ShareIndexes> = store.Table(),
 }
 

@@ -128,7 +128,7 @@ fn Readings.may_replace(
   var after = copy self
   for token in tokens { after.remove(token) }
   for n in 0..newcomers { after.rows.insert("new {n}", reading_from(address)) }
-  after.keep_fresh_ones_of(self, now)
+  after.remove_only_stale_or_displaced(self, now)
 }
 
 test "the store's rule lets a fresh reading go only as the one that makes way" {

@@ -42,9 +42,9 @@ pub State is saved_state.Stored {
       tx.keeps_rule("a story stays published, and stays its author's", have_same_authors)
     proved require kept_authors
 
-    are_fresh_kept = after.readings.keep_fresh_ones_of(before.readings, tx.now)
+    were_due = after.readings.remove_only_stale_or_displaced(before.readings, tx.now)
     kept_readings =
-      tx.keeps_rule("a reading is kept for 90 days after its last use", are_fresh_kept)
+      tx.keeps_rule("a reading goes only when it's stale or makes way for a new one", were_due)
     proved require kept_readings
 
     are_recorded = after.readings.record_uses_since(before.readings, tx.now)

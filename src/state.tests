@@ -83,7 +83,7 @@ test "a reading can be removed only once it's stale" {
   much_later = Moment.epoch() + 24h * 365
   expect rule_broken_by(state => state.readings.remove_stale(much_later), 24h * 90 + 1ms) is none
   expect rule_broken_by(state => state.readings.remove_stale(much_later), 24h * 90)
-    == "a reading is kept for 90 days after its last use"
+    == "a reading goes only when it's stale or makes way for a new one"
 }
 
 test "a reading can't be used without recording when" {

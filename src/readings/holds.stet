@@ -78,8 +78,6 @@ const max_silent_wait = 60s
 // Counts the reading's unfinished wait, if it has one. That goes by what was saved and not by what
 // a connection remembers, since a connection may not learn whether its last save was made.
 pub fn Readings.abandon_wait(edit self, token: Str, edit waits: Waits, now: Moment) {
-  claim @row(token)?.wait is none
-  claim if (old self).row(token)?.wait is none { identical(waits, old waits) }
   claim if (old self).has_right_shares() { @has_right_shares() }
 
   reading = @rows.get(token) else return

@@ -1,9 +1,11 @@
 // Adds readings, and makes room for them: stale ones go, and so may one that's in a new one's way.
 part of readings
 
+// The code goes by these. The claims and the store's rules go by the `promised_` numbers in
+// rules.stet, so a slip in one of these fails a proof.
 const max_readings = 200_000
-const max_readings_per_address = 2_000
-const safe_readings_per_address = 100  // A full server takes none from an address with so few.
+const max_share = 2_000  // How many of them one address may have.
+const safe_share = 100   // A full server takes none from an address with so few.
 const stale_after = 24h * 90
 const spare_after = 24h * 30  // An address that has its most can then reuse a reading's place.
 
@@ -17,7 +19,8 @@ pub fn Readings.add(
 ) {
   // While my address has 100 readings or fewer, nobody's READ can cost me one.
   claim every other: Text {
-    if (old self).row(other) is some(mine) and (old self).share_of(mine.address) <= 100 {
+    if (old self).row(other) is some(mine)
+        and (old self).share_of(mine.address) <= promised_safe_share {
       identical(@row(other), (old self).row(other))
     }
   }
@@ -26,7 +29,7 @@ pub fn Readings.add(
   claim if fails { identical(self, old self) }
 
   // A full address is refused only if its longest unused reading has been used within 30 days.
-  spec is_at_quota = (old self).share_of(reading.address) >= 2_000
+  spec is_at_quota = (old self).share_of(reading.address) >= promised_max_share
   claim (fails Refusal.quota)
     == (is_at_quota
       and not any own: Text { (old self).is_spare(own, reading.address, reading.used_at) })
@@ -41,7 +44,8 @@ pub fn Readings.add(
   }
 
   claim if fails Refusal.down and @has_right_shares() {
-    @rows.size() >= capacity and every address: AddressKey { @share_of(address) <= 100 }
+    @rows.size() >= capacity
+      and every address: AddressKey { @share_of(address) <= promised_safe_share }
   }
 
   if @rows.has(token) { panic("a random token is never in use already") }
@@ -60,7 +64,7 @@ pub fn Readings.remove_stale(edit self, now: Moment) {
     identical(@row(token), (old self).row(token))
       or (@row(token) is none
         and (old self).row(token) is some(gone)
-        and now - gone.used_at > 24h * 90)
+        and now - gone.used_at > promised_lifetime)
   }
 
   claim if (old self).has_right_shares() { @has_right_shares() }
@@ -86,7 +90,7 @@ fn Readings.remove(edit self, token: Str) {
 
 // Returns none if there's room already.
 fn Readings.to_make_way_for(self, newcomer: Reading, capacity: Size) -> Text? {
-  if @count_from(newcomer.address) >= max_readings_per_address {
+  if @count_from(newcomer.address) >= max_share {
     return some(@spare_of(newcomer.address, newcomer.used_at) else fail Refusal.quota)
   }
 
@@ -109,11 +113,9 @@ fn Readings.spare_of(self, address: AddressKey, now: Moment) -> Text? {
 // Returns the longest unused reading of the address that has the most, unless that address is safe.
 fn Readings.next_to_go(self) -> Text? {
   claim if result is some(token) {
-    @row(token) is some(going) and @share_of(going.address) > 100 and every other: Text {
-      if @row(other) is some(staying) and staying.address == going.address {
-        going.last_use <= staying.last_use
-      }
-    }
+    @row(token) is some(going)
+      and @share_of(going.address) > promised_safe_share
+      and @is_longest_unused(token, going.address)
   }
 
   claim if @has_right_shares() {
@@ -121,7 +123,7 @@ fn Readings.next_to_go(self) -> Text? {
       if result is some(token) and @row(token) is some(going) {
         @share_of(other) <= @share_of(going.address)
       } else {
-        @share_of(other) <= 100
+        @share_of(other) <= promised_safe_share
       }
     }
   }
@@ -129,7 +131,7 @@ fn Readings.next_to_go(self) -> Text? {
   address = try @shares.all_by(it => it.count).reversed().limit(1).keys().first()
 
   // Nobody's safety rests on `shares`.
-  if @count_from(address) <= safe_readings_per_address { return none }
+  if @count_from(address) <= safe_share { return none }
 
   // Without this step, the claims above need a much longer search.
   prove any token: Text { @row(token)?.address == address }
@@ -154,11 +156,7 @@ fn Readings.count_from(self, address: AddressKey) -> Int {
 
 fn Readings.count_share(edit self, address: AddressKey) {
   count = @count_from(address)
-  if count > safe_readings_per_address {
-    @shares.put(address, count)
-  } else {
-    @shares.remove(address)
-  }
+  if count > safe_share { @shares.put(address, count) } else { @shares.remove(address) }
 }
 
 // The counts aren't saved, so call this at each start.
@@ -175,7 +173,7 @@ spec fn Readings.share_of(self, address: AddressKey) -> Int {
 
 spec fn Readings.has_right_shares(self) -> Bool {
   every address: AddressKey {
-    (@shares.row(address) else 100) == max(@share_of(address), 100)
+    (@shares.row(address) else promised_safe_share) == max(@share_of(address), promised_safe_share)
   }
 }
 
@@ -188,5 +186,7 @@ spec fn Readings.is_longest_unused(self, token: Str, address: AddressKey) -> Boo
 }
 
 spec fn Readings.is_spare(self, token: Str, address: AddressKey, now: Moment) -> Bool {
-  @is_longest_unused(token, address) and @row(token) is some(idle) and now - idle.used_at > 24h * 30
+  @is_longest_unused(token, address)
+    and @row(token) is some(idle)
+    and now - idle.used_at > promised_min_lifetime
 }

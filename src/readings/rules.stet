@@ -1,6 +1,14 @@
 // What every change to the readings has to keep to. state.stet makes these the store's rules.
 part of readings
 
+// These are README.md's numbers, for the rules here and the claims in room.stet. They repeat that
+// file's constants on purpose, since that's what checks those. Don't define one set by the other.
+const promised_capacity = 200_000
+const promised_max_share = 2_000
+const promised_safe_share = 100
+const promised_lifetime = 24h * 90
+const promised_min_lifetime = 24h * 30  // Its own full address can't displace a reading sooner.
+
 // A piece's number means something only in its own edition, so a move is compared by contents.
 pub fn Readings.keep_confirmations_of(self, before: Readings, editions: Editions) -> Bool {
   are_rows_kept = @rows.all_changes(before.rows, (token, was, now) => match (was, now) {
@@ -39,20 +47,33 @@ pub fn Readings.record_uses_since(self, before: Readings, now: Moment) -> Bool {
   })
 }
 
-// The only fresh reading that may go is the one whose place a new one takes, on a full server or
-// from its own full address.
-pub fn Readings.keep_fresh_ones_of(self, before: Readings, now: Moment) -> Bool {
+// A reading goes only once it's stale, or as a new one takes its place.
+pub fn Readings.remove_only_stale_or_displaced(self, before: Readings, now: Moment) -> Bool {
   @rows.all_changes(before.rows, (token, was, kept) => match (was, kept) {
-    (some(removed), none) => now - removed.used_at > 24h * 90
-      or (before.rows.size() >= 200_000
-        and @rows.size() == before.rows.size()
-        and before.count_from(removed.address) > 100
-        and before.next_to_go() == token)
-      or (before.count_from(removed.address) >= 2_000
-        and @rows.size() == before.rows.size()
-        and @count_from(removed.address) == before.count_from(removed.address)
-        and now - removed.used_at > 24h * 30
-        and before.spare_of(removed.address, now) == token)
+    (some(removed), none) => now - removed.used_at > promised_lifetime
+      or @displace_for_full_server(before, token, removed)
+      or @displace_for_full_address(before, token, removed, now)
     else => true
   })
+}
+
+fn Readings.displace_for_full_server(self, before: Readings, token: Str, removed: Reading) -> Bool {
+  before.rows.size() >= promised_capacity
+    and @rows.size() == before.rows.size()
+    and before.count_from(removed.address) > promised_safe_share
+    and before.next_to_go() == token
+}
+
+fn Readings.displace_for_full_address(
+  self,
+  before: Readings,
+  token: Str,
+  removed: Reading,
+  now: Moment,
+) -> Bool {
+  before.count_from(removed.address) >= promised_max_share
+    and @rows.size() == before.rows.size()
+    and @count_from(removed.address) == before.count_from(removed.address)
+    and now - removed.used_at > promised_min_lifetime
+    and before.spare_of(removed.address, now) == token
 }
