@@ -4,7 +4,7 @@ import cores
 import io
 import server/listener { Connection }
 import ./editions { Edition, EditionId, Editions }
-import ./leftovers { Attempt }
+import ./leftovers
 import ./manuscript { ManuscriptSize, Source }
 import ./media { Media }
 import ./protocol { AuthorCommand }
@@ -64,8 +64,7 @@ fn put(
     new_id
   })
 
-  attempt = Attempt(id)
-  {
+  leftovers.delete_on_failure(media, id, () => {
     checksums = media.receive(edit connection, id, size) catch io.Error(failure) {
       Log.line("can't store an upload: {failure}")
       fail Refusal.down
@@ -73,16 +72,7 @@ fn put(
 
     if checksums.whole != expected { fail Refusal.corrupt }
     save((state, tx) => state.uploads.finish(id, name, checksums, tx.now))
-  } catch failure {
-    // Its bytes may have filled the disk, which readers need too. Its row stays, for the quota.
-    if failure is not Refusal(:in_doubt) {
-      as_cleanup(() => media.remove(id)) catch _ {}  // leftovers.stet tries again.
-    }
-
-    fail failure
-  }
-
-  attempt.accept()
+  })
 }
 
 fn remove(author: Str, name: Name) {

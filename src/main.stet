@@ -10,7 +10,7 @@ import server/listener
 import server/saved_state
 import ./authors
 import ./editions { Editions }
-import ./leftovers { Backlog, Leftovers }
+import ./leftovers { Leftovers }
 import ./media { Media }
 import ./promises
 import ./readers
@@ -66,7 +66,7 @@ fn main() {
       state.readings.count_shares()
     })
 
-    with Leftovers = Backlog { ids: database.state().uploads.unfinished() } {
+    with Leftovers = database.state().uploads.unfinished() {
       database.upkeep().run(() => run_listener(options.listen, tokens, files))
     }
   }
