@@ -187,7 +187,7 @@ The proofs take the store's tables, and other libraries, to work as described.
 - delivery.tests checks the exact order of pieces, in stories with repeated contents, mixed sizes, leads, NEEDs, damaged files, learned odds and every lookahead.
 - readers.tests checks each byte that the server sends to readers who reconnect, change connections and move between editions, across power cuts and shutdowns, and the numbers in WAITS, stalls included, with times to 5 ms for each wait.
 - framing.tests checks that a reader is sent the same wherever their lines are cut.
-- silence.tests checks that silent readers add no work to what others do, and are still told at once of a move. test/run.stet times a download beside 2,000 of them.
+- silence.tests checks that silent readers add no work to what others do, and are still told at once when their reading is resumed elsewhere. test/run.stet times a download beside 2,000 of them.
 - readings.tests checks just which reading makes way on a full server, and slow/full.stet, which the gate doesn't run, fills the built one.
 - media.tests checks which editions can send their files, as copies are damaged, uploaded again and swept, and what's sent of a file that's damaged at any piece.
 - leftovers.tests checks that the disk keeps an upload's bytes just if it was saved, however the upload ends and however the disk fails.

@@ -30,7 +30,7 @@ pub type Delivery {
   claim every asset: Size {
     @guesses.has(asset) == lookahead.may_need(@story.value, @place, @story.lookahead, asset)
   }
-  // Only a choice moves the reader, or reorders their guesses.
+  // Only a choice changes the reader's place, or reorders their guesses.
   claim every method except [choose] { identical(@place, old @place) and @guesses == old @guesses }
   // A lead never runs past its asset's last piece.
   claim every asset, count in @needed {
@@ -356,7 +356,7 @@ pub fn Delivery.next_piece(edit self) -> Piece? {
     every unsent: Piece { not (@is_in_reach(unsent) and @is_sendable(unsent)) }
   }
 
-  // Sending a piece neither moves the reader nor counts as their confirmation.
+  // Sending a piece neither changes the reader's place nor counts as their confirmation.
   claim identical(@place, old @place) and identical(@confirmed, old @confirmed)
 
   piece = try if @has_scene() { @next_guess() } else { @next_of_scene() }

@@ -101,13 +101,16 @@ fn deliver(edit connection: Connection, edit session: Session, media: Media) {
   }
 }
 
+// `wait_for_input_or` has to be given a key, and `has_command` wants only input.
 const never_woken = tasks.Notify.new()
 
 // Takes in what has arrived, and returns whether the next line can be read without waiting.
 fn has_command(edit connection: Connection) -> Bool {
+  // This is a read that doesn't wait. It's needed because a read fails once the server is shutting
+  // down, and a peek doesn't, so without it pieces would go on until the window was full.
   _ = connection.wait_for_input_or(never_woken, 0s, () => false)
 
-  // That misses what's in the socket just after a `read_line_or`, or behind part of a line.
+  // That read misses what's in the socket just after a `read_line_or`, or behind part of a line.
   while protocol.is_unfinished(connection.buffered()) {
     if Net.peek(connection.socket) is not :has_input { return false }
     connection.fill_buffer()

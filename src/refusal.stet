@@ -7,7 +7,7 @@ pub table Refusal | word: Str   | closes: Bool {
   quota           | "quota"     | true   // The client already has all that it may store.
   down            | "down"      | true   // The server failed.
   in_doubt        | "down"      | true   // The server failed, and a change may have been saved.
-  moved           | "moved"     | true   // The reading has been resumed on another connection.
+  taken           | "moved"     | true   // Another connection has resumed or updated the reading.
   no_reading      | "missing"   | true   // There's no such story to read, or no such reading.
   no_place        | "no_place"  | true   // The reading can't be moved to the latest edition.
   missing         | "missing"   | false  // There's no such file, piece or edition.

@@ -90,7 +90,8 @@ const hold_lost = tasks.Notify.new()
 // since it wakes every reader when a counter changes, and at the first save after a quiet spell.
 pub fn loss_of(token: Str) -> tasks.Notify { hold_lost.derive_from_text(token) }
 
-// Runs `apply` on a draft of the State, and waits until its edits are on disk.
+// Runs `apply` on a draft of the State, and waits until its edits are on disk. Then it wakes each
+// connection whose reading was opened elsewhere or removed, so that even a silent one ends at once.
 pub fn save<T: Copy + Owned>(apply: saved_state.Edit<State, T, Refusal>) -> T {
   (outcome, taken) = database.change(rules.no_caller(), (state, tx) => {
     before = copy state.readings

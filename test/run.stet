@@ -139,7 +139,7 @@ fn try_silent_readers(edit author: Client) {
   resumed.expect_reply("RESUME {readings[1_000]}", "OK")
   edit left = silent[1_000]
   left.connection.idle_timeout = 1s
-  if left.next_line() != "ERR moved" { panic("a silent reader wasn't told of a move") }
+  if left.next_line() != "ERR moved" { panic("a silent reader wasn't told of a RESUME") }
 }
 
 // Neither resuming a reading nor moving it takes any more of the quota.

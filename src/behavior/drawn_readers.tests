@@ -24,8 +24,8 @@ type Step =
   | confirm_all
   | linger(is_long: Bool)
   | reconnect
-  | move(then_on_old: Command)
-  | move_quietly
+  | resume_elsewhere(then_on_old: Command)
+  | resume_elsewhere_quietly
   | update(publishes_first: Bool)
   | lose_power
   | shut_down(while_saving: Command)
@@ -261,13 +261,13 @@ fn expect_as_modeled(tales: [Tale], steps: [(Bool, Step)]) {
           close(client.connection)
           client.resume(edit diary)
         }
-        :move(command) => {
+        :resume_elsewhere(command) => {
           var left = copy client, unheard = Diary {}
           client.resume(edit diary)
           (line, _) = left.imagine(command, 0, edit unheard)
           expect send(left.connection, line) == "ERR moved\n"
         }
-        :move_quietly => {
+        :resume_elsewhere_quietly => {
           left = copy client.connection
           client.resume(edit diary)
           last_words = write_bytes(left, "", 1s)
@@ -314,7 +314,7 @@ test "readers who come and go are sent what the model says, and WAITS adds up th
 test "WAITS adds up the stalls of readers who come and go" (
   drawn: [Room; 4],
   depth: model.Depth,
-  moves: [(Bool, Bool, Step); 10],
+  turns: [(Bool, Bool, Step); 10],
 ) {
   // To `Client.part`, 2 and 3 are that file's lead and tail when so few pieces are on their way.
   var rooms = drawn, steps = List<(Bool, Step)>()
@@ -324,7 +324,7 @@ test "WAITS adds up the stalls of readers who come and go" (
     steps.push((is_second, :send(:got_piece(2))))
   }
 
-  for (is_second, runs_out, step) in moves {
+  for (is_second, runs_out, step) in turns {
     if runs_out { steps.push((is_second, :send(:need(3)))) }
     steps.push((is_second, step))
   }

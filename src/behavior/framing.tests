@@ -92,7 +92,7 @@ test "an overlong line ends the connection before the next piece" {
   })
 }
 
-test "a reader who's partway through a line is told at once of a move, and can't hold off a shutdown" {
+test "half a line holds off neither `ERR moved` nor a shutdown" {
   with_server(() => {
     publish_small_manor()
     token = begin_reading("old", then: "WINDOW 8\nGO")

@@ -62,7 +62,7 @@ fn reads_during(steps: [Step], silent_count: Size, is_window_open: Bool) -> Int 
   reads
 }
 
-test "whatever others do, silent readers add no work, and are still told at once of a move" (
+test "whatever others do, silent readers add no work, and still get `ERR moved` at once" (
   steps: [Step; 8],
   is_window_open: Bool,
 ) {

@@ -300,7 +300,7 @@ test "whatever fails, I'm moved whole or not at all, and am moved if UPDATE says
   })
 }
 
-test "a RESUME that's overtaken by an UPDATE and a sweep is told that it has moved" {
+test "a RESUME that's overtaken by an UPDATE and a sweep gets `ERR moved`" {
   with_server(() => {
     publish_first()
     token = begin_reading("first")

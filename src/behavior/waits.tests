@@ -35,7 +35,7 @@ test "an author sees where readers waited, the worst place first" {
   })
 }
 
-test "a wait is abandoned if the reader moves on, pauses or leaves" {
+test "a wait is abandoned if the reader chooses, pauses or leaves" {
   with_server(() => {
     publish_manor()
     _ = send("reader", "READ manor\nWINDOW 8\n")
@@ -55,7 +55,7 @@ test "a command that comes too late for its connection neither ends a wait nor b
     _ = send("old", "WINDOW 8\n")
     wait(4s)
 
-    // The command is read while the move is still being saved.
+    // The command is read while the RESUME is still being saved.
     set_disk_fault(:slow(500ms))
     expect write_bytes("new", "RESUME {token}\n", 10ms).bytes() == ""
     expect send("old", each("CHOOSE 2\n", "WINDOW 0\n", got("hall.png"))) == "ERR moved\n"

@@ -36,7 +36,7 @@ pub fn Readings.check_hold(self, hold: Hold) {
   claim succeeds == @is_current(hold)
 
   turn = @rows.read(hold.token, reading => reading.turn) else fail Refusal.no_reading
-  if turn != hold.turn { fail Refusal.moved }
+  if turn != hold.turn { fail Refusal.taken }
 }
 
 // Returns the tokens of the readings that have been opened again or removed.
