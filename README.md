@@ -1,15 +1,21 @@
 # Downloads Ahead of Choices
 
-A TCP server that sends a branching story's pictures and narration ahead of the reader. It sends the scene that they're in first, beginning with enough of each file for it to play. Then it looks a few choices ahead, rules out the scenes that their flags can't lead to, and sends the rest by how soon and how probably it'll be needed. Authors can see where readers still had to wait.
+This is a TCP server for a writers' circle whose illustrated, branching stories are too large to download before reading. It sends a reader the pictures and narration of the scene that they're in, beginning with enough of each file for it to play. Then it looks a few choices ahead, rules out the scenes that their story flags can't lead to, and sends the rest by how soon and how probably it'll be needed. Authors can see where readers still had to wait.
+
+To use it, see [Running it](#running-it) and [Writing a story](#writing-a-story). No reading app comes with it, and [The protocol](#the-protocol) has what you need to write one. To change it, see [What's proved, and what's only tested](#whats-proved-and-whats-only-tested) and [How it's built](#how-its-built).
 
 ## Running it
+Build the server and start it:
 
     stet build
     AUTHORS=ann:ann-0123456789abcdef tmp/main --listen 127.0.0.1:7000 --data data
 
-AUTHORS lists the circle's `name:token` pairs, with commas between them. Make each token from 16 random bytes. Anyone may read. The protocol isn't encrypted, so authors on an open network should connect through a tunnel. A backup needs both data/store and data/media.
+It prints `listening on 127.0.0.1:7000` when it's ready, and Ctrl-C or SIGTERM stops it. Everything is saved in the `--data` folder, which is `data` by default.
 
-This Bash session publishes a story and starts to read it. The reader gets the hall and then the garden, but not the vault, since they have no key, and fetching it would take them past the two choices that the server looks ahead.
+`AUTHORS` lists the circle's `name:token` pairs, with commas between them. The token above is only for trying it out, so make each real one from 16 random bytes. Anyone may read. The protocol isn't encrypted, so authors on an open network should connect through a tunnel.
+
+### A first story
+Paste this into Bash in a second terminal. It uploads three tiny files, publishes a story and starts to read it.
 
 ```bash
 sum() { printf %s "$1" | sha256sum | cut -c-64; }
@@ -31,6 +37,27 @@ printf 'READ manor\nWINDOW 8\n' >&4; show 4
 echo "GOT $(sum hall) 0" >&4; show 4
 echo "WAITS manor" >&3; show 3
 ```
+
+The first five lines that it prints are the author's, and the last of those is `OK 1`, for the story's first edition. The reader then gets a token, a `SCENE` line and a `PIECE` that holds the hall's picture. Once they've confirmed that, the garden's picture comes without their asking. The vault's doesn't, since they have no key, and fetching it would take them past the two choices that the server looks ahead. The last line is the author's report of the one wait, which was for the hall.
+
+### The warnings at the first start
+The server works without either of these variables, but set them before you keep real stories in it.
+- **`DATA_THERE`** guards against a mistyped path or a disk that isn't mounted, where the server would otherwise start afresh with no stories. Leave it unset for the first start, and set `DATA_THERE=1` for every later one. The server then refuses to start if its data is missing.
+- **`BACKUP_SENT`** is about backups, which the server doesn't make. It warns at each start until you set this. If the data needs no backup, or you've arranged your own, set `BACKUP_SENT=none`. If you use the `out/backup` that `stet deploy backup` writes, set it to the folder where `out/backup send` leaves its receipt.
+
+However you make it, a backup needs both data/store and data/media. The simplest way is to stop the server and copy the whole folder. Take one before you upgrade, since an older build may refuse data that a newer one has written.
+
+### Exit codes
+| Code | Meaning |
+|-|-|
+| 0 | The server was asked to stop, and did. |
+| 1 | It couldn't listen at that address, or it failed in some way that isn't listed here. |
+| 2 | An option or a variable is missing or wrong, or `DATA_THERE` is set and there's no data. |
+| 3 | Another server is using the data, or the data is older than its last backup. |
+| 4 | The data in data/store is damaged, or a newer build wrote it. |
+| 101 | It met a bug of its own, outside any connection. |
+| 102 | It ran out of memory. |
+| 143 | It was asked to stop, and that interrupted a write. |
 
 ## Writing a story
 A manuscript is JSON, with a `title`, its `scenes`, optional `leads` and an optional `lookahead` of 0 to 4 choices (3 by default). A reading starts at the first scene, with no flags set. A scene has a `name`, and may have `text`, `files` and `choices`. A choice has a `label` and the scene that it goes `to`, and may have:
@@ -73,6 +100,8 @@ Publish it again under the same name. New readers get the new edition, and those
 You're free to reorder scenes and choices, and to rename files. A reader is sent only the contents that they haven't confirmed. Editions that were published before the server had UPDATE didn't record their flags' names, so only a reader with no flag set can move from or to one.
 
 ## The protocol
+A **reading** is one reader's trip through a story, over any number of connections, and is known by its token. A **move** takes a reading to a later edition of its story.
+
 A command is a line of words, and each gets one reply, in order. A line that's never finished is never carried out, and ends the connection after a minute's wait. Keep both sides of the connection open, since closing your sending side ends it. A checksum is SHA-256 in hex. A listing is `OK n` and then n lines. A connection begins with one of these:
 
 | Command | Reply |
@@ -147,54 +176,104 @@ A refusal is `ERR` and a word.
 
 A reading is kept for 90 days after its last use, with two exceptions:
 - When an address has its 2,000, a new reading from there takes the place of that address's own longest unused, provided that it has been unused for more than 30 days. Otherwise READ gets `ERR quota`. No other reading goes, even on a full server.
-- When the server has its 200,000, any other new reading takes the place of the longest unused one of the address that holds the most, provided that it holds more than 100. If none does, READ gets `ERR down`.
+- When the server has its 200,000, any other new reading takes the place of the longest unused one of the address that has the most, provided that it has more than 100. If none does, READ gets `ERR down`.
 
 So an address with 100 readings or fewer never loses one early.
 
-## What's proved, and what isn't
-**Proved,** of every piece that's picked for a connection:
-- While the reader lacks any of their scene, the piece is one of that scene's.
-- It belongs to a scene that they can reach within the lookahead, by choices that their flags would allow at each step.
-- They haven't confirmed it, it isn't already on its way, and it fits in their window.
-- It's no tail of the scene while a piece of the scene's leads could be sent, and no guessed tail while a guessed lead could be.
-- It comes in the order that's given under [Leads](#leads), and each file's pieces go lowest first. Working out the guesses' priorities is only tested.
+## What's proved, and what's only tested
+"Proved" means that `stet prove` has shown it for every input, taking the store and the other libraries to work as described. Anything that isn't called proved here is only tested.
 
-It's also proved that a piece is picked whenever the window has room and the reader lacks one of their scene's, unless it's on its way or its file is `LOST`. The same goes for guesses, once all of the scene is confirmed and less than half of the window is in use. Leads and NEED change only the order. An accepted choice lets every `LOST` file be picked again, and a refused one doesn't.
+### The three promises
+1. **Missing pieces of the current scene always go before guesses.** This is proved of every piece that the server picks. While a reader has yet to confirm any part of their scene, the piece is one of that scene's.
+2. **Nothing is sent ahead for a scene that the flags make unreachable within the lookahead.** This is proved of every piece that it picks, too. Each belongs to a scene that the reader can reach within the lookahead, by choices that their flags would allow at each step.
+3. **A file is never sent again once the reader has confirmed it.** This is proved in steps. A confirmed piece is never picked, whichever branch or name uses it. A GOT is answered only after a save, and resuming or moving a reading keeps exactly its confirmations. The code in readers.stet that joins those steps is only tested, and so is surviving a crash. The store also checks each change as the server runs, and refuses one that would forget a confirmation.
 
-Those proofs stop at the picking. It's only tested that the server goes on to send the piece, and that a connection keeps a true record of its window, the pieces on their way and the files that it can't read. They also start from the story as the server holds it. Reading its scenes, lists of files, choices, flags and leads from the manuscript is only tested, here and below.
+All of the proofs start from the story as the server holds it. Reading its scenes, lists of files, choices, flags and leads from the manuscript is only tested. So are parsing commands and wording replies.
 
-| Also proved | But only tested |
-|-|-|
-| A choice is accepted exactly when the flags allow it. It leads to its own scene, and changes just the flags that it names. | That CHOOSE makes the choice that it names, and that SCENE lists just the open ones. |
-| In an edition, names with the same checksum are one file. A GOT confirms the pieces that it names and no others, and nothing on a connection takes a confirmation back. | |
-| A lead is the pieces that hold its number of bytes. Asking for a piece of one of the scene's files lengthens just that file's lead, to that piece, and never shortens it. That lasts until the next accepted choice or connection. | That NEED asks for the piece that it names, its reply, and `lead_pieces` in SCENE. |
-| WINDOW, CHOOSE, GOT, BAD and NEED are answered only after a save. A reading that's saved and resumed has exactly the same confirmations. Once it's resumed elsewhere, the earlier connection can't save, and it checks for that before each piece. | The code in readers.stet that joins those steps, and that what's saved survives a crash. |
-| A reading changes edition only to its story's latest, and its other connections then lose it. Only UPDATE calls the code that moves one, and resuming keeps its edition. | |
-| A move lands in the scene of the same name, with just those of the reader's flags that the new edition names. It's refused as `no_place` exactly when there's no such scene, or a flag is set and either edition didn't record its flags' names. That refusal changes nothing. | That publishing records the right name for each flag, and what a move counts in WAITS. |
-| A move keeps exactly a reading's confirmations, including those of files that the new edition doesn't use. | That those of unused files last until the next move, which is also checked at run time, and that they go when the reading does. |
-| A published edition never changes, and a story never changes hands. PUBLISH and WAITS act for the author who signed in. A valid edition is refused as `not_yours` exactly when the story is another's. An author gets WAITS for each of their editions, and any other author gets `not_yours`, whichever edition they name. | Checking the token, and that a report has only its own edition's lines. |
-| After each command, a reader is waiting exactly when their window is open and they lack part of their scene's leads. That's a stall exactly when a NEED began it. Counting a wait, a stall or an arrival adds the right amounts to its own line, and changes no other. | Timing a wait, ending it on a choice or a lost connection, that each is counted once and as what it was, and writing the report. |
-| A reading is kept for 90 days after its last use, unless it makes way for a new one when the server has 200,000, or after 30 days for one from its own address when that has 2,000. Resuming it, updating it and saving a command each count as a use. | The time that's recorded for a command that changes nothing. |
-| An address with 2,000 readings is refused another exactly when its longest unused has been used within 30 days. Otherwise that one goes, and no other. | That the wait of the one that goes is counted, and that its connection is told. |
-| A reading that makes way on a full server is its address's longest unused, and that address holds more than 100. If the server's counts are right, no other address holds more, and a full server turns a READ away only if none holds more than 100. | Which address a reading is counted against, and that the counts are right after a restart. |
-| An edition is never removed while it has a reading, or is its story's latest. A sweep's two checks rule out deleting a file that still has a name or is in an edition. A new edition can use only files that have names. | That a sweep goes by both checks, spares an upload in progress, finds all that it should, and keeps the bytes that mended a file. |
+### The rest, by topic
+**Sending pieces**
+- It's proved that pieces are picked in the order that's given under [Leads](#leads), with each file's lowest first. Working out the guesses' priorities is only tested.
+- It's proved that a picked piece fits in the window, and isn't already on its way.
+- It's proved that a piece is picked whenever the window has room and the reader lacks one of their scene's, unless that's on its way or `LOST`. The same goes for guesses, once the scene is confirmed and less than half of the window is in use.
+- It's only tested that the server goes on to send the piece, and that it keeps a true record of the window, the pieces on their way and the lost files.
 
-The proofs take the store's tables, and other libraries, to work as described.
+**Choices and leads**
+- It's proved that a choice is accepted exactly when the flags allow it, leads to its own scene, and changes just the flags that it names.
+- It's proved that a lead is the pieces that hold its bytes, and that leads and NEED change only the order of pieces. Asking for a piece lengthens just its file's lead, until the next accepted choice or connection.
+- It's only tested that CHOOSE and NEED act on what they name, and that SCENE shows the right choices and leads.
 
-**Checked at run time:** each piece is compared with its checksum from the upload, and it's proved that a PIECE message is made only from bytes that passed that check. It's only tested that those checksums are recorded rightly, that an edition goes to the right upload for each file, and that the message is worded rightly. The store refuses any change that would make a reading forget a confirmation, or give a name to a file that was removed or whose upload is overdue.
+**Confirmations and connections**
+- It's proved that a GOT confirms the pieces that it names and no others, and that nothing on a connection takes that back.
+- It's proved that WINDOW, CHOOSE, GOT, BAD and NEED are answered only after a save.
+- It's proved that a connection can't save once its reading has been resumed or updated elsewhere, and that it checks for that before each piece.
+- It's only tested that a silent reader is told of that at once, and slows nobody down.
 
-**Only tested:** all the rest, including parsing commands, writing replies, uploads and quotas. Beside fixed examples and simulated crashes, drawn cases are compared with plain models:
-- delivery.tests checks the exact order of pieces, in stories with repeated contents, mixed sizes, leads, NEEDs, damaged files, learned odds and every lookahead.
-- readers.tests checks each byte that the server sends to readers who reconnect, change connections and move between editions, across power cuts and shutdowns, and the numbers in WAITS, stalls included, with times to 5 ms for each wait.
-- framing.tests checks that a reader is sent the same wherever their lines are cut.
-- silence.tests checks that silent readers add no work to what others do, and are still told at once when their reading is resumed elsewhere. test/run.stet times a download beside 2,000 of them.
-- readings.tests checks just which reading makes way on a full server, and slow/full.stet, which the gate doesn't run, fills the built one.
-- media.tests checks which editions can send their files, as copies are damaged, uploaded again and swept, and what's sent of a file that's damaged at any piece.
-- leftovers.tests checks that the disk keeps an upload's bytes just if it was saved, however the upload ends and however the disk fails.
-- authors.tests checks who may publish and see reports, and just which readings, editions and files each sweep keeps, and which uploads fit on a disk that's running out.
+**Moves**
+- It's proved that only UPDATE calls the code that moves a reading, and that a reading moves only to its story's latest edition.
+- It's proved that a move lands in the scene of the same name, with just those of the reader's flags that the new edition names. It's refused as `no_place` exactly as [Refusals](#refusals) says, and that changes nothing.
+- It's only tested that publishing records the right name for each flag, and that WAITS counts a move.
+- It's tested, and checked as the server runs, that confirmations of files that an edition doesn't use last until the next move.
+
+**Uploads and damaged files**
+- Each piece is checked against its checksum as it's read from the disk. It's proved that a PIECE message is made only from bytes that passed that check.
+- It's proved that an accepted choice lets every `LOST` file be picked again, and that a refused one doesn't.
+- Uploads, their checksums, authors' quotas, deleting a failed upload and mending a file are only tested. So is an edition's going to the right upload for each file.
+
+**Authors and editions**
+- It's proved that a published edition never changes, and that a story never changes hands.
+- It's proved that PUBLISH and WAITS act for the author who signed in. A valid edition is refused as `not_yours` exactly when the story is another's. An author gets WAITS for each of their editions, and any other author gets `not_yours`.
+- It's only tested that the author's token is checked rightly, and that a report has only its own edition's lines.
+
+**Waits**
+- It's proved that after each command, a reader is waiting exactly when their window is open and they lack part of their scene's leads. That's a stall exactly when a NEED began it.
+- It's proved that counting a wait or an arrival adds the right amounts to its own line, and changes no other.
+- It's only tested that waits are timed rightly, end on a choice or a lost connection, and are each counted once and as what they were.
+
+**How long a reading is kept**
+- It's proved that a reading is kept for 90 days after its last use, with just the two exceptions under [Limits](#limits). Resuming it, updating it and saving a command each count as a use.
+- It's proved that an address with 2,000 readings is refused another exactly when its longest unused has been used within 30 days. Otherwise that one goes, and no other.
+- It's proved that a reading that makes way on a full server is its address's longest unused, and that the address has more than 100. If the server's counts are right, no address has more, and a full server turns READ away only if none has more than 100.
+- It's only tested that a reading counts against the right address, that those counts are right after a restart, and that a command that changes nothing records the right time. So is telling the connection of a reading that goes, and counting its wait.
+
+**Sweeping**
+- It's proved that an edition is never removed while it has a reading, or is its story's latest.
+- It's proved that a sweep's two checks rule out a file that still has a name or is in an edition, and that a new edition uses only files that have names. As the server runs, the store also refuses to name a file that was removed, or whose upload is overdue.
+- It's only tested that a sweep goes by both checks, spares an upload in progress, finds all that it should, and keeps the bytes that mended a file.
 
 ## How it's built
-- **story**, **manuscript**, **lookahead**, **delivery**, **moving** and **session** are the rules, and use no network or disk.
-- **talk**, **readers** and **authors** serve connections, in the words of **protocol**.
-- **state** gathers the saved tables: **uploads**, **editions**, **readings**, **habits** and **waits**. **media** has the files' bytes, **leftovers** deletes those that failed uploads left behind, and **sweep** frees what's no longer used.
-- **promises** has a proof that spans several of those, and never runs.
+| In src/ | What's there |
+|-|-|
+| main | The settings, and starting up. |
+| story, manuscript, lookahead, delivery, moving, session | The rules, which use no network or disk. |
+| talk, readers, authors | The code that serves connections. |
+| protocol, refusal, values | The commands and replies, and the names and sizes in them. |
+| state | The store, which gathers the saved tables and lists the rules that every change keeps. |
+| uploads, editions, readings, habits, waits | The saved tables. |
+| readings/ | The parts of readings: `holds` for which connection has one, `moves` for UPDATE, `room` for adding and removing them, and `rules` for the store's checks. |
+| media | The files' bytes. |
+| leftovers | Deleting the bytes of failed uploads. |
+| sweep | Freeing the readings, editions and files that are no longer used. |
+| promises | Proofs that span several calls. It never runs. |
+
+NOTES.md has the rules that must always hold, and the smaller ones that this page leaves out.
+
+### Where the tests are
+Run `stet prove --thorough` and `stet test --thorough --scripts` before a change lands.
+
+A module's own tests are beside it, as delivery.tests is beside delivery.stet. The tests in src/behavior/ run the whole server on a simulated network, disk and clock, with crashes and disk faults, and use the helpers in src/testing/. Many tests draw their cases at random, and compare the server with a plain model.
+
+| To check | Look in src/behavior/ at |
+|-|-|
+| What's sent, and in what order | sending, leads |
+| Every byte that readers are sent, and every number in WAITS, against a model | drawn_readers |
+| RESUME, and what survives a crash | resuming |
+| UPDATE | updates |
+| WAITS | waits, and leads for stalls |
+| Lines that arrive in parts, refusals and silence | framing, refusals, silent_readers |
+| PUT, FILES and REMOVE | uploads, failed_uploads |
+| PUBLISH | publishing |
+| `LOST` files | mending |
+| How long a reading is kept | expiry, full_address |
+| Which editions and files are freed | sweeping |
+
+src/main.tests has starting and stopping, and src/readings.tests has a full server. On the built program, test/readme.sh runs this page's example, and test/run.stet tries the largest file, the widest story and 2,000 silent readers. slow/full.stet fills it with 200,000 readings, and has to be run by hand.

@@ -2,7 +2,7 @@
 part of readings
 
 // The code goes by these. The claims and the store's rules go by the `promised_` numbers in
-// rules.stet, so a slip in one of these fails a proof.
+// rules.stet, so a slip in one of these that breaks a promise fails a proof.
 const max_readings = 200_000
 const max_share = 2_000  // How many of them one address may have.
 const safe_share = 100   // A full server takes none from an address with so few.
