@@ -45,7 +45,7 @@ The server works without either of these variables, but set them before you keep
 - **`DATA_THERE`** guards against a mistyped path or a disk that isn't mounted, where the server would otherwise start afresh with no stories. Leave it unset for the first start, and set `DATA_THERE=1` for every later one. The server then refuses to start if its data is missing.
 - **`BACKUP_SENT`** is about backups, which the server doesn't make. It warns at each start until you set this. If the data needs no backup, or you've arranged your own, set `BACKUP_SENT=none`. If you use the `out/backup` that `stet deploy backup` writes, set it to the folder where `out/backup send` leaves its receipt.
 
-However you make it, a backup needs both data/store and data/media. The simplest way is to stop the server and copy the whole folder. Take one before you upgrade, since an older build may refuse data that a newer one has written.
+However you make it, a backup needs both data/store and data/media. The simplest way is to stop the server and copy the whole folder. Take one before you upgrade, since an older build may refuse data that a newer one has written. A new build may also need some free disk for its first start.
 
 ### Exit codes
 | Code | Meaning |
@@ -199,7 +199,7 @@ All of the proofs start from the story as the server holds it. Reading its scene
 
 **Choices and leads**
 - It's proved that a choice is accepted exactly when the flags allow it, leads to its own scene, and changes just the flags that it names.
-- It's proved that a lead is the pieces that hold its bytes, and that leads and NEED change only the order of pieces. Asking for a piece lengthens just its file's lead, until the next accepted choice or connection.
+- It's proved that a lead is the pieces that hold its bytes, and that leads and NEED change only the order of pieces. Asking for one of the scene's pieces lengthens just that file's lead, and never shortens it. That lasts until the next accepted choice or connection.
 - It's only tested that CHOOSE and NEED act on what they name, and that SCENE shows the right choices and leads.
 
 **Confirmations and connections**
